@@ -1,0 +1,33 @@
+// The web of wells and grooves, in whole numbers. Where the wells are on the paper is no concern of
+// the rules.
+
+pub const well_count = 384
+pub const max_length = 2000
+
+pub type WellId = Int where 0 <= it < well_count
+pub type Length = Int where 1 <= it <= max_length
+
+// A groove's width sets how fast grains get through it, and has no bearing on what it costs.
+pub type Width = narrow | ordinary | wide
+
+pub data Groove { a: WellId, b: WellId, length: Length, width: Width = :ordinary } where a < b
+
+pub fn Groove.touches(self, well: WellId) -> Bool { well == @a or well == @b }
+
+pub fn Groove.other_end(self, well: WellId) -> WellId {
+  if well == @a { @b } else { @a }
+}
+
+// An island is a set of wells that no groove leads out of.
+pub spec fn is_island(grooves: [Groove], wells: [Bool]) -> Bool {
+  wells.size == well_count and every groove in grooves { wells[groove.a] == wells[groove.b] }
+}
+
+// The grooves connect all the wells if every island has all of them or none.
+pub spec fn connects_all(grooves: [Groove]) -> Bool {
+  every wells: List<Bool> {
+    if is_island(grooves, wells) {
+      every well in 0..well_count { wells[well] == wells[0] }
+    }
+  }
+}
