@@ -1,0 +1,197 @@
+// The grains on their journey, which goes on one tick at a time.
+import ./plan { Plan }
+import ./web { Groove, WellId, Width, connects_all, well_count }
+import ./well { Convoy, Grain, Well, copies, has_same_grains, most_grains, total }
+
+// A grain goes this far along a groove in each tick.
+pub const pace = 4
+
+// A well stops lifting its old picture while its queue is this long.
+const long_queue = 120
+
+// A well takes at least this many ticks to lay down its part of a picture.
+const settling_ticks = 170
+
+// The grains are numbered from 0 to `grain_count`.
+pub type Traffic {
+  pub readonly grain_count: Int,
+  pub readonly plan: Plan,
+  pub readonly wells: List<Well>,
+  pub readonly now: Int = 0,
+} where wells.size == well_count and 0 <= grain_count <= most_grains
+  // Each grain is in exactly one place, and there are no others.
+  claim has_each_grain_once(@wells, @grain_count)
+  // The plan is about these very grains.
+  claim @plan.held.sum() == @grain_count
+  claim every id in 0..well_count { total(@wells[id]) == @plan.held[id] }
+  // No well settles a grain that it would have to give up again.
+  claim every id in 0..well_count { @wells[id].settled.size <= share_of(@plan, id) }
+
+pub spec fn has_each_grain_once(wells: [Well], grain_count: Int) -> Bool {
+  every grain: Grain {
+    wells.sum(one => copies(one, grain)) == if grain < grain_count { 1 } else { 0 }
+  }
+}
+
+// Lays the grains on a picture, where `homes` has the well that each belongs to.
+pub fn Traffic.new(take grooves: List<Groove>, homes: [WellId]) -> Traffic {
+  proved require homes.size <= most_grains
+  claim result.grain_count == homes.size and result.plan.grooves == grooves
+
+  counts = tally(homes)
+  var wells = List.filled(well_count, Well())
+  for grain, home in homes {
+    invariant wells.size == well_count and has_each_grain_once(wells, grain)
+    invariant every id in 0..well_count {
+      total(wells[id]) == homes[..grain].count_of(id) and wells[id].settled.size == total(wells[id])
+    }
+
+    wells[home].pour(grain)
+  }
+
+  Traffic { grain_count: homes.size, plan: Plan(grooves, counts, counts), wells }
+}
+
+fn tally(homes: [WellId]) -> List<Int> {
+  claim result.size == well_count and result.sum() == homes.size
+  claim every id in 0..well_count { result[id] == homes.count_of(id) }
+
+  var counts = List.filled(well_count, 0)
+  for home in homes { counts[home] += 1 }
+  counts
+}
+
+// How many grains of the new picture a well will get. That's its target unless it's cut off.
+fn share_of(plan: Plan, id: WellId) -> Int { plan.targets[id] + min(plan.left_over[id], 0) }
+
+// ## Changing the plan
+
+// Sets out for another picture, from wherever the grains are now.
+pub fn Traffic.head_for(edit self, homes: [WellId]) {
+  proved require homes.size == @grain_count
+  claim @grain_count == old @grain_count and @plan.grooves == old @plan.grooves
+  claim every id in 0..well_count { @plan.targets[id] == homes.count_of(id) }
+
+  for id in 0..well_count {
+    invariant @wells.size == well_count and has_each_grain_once(@wells, @grain_count)
+    invariant every other in 0..well_count { total(@wells[other]) == @plan.held[other] }
+    invariant every other in 0..id { @wells[other].settled.is_empty() }
+
+    @wells[id].unsettle()
+  }
+
+  @plan = Plan(@plan.grooves, @plan.held, tally(homes))
+}
+
+// Plans the rest of the journey over other grooves. The grains that are in a groove when it's cut
+// still come out at its far end.
+pub fn Traffic.reroute(edit self, take grooves: List<Groove>) {
+  claim identical(self, Traffic { ..old self, plan: @plan })
+  claim @plan.grooves == grooves and @plan.targets == old @plan.targets
+
+  @plan = Plan(grooves, @plan.held, @plan.targets)
+}
+
+// ## Moving
+
+pub fn Traffic.tick(edit self) {
+  claim @grain_count == old @grain_count
+  claim @plan.grooves == old @plan.grooves and @plan.targets == old @plan.targets
+
+  @now += 1
+  for id in 0..well_count { @tend(id) }
+  for at in 0..@plan.routes.size { @dispatch(at) }
+}
+
+// Takes in what has arrived at a well, lifts a little of its old picture and lays a little of its
+// new one. Ink that has no way out stays where it lies.
+fn Traffic.tend(edit self, id: WellId) {
+  claim identical(self, Traffic { ..old self, wells: @wells })
+
+  edit here = @wells[id]
+  here.receive(@now)
+
+  movable = max(here.waiting.size - max(@plan.left_over[id], 0), 0)
+  if here.queue.size < long_queue { here.lift(min(movable, 2 + movable / 100)) }
+
+  share = share_of(@plan, id)
+  here.settle(min(min(here.queue.size, share - here.settled.size), 1 + share / settling_ticks))
+}
+
+// Sends down one route as many grains as its groove has room for.
+fn Traffic.dispatch(edit self, at: Size) {
+  proved require at < @plan.routes.size
+  claim @grain_count == old @grain_count
+  claim @plan.grooves == old @plan.grooves and @plan.targets == old @plan.targets
+
+  route = @plan.routes[at]
+  (from, to, width) = (route.from(), route.to(), route.groove.width)
+  queued = @wells[from].queue.size
+  count = min(min(route.grains.abs(), queued), room_in(width, queued))
+  if count == 0 { return }
+
+  // An earlier plan may have sent grains the other way, and those have to get clear first.
+  if @wells[from].coming.any(convoy => convoy.from == to) { return }
+
+  due = @now + route.groove.length.ceil_div(pace)
+  grains = @wells[from].release(count)
+  @wells[to].await_convoy(Convoy { from, width, due, grains })
+  @plan.send(at, count)
+}
+
+// How many grains can enter a groove in one tick. The weight of a long queue presses more through.
+fn room_in(width: Width, queued: Size) -> Int {
+  claim result > 0
+
+  room = match width {
+    :narrow => 5
+    :ordinary => 18
+    :wide => 48
+  }
+
+  room + room * queued / 2000
+}
+
+// ## Arriving
+
+// Whether the plan has been carried out, and every grain that has somewhere to settle has done so.
+pub fn Traffic.has_arrived(self) -> Bool {
+  claim if result and connects_all(@plan.grooves) {
+    every id in 0..well_count {
+      @wells[id].settled.size == @plan.targets[id] and total(@wells[id]) == @plan.targets[id]
+    }
+  }
+
+  prove if connects_all(@plan.grooves) {
+    every id in 0..well_count { @plan.left_over[id] == 0 }
+  } by {
+    plan.meets_every_target(@plan)
+  }
+
+  if @plan.routes.any(route => route.grains != 0) { return false }
+  for id, here in @wells {
+    if not here.coming.is_empty() or here.settled.size < share_of(@plan, id) { return false }
+  }
+
+  true
+}
+
+// Where the grains are, all told.
+pub data Census { waiting: Int, queuing: Int, traveling: Int, settled: Int }
+
+pub fn Traffic.census(self) -> Census {
+  claim result.waiting + result.queuing + result.traveling + result.settled == @grain_count
+
+  var census = Census { waiting: 0, queuing: 0, traveling: 0, settled: 0 }
+  for id, here in @wells {
+    invariant census.waiting + census.queuing + census.traveling + census.settled
+      == @plan.held[..id].sum()
+
+    census.waiting += here.waiting.size
+    census.queuing += here.queue.size
+    census.traveling += here.coming.sum(convoy => convoy.grains.size)
+    census.settled += here.settled.size
+  }
+
+  census
+}

@@ -1,0 +1,117 @@
+import ./helpers { Link, Near, few, grooves_of }
+
+fn crowd(count: Size, at: WellId) -> List<WellId> { List.filled(count, at) }
+
+// Returns how many ticks that took.
+fn finish(edit traffic: Traffic) -> Int {
+  start = traffic.now
+  while not traffic.has_arrived() {
+    expect traffic.now - start < 5000
+    traffic.tick()
+  }
+
+  traffic.now - start
+}
+
+fn settled_counts(traffic: Traffic) -> List<Int> {
+  traffic.wells[..few].map(here => here.settled.size)
+}
+
+// Grains on their way from well 0 to well 2, by way of well 1.
+fn line(count: Size, last_width: Width) -> Traffic {
+  grooves = [
+    Groove { a: 0, b: 1, length: 40, width: :wide },
+    Groove { a: 1, b: 2, length: 40, width: last_width },
+  ]
+  var traffic = Traffic(grooves, crowd(count, 0))
+  traffic.head_for(crowd(count, 2))
+  traffic
+}
+
+fn run_for(edit traffic: Traffic, ticks: Int) {
+  for _ in 0..ticks { traffic.tick() }
+}
+
+test "grains take a groove's length over their pace to cross it" {
+  var traffic = line(1, :wide)
+  run_for(edit traffic, 20)
+  expect traffic.census() == Census { waiting: 0, queuing: 0, traveling: 1, settled: 0 }
+  traffic.tick()
+  expect traffic.has_arrived() and settled_counts(traffic) == [0, 0, 1, 0, 0, 0]
+}
+
+test "grains queue at a narrow groove, and not at a wide one" {
+  var narrow = line(3000, :narrow), wide = line(3000, :wide)
+  run_for(edit narrow, 100)
+  run_for(edit wide, 100)
+  expect narrow.wells[1].queue.size > 1000 and wide.wells[1].queue.is_empty()
+  expect finish(edit narrow) > finish(edit wide) + 100
+  expect settled_counts(narrow) == [0, 0, 3000, 0, 0, 0]
+}
+
+test "a cut strands the ink behind it, until another groove is drawn" {
+  var traffic = line(3000, :ordinary)
+  run_for(edit traffic, 20)
+  behind = traffic.plan.held[0]
+  expect 0 < behind < 3000
+
+  last = traffic.plan.grooves[1]
+  traffic.reroute([last])
+  _ = finish(edit traffic)
+  expect settled_counts(traffic) == [0, 0, 3000 - behind, 0, 0, 0]
+  expect traffic.wells[0].count() == behind
+
+  traffic.reroute([last, Groove { a: 0, b: 2, length: 90 }])
+  _ = finish(edit traffic)
+  expect settled_counts(traffic) == [0, 0, 3000, 0, 0, 0]
+}
+
+test "grains that are called back wait until their groove is clear" {
+  var traffic = line(3000, :narrow)
+  run_for(edit traffic, 60)
+  traffic.head_for(crowd(3000, 0))
+  while not traffic.has_arrived() {
+    traffic.tick()
+    expect traffic.wells[0].coming.is_empty()
+      or not traffic.wells[1].coming.any(convoy => convoy.from == 0)
+  }
+
+  expect settled_counts(traffic) == [3000, 0, 0, 0, 0, 0]
+}
+
+// ## Any meddling
+
+const handful = 24
+
+type Meddling = wait(Near) | head_for([Near; 24]) | reroute(List<Link>)
+
+fn all_grains(traffic: Traffic) -> List<Grain> {
+  traffic.wells.flat_map(
+    here => here.coming.flat_map(convoy => convoy.grains) + here.waiting + here.queue + here.settled
+  )
+}
+
+test "after any meddling, every journey ends, and on target once the wells are joined" (
+  start: [Near; 24],
+  steps: List<Meddling>,
+) {
+  var traffic = Traffic([], start.map(id => WellId(id))), wanted = start
+  for step in steps {
+    match step {
+      :wait(ticks) => run_for(edit traffic, ticks)
+      :reroute(links) => traffic.reroute(grooves_of(links))
+      :head_for(homes) => {
+        traffic.head_for(homes.map(id => WellId(id)))
+        wanted = homes
+      }
+    }
+  }
+
+  var left_alone = copy traffic
+  _ = finish(edit left_alone)
+
+  traffic.reroute(List.filled_by(few - 1, id => Groove { a: id, b: id + 1, length: 5 }))
+  _ = finish(edit traffic)
+  expect settled_counts(traffic) == List.filled_by(few, id => wanted.count(home => home == id))
+  expect all_grains(traffic).sorted() == List.filled_by(handful, grain => Grain(grain))
+}

@@ -1,0 +1,112 @@
+// The grains that one well has, each of which is in one of four places.
+import ./web { WellId, Width }
+
+pub const most_grains = 100_000
+
+pub type Grain = Int where 0 <= it < most_grains
+
+// The grains that entered a groove at the same tick. They come out of it at the tick `due`.
+pub data Convoy { from: WellId, width: Width, due: Int, grains: List<Grain> }
+
+// Grains lie `waiting` on the old picture until they're lifted into the `queue`, and others join
+// that from the grooves. They leave it by a groove, or to be `settled` on the new picture.
+pub type Well {
+  pub readonly coming: List<Convoy> = [],
+  pub readonly waiting: List<Grain> = [],
+  pub readonly queue: List<Grain> = [],
+  pub readonly settled: List<Grain> = [],
+}
+
+pub fn Well.new() -> Well { Well {} }
+
+pub spec fn total(well: Well) -> Int {
+  well.coming.sum(convoy => convoy.grains.size)
+    + well.waiting.size
+    + well.queue.size
+    + well.settled.size
+}
+
+// How many times the well has this particular grain.
+pub spec fn copies(well: Well, grain: Grain) -> Int {
+  well.coming.sum(convoy => convoy.grains.count_of(grain))
+    + well.waiting.count_of(grain)
+    + well.queue.count_of(grain)
+    + well.settled.count_of(grain)
+}
+
+pub spec fn has_same_grains(a: Well, b: Well) -> Bool {
+  total(a) == total(b) and every grain: Grain { copies(a, grain) == copies(b, grain) }
+}
+
+pub fn Well.count(self) -> Int {
+  claim result == total(self)
+
+  @coming.sum(convoy => convoy.grains.size) + @waiting.size + @queue.size + @settled.size
+}
+
+// ## Grains that come and go
+
+pub fn Well.pour(edit self, grain: Grain) {
+  claim identical(self, Well { ..old self, settled: old @settled + [grain] })
+
+  @settled.push(grain)
+}
+
+pub fn Well.await_convoy(edit self, take convoy: Convoy) {
+  claim identical(self, Well { ..old self, coming: old @coming + [old convoy] })
+
+  @coming.push(convoy)
+}
+
+// Gives up the grains at the front of the queue.
+pub fn Well.release(edit self, count: Size) -> List<Grain> {
+  proved require count <= @queue.size
+  claim result.size == count and result + @queue == old @queue
+  claim identical(self, Well { ..old self, queue: @queue })
+
+  take_front(edit @queue, count)
+}
+
+// ## Grains that move within the well
+
+// The convoys that are due join the back of the queue.
+pub fn Well.receive(edit self, now: Int) {
+  claim has_same_grains(self, old self) and @settled == old @settled
+
+  var at: Size = 0
+  while at < @coming.size {
+    invariant has_same_grains(self, old self) and @settled == old @settled
+
+    if @coming[at].due <= now { @queue.extend(@coming.remove(at).grains) } else { at += 1 }
+  }
+}
+
+pub fn Well.lift(edit self, count: Size) {
+  proved require count <= @waiting.size
+  claim has_same_grains(self, old self) and @settled == old @settled
+
+  @queue.append(take_front(edit @waiting, count))
+}
+
+pub fn Well.settle(edit self, count: Size) {
+  proved require count <= @queue.size
+  claim has_same_grains(self, old self) and @settled.size == old @settled.size + count
+
+  @settled.append(take_front(edit @queue, count))
+}
+
+// The new picture becomes the old one.
+pub fn Well.unsettle(edit self) {
+  claim has_same_grains(self, old self) and @settled.is_empty()
+
+  @waiting.append(replace(edit @settled, []))
+}
+
+fn take_front(edit grains: List<Grain>, count: Size) -> List<Grain> {
+  proved require count <= grains.size
+  claim result.size == count and result + grains == old grains
+
+  front: List<Grain> = grains[..count]
+  grains.remove_range(0, count)
+  front
+}
