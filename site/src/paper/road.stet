@@ -1,0 +1,59 @@
+// The line that a groove follows across the paper. The knife, the planner's lengths and the shaders
+// all get it from here, so they agree.
+import math { pi }
+import shading { Quad, Vec2, abs, cos, random, saturate, sin, sqrt, vec2 }
+import ../rules/web { WellId, well_count }
+
+const widest_bow: F32 = 6.0
+const widest_wiggle: F32 = 3.0
+
+// It leaves the straight line by one arch of height `bow`, and one S of height `wiggle`.
+pub data Road { from: Vec2, to: Vec2, bow: F32, wiggle: F32 }
+
+// The road from well `a` to well `b`, given where those are. The road back is the same line.
+pub fn between(a: WellId, from: Vec2, b: WellId, to: Vec2) -> Road {
+  seed = 2 * (min(a, b) * well_count + max(a, b))
+  bow = (random(seed) * 2 - 1) * widest_bow * min((to - from).length() / 70, 1)
+  wiggle = (random(seed + 1) * 2 - 1) * widest_wiggle * min((to - from).length() / 70, 1)
+  Road { from, to, bow: if a < b { bow } else { -bow }, wiggle }
+}
+
+fn Road.span(self) -> F32 { (@to - @from).length() }
+
+fn Road.sideways(self) -> Vec2 { (@to - @from).perpendicular() / @span() }
+
+fn Road.offset(self, along: F32) -> F32 { @bow * sin(along * pi) + @wiggle * sin(along * 2 * pi) }
+
+// The point that's `along` the way from 0.0 to 1.0, and `aside` from the middle of the road.
+pub fn Road.point(self, along: F32, aside: F32 = 0) -> Vec2 {
+  @from.mix(@to, along) + @sideways() * (@offset(along) + aside)
+}
+
+pub fn Road.length(self) -> F32 {
+  var length: F32 = 0
+  for k in 0..12 {
+    length += (@point(F32(k + 1) / 12) - @point(F32(k) / 12)).length()
+  }
+
+  length
+}
+
+// How far along the road a point is, from 0.0 to 1.0.
+pub fn Road.progress_of(self, at: Vec2) -> F32 {
+  saturate((at - @from).dot(@to - @from) / (@to - @from).length_squared())
+}
+
+// The shortest way from the road to a point. It's close to exact for a point that's near the road.
+pub fn Road.gap_to(self, at: Vec2) -> Vec2 {
+  along = @progress_of(at)
+  gap = at - @point(along)
+  if along == 0 or along == 1 { return gap }
+
+  slope = (@bow * cos(along * pi) + 2 * @wiggle * cos(along * 2 * pi)) * pi / @span()
+  gap / sqrt(1 + slope * slope)
+}
+
+// A quad that covers all that's within `reach` of the road.
+pub fn Road.quad(self, reach: F32) -> Quad {
+  Quad.stroke(@from, @to, reach + abs(@bow) + abs(@wiggle))
+}
