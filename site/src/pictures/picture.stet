@@ -1,0 +1,30 @@
+// A picture is the dabs of the brush that made it, where later ones cover earlier ones.
+import shading { Rgb, Vec2, saturate, srgb }
+
+pub table Ink | label: Str  | css: Literal | hex: u32 {
+  soot        | "Soot"      | "#1d1b20"    | 0x1d1b20
+  indigo      | "Indigo"    | "#1f3f86"    | 0x1f3f86
+  vermilion   | "Vermilion" | "#cf3a1e"    | 0xcf3a1e
+  moss        | "Moss"      | "#2c6b4a"    | 0x2c6b4a
+  ochre       | "Ochre"     | "#d08a12"    | 0xd08a12
+}
+
+// Each ink's color, by `Int(ink)`.
+pub const colors: List<Rgb> = Ink.all.map(ink => srgb(ink.hex))
+
+// How thickly grains lie under a dab, compared with the rest of its picture. A tone of 0 erases.
+pub type Tone = u8 where it <= darkest
+
+pub const darkest = 10
+
+// A straight line with round ends.
+pub data Dab { from: Vec2, to: Vec2, radius: F32, ink: Ink, tone: Tone }
+
+pub data Picture { dabs: List<Dab> = [] }
+
+// How far a point is outside the dab, which is negative if it's inside.
+pub fn Dab.distance_to(self, at: Vec2) -> F32 {
+  line = @to - @from
+  along = saturate((at - @from).dot(line) / max(line.length_squared(), 0.0001))
+  (at - @from - line * along).length() - @radius
+}

@@ -1,0 +1,55 @@
+const landscape: Sheet = Sheet(:landscape, 1)
+
+fn disc(x: F32, y: F32, radius: F32, ink: Ink, tone: Tone) -> Dab {
+  Dab { from: vec2(x, y), to: vec2(x, y), radius, ink, tone }
+}
+
+fn spots_of(take dabs: List<Dab>) -> List<Spot> {
+  Stipple(Picture { dabs }, landscape).spots.flat_map(spots => spots)
+}
+
+test "grains are shared by area and by tone, and lie where their ink was painted" {
+  spots = spots_of([
+    disc(300, 500, 100, :vermilion, 2), disc(1000, 400, 50, :moss, 8),
+    disc(1000, 800, 100, :ochre, 4),
+  ])
+  expect spots.size == 100_000
+  for (ink, center, radius, share) in [
+    (Ink.vermilion, vec2(300, 500), 100, 25_000),
+    (Ink.moss, vec2(1000, 400), 50, 25_000),
+    (Ink.ochre, vec2(1000, 800), 100, 50_000),
+  ] {
+    these = spots.filter(spot => ink_number_of(spot) == Int(ink))
+    expect (these.size - share).abs() < 300
+    expect these.all(spot => (place_of(spot) - center).length() < F32(radius) + 2)
+  }
+}
+
+test "each well has a spot for every grain that it's home to, and those are its own" {
+  stipple = Stipple(Picture { dabs: [disc(700, 500, 200, :soot, 10)] }, landscape)
+  for id, spots in stipple.spots {
+    expect spots.size == stipple.homes.count(home => home == id)
+    expect spots.all(spot => landscape.well_at(place_of(spot)) == id)
+  }
+}
+
+test "the eraser takes away what's under it" {
+  spots = spots_of([disc(700, 500, 200, :soot, 10), disc(700, 500, 100, :soot, 0)])
+  expect spots.all(spot => (place_of(spot) - vec2(700, 500)).length() > 98)
+}
+
+test "a speck in a corner gets all the grains" {
+  expect spots_of([disc(1500, 1000, 3, :soot, 1)]).count(spot => place_of(spot).x > 1495) == 100_000
+}
+
+test "a picture that's empty, erased or off the sheet is spread over every well" {
+  pictures: List<List<Dab>> = [
+    [],
+    [disc(9, 9, 5, :soot, 9), disc(9, 9, 8, :soot, 0)],
+    [disc(-90, 2000, 50, :soot, 9)],
+  ]
+  for dabs in pictures {
+    stipple = Stipple(Picture { dabs }, landscape)
+    expect stipple.is_blank and stipple.spots.all(spots => 50 < spots.size < 600)
+  }
+}
