@@ -8,7 +8,7 @@ pub const spacing: F32 = 62.5
 const stray: F32 = 0.62
 
 // The nearest well is looked up on a grid of squares of this size.
-const patch: F32 = 5
+const patch: F32 = 2.5
 
 pub type Format = landscape | portrait
 

@@ -4,7 +4,7 @@ import shading { Rgb, Vec2, saturate, srgb }
 pub table Ink | label: Str  | css: Literal | hex: u32 {
   soot        | "Soot"      | "#1d1b20"    | 0x1d1b20
   indigo      | "Indigo"    | "#1f3f86"    | 0x1f3f86
-  vermilion   | "Vermilion" | "#cf3a1e"    | 0xcf3a1e
+  vermilion   | "Vermilion" | "#d9502a"    | 0xd9502a
   moss        | "Moss"      | "#2c6b4a"    | 0x2c6b4a
   ochre       | "Ochre"     | "#d08a12"    | 0xd08a12
 }

@@ -1,11 +1,11 @@
-const landscape: Sheet = Sheet(:landscape, 1)
+fn landscape() -> Sheet { Sheet(:landscape, 1) }
 
 fn disc(x: F32, y: F32, radius: F32, ink: Ink, tone: Tone) -> Dab {
   Dab { from: vec2(x, y), to: vec2(x, y), radius, ink, tone }
 }
 
 fn spots_of(take dabs: List<Dab>) -> List<Spot> {
-  Stipple(Picture { dabs }, landscape).spots.flat_map(spots => spots)
+  Stipple(Picture { dabs }, landscape()).spots.flat_map(spots => spots)
 }
 
 test "grains are shared by area and by tone, and lie where their ink was painted" {
@@ -26,10 +26,11 @@ test "grains are shared by area and by tone, and lie where their ink was painted
 }
 
 test "each well has a spot for every grain that it's home to, and those are its own" {
-  stipple = Stipple(Picture { dabs: [disc(700, 500, 200, :soot, 10)] }, landscape)
+  sheet = landscape()
+  stipple = Stipple(Picture { dabs: [disc(700, 500, 200, :soot, 10)] }, sheet)
   for id, spots in stipple.spots {
     expect spots.size == stipple.homes.count(home => home == id)
-    expect spots.all(spot => landscape.well_at(place_of(spot)) == id)
+    expect spots.all(spot => sheet.well_at(place_of(spot)) == id)
   }
 }
 
@@ -49,7 +50,7 @@ test "a picture that's empty, erased or off the sheet is spread over every well"
     [disc(-90, 2000, 50, :soot, 9)],
   ]
   for dabs in pictures {
-    stipple = Stipple(Picture { dabs }, landscape)
+    stipple = Stipple(Picture { dabs }, landscape())
     expect stipple.is_blank and stipple.spots.all(spots => 50 < spots.size < 600)
   }
 }

@@ -112,7 +112,7 @@ fn Traffic.tend(edit self, id: WellId) {
   here.receive(@now)
 
   movable = max(here.waiting.size - max(@plan.left_over[id], 0), 0)
-  if here.queue.size < long_queue { here.lift(min(movable, 2 + movable / 100)) }
+  if here.queue.size < long_queue { here.lift(min(movable, 3 + movable / 80)) }
 
   share = share_of(@plan, id)
   here.settle(min(min(here.queue.size, share - here.settled.size), 1 + share / settling_ticks))

@@ -1,0 +1,69 @@
+import shading { vec2 }
+import test_tabs { becomes_true, open_tab, wait }
+import ./looking {
+  color_on_sheet, is_black, is_ink, is_paper, is_red, lightness, open_page, redraw,
+}
+
+with test_tabs
+
+const koi_patch: shading.Vec2 = vec2(380, 290)
+const plum_trunk: shading.Vec2 = vec2(1025, 800)
+
+// A world like the page's, which tells a test where to look.
+fn twin_after(seconds: F64) -> World {
+  var twin = World(:landscape, 1)
+  twin.pass_time(seconds)
+  twin
+}
+
+test "the first screen has the koi, on paper with wells and grooves" {
+  set_time_limit(2m)
+  tab = open_page()
+  wait(300ms)
+  redraw(tab)
+  expect is_red(color_on_sheet(tab, koi_patch))
+
+  twin = twin_after(0.0)
+  groove =
+    twin.traffic.plan.grooves.last_where(one => one.width is :wide) else panic("some are wide")
+  road = twin.sheet.road(groove.a, groove.b)
+  beside = color_on_sheet(tab, road.point(0.5, 9))
+  expect is_paper(beside)
+  expect lightness(color_on_sheet(tab, road.point(0.5))) < lightness(beside) - 4
+  expect lightness(color_on_sheet(tab, road.from - vec2(2, 3))) < lightness(beside) - 15
+}
+
+test "ink runs in the grooves, pools at the narrow ones, and ends as the plum tree" {
+  set_time_limit(3m)
+  tab = open_page()
+  wait(10s)
+  redraw(tab)
+
+  twin = twin_after(10.0)
+  wells = List.filled_by(twin.traffic.wells.size, id => (id, twin.traffic.wells[id]))
+  (jammed, _) = wells.max_by(((_, well)) => well.queue.size) else panic("there are wells")
+  expect is_ink(color_on_sheet(tab, twin.sheet.wells[jammed] + vec2(0, 14)))
+
+  (busy, well) = wells
+      .filter(((id, _)) => twin.sheet.wells[id].x > 600)
+      .max_by(((_, well)) => well.coming.sum(convoy => convoy.grains.size))
+    else panic("there are wells")
+  expect is_ink(color_on_sheet(tab, twin.sheet.road(well.coming[0].from, busy).point(0.55)))
+
+  wait(20s)
+  redraw(tab)
+  expect is_black(color_on_sheet(tab, plum_trunk))
+  expect not is_ink(color_on_sheet(tab, koi_patch))
+}
+
+test "the picture comes back after the GPU has been lost" {
+  set_time_limit(2m)
+  tab = open_page()
+  wait(300ms)
+  tab.lose_gpu(missing_for: 3s)
+  expect becomes_true(3s, () => tab.is_visible("This page needs WebGPU."))
+  expect becomes_true(5s, () => not tab.is_visible("This page needs WebGPU."))
+  wait(200ms)
+  redraw(tab)
+  expect is_red(color_on_sheet(tab, koi_patch))
+}

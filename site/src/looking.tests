@@ -1,0 +1,46 @@
+// Helpers for the tests that look at the page through a tab with a GPU. That GPU is slow, so it
+// only draws when a test is about to look.
+import shading { Vec2, vec2 }
+import test_tabs { BrowserTab, TestColor, css, open_blank_tab, wait }
+import ./drawing/lens { Lens }
+
+pub fn open_page(width: Int = 1100, height: Int = 600) -> BrowserTab {
+  tab = open_blank_tab()
+  tab.add_gpu()
+  tab.resize(width, height)
+  tab.set_frame_rate(10)
+  tab.visit("/")
+  tab.set_gpu_drawing(false)
+  tab
+}
+
+pub fn redraw(tab: BrowserTab) {
+  tab.set_gpu_drawing(true)
+  wait(100ms)
+  tab.set_gpu_drawing(false)
+}
+
+// Where a place on a landscape sheet is in the canvas.
+pub fn on_canvas(tab: BrowserTab, at: Vec2) -> (F64, F64) {
+  box = tab.bounding_box(css("#sheet"))
+  fitted = Lens(vec2(1500, 1000), vec2(F32(box.width), F32(box.height)))
+  point = (at - fitted.camera.top_left) / fitted.pixel
+  (F64(point.x), F64(point.y))
+}
+
+pub fn color_on_sheet(tab: BrowserTab, at: Vec2) -> TestColor {
+  (x, y) = on_canvas(tab, at)
+  tab.color_at(css("#sheet"), x, y)
+}
+
+pub fn lightness(color: TestColor) -> Int { (color.r + color.g + color.b) / 3 }
+
+pub fn is_paper(color: TestColor) -> Bool {
+  lightness(color) > 228 and 10 <= color.r - color.b < 32
+}
+
+pub fn is_ink(color: TestColor) -> Bool { min(color.r, color.b) < 125 }
+
+pub fn is_red(color: TestColor) -> Bool { color.r > color.g + 60 and color.r > color.b + 70 }
+
+pub fn is_black(color: TestColor) -> Bool { max(color.r, color.b) < 120 }
