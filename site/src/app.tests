@@ -1,13 +1,18 @@
 import shading { vec2 }
-import test_tabs { becomes_true, open_tab, wait }
+import test_tabs { TestColor, becomes_true, open_tab, wait }
 import ./looking {
-  color_on_sheet, is_black, is_ink, is_paper, is_red, lightness, open_page, redraw,
+  color_on_sheet, is_black, is_ink, is_paper, is_red, is_wash, lightness, open_page, redraw,
 }
 
 with test_tabs
 
 const koi_patch: shading.Vec2 = vec2(380, 290)
+const plum_lawn: shading.Vec2 = vec2(1190, 868)
 const plum_trunk: shading.Vec2 = vec2(1025, 800)
+
+fn is_ghost_of_moss(color: TestColor) -> Bool {
+  210 < lightness(color) < 228 and color.r - color.g < 6
+}
 
 // A world like the page's, which tells a test where to look.
 fn twin_after(seconds: F64) -> World {
@@ -21,7 +26,7 @@ test "the first screen has the koi, on paper with wells and grooves" {
   tab = open_page()
   wait(300ms)
   redraw(tab)
-  expect is_red(color_on_sheet(tab, koi_patch))
+  expect is_red(color_on_sheet(tab, koi_patch)) and is_paper(color_on_sheet(tab, plum_lawn))
 
   twin = twin_after(0.0)
   groove =
@@ -40,8 +45,13 @@ test "ink runs in the grooves, pools at the narrow ones, and ends as the plum tr
   redraw(tab)
 
   twin = twin_after(10.0)
+  expect is_ghost_of_moss(color_on_sheet(tab, plum_lawn))
+
   wells = List.filled_by(twin.traffic.wells.size, id => (id, twin.traffic.wells[id]))
-  (jammed, _) = wells.max_by(((_, well)) => well.queue.size) else panic("there are wells")
+  (jammed, _) = wells
+      .filter(((id, _)) => twin.sheet.wells[id].x < 550)
+      .max_by(((_, well)) => well.queue.size)
+    else panic("there are wells")
   expect is_ink(color_on_sheet(tab, twin.sheet.wells[jammed] + vec2(0, 14)))
 
   (busy, well) = wells
@@ -52,6 +62,7 @@ test "ink runs in the grooves, pools at the narrow ones, and ends as the plum tr
 
   wait(20s)
   redraw(tab)
+  expect is_wash(color_on_sheet(tab, twin.sheet.wells[jammed] + vec2(0, 14)))
   expect is_black(color_on_sheet(tab, plum_trunk))
   expect not is_ink(color_on_sheet(tab, koi_patch))
 }

@@ -44,3 +44,7 @@ pub fn is_ink(color: TestColor) -> Bool { min(color.r, color.b) < 125 }
 pub fn is_red(color: TestColor) -> Bool { color.r > color.g + 60 and color.r > color.b + 70 }
 
 pub fn is_black(color: TestColor) -> Bool { max(color.r, color.b) < 120 }
+
+pub fn is_wash(color: TestColor) -> Bool {
+  170 < lightness(color) < 222 and (color.r - color.b).abs() < 14
+}

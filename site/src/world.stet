@@ -7,6 +7,7 @@ import ./pictures/gallery { Side }
 import ./pictures/picture { Picture }
 import ./pictures/stipple { Stipple, grain_count }
 import ./rules/traffic { Traffic }
+import ./stains { Stains }
 
 pub const ticks_per_second = 30
 
@@ -23,6 +24,7 @@ pub type World {
   stipple: Stipple,
   pub readonly traffic: Traffic,
   pub readonly errands: List<u32>,
+  pub readonly stains: Stains = Stains(),
   pub readonly phase: F64 = 0.0,
   rest_left: Int = first_rest_ticks,
 }
@@ -59,6 +61,7 @@ pub fn World.pass_time(edit self, seconds: F64) {
 
 fn World.tick(edit self) {
   @traffic.tick()
+  @stains.soak(@traffic)
   @update_errands()
   if not @traffic.has_arrived() { return }
 

@@ -8,7 +8,7 @@ import ../rules/plan { Plan }
 import ./lens { Lens }
 
 const well_radius: F32 = 6.5
-const shadow: Rgb = rgb(0.6, 0.55, 0.47)
+const shadow: Rgb = rgb(0.68, 0.63, 0.55)
 
 // Takes `Int(width)`, which is how an errand has it.
 pub fn half_width(width_number: u32) -> F32 {

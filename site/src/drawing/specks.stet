@@ -3,7 +3,8 @@ import gpu
 import graphics { RenderPass }
 import math { tau }
 import shading {
-  Rgb, Rgba, Vec2, Vec3, vec3, direction, exp, noise, random, saturate, smoothstep, sqrt, vec2,
+  Rgb, Rgba, Vec2, Vec3, vec3, direction, exp, fract, noise, random, saturate, smoothstep, sqrt,
+  vec2,
 }
 import ../errands { Errand }
 import ../paper/road
@@ -68,7 +69,9 @@ fn place_for(errand: Errand, luck: Vec3, wells: [Vec2], phase: F32) -> Vec2 {
   if errand.is_queuing() {
     outward = direction(luck.x * tau)
     lobes = 0.75 + 0.5 * noise(outward * 1.4 + well)
-    return well + outward * (sqrt(F32(errand.place_in_queue()) + 4 * luck.y) * 0.56 * lobes)
+    return well + outward * (
+      sqrt(F32(errand.place_in_queue()) + 4 * luck.y) * (0.56 + 0.14 * luck.z.powi(3)) * lobes
+    )
   }
 
   from = wells[errand.from()]
@@ -97,7 +100,7 @@ pub fn draw(edit pass: RenderPass, specks: gpu.Buffer<Speck>, lens: Lens) {
       // One that would be smaller than a pixel is drawn larger and fainter, so it doesn't flicker.
       size = 0.8 + 0.45 * speck.luck.z + 0.3 * speck.wetness
       radius = max(size, 0.7 * lens.pixel)
-      shade = (0.7 + 0.5 * speck.luck.x) * (1 - 0.3 * speck.wetness)
+      shade = (0.7 + 0.5 * fract(speck.luck.x * 97)) * (1 - 0.3 * speck.wetness)
       color = (speck.color * shade).with_alpha(0.9 * (size / radius).powi(2))
       offset = direction(F32(number % 3) * tau / 3) * (2 * radius + 1.4 * lens.pixel)
       (lens.camera.project(speck.at + offset), Corner { offset, radius, color })

@@ -6,7 +6,7 @@ import ./well { Convoy, Grain, Well, copies, has_same_grains, most_grains, total
 // A grain goes this far along a groove in each tick.
 pub const pace = 4
 
-// A well stops lifting its old picture while its queue is this long.
+// A well lifts its old picture more slowly while its queue is this long.
 const long_queue = 120
 
 // A well takes at least this many ticks to lay down its part of a picture.
@@ -112,7 +112,9 @@ fn Traffic.tend(edit self, id: WellId) {
   here.receive(@now)
 
   movable = max(here.waiting.size - max(@plan.left_over[id], 0), 0)
-  if here.queue.size < long_queue { here.lift(min(movable, 3 + movable / 80)) }
+  here.lift(
+    min(movable, if here.queue.size < long_queue { 3 + movable / 80 } else { 1 + movable / 200 })
+  )
 
   share = share_of(@plan, id)
   here.settle(min(min(here.queue.size, share - here.settled.size), 1 + share / settling_ticks))
@@ -144,12 +146,12 @@ fn room_in(width: Width, queued: Size) -> Int {
   claim result > 0
 
   room = match width {
-    :narrow => 5
-    :ordinary => 18
-    :wide => 48
+    :narrow => 7
+    :ordinary => 26
+    :wide => 70
   }
 
-  room + room * queued / 2000
+  room + room * queued / 1200
 }
 
 // ## Arriving

@@ -41,12 +41,12 @@ test "grains take a groove's length over their pace to cross it" {
 }
 
 test "grains queue at a narrow groove, and not at a wide one" {
-  var narrow = line(3000, :narrow), wide = line(3000, :wide)
+  var narrow = line(6000, :narrow), wide = line(6000, :wide)
   run_for(edit narrow, 100)
   run_for(edit wide, 100)
   expect narrow.wells[1].queue.size > 1000 and wide.wells[1].queue.is_empty()
   expect finish(edit narrow) > finish(edit wide) + 100
-  expect settled_counts(narrow) == [0, 0, 3000, 0, 0, 0]
+  expect settled_counts(narrow) == [0, 0, 6000, 0, 0, 0]
 }
 
 test "a cut strands the ink behind it, until another groove is drawn" {
