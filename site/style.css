@@ -1,3 +1,44 @@
-html, body { margin: 0; height: 100%; overflow: hidden; font: 16px/1.5 system-ui, sans-serif; background: #f4eee0; }
-canvas { position: fixed; inset: 0; width: 100%; height: 100%; touch-action: none; }
-p { position: fixed; margin: 1rem; }
+@import "stet/look";
+@palette { color: #1f3f86; gray: warm; buttons: ink }
+
+:root {
+  --radius: 4px;
+  --font-size: 14px;
+  --font-heading: "Iowan Old Style", "Palatino Linotype", Palatino, Georgia, serif;
+  --paper: #f4eee0;
+  --rule: #d6cdb8;
+}
+
+html, body { height: 100%; overflow: hidden; background: var(--paper); }
+
+/* The whole page is one piece of paper, with the controls printed in its margin. */
+main {
+  display: grid;
+  grid-template: minmax(0, 1fr) / 19rem minmax(0, 1fr);
+  height: 100dvh;
+  background: var(--paper);
+}
+
+figure { display: grid; grid-template: minmax(0, 1fr) auto / minmax(0, 1fr); margin: 0; }
+#sheet { width: 100%; height: 100%; touch-action: none; cursor: crosshair; }
+figcaption { height: 2.4rem; margin: 0; padding: 0 1rem; text-align: center; font: italic 1.1rem/1.15 var(--font-heading); }
+
+aside { display: flex; flex-direction: column; gap: 1.1rem; padding: 1.25rem 0.5rem 1rem 1.5rem; overflow-y: auto; }
+aside p { margin: 0; color: var(--muted-foreground); }
+h1 { margin: 0 0 0.5rem; font: italic 400 1.9rem/1.08 var(--font-heading); }
+h2 { margin: 0; font: 600 0.72rem/1 var(--font-sans); letter-spacing: 0.12em; text-transform: uppercase; color: var(--muted-foreground); }
+aside section { display: grid; gap: 0.6rem; padding-top: 0.9rem; border-top: 1px solid var(--rule); }
+
+.buttons { display: flex; gap: 0.35rem; }
+.buttons button { flex: 1 1 auto; padding-inline: 0.4rem; }
+aside button:not(.primary, .plain) { background: transparent; border: 1px solid var(--rule); box-shadow: none; }
+aside button:not(.primary, .plain):hover { background: #fbf7ec; }
+aside button:not(.primary, .plain)[aria-pressed="true"] { background: #2b2823; border-color: #2b2823; color: var(--paper); }
+
+@media (max-aspect-ratio: 1/1) {
+  main { grid-template: minmax(0, 1fr) auto / minmax(0, 1fr); }
+  aside { order: 1; gap: 0.5rem; padding: 0 0.75rem 0.75rem; }
+  aside section { padding-top: 0; border: none; }
+  aside header, h2 { display: none; }
+  figcaption { font-size: 0.95rem; }
+}

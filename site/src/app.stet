@@ -3,6 +3,9 @@ import browser
 import gpu
 import graphics
 import ./drawing/scene { Scene }
+import ./hand { Tool }
+import ./page/controls
+import ./page/panel { Panel }
 import ./world { World }
 
 // A hidden tab gets no frames, so the time between two is limited.
@@ -29,8 +32,8 @@ task play {
   run while @screen is some(canvas)
 
   var last_frame = await Window.next_frame()
-  var world =
-    World(if canvas.client_height > canvas.client_width { :portrait } else { :landscape }, 1)
+  controls.choose_format(F64(canvas.client_width), F64(canvas.client_height))
+  var world = World(controls.format, 1)
   var drawn: Scene? = none
   loop {
     now = await Window.next_frame()
@@ -41,9 +44,10 @@ task play {
       continue
     }
 
+    for command in controls.take_commands() { world.obey(command) }
     world.pass_time(seconds)
     var scene = drawn.take() else Scene(world)
-    scene.follow(world, F32(seconds))
+    scene.follow(world, controls.hand, F32(seconds))
     graphics.resize_to_display(canvas)
     scene.draw(world, canvas)
     drawn = scene
@@ -51,13 +55,32 @@ task play {
 }
 
 view Page() {
-  <main>
-    <canvas
-      id="sheet"
-      role="img"
-      aria-label="Grains of ink travel a web of grooves, to turn one picture into another."
-      on.mount={@screen = element}
-    ></canvas>
-    if @has_gpu == false { <p role="alert">"This page needs WebGPU."</p> }
+  <main class="light">
+    <Panel/>
+    <figure>
+      <canvas
+        id="sheet"
+        role="img"
+        aria-label="Grains of ink travel a web of grooves, to turn one picture into another."
+        on.mount={@screen = element}
+        on.pointerdown={controls.press(event)}
+        on.pointermove={controls.move(event)}
+        on.pointerup={controls.release(event)}
+        on.pointercancel={controls.cancel(event)}
+        on.pointerleave={controls.leave()}
+      ></canvas>
+      <figcaption>
+        if @has_gpu == false {
+          <span role="alert">"This page needs WebGPU."</span>
+        } else {
+          {hint_for(controls.tool)}
+        }
+      </figcaption>
+    </figure>
   </main>
+}
+
+table hint_for(tool: Tool) -> Str {
+  :knife  => "Drag across the grooves to cut them, and the ink will find another way."
+  :graver => "Drag from any well to another for a short cut, or along a groove to widen it."
 }

@@ -1,8 +1,10 @@
 import shading { vec2 }
 import test_tabs { TestColor, becomes_true, open_tab, wait }
 import ./looking {
-  color_on_sheet, is_black, is_ink, is_paper, is_red, is_wash, lightness, open_page, redraw,
+  color_on_sheet, colors_along, drag, is_black, is_blue, is_ink, is_paper, is_red, is_wash,
+  lightness, open_page, point_at, redraw,
 }
+import ./paper/road
 
 with test_tabs
 
@@ -77,4 +79,49 @@ test "the picture comes back after the GPU has been lost" {
   wait(200ms)
   redraw(tab)
   expect is_red(color_on_sheet(tab, koi_patch))
+}
+
+test "the plan is penciled on its grooves, and the knife takes one away" {
+  set_time_limit(2m)
+  tab = open_page(1500, 860)
+  wait(2500ms)
+  redraw(tab)
+
+  // The ink hasn't yet got to this side of the sheet.
+  twin = twin_after(2.5)
+  planned = twin.traffic.plan.routes
+      .filter(route => twin.sheet.wells[route.from()].x > 1000)
+      .max_by(route => route.grains.abs())
+    else panic("the plan reaches the plum tree")
+  line = twin.sheet.road(planned.from(), planned.to())
+  expect colors_along(tab, line).any(color => lightness(color) < 170)
+
+  drag(tab, line.point(0.15, -14), line.point(0.15, 14))
+  redraw(tab)
+  expect colors_along(tab, line).all(color => lightness(color) > 205)
+  expect colors_along(tab, road.straight(line.point(0.15, -14), line.point(0.15, 14))).any(is_red)
+}
+
+test "a groove that's drawn is first shown in blue, and then carries ink" {
+  set_time_limit(2m)
+  tab = open_page()
+  drag(tab, vec2(750, -10), vec2(750, 1010))  // All the ink will need the new groove.
+  tab.click("Draw")
+  expect tab.is_visible(
+    "Drag from any well to another for a short cut, or along a groove to widen it."
+  )
+
+  sheet = twin_after(0.0).sheet
+  (from, to) = (vec2(450, 730), vec2(1200, 300))
+  line = sheet.road(sheet.well_at(from), sheet.well_at(to))
+  point_at(tab, from)
+  tab.pointer_down()
+  point_at(tab, to)
+  redraw(tab)
+  expect is_blue(color_on_sheet(tab, line.point(0.7)))
+
+  tab.pointer_up()
+  wait(9s)
+  redraw(tab)
+  expect colors_along(tab, line).count(is_ink) >= 6
 }

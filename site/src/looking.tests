@@ -3,6 +3,7 @@
 import shading { Vec2, vec2 }
 import test_tabs { BrowserTab, TestColor, css, open_blank_tab, wait }
 import ./drawing/lens { Lens }
+import ./paper/road { Road }
 
 pub fn open_page(width: Int = 1100, height: Int = 600) -> BrowserTab {
   tab = open_blank_tab()
@@ -28,6 +29,25 @@ pub fn on_canvas(tab: BrowserTab, at: Vec2) -> (F64, F64) {
   (F64(point.x), F64(point.y))
 }
 
+pub fn point_at(tab: BrowserTab, at: Vec2) {
+  (x, y) = on_canvas(tab, at)
+  tab.point_at(css("#sheet"), x, y)
+}
+
+pub fn drag(tab: BrowserTab, from: Vec2, to: Vec2) {
+  point_at(tab, from)
+  tab.pointer_down()
+  wait(100ms)
+  point_at(tab, to)
+  wait(100ms)
+  tab.pointer_up()
+}
+
+// The colors at even steps along a road, away from its wells.
+pub fn colors_along(tab: BrowserTab, line: Road) -> List<TestColor> {
+  List.filled_by(12, step => color_on_sheet(tab, line.point(0.3 + F32(step) / 30)))
+}
+
 pub fn color_on_sheet(tab: BrowserTab, at: Vec2) -> TestColor {
   (x, y) = on_canvas(tab, at)
   tab.color_at(css("#sheet"), x, y)
@@ -48,3 +68,5 @@ pub fn is_black(color: TestColor) -> Bool { max(color.r, color.b) < 120 }
 pub fn is_wash(color: TestColor) -> Bool {
   170 < lightness(color) < 222 and (color.r - color.b).abs() < 14
 }
+
+pub fn is_blue(color: TestColor) -> Bool { color.b > color.r + 8 }

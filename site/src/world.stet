@@ -1,5 +1,6 @@
 // All that goes on, apart from drawing: two pictures, and the ink that goes back and forth between
 // them.
+import shading { Vec2 }
 import ./errands
 import ./paper/carving
 import ./paper/sheet { Format, Sheet }
@@ -7,6 +8,7 @@ import ./pictures/gallery { Side }
 import ./pictures/picture { Picture }
 import ./pictures/stipple { Stipple, grain_count }
 import ./rules/traffic { Traffic }
+import ./rules/web { Groove }
 import ./stains { Stains }
 
 pub const ticks_per_second = 30
@@ -15,10 +17,14 @@ pub const ticks_per_second = 30
 const rest_ticks = 5 * ticks_per_second
 const first_rest_ticks = 2 * ticks_per_second
 
+// What a person can ask of the world. The points are on the sheet.
+pub type Command = cut(from: Vec2, to: Vec2) | draw_groove(from: Vec2, to: Vec2) | restore_grooves
+
 // The ink is heading for the picture on the side `goal`, whose spots are in `stipple`. `phase` is
 // how much of the next tick has gone by.
 pub type World {
   pub readonly sheet: Sheet,
+  grooves: List<Groove>,
   pub readonly pictures: [Picture; 2],
   pub readonly goal: Side,
   stipple: Stipple,
@@ -37,9 +43,11 @@ pub fn World.new(format: Format, seed: u32) -> World {
     gallery.picture_of(:plum_tree, :second, sheet),
   ]
   stipple = Stipple(pictures[0], sheet)
-  traffic = Traffic(carving.first_grooves(sheet), stipple.homes)
+  grooves = carving.first_grooves(sheet)
+  traffic = Traffic(grooves, stipple.homes)
   var world = World {
     sheet,
+    grooves,
     pictures,
     goal: :first,
     stipple,
@@ -51,7 +59,19 @@ pub fn World.new(format: Format, seed: u32) -> World {
   world
 }
 
+pub fn World.obey(edit self, command: Command) {
+  match command {
+    :cut(from, to) => @grooves = carving.after_cut(@grooves, @sheet, from, to)
+    :draw_groove(from, to) =>
+      @grooves = carving.after_drawing(@grooves, @sheet, @sheet.well_at(from), @sheet.well_at(to))
+    :restore_grooves => @grooves = carving.first_grooves(@sheet)
+  }
+}
+
 pub fn World.pass_time(edit self, seconds: F64) {
+  // One stroke of the knife is many commands, so they share one new plan for each frame.
+  if @grooves != @traffic.plan.grooves { @traffic.reroute(@grooves) }
+
   @phase += seconds * ticks_per_second
   while @phase >= 1.0 {
     @phase -= 1.0
@@ -75,4 +95,9 @@ fn World.head_for(edit self, side: Side) {
   (@goal, @rest_left) = (side, rest_ticks)
   @stipple = Stipple(@pictures[Int(side)], @sheet)
   @traffic.head_for(@stipple.homes)
+}
+
+// The time by the traffic's clock, which starts again each minute so that it's exact in an F32.
+pub fn World.seconds(self) -> F32 {
+  F32((F64(@traffic.now % (60 * ticks_per_second)) + @phase) / ticks_per_second)
 }

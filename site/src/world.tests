@@ -1,3 +1,4 @@
+import shading { vec2 }
 import ./errands { Errand }
 
 fn run_until_arrived(edit world: World) {
@@ -53,4 +54,46 @@ test "in mid-journey, each grain's errand says where the traffic has it" {
       expect errand.ticks_left() == convoy.due - world.traffic.now
     }
   }
+}
+
+fn distance_to_go(world: World) -> Int {
+  world.traffic.plan.routes.sum(route => route.grains.abs() * route.groove.length)
+}
+
+test "a cut makes the rest of the journey longer, and a short cut makes it shorter" {
+  var world = World(:landscape, 1)
+  world.pass_time(6.0)
+  before = distance_to_go(world)
+
+  world.obey(:cut(vec2(700, 0), vec2(700, 700)))
+  world.pass_time(0.0)
+  after_cut = distance_to_go(world)
+  expect after_cut > before
+
+  world.obey(:draw_groove(vec2(400, 300), vec2(1100, 300)))
+  world.pass_time(0.0)
+  expect distance_to_go(world) < after_cut
+
+  // The planner finds the same cost from here as was left of its first plan.
+  world.obey(:restore_grooves)
+  world.pass_time(0.0)
+  expect distance_to_go(world) == before
+}
+
+test "a sheet that's cut in two is finished through one new groove" {
+  var world = World(:landscape, 1)
+  world.pass_time(4.0)
+  world.obey(:cut(vec2(700, -20), vec2(700, 500)))
+  world.obey(:cut(vec2(700, 500), vec2(700, 1020)))
+  world.pass_time(0.0)
+  run_until_arrived(edit world)
+  expect world.traffic.census().settled < 50_000
+
+  // The knife may have cut a few wells off altogether.
+  world.obey(:draw_groove(vec2(600, 400), vec2(800, 400)))
+  world.pass_time(0.0)
+  run_until_arrived(edit world)
+  expect world.traffic.census().settled
+    == 100_000 - world.traffic.plan.left_over.sum(grains => max(grains, 0))
+  expect world.traffic.census().settled > 95_000
 }

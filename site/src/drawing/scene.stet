@@ -3,9 +3,11 @@ import browser
 import gpu
 import graphics { Frame, RenderPass, Texture }
 import shading { Vec2, exp, mix, vec2 }
+import ../hand { Hand }
 import ../world { World }
 import ./grooves
 import ./lens { Lens }
+import ./marks { Marks }
 import ./paper
 import ./prints
 import ./specks { Speck }
@@ -20,6 +22,7 @@ pub type Scene {
   specks: gpu.Buffer<Speck>,
   prints: List<Texture>,
   ghosts: [F32; 2] = [0, 0],
+  marks: Marks = Marks(),
 }
 
 pub fn Scene.new(world: World) -> Scene {
@@ -32,7 +35,8 @@ pub fn Scene.new(world: World) -> Scene {
 }
 
 // Catches up with a world in which `seconds` have passed.
-pub fn Scene.follow(edit self, world: World, seconds: F32) {
+pub fn Scene.follow(edit self, world: World, hand: Hand?, seconds: F32) {
+  @marks.follow(hand, seconds)
   specks.follow(edit @specks, world.errands, @wells, F32(world.phase), seconds)
   for side, edit ghost in @ghosts {
     ghost =
@@ -47,8 +51,9 @@ pub fn Scene.draw(self, world: World, canvas: HTMLCanvasElement) {
   frame.render_to_screen(paper.cream, (edit pass) => {
     pass.camera = lens.camera
     @draw_paper(edit pass, world.sheet.size, dampness, lens)
-    grooves.draw(edit pass, world.sheet, world.traffic.plan, @wells, lens)
+    grooves.draw(edit pass, world.sheet, world.traffic.plan, @wells, world.seconds(), lens)
     specks.draw(edit pass, @specks, lens)
+    @marks.draw(edit pass, world.sheet, world.traffic.plan.grooves, lens)
   })
 }
 

@@ -100,7 +100,7 @@ pub fn draw(edit pass: RenderPass, specks: gpu.Buffer<Speck>, lens: Lens) {
       // One that would be smaller than a pixel is drawn larger and fainter, so it doesn't flicker.
       size = 0.8 + 0.45 * speck.luck.z + 0.3 * speck.wetness
       radius = max(size, 0.7 * lens.pixel)
-      shade = (0.7 + 0.5 * fract(speck.luck.x * 97)) * (1 - 0.3 * speck.wetness)
+      shade = (0.7 + 0.5 * fract(speck.luck.x * 97)) * (1 - 0.15 * speck.wetness)
       color = (speck.color * shade).with_alpha(0.9 * (size / radius).powi(2))
       offset = direction(F32(number % 3) * tau / 3) * (2 * radius + 1.4 * lens.pixel)
       (lens.camera.project(speck.at + offset), Corner { offset, radius, color })

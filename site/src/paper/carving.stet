@@ -4,7 +4,7 @@ import ../rules/web { Groove, WellId, Width, max_length, well_count }
 import ./sheet { Sheet, spacing }
 
 // The knife cuts any groove that it comes this close to.
-const knife_reach: F32 = 5
+pub const knife_reach: F32 = 6
 
 // Joins each two wells that have no third between them. The shortest tree through all the wells
 // uses only such pairs, so the web is connected.

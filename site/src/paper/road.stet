@@ -18,6 +18,11 @@ pub fn between(a: WellId, from: Vec2, b: WellId, to: Vec2) -> Road {
   Road { from, to, bow: if a < b { bow } else { -bow }, wiggle }
 }
 
+// A road needs a direction, so one from a point to itself is lent a little length.
+pub fn straight(from: Vec2, to: Vec2) -> Road {
+  Road { from, to: if from == to { to + vec2(0.01, 0) } else { to }, bow: 0, wiggle: 0 }
+}
+
 fn Road.span(self) -> F32 { (@to - @from).length() }
 
 fn Road.sideways(self) -> Vec2 { (@to - @from).perpendicular() / @span() }

@@ -23,9 +23,12 @@ pub fn Format.columns(self) -> Int {
   if self is :landscape { 24 } else { 16 }
 }
 
+pub fn Format.size(self) -> Vec2 {
+  vec2(F32(@columns()), F32(well_count / @columns())) * spacing
+}
+
 pub fn Sheet.new(format: Format, seed: u32) -> Sheet {
-  columns = format.columns()
-  size = vec2(F32(columns), F32(well_count / columns)) * spacing
+  (columns, size) = (format.columns(), format.size())
   wells = List.filled_by(well_count, id => {
     (column, row, luck) = (id % columns, id / columns, 2 * (Int(seed) * well_count + id))
     place = vec2(F32(column) + if row % 2 == 0 { 0.35 } else { 0.65 }, F32(row) + 0.5)

@@ -1,0 +1,87 @@
+// Pencil marks that show what the tool in hand is doing, or is about to do.
+import gpu
+import graphics { RenderPass }
+import shading { Quad, Rgb, Vec2, abs, srgb }
+import ../hand { Hand }
+import ../paper/carving
+import ../paper/road { Road }
+import ../paper/sheet { Sheet }
+import ../rules/web { Groove }
+import ./lens { Lens }
+
+const knife_color: Rgb = srgb(0xc2281a)
+const graver_color: Rgb = srgb(0x1f5fb8)
+const scratch_seconds: F32 = 1.5
+
+// A line that's `radius` thick, or its outline.
+data Mark { road: Road, radius: F32, color: Rgb, alpha: F32 = 0.9, is_outline: Bool = false }
+
+// The knife leaves `scratches`, which fade.
+pub type Marks { scratches: List<Mark> = [], hand: Hand? = none }
+
+pub fn Marks.new() -> Marks { Marks {} }
+
+pub fn Marks.follow(edit self, hand: Hand?, seconds: F32) {
+  for edit scratch in @scratches { scratch.alpha -= seconds / scratch_seconds }
+  @scratches.retain(scratch => scratch.alpha > 0)
+  if (@hand, hand) is (some(before), some(now))
+      and now.tool is :knife
+      and before.pressed_at is not none
+      and before.at != now.at {
+    @scratches.push(Mark {
+      road: road.straight(before.at, now.at),
+      radius: 1.2,
+      color: knife_color,
+    })
+  }
+
+  @hand = hand
+}
+
+fn ring(at: Vec2, radius: F32, color: Rgb) -> Mark {
+  Mark { road: road.straight(at, at), radius, color, is_outline: true }
+}
+
+fn aim(hand: Hand, sheet: Sheet, grooves: [Groove]) -> List<Mark> {
+  match hand.tool {
+    :knife => {
+      at = carving.groove_near(grooves, sheet, hand.at, carving.knife_reach) else return []
+      [
+        Mark {
+          road: sheet.road(grooves[at].a, grooves[at].b),
+          radius: 7,
+          color: knife_color,
+          is_outline: true,
+        },
+      ]
+    }
+    :graver => {
+      (a, b) = (sheet.well_at(hand.pressed_at else hand.at), sheet.well_at(hand.at))
+      var marks: List<Mark> = [
+        ring(sheet.wells[a], 12, graver_color),
+        ring(sheet.wells[b], 12, graver_color),
+      ]
+      if a != b {
+        marks.push(Mark { road: sheet.road(a, b), radius: 2.2, color: graver_color })
+      }
+
+      marks
+    }
+  }
+}
+
+pub fn Marks.draw(self, edit pass: RenderPass, sheet: Sheet, grooves: [Groove], lens: Lens) {
+  aimed: List<Mark> = if @hand is some(hand) { aim(hand, sheet, grooves) } else { [] }
+  pass.draw_quads(
+    gpu.Buffer.of(@scratches + aimed),
+    :alpha,
+    mark => mark.road.quad(mark.radius + 2 * lens.pixel),
+    (pixel, mark) => {
+      outside = mark.road.gap_to(pixel.position_2d()).length() - mark.radius
+      mark.color.with_alpha(
+        mark.alpha
+          * lens.cover(if mark.is_outline { abs(outside) - 0.7 * lens.pixel } else { outside })
+      )
+    },
+  )
+}

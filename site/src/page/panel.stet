@@ -1,0 +1,35 @@
+// The margin of the page, which has the title and the controls.
+import icons { Drawing, Icon }
+import ../hand { Tool }
+import ./controls
+
+pub view Panel() {
+  <aside>
+    <header>
+      <h1>"Ink by the Cheapest Road"</h1>
+      <p>
+        "A hundred thousand grains turn one picture into another, by the least total distance that the grooves allow."
+      </p>
+    </header>
+    <GrooveTools/>
+  </aside>
+}
+
+view GrooveTools() {
+  <section aria-label="Grooves">
+    <h2>"Grooves"</h2>
+    <div class="buttons">
+      <ToolButton tool={:knife} icon={icons.scissors} label="Cut"/>
+      <ToolButton tool={:graver} icon={icons.spline} label="Draw"/>
+      <button on.click={controls.ask(:restore_grooves)}>
+        <Icon name={icons.rotate_ccw}/>"Restore"
+      </button>
+    </div>
+  </section>
+}
+
+view ToolButton(tool: Tool, icon: Drawing, label: Str) {
+  <button aria-pressed={controls.tool == tool} on.click={controls.pick(tool)}>
+    <Icon name={icon}/>{label}
+  </button>
+}
