@@ -35,10 +35,21 @@ aside button:not(.primary, .plain) { background: transparent; border: 1px solid 
 aside button:not(.primary, .plain):hover { background: #fbf7ec; }
 aside button:not(.primary, .plain)[aria-pressed="true"] { background: #2b2823; border-color: #2b2823; color: var(--paper); }
 
+.waiting { --swatch: #c9bfa6; }
+.queuing { --swatch: #d9502a; }
+.traveling { --swatch: #d08a12; }
+.settled { --swatch: #1f3f86; }
+.bar { display: flex; height: 6px; overflow: hidden; border-radius: 3px; }
+.bar span { background: var(--swatch); }
+.tally dl { display: grid; grid-template-columns: 1fr auto; gap: 0.15rem 0; margin: 0; }
+.tally dt { color: var(--muted-foreground); font-weight: 400; }
+.tally dt[class]::before { content: ""; display: inline-block; width: 0.55em; height: 0.55em; margin-right: 0.55em; border-radius: 50%; background: var(--swatch); }
+.tally dd { margin: 0; text-align: right; font-variant-numeric: tabular-nums; }
+
 @media (max-aspect-ratio: 1/1) {
   main { grid-template: minmax(0, 1fr) auto / minmax(0, 1fr); }
   aside { order: 1; gap: 0.5rem; padding: 0 0.75rem 0.75rem; }
   aside section { padding-top: 0; border: none; }
-  aside header, h2 { display: none; }
+  aside header, h2, .tally dl { display: none; }
   figcaption { font-size: 0.95rem; }
 }

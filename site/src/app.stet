@@ -3,9 +3,10 @@ import browser
 import gpu
 import graphics
 import ./drawing/scene { Scene }
-import ./hand { Tool }
+import ./page/caption { caption_for }
 import ./page/controls
 import ./page/panel { Panel }
+import ./report { Report }
 import ./world { World }
 
 // A hidden tab gets no frames, so the time between two is limited.
@@ -13,6 +14,7 @@ const longest_frame = 0.1
 
 var screen: HTMLCanvasElement? = none
 var has_gpu: Bool? = none
+var latest: Report? = none
 
 // A browser may take its GPU away, as after a long sleep, and then have none for a while.
 task find_gpu {
@@ -45,9 +47,11 @@ task play {
     }
 
     for command in controls.take_commands() { world.obey(command) }
-    world.pass_time(seconds)
+    passed = seconds * controls.speed
+    world.pass_time(passed)
+    @latest = Report(world, controls.hand?.at)
     var scene = drawn.take() else Scene(world)
-    scene.follow(world, controls.hand, F32(seconds))
+    scene.follow(world, controls.hand, F32(seconds), F32(passed))
     graphics.resize_to_display(canvas)
     scene.draw(world, canvas)
     drawn = scene
@@ -56,7 +60,7 @@ task play {
 
 view Page() {
   <main class="light">
-    <Panel/>
+    <Panel report={@latest}/>
     <figure>
       <canvas
         id="sheet"
@@ -72,15 +76,10 @@ view Page() {
       <figcaption>
         if @has_gpu == false {
           <span role="alert">"This page needs WebGPU."</span>
-        } else {
-          {hint_for(controls.tool)}
+        } else if @latest is some(figures) {
+          {caption_for(figures, controls.tool)}
         }
       </figcaption>
     </figure>
   </main>
-}
-
-table hint_for(tool: Tool) -> Str {
-  :knife  => "Drag across the grooves to cut them, and the ink will find another way."
-  :graver => "Drag from any well to another for a short cut, or along a groove to widen it."
 }

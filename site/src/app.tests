@@ -1,10 +1,11 @@
 import shading { vec2 }
-import test_tabs { TestColor, becomes_true, open_tab, wait }
+import test_tabs { BrowserTab, TestColor, becomes_true, css, open_tab, wait }
 import ./looking {
   color_on_sheet, colors_along, drag, is_black, is_blue, is_ink, is_paper, is_red, is_wash,
   lightness, open_page, point_at, redraw,
 }
 import ./paper/road
+import ./world { Command }
 
 with test_tabs
 
@@ -124,4 +125,86 @@ test "a groove that's drawn is first shown in blue, and then carries ink" {
   wait(9s)
   redraw(tab)
   expect colors_along(tab, line).count(is_ink) >= 6
+}
+
+// ## The words and figures
+
+fn figure(tab: BrowserTab, row: Int) -> Int {
+  tab.texts(css(".tally dd"))[row].replace(",", "").replace(" m", "").to_int()
+    else panic("it's a number")
+}
+
+test "the tally follows the grains, and always comes to a hundred thousand" {
+  set_time_limit(2m)
+  tab = open_page()
+  wait(300ms)
+  expect tab.texts(css(".tally dt"))
+    == ["Waiting", "Queuing", "On the road", "Settled", "In all", "Still to travel"]
+  expect tab.texts(css(".tally dd")) == ["0", "0", "0", "100,000", "100,000", "0 m"]
+
+  wait(5700ms)
+  tab.click("Pause")
+  wait(200ms)
+  shown = List.filled_by(6, row => figure(tab, row))
+  twins = [5.7, 5.8, 5.9, 6.0].map(seconds => twin_after(seconds + 0.01).traffic.census())
+  expect twins.any(
+    one => shown[..5] == [one.waiting, one.queuing, one.traveling, one.settled, 100_000]
+  )
+  expect 8000 < shown[5] < 14_000
+
+  wait(1s)
+  expect List.filled_by(6, row => figure(tab, row)) == shown
+}
+
+test "the ink can be hurried, and turned back" {
+  set_time_limit(2m)
+  tab = open_page()
+  tab.click("Hurry")
+  wait(3s)
+  expect (figure(tab, 3) - twin_after(9.0).traffic.census().settled).abs() < 3000
+
+  tab.click("Turn")
+  expect becomes_true(10s, () => figure(tab, 3) == 100_000)
+  wait(1s)
+  redraw(tab)
+  expect is_red(color_on_sheet(tab, koi_patch)) and not is_ink(color_on_sheet(tab, plum_trunk))
+}
+
+test "the caption describes the groove under the pointer, and tells of ink that's cut off" {
+  set_time_limit(2m)
+  tab = open_page()
+  wait(2500ms)
+  hint = "Drag across the grooves to cut them, and the ink will find another way."
+  expect tab.is_visible(hint)
+
+  twin = twin_after(2.5)
+  route = twin.traffic.plan.routes.last_where(
+    one => one.groove.width is :narrow
+      and one.grains.abs() > 1000
+      and twin.sheet.wells[one.from()].x > 900
+  ) else panic("the plan uses narrow grooves")
+  point_at(tab, twin.sheet.road(route.from(), route.to()).point(0.5))
+  wait(100ms)
+  expect tab.texts(css("figcaption")) == [
+    "This narrow groove is {route.groove.length.ceil_div(5)} mm long, with {route.grains.abs().with_commas()} grains still to enter it.",
+  ]
+
+  // Nothing has yet crossed this line, so all that the plum tree needs beyond it is stranded.
+  drag(tab, vec2(1250, -10), vec2(1250, 1010))
+  wait(100ms)
+  twin_cut = after_command(twin, :cut(vec2(1250, -10), vec2(1250, 1010)))
+  stranded = -twin_cut.traffic.plan.left_over.sum(grains => min(grains, 0))
+  expect stranded > 1000
+  expect tab.texts(css("figcaption"))
+    == ["The cuts have stranded {stranded.with_commas()} grains. Draw a groove to mend that."]
+
+  tab.click("Restore")
+  wait(100ms)
+  expect tab.is_visible(hint)
+}
+
+fn after_command(take twin: World, command: Command) -> World {
+  twin.obey(command)
+  twin.pass_time(0.0)
+  twin
 }

@@ -18,7 +18,11 @@ const rest_ticks = 5 * ticks_per_second
 const first_rest_ticks = 2 * ticks_per_second
 
 // What a person can ask of the world. The points are on the sheet.
-pub type Command = cut(from: Vec2, to: Vec2) | draw_groove(from: Vec2, to: Vec2) | restore_grooves
+pub type Command =
+  | cut(from: Vec2, to: Vec2)
+  | draw_groove(from: Vec2, to: Vec2)
+  | restore_grooves
+  | turn_back
 
 // The ink is heading for the picture on the side `goal`, whose spots are in `stipple`. `phase` is
 // how much of the next tick has gone by.
@@ -65,6 +69,7 @@ pub fn World.obey(edit self, command: Command) {
     :draw_groove(from, to) =>
       @grooves = carving.after_drawing(@grooves, @sheet, @sheet.well_at(from), @sheet.well_at(to))
     :restore_grooves => @grooves = carving.first_grooves(@sheet)
+    :turn_back => @head_for(@goal.other())
   }
 }
 

@@ -34,10 +34,11 @@ pub fn Scene.new(world: World) -> Scene {
   }
 }
 
-// Catches up with a world in which `seconds` have passed.
-pub fn Scene.follow(edit self, world: World, hand: Hand?, seconds: F32) {
+// Catches up after `seconds`, in which `passed` went by in the world. That may be paused or
+// hurried.
+pub fn Scene.follow(edit self, world: World, hand: Hand?, seconds: F32, passed: F32) {
   @marks.follow(hand, seconds)
-  specks.follow(edit @specks, world.errands, @wells, F32(world.phase), seconds)
+  specks.follow(edit @specks, world.errands, @wells, F32(world.phase), passed)
   for side, edit ghost in @ghosts {
     ghost =
       mix(if side == Int(world.goal) { ghost_strength } else { 0 }, ghost, exp(-1.5 * seconds))

@@ -9,6 +9,9 @@ import ../world { Command }
 pub var format = Format.landscape
 pub var tool = Tool.knife
 pub var hand: Hand? = none
+pub var is_paused = false
+pub var is_hurried = false
+pub live speed = if @is_paused { 0.0 } else if @is_hurried { 3.0 } else { 1.0 }
 
 var commands: List<Command> = []
 
@@ -27,6 +30,10 @@ pub fn choose_format(width: F64, height: F64) {
 }
 
 pub fn pick(picked: Tool) { (@tool, @hand, @dragger) = (picked, none, none) }
+
+pub fn toggle_pause() { @is_paused = not @is_paused }
+
+pub fn toggle_hurry() { @is_hurried = not @is_hurried }
 
 // ## The pointer
 

@@ -1,9 +1,11 @@
 // The margin of the page, which has the title and the controls.
 import icons { Drawing, Icon }
 import ../hand { Tool }
+import ../report { Report }
 import ./controls
+import ./tally { Tally }
 
-pub view Panel() {
+pub view Panel(report: Report?) {
   <aside>
     <header>
       <h1>"Ink by the Cheapest Road"</h1>
@@ -11,8 +13,27 @@ pub view Panel() {
         "A hundred thousand grains turn one picture into another, by the least total distance that the grooves allow."
       </p>
     </header>
+    <Playback/>
     <GrooveTools/>
+    if report is some(figures) { <Tally report={figures}/> }
   </aside>
+}
+
+view Playback() {
+  <section aria-label="Journey">
+    <h2>"Journey"</h2>
+    <div class="buttons">
+      <button aria-pressed={controls.is_paused} on.click={controls.toggle_pause()}>
+        <Icon name={icons.pause}/>"Pause"
+      </button>
+      <button aria-pressed={controls.is_hurried} on.click={controls.toggle_hurry()}>
+        <Icon name={icons.fast_forward}/>"Hurry"
+      </button>
+      <button on.click={controls.ask(:turn_back)}>
+        <Icon name={icons.arrow_left_right}/>"Turn"
+      </button>
+    </div>
+  </section>
 }
 
 view GrooveTools() {

@@ -1,0 +1,24 @@
+// The line under the sheet, which says the most useful thing that it can.
+import ../hand { Tool }
+import ../report { GrooveReport, Report }
+
+pub fn caption_for(report: Report, tool: Tool) -> Text {
+  if report.pointed_at is some(groove) { return describe(groove) }
+  if report.stranded == 0 { return hint_for(tool) }
+  "The cuts have stranded {report.stranded.with_noun("grain", "grains")}. Draw a groove to mend that."
+}
+
+fn describe(groove: GrooveReport) -> Text {
+  kind = match groove.width {
+    :narrow => "narrow groove"
+    :ordinary => "groove"
+    :wide => "wide groove"
+  }
+
+  "This {kind} is {groove.millimeters} mm long, with {groove.grains_to_cross.with_noun("grain", "grains")} still to enter it."
+}
+
+table hint_for(tool: Tool) -> Str {
+  :knife  => "Drag across the grooves to cut them, and the ink will find another way."
+  :graver => "Drag from any well to another for a short cut, or along a groove to widen it."
+}

@@ -1,0 +1,42 @@
+// The figures that the page shows about the world.
+import shading { Vec2 }
+import ./paper/carving
+import ./rules/traffic { Census, Traffic, pace }
+import ./rules/web { Width }
+import ./world { World }
+
+// The sheet is taken to be 30 centimeters long.
+const units_per_meter = 5000
+
+// `stranded` counts the grains that have no road to any well that's short.
+pub data Report { census: Census, meters_to_go: Int, stranded: Int, pointed_at: GrooveReport? }
+
+pub data GrooveReport { width: Width, millimeters: Int, grains_to_cross: Int }
+
+pub fn Report.new(world: World, pointer: Vec2?) -> Report {
+  Report {
+    census: world.traffic.census(),
+    meters_to_go: distance_to_go(world.traffic).ceil_div(units_per_meter),
+    stranded: world.traffic.plan.left_over.sum(grains => max(grains, 0)),
+    pointed_at: if pointer is some(at) { groove_at(world, at) } else { none },
+  }
+}
+
+// What's left of the plan, and of the grooves that grains are in.
+fn distance_to_go(traffic: Traffic) -> Int {
+  planned = traffic.plan.routes.sum(route => route.grains.abs() * route.groove.length)
+  under_way = traffic.wells.sum(
+    well => well.coming.sum(convoy => convoy.grains.size * (convoy.due - traffic.now))
+  )
+  planned + under_way * pace
+}
+
+fn groove_at(world: World, at: Vec2) -> GrooveReport? {
+  plan = world.traffic.plan
+  route = plan.routes[try carving.groove_near(plan.grooves, world.sheet, at, carving.knife_reach)]
+  GrooveReport {
+    width: route.groove.width,
+    millimeters: (route.groove.length * 1000).ceil_div(units_per_meter),
+    grains_to_cross: route.grains.abs(),
+  }
+}

@@ -1,0 +1,9 @@
+import ./rules/web { Groove }
+
+test "the distance to go counts the grains that are already in a groove" {
+  var traffic = Traffic([Groove { a: 0, b: 1, length: 400 }], List.filled(2, 0))
+  traffic.head_for(List.filled(2, 1))
+  expect distance_to_go(traffic) == 800
+  for _ in 0..26 { traffic.tick() }
+  expect distance_to_go(traffic) == 600
+}
