@@ -35,6 +35,20 @@ aside button:not(.primary, .plain) { background: transparent; border: 1px solid 
 aside button:not(.primary, .plain):hover { background: #fbf7ec; }
 aside button:not(.primary, .plain)[aria-pressed="true"] { background: #2b2823; border-color: #2b2823; color: var(--paper); }
 
+aside .pictures { grid-template-columns: minmax(0, 1fr) auto minmax(0, 1fr); align-items: center; gap: 0.3rem; }
+.pictures > svg { margin-bottom: 1.5rem; color: var(--muted-foreground); }
+.pictures button { display: grid; grid-template-columns: 100%; gap: 0.35rem; justify-items: center; min-width: 0; padding: 0; background: none; }
+.pictures button span { display: flex; gap: 0.3rem; align-items: center; font-size: 0.9rem; white-space: nowrap; }
+.pictures canvas { width: 100%; min-height: 0; aspect-ratio: 3 / 2; height: auto; contain: size; border-radius: 3px; box-shadow: 0 0 0 1px var(--rule); }
+.pictures canvas.portrait { width: 2.6rem; aspect-ratio: 2 / 3; }
+.pictures button:hover canvas { box-shadow: 0 0 0 1px #2b2823; }
+.pictures button[aria-pressed="true"] canvas { box-shadow: 0 0 0 2px #2b2823; }
+
+.buttons .swatch { flex: none; align-self: center; width: 1.9rem; height: 1.9rem; min-height: 0; border: 3px solid var(--paper); border-radius: 50%; }
+.buttons .swatch[aria-pressed="true"] { box-shadow: 0 0 0 2px #2b2823; }
+.sliders { display: grid; grid-template-columns: 1fr 1fr; gap: 0.8rem; }
+.sliders input { width: 100%; min-width: 0; }
+
 .waiting { --swatch: #c9bfa6; }
 .queuing { --swatch: #d9502a; }
 .traveling { --swatch: #d08a12; }
@@ -42,14 +56,19 @@ aside button:not(.primary, .plain)[aria-pressed="true"] { background: #2b2823; b
 .bar { display: flex; height: 6px; overflow: hidden; border-radius: 3px; }
 .bar span { background: var(--swatch); }
 .tally dl { display: grid; grid-template-columns: 1fr auto; gap: 0.15rem 0; margin: 0; }
-.tally dt { color: var(--muted-foreground); font-weight: 400; }
+.tally dt { font-size: 1rem; color: var(--muted-foreground); font-weight: 400; }
 .tally dt[class]::before { content: ""; display: inline-block; width: 0.55em; height: 0.55em; margin-right: 0.55em; border-radius: 50%; background: var(--swatch); }
-.tally dd { margin: 0; text-align: right; font-variant-numeric: tabular-nums; }
+.tally dd { margin: 0; font-size: 1rem; text-align: right; font-variant-numeric: tabular-nums; }
 
 @media (max-aspect-ratio: 1/1) {
   main { grid-template: minmax(0, 1fr) auto / minmax(0, 1fr); }
-  aside { order: 1; gap: 0.5rem; padding: 0 0.75rem 0.75rem; }
+  aside { order: 1; gap: 0.5rem; padding: 0.3rem 0.75rem 0.75rem; }
   aside section { padding-top: 0; border: none; }
+  .pictures button { display: flex; align-items: center; justify-content: center; gap: 0.5rem; }
+  .pictures > svg { margin: 0; }
+  .pictures canvas.landscape { width: 4rem; }
+  .pictures canvas.portrait { width: 2rem; }
+  .sliders label { display: flex; align-items: center; gap: 0.5rem; }
   aside header, h2, .tally dl { display: none; }
   figcaption { font-size: 0.95rem; }
 }

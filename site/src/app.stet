@@ -1,11 +1,12 @@
 // The page: it moves the world on at each frame, and draws it.
 import browser
 import gpu
-import graphics
 import ./drawing/scene { Scene }
 import ./page/caption { caption_for }
 import ./page/controls
+import ./page/easel
 import ./page/panel { Panel }
+import ./pictures/gallery { Side }
 import ./report { Report }
 import ./world { World }
 
@@ -47,13 +48,15 @@ task play {
     }
 
     for command in controls.take_commands() { world.obey(command) }
-    passed = seconds * controls.speed
-    world.pass_time(passed)
+    world.pass_time(seconds, speed: controls.speed)
     @latest = Report(world, controls.hand?.at)
     var scene = drawn.take() else Scene(world)
-    scene.follow(world, controls.hand, F32(seconds), F32(passed))
-    graphics.resize_to_display(canvas)
+    scene.follow(world, controls.hand, F32(seconds), F32(seconds * controls.speed))
     scene.draw(world, canvas)
+    for side in Side.all {
+      if easel.thumbnails[Int(side)] is some(small) { scene.draw_thumbnail(side, small) }
+    }
+
     drawn = scene
   }
 }

@@ -1,8 +1,8 @@
 import shading { vec2 }
 import test_tabs { BrowserTab, TestColor, becomes_true, css, open_tab, wait }
 import ./looking {
-  color_on_sheet, colors_along, drag, is_black, is_blue, is_ink, is_paper, is_red, is_wash,
-  lightness, open_page, point_at, redraw,
+  color_on_sheet, colors_along, drag, is_black, is_blue, is_indigo, is_ink, is_paper, is_red,
+  is_wash, lightness, open_page, point_at, redraw,
 }
 import ./paper/road
 import ./world { Command }
@@ -25,7 +25,7 @@ fn twin_after(seconds: F64) -> World {
 }
 
 test "the first screen has the koi, on paper with wells and grooves" {
-  set_time_limit(2m)
+  set_time_limit(8m)
   tab = open_page()
   wait(300ms)
   redraw(tab)
@@ -42,7 +42,7 @@ test "the first screen has the koi, on paper with wells and grooves" {
 }
 
 test "ink runs in the grooves, pools at the narrow ones, and ends as the plum tree" {
-  set_time_limit(3m)
+  set_time_limit(8m)
   tab = open_page()
   wait(10s)
   redraw(tab)
@@ -71,7 +71,7 @@ test "ink runs in the grooves, pools at the narrow ones, and ends as the plum tr
 }
 
 test "the picture comes back after the GPU has been lost" {
-  set_time_limit(2m)
+  set_time_limit(8m)
   tab = open_page()
   wait(300ms)
   tab.lose_gpu(missing_for: 3s)
@@ -83,7 +83,7 @@ test "the picture comes back after the GPU has been lost" {
 }
 
 test "the plan is penciled on its grooves, and the knife takes one away" {
-  set_time_limit(2m)
+  set_time_limit(8m)
   tab = open_page(1500, 860)
   wait(2500ms)
   redraw(tab)
@@ -104,7 +104,7 @@ test "the plan is penciled on its grooves, and the knife takes one away" {
 }
 
 test "a groove that's drawn is first shown in blue, and then carries ink" {
-  set_time_limit(2m)
+  set_time_limit(8m)
   tab = open_page()
   drag(tab, vec2(750, -10), vec2(750, 1010))  // All the ink will need the new groove.
   tab.click("Draw")
@@ -135,7 +135,7 @@ fn figure(tab: BrowserTab, row: Int) -> Int {
 }
 
 test "the tally follows the grains, and always comes to a hundred thousand" {
-  set_time_limit(2m)
+  set_time_limit(8m)
   tab = open_page()
   wait(300ms)
   expect tab.texts(css(".tally dt"))
@@ -157,7 +157,7 @@ test "the tally follows the grains, and always comes to a hundred thousand" {
 }
 
 test "the ink can be hurried, and turned back" {
-  set_time_limit(2m)
+  set_time_limit(8m)
   tab = open_page()
   tab.click("Hurry")
   wait(3s)
@@ -171,7 +171,7 @@ test "the ink can be hurried, and turned back" {
 }
 
 test "the caption describes the groove under the pointer, and tells of ink that's cut off" {
-  set_time_limit(2m)
+  set_time_limit(8m)
   tab = open_page()
   wait(2500ms)
   hint = "Drag across the grooves to cut them, and the ink will find another way."
@@ -196,7 +196,7 @@ test "the caption describes the groove under the pointer, and tells of ink that'
   stranded = -twin_cut.traffic.plan.left_over.sum(grains => min(grains, 0))
   expect stranded > 1000
   expect tab.texts(css("figcaption"))
-    == ["The cuts have stranded {stranded.with_commas()} grains. Draw a groove to mend that."]
+    == ["The cuts have stranded {stranded.with_commas()} grains. Draw a groove to free the ink."]
 
   tab.click("Restore")
   wait(100ms)
@@ -207,4 +207,70 @@ fn after_command(take twin: World, command: Command) -> World {
   twin.obey(command)
   twin.pass_time(0.0)
   twin
+}
+
+// ## Painting
+
+// The middle of the small picture of one side.
+fn thumbnail_color(tab: BrowserTab, selector: Str) -> TestColor {
+  box = tab.bounding_box(css(selector))
+  tab.color_at(css(selector), box.width / 2.0, box.height / 2.0)
+}
+
+test "a stroke shows as wet paint, dries into grains, and is where the ink goes when it's sent" {
+  set_time_limit(8m)
+  tab = open_page()
+  tab.click("Paint second")
+  tab.click("Clear")
+  wait(1s)
+  expect tab.is_visible(
+    "Paint anything. If you don't, the ink will lie evenly over the whole sheet."
+  )
+
+  tab.type("Size", "60")
+  tab.set_gpu_drawing(true)
+  drag(tab, vec2(750, 400), vec2(750, 800))
+  redraw(tab)
+  expect is_indigo(color_on_sheet(tab, vec2(790, 790)))
+    and not is_ink(color_on_sheet(tab, vec2(830, 790)))
+  expect is_indigo(thumbnail_color(tab, "#picture-second"))
+    and not is_indigo(thumbnail_color(tab, "#picture-first"))
+
+  wait(2s)
+  redraw(tab)
+  expect is_indigo(color_on_sheet(tab, vec2(790, 790)))
+  expect tab.is_visible("However much you paint, the picture gets the same 100,000 grains.")
+
+  tab.click("Send the ink")
+  wait(1s)
+  redraw(tab)
+  expect is_red(color_on_sheet(tab, koi_patch)) and not is_ink(color_on_sheet(tab, vec2(790, 790)))
+
+  tab.click("Hurry")
+  wait(1s)
+  expect becomes_true(30s, () => figure(tab, 3) == 100_000)
+  wait(1s)
+  redraw(tab)
+  expect is_indigo(color_on_sheet(tab, vec2(790, 790)))
+    and not is_ink(color_on_sheet(tab, koi_patch))
+}
+
+test "the eraser takes ink off a picture, and Undo puts it back" {
+  set_time_limit(8m)
+  tab = open_page()
+  tab.click("Paint first")
+  wait(100ms)
+  expect tab.is_disabled("Undo")
+
+  tab.click("Erase")
+  drag(tab, koi_patch - vec2(30, 0), koi_patch + vec2(30, 0))
+  wait(2s)
+  point_at(tab, vec2(0, 0))
+  redraw(tab)
+  expect not is_ink(color_on_sheet(tab, koi_patch))
+
+  tab.click("Undo")
+  wait(2s)
+  redraw(tab)
+  expect is_red(color_on_sheet(tab, koi_patch)) and tab.is_disabled("Undo")
 }

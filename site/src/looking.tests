@@ -70,3 +70,5 @@ pub fn is_wash(color: TestColor) -> Bool {
 }
 
 pub fn is_blue(color: TestColor) -> Bool { color.b > color.r + 8 }
+
+pub fn is_indigo(color: TestColor) -> Bool { color.b > color.r + 50 and color.r < 130 }

@@ -1,6 +1,7 @@
 // The figures that the page shows about the world.
 import shading { Vec2 }
 import ./paper/carving
+import ./pictures/gallery { Side }
 import ./rules/traffic { Census, Traffic, pace }
 import ./rules/web { Width }
 import ./world { World }
@@ -9,12 +10,23 @@ import ./world { World }
 const units_per_meter = 5000
 
 // `stranded` counts the grains that have no road to any well that's short.
-pub data Report { census: Census, meters_to_go: Int, stranded: Int, pointed_at: GrooveReport? }
+pub data Report {
+  goal: Side,
+  is_blank: Bool,
+  can_undo: Bool,
+  census: Census,
+  meters_to_go: Int,
+  stranded: Int,
+  pointed_at: GrooveReport?,
+}
 
 pub data GrooveReport { width: Width, millimeters: Int, grains_to_cross: Int }
 
 pub fn Report.new(world: World, pointer: Vec2?) -> Report {
   Report {
+    goal: world.goal,
+    is_blank: world.stipple.is_blank,
+    can_undo: world.album.leaf(world.goal).can_undo(),
     census: world.traffic.census(),
     meters_to_go: distance_to_go(world.traffic).ceil_div(units_per_meter),
     stranded: world.traffic.plan.left_over.sum(grains => max(grains, 0)),

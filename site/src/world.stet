@@ -4,8 +4,8 @@ import shading { Vec2 }
 import ./errands
 import ./paper/carving
 import ./paper/sheet { Format, Sheet }
+import ./pictures/album { Album, Edit }
 import ./pictures/gallery { Side }
-import ./pictures/picture { Picture }
 import ./pictures/stipple { Stipple, grain_count }
 import ./rules/traffic { Traffic }
 import ./rules/web { Groove }
@@ -13,9 +13,12 @@ import ./stains { Stains }
 
 pub const ticks_per_second = 30
 
-// The ink lies still for this long before it sets out again.
+// The ink lies still for this long before it sets out again, and for less if it has just been laid.
 const rest_ticks = 5 * ticks_per_second
 const first_rest_ticks = 2 * ticks_per_second
+
+// Paint turns into grains once the brush has been still for this many seconds.
+const drying_time = 0.5
 
 // What a person can ask of the world. The points are on the sheet.
 pub type Command =
@@ -23,44 +26,44 @@ pub type Command =
   | draw_groove(from: Vec2, to: Vec2)
   | restore_grooves
   | turn_back
+  | open_easel(Side)
+  | paint(Edit)
+  | send
 
-// The ink is heading for the picture on the side `goal`, whose spots are in `stipple`. `phase` is
-// how much of the next tick has gone by.
+// On the easel, the ink lies still on the picture that's being painted.
+pub type Stage = journey | easel | wet_easel(seconds_to_dry: F64)
+
+// The ink is on or heading for the picture on the side `goal`, whose spots are in `stipple`.
+// `layings` counts the times that it has been laid straight on a picture, and `phase` is how much
+// of the next tick has gone by.
 pub type World {
   pub readonly sheet: Sheet,
   grooves: List<Groove>,
-  pub readonly pictures: [Picture; 2],
-  pub readonly goal: Side,
-  stipple: Stipple,
+  pub readonly album: Album,
+  pub readonly stage: Stage = :journey,
+  pub readonly goal: Side = :first,
+  pub readonly stipple: Stipple,
   pub readonly traffic: Traffic,
-  pub readonly errands: List<u32>,
+  pub readonly errands: List<u32> = List.filled(grain_count, 0),
   pub readonly stains: Stains = Stains(),
+  pub readonly layings: Int = 0,
   pub readonly phase: F64 = 0.0,
-  rest_left: Int = first_rest_ticks,
+  ticks_at_rest: Int = rest_ticks - first_rest_ticks,
 }
   claim @traffic.grain_count == 100_000
 
 pub fn World.new(format: Format, seed: u32) -> World {
   sheet = Sheet(format, seed)
-  pictures = [
-    gallery.picture_of(:koi, :first, sheet),
-    gallery.picture_of(:plum_tree, :second, sheet),
-  ]
-  stipple = Stipple(pictures[0], sheet)
-  grooves = carving.first_grooves(sheet)
-  traffic = Traffic(grooves, stipple.homes)
-  var world = World {
-    sheet,
-    grooves,
-    pictures,
-    goal: :first,
-    stipple,
-    traffic,
-    errands: List.filled(grain_count, 0),
-  }
-
+  (album, grooves) = (Album(sheet), carving.first_grooves(sheet))
+  stipple = Stipple(album.leaf(:first).picture, sheet)
+  var world = World { traffic: Traffic(grooves, stipple.homes), sheet, grooves, album, stipple }
   world.update_errands()
   world
+}
+
+// The time by the traffic's clock, which starts again each minute so that it's exact in an F32.
+pub fn World.seconds(self) -> F32 {
+  F32((F64(@traffic.now % (60 * ticks_per_second)) + @phase) / ticks_per_second)
 }
 
 pub fn World.obey(edit self, command: Command) {
@@ -69,14 +72,29 @@ pub fn World.obey(edit self, command: Command) {
     :draw_groove(from, to) =>
       @grooves = carving.after_drawing(@grooves, @sheet, @sheet.well_at(from), @sheet.well_at(to))
     :restore_grooves => @grooves = carving.first_grooves(@sheet)
-    :turn_back => @head_for(@goal.other())
+    :turn_back => if @stage is :journey { @head_for(@goal.other()) }
+    :open_easel(side) => @lay_ink_on(side, :easel)
+    :paint(change) => if @stage is not :journey { @paint(change) }
+    :send => @lay_ink_on(:first, :journey)
   }
 }
 
-pub fn World.pass_time(edit self, seconds: F64) {
+// `speed` is how many of the journey's seconds go by in each real one.
+pub fn World.pass_time(edit self, seconds: F64, speed: F64 = 1.0) {
   // One stroke of the knife is many commands, so they share one new plan for each frame.
   if @grooves != @traffic.plan.grooves { @traffic.reroute(@grooves) }
 
+  match @stage {
+    :journey => @travel(seconds * speed)
+    :wet_easel(left) if left > seconds => @stage = :wet_easel(left - seconds)
+    :wet_easel(_) => @lay_ink_on(@goal, :easel)
+    :easel => {}
+  }
+}
+
+// ## The journey
+
+fn World.travel(edit self, seconds: F64) {
   @phase += seconds * ticks_per_second
   while @phase >= 1.0 {
     @phase -= 1.0
@@ -88,21 +106,31 @@ fn World.tick(edit self) {
   @traffic.tick()
   @stains.soak(@traffic)
   @update_errands()
-  if not @traffic.has_arrived() { return }
-
-  @rest_left -= 1
-  if @rest_left <= 0 { @head_for(@goal.other()) }
+  @ticks_at_rest = if @traffic.has_arrived() { @ticks_at_rest + 1 } else { 0 }
+  if @ticks_at_rest >= rest_ticks { @head_for(@goal.other()) }
 }
 
 fn World.update_errands(edit self) { errands.update(edit @errands, @traffic, @stipple.spots) }
 
 fn World.head_for(edit self, side: Side) {
-  (@goal, @rest_left) = (side, rest_ticks)
-  @stipple = Stipple(@pictures[Int(side)], @sheet)
+  (@goal, @ticks_at_rest) = (side, 0)
+  @stipple = Stipple(@album.leaf(side).picture, @sheet)
   @traffic.head_for(@stipple.homes)
 }
 
-// The time by the traffic's clock, which starts again each minute so that it's exact in an F32.
-pub fn World.seconds(self) -> F32 {
-  F32((F64(@traffic.now % (60 * ticks_per_second)) + @phase) / ticks_per_second)
+// ## The easel
+
+fn World.paint(edit self, change: Edit) {
+  @album.apply(@goal, change, @sheet)
+  @stage = :wet_easel(drying_time)
+}
+
+// Gathers up all the ink, wherever it has got to, and lays it on one picture, on clean paper.
+fn World.lay_ink_on(edit self, side: Side, stage: Stage) {
+  (@goal, @stage, @ticks_at_rest) = (side, stage, rest_ticks - first_rest_ticks)
+  @stipple = Stipple(@album.leaf(side).picture, @sheet)
+  @traffic = Traffic(@grooves, @stipple.homes)
+  @stains = Stains()
+  @layings += 1
+  @update_errands()
 }

@@ -1,5 +1,6 @@
 import shading { vec2 }
 import ./errands { Errand }
+import ./pictures/picture { Dab }
 
 fn run_until_arrived(edit world: World) {
   start = world.traffic.now
@@ -18,7 +19,7 @@ test "the ink rests, goes to the second picture, rests again and comes back" {
     expect world.goal == side and not world.traffic.has_arrived()
 
     run_until_arrived(edit world)
-    wanted = Stipple(world.pictures[Int(side)], world.sheet).spots
+    wanted = Stipple(world.album.leaf(side).picture, world.sheet).spots
     expect world.traffic.wells.map(well => well.settled.size) == wanted.map(spots => spots.size)
 
     // The GPU is told to put one grain on each of the picture's spots.
@@ -96,4 +97,36 @@ test "a sheet that's cut in two is finished through one new groove" {
   expect world.traffic.census().settled
     == 100_000 - world.traffic.plan.left_over.sum(grains => max(grains, 0))
   expect world.traffic.census().settled > 95_000
+}
+
+fn paint_dot(edit world: World, at: Vec2) {
+  world.obey(:paint(:clear))
+  world.obey(:paint(:touch(Dab { from: at, to: at, radius: 3, ink: :soot, tone: 10 })))
+}
+
+test "the ink waits on the easel, and is sent from the first picture to the second" {
+  var world = World(:landscape, 1)
+  world.pass_time(6.0)
+  (start, end) = (world.sheet.wells[25], world.sheet.wells[358])
+  world.obey(:open_easel(:first))
+  paint_dot(edit world, start)
+  world.obey(:open_easel(:second))
+  paint_dot(edit world, end)
+  world.obey(:turn_back)
+  for _ in 0..20 { world.pass_time(1.0) }
+  expect world.stage is :easel and world.traffic.wells[358].settled.size == 100_000
+
+  // This is about the worst journey there is, with every grain on one road across the whole sheet.
+  world.obey(:send)
+  expect world.traffic.wells[25].settled.size == 100_000
+  world.pass_time(90.0)
+  expect world.goal is :second
+  run_until_arrived(edit world)
+  expect world.traffic.wells[358].settled.size == 100_000
+}
+
+test "nothing is painted during a journey" {
+  var world = World(:landscape, 1)
+  paint_dot(edit world, vec2(9, 9))
+  expect world.stage is :journey and world.album.leaf(:first).edition == 0
 }

@@ -11,6 +11,7 @@ import ./lens { Lens }
 
 const knife_color: Rgb = srgb(0xc2281a)
 const graver_color: Rgb = srgb(0x1f5fb8)
+const brush_color: Rgb = srgb(0x6b6458)
 const scratch_seconds: F32 = 1.5
 
 // A line that's `radius` thick, or its outline.
@@ -55,6 +56,7 @@ fn aim(hand: Hand, sheet: Sheet, grooves: [Groove]) -> List<Mark> {
         },
       ]
     }
+    :brush(brush) => [ring(hand.at, brush.radius, brush_color)]
     :graver => {
       (a, b) = (sheet.well_at(hand.pressed_at else hand.at), sheet.well_at(hand.at))
       var marks: List<Mark> = [

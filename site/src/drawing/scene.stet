@@ -4,24 +4,23 @@ import gpu
 import graphics { Frame, RenderPass, Texture }
 import shading { Vec2, exp, mix, vec2 }
 import ../hand { Hand }
+import ../pictures/gallery { Side }
 import ../world { World }
 import ./grooves
 import ./lens { Lens }
 import ./marks { Marks }
 import ./paper
-import ./prints
+import ./prints { Print }
 import ./specks { Speck }
 import ./wash
 
-// How strongly the picture that the ink is heading for shows on the paper.
-const ghost_strength: F32 = 0.15
-
-// `prints` has each side's picture, and `ghosts` says how strongly each shows just now.
+// `layings` is the world's, as of when the specks were made. `prints` has each side's picture.
 pub type Scene {
   wells: gpu.Buffer<Vec2>,
   specks: gpu.Buffer<Speck>,
-  prints: List<Texture>,
-  ghosts: [F32; 2] = [0, 0],
+  layings: Int,
+  speck_opacity: F32 = 1,
+  prints: List<Print>,
   marks: Marks = Marks(),
 }
 
@@ -30,22 +29,58 @@ pub fn Scene.new(world: World) -> Scene {
   Scene {
     specks: specks.new(world.errands, wells),
     wells,
-    prints: world.pictures.map(picture => prints.render(picture, world.sheet.size)),
+    layings: world.layings,
+    prints: Side.all.map(side => Print(world.album.leaf(side), world.sheet.size)),
   }
 }
+
+// ## Keeping up
 
 // Catches up after `seconds`, in which `passed` went by in the world. That may be paused or
 // hurried.
 pub fn Scene.follow(edit self, world: World, hand: Hand?, seconds: F32, passed: F32) {
   @marks.follow(hand, seconds)
-  specks.follow(edit @specks, world.errands, @wells, F32(world.phase), passed)
-  for side, edit ghost in @ghosts {
-    ghost =
-      mix(if side == Int(world.goal) { ghost_strength } else { 0 }, ghost, exp(-1.5 * seconds))
+  @follow_grains(world, seconds, passed)
+  for side in Side.all {
+    edit print = @prints[Int(side)]
+    print.keep_up_with(world.album.leaf(side), world.sheet.size)
+    rate: F32 = if world.stage is :wet_easel(_) { 20 } else { 3 }
+    print.strength = eased(print.strength, strength_for(side, world), rate * seconds)
   }
 }
 
+fn Scene.follow_grains(edit self, world: World, seconds: F32, passed: F32) {
+  // Ink that's laid on a picture doesn't travel there, so it fades in.
+  if @layings != world.layings {
+    (@specks, @layings, @speck_opacity) = (specks.new(world.errands, @wells), world.layings, 0)
+  }
+
+  specks.follow(edit @specks, world.errands, @wells, F32(world.phase), passed)
+  is_hidden = world.stage is :wet_easel(_) or (world.stage is :easel and world.stipple.is_blank)
+  @speck_opacity = if is_hidden {
+    eased(@speck_opacity, 0, 12 * seconds)
+  } else {
+    eased(@speck_opacity, 1, 6 * seconds)
+  }
+}
+
+// Wet paint is shown in full, the picture that the ink is heading for as a ghost, and the other one
+// only as a guide to whoever is painting.
+fn strength_for(side: Side, world: World) -> F32 {
+  match (world.stage, side == world.goal) {
+    (:wet_easel(_), true) => 0.96
+    (_, true) => 0.17
+    (:journey, false) => 0
+    (_, false) => 0.07
+  }
+}
+
+fn eased(from: F32, toward: F32, amount: F32) -> F32 { mix(toward, from, exp(-amount)) }
+
+// ## Drawing
+
 pub fn Scene.draw(self, world: World, canvas: HTMLCanvasElement) {
+  graphics.resize_to_display(canvas)
   var frame = Frame.new(canvas)
   lens = Lens(world.sheet.size, vec2(F32(frame.width), F32(frame.height)))
   dampness = wash.render(edit frame, world.stains, world.sheet, lens)
@@ -53,17 +88,27 @@ pub fn Scene.draw(self, world: World, canvas: HTMLCanvasElement) {
     pass.camera = lens.camera
     @draw_paper(edit pass, world.sheet.size, dampness, lens)
     grooves.draw(edit pass, world.sheet, world.traffic.plan, @wells, world.seconds(), lens)
-    specks.draw(edit pass, @specks, lens)
+    specks.draw(edit pass, @specks, @speck_opacity, lens)
     @marks.draw(edit pass, world.sheet, world.traffic.plan.grooves, lens)
   })
 }
 
 fn Scene.draw_paper(self, edit pass: RenderPass, size: Vec2, dampness: Texture, lens: Lens) {
-  (first, second, ghosts) = (@prints[0], @prints[1], @ghosts)
+  (first, first_strength) = (@prints[0].texture, @prints[0].strength)
+  (second, second_strength) = (@prints[1].texture, @prints[1].strength)
   pass.fill(pixel => {
     at = pixel.position_2d()
     tooth = paper.tooth(at)
     paper.color_at(at, size, tooth) * wash.tint_at(dampness, at, tooth, lens)
-      * prints.tint_at(first, at / size, ghosts[0]) * prints.tint_at(second, at / size, ghosts[1])
+      * prints.tint_at(first, at / size, first_strength)
+      * prints.tint_at(second, at / size, second_strength)
+  })
+}
+
+pub fn Scene.draw_thumbnail(self, side: Side, canvas: HTMLCanvasElement) {
+  graphics.resize_to_display(canvas)
+  texture = @prints[Int(side)].texture
+  Frame.new(canvas).render_to_screen(paper.cream, (edit pass) => {
+    pass.fill(pixel => paper.cream * 1.04 * pixel.sample(texture, pixel.uv).rgb())
   })
 }

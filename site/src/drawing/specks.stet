@@ -88,7 +88,7 @@ fn road_length(from: Vec2, to: Vec2) -> F32 { (to - from).length() + 2 }
 data Corner { offset: Vec2, radius: F32, color: Rgba }
 
 // Each speck is one triangle, which is much quicker than an instance of a quad.
-pub fn draw(edit pass: RenderPass, specks: gpu.Buffer<Speck>, lens: Lens) {
+pub fn draw(edit pass: RenderPass, specks: gpu.Buffer<Speck>, opacity: F32, lens: Lens) {
   pass.draw(
     :triangles,
     3 * grain_count,
@@ -101,7 +101,7 @@ pub fn draw(edit pass: RenderPass, specks: gpu.Buffer<Speck>, lens: Lens) {
       size = 0.8 + 0.45 * speck.luck.z + 0.3 * speck.wetness
       radius = max(size, 0.7 * lens.pixel)
       shade = (0.7 + 0.5 * fract(speck.luck.x * 97)) * (1 - 0.15 * speck.wetness)
-      color = (speck.color * shade).with_alpha(0.9 * (size / radius).powi(2))
+      color = (speck.color * shade).with_alpha(0.9 * opacity * (size / radius).powi(2))
       offset = direction(F32(number % 3) * tau / 3) * (2 * radius + 1.4 * lens.pixel)
       (lens.camera.project(speck.at + offset), Corner { offset, radius, color })
     },

@@ -3,9 +3,14 @@ import ../hand { Tool }
 import ../report { GrooveReport, Report }
 
 pub fn caption_for(report: Report, tool: Tool) -> Text {
+  if tool is :brush(_) and report.is_blank {
+    return "Paint anything. If you don't, the ink will lie evenly over the whole sheet."
+  }
+
+  if tool is :brush(_) { return hint_for(tool) }
   if report.pointed_at is some(groove) { return describe(groove) }
   if report.stranded == 0 { return hint_for(tool) }
-  "The cuts have stranded {report.stranded.with_noun("grain", "grains")}. Draw a groove to mend that."
+  "The cuts have stranded {report.stranded.with_noun("grain", "grains")}. Draw a groove to free the ink."
 }
 
 fn describe(groove: GrooveReport) -> Text {
@@ -19,6 +24,7 @@ fn describe(groove: GrooveReport) -> Text {
 }
 
 table hint_for(tool: Tool) -> Str {
-  :knife  => "Drag across the grooves to cut them, and the ink will find another way."
-  :graver => "Drag from any well to another for a short cut, or along a groove to widen it."
+  :knife    => "Drag across the grooves to cut them, and the ink will find another way."
+  :graver   => "Drag from any well to another for a short cut, or along a groove to widen it."
+  :brush(_) => "However much you paint, the picture gets the same 100,000 grains."
 }

@@ -2,16 +2,33 @@
 // leave commands for that task here.
 import shading { Vec2, vec2 }
 import ../drawing/lens { Lens }
-import ../hand { Hand, Tool }
+import ../hand { Brush, Hand, Tool }
 import ../paper/sheet { Format }
+import ../pictures/gallery { Side }
+import ../pictures/picture { Ink, Tone, darkest }
 import ../world { Command }
 
 pub var format = Format.landscape
-pub var tool = Tool.knife
 pub var hand: Hand? = none
 pub var is_paused = false
 pub var is_hurried = false
 pub live speed = if @is_paused { 0.0 } else if @is_hurried { 3.0 } else { 1.0 }
+
+// The picture that's being painted, if any. With no `ink`, the brush erases.
+pub var easel: Side? = none
+pub var ink: Ink? = Ink.indigo
+pub var brush_size = 16
+pub var tone = 10
+
+var groove_tool = Tool.knife
+
+live brush = Brush {
+  ink: @ink else :soot,
+  radius: F32(@brush_size),
+  tone: if @ink is none { 0 } else { Tone(@tone.clamp(1, darkest)) },
+}
+
+pub live tool = if @easel is none { @groove_tool } else { Tool.brush(@brush) }
 
 var commands: List<Command> = []
 
@@ -29,11 +46,29 @@ pub fn choose_format(width: F64, height: F64) {
   @format = if height > width { :portrait } else { :landscape }
 }
 
-pub fn pick(picked: Tool) { (@tool, @hand, @dragger) = (picked, none, none) }
+pub fn pick(picked: Tool) { (@groove_tool, @hand, @dragger) = (picked, none, none) }
 
 pub fn toggle_pause() { @is_paused = not @is_paused }
 
 pub fn toggle_hurry() { @is_hurried = not @is_hurried }
+
+// ## The easel
+
+pub fn open_easel(side: Side) {
+  (@easel, @hand, @dragger) = (side, none, none)
+  ask(:open_easel(side))
+}
+
+pub fn send() {
+  (@easel, @hand, @dragger, @is_paused) = (none, none, none, false)
+  ask(:send)
+}
+
+pub fn dip(chosen: Ink?) { @ink = chosen }
+
+pub fn set_brush_size(size: Int) { @brush_size = size }
+
+pub fn set_tone(chosen: Int) { @tone = chosen }
 
 // ## The pointer
 
@@ -46,7 +81,11 @@ pub fn press(event: PointerEvent) {
   if event.button != 0 or @dragger is not none { return }
   at = on_sheet(event)
   (@hand, @dragger) = (Hand { tool: @tool, at, pressed_at: at }, event.id)
-  sweep(at, at)
+  match @tool {
+    :knife => ask(:cut(at, at))
+    :brush(held) => ask(:paint(:touch(held.dab(at, at))))
+    :graver => {}
+  }
 }
 
 pub fn move(event: PointerEvent) {
@@ -60,7 +99,11 @@ pub fn move(event: PointerEvent) {
 }
 
 fn sweep(from: Vec2, to: Vec2) {
-  if @tool is :knife { ask(:cut(from, to)) }
+  match @tool {
+    :knife => ask(:cut(from, to))
+    :brush(held) => ask(:paint(:drag(held.dab(from, to))))
+    :graver => {}
+  }
 }
 
 pub fn release(event: PointerEvent) {

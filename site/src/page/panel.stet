@@ -3,6 +3,7 @@ import icons { Drawing, Icon }
 import ../hand { Tool }
 import ../report { Report }
 import ./controls
+import ./easel { Paints, Pictures }
 import ./tally { Tally }
 
 pub view Panel(report: Report?) {
@@ -13,9 +14,14 @@ pub view Panel(report: Report?) {
         "A hundred thousand grains turn one picture into another, by the least total distance that the grooves allow."
       </p>
     </header>
-    <Playback/>
-    <GrooveTools/>
-    if report is some(figures) { <Tally report={figures}/> }
+    <Pictures goal={report?.goal else :first}/>
+    if controls.easel is none {
+      <Playback/>
+      <GrooveTools/>
+      if report is some(figures) { <Tally report={figures}/> }
+    } else {
+      <Paints can_undo={report?.can_undo == true}/>
+    }
   </aside>
 }
 

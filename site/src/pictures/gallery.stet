@@ -14,6 +14,8 @@ pub fn Side.other(self) -> Side {
 
 pub type Subject = koi | plum_tree
 
+pub fn Subject.next(self) -> Subject { Subject.all[(Int(self) + 1) % Subject.all.size] }
+
 // The two sides' pictures lie toward opposite ends of the sheet, so that the ink has far to go.
 pub fn picture_of(subject: Subject, side: Side, sheet: Sheet) -> Picture {
   sketch = match subject {

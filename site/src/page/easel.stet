@@ -1,0 +1,83 @@
+// The two small pictures in the margin, and the controls for painting them.
+import browser
+import icons { Icon }
+import ../pictures/gallery { Side }
+import ../pictures/picture { Ink }
+import ./controls
+
+// Where each side's picture is to be drawn.
+pub var thumbnails: [HTMLCanvasElement?; 2] = [none, none]
+
+pub view Pictures(goal: Side) {
+  <section class="pictures" aria-label="Pictures">
+    <Thumbnail side={:first}/>
+    <Icon
+      name={
+        if goal is :first and controls.easel is none { icons.arrow_left } else { icons.arrow_right }
+      }
+    />
+    <Thumbnail side={:second}/>
+  </section>
+}
+
+view Thumbnail(side: Side) {
+  <button class="plain" aria-pressed={controls.easel == side} on.click={controls.open_easel(side)}>
+    <canvas
+      id="picture-{side.name}"
+      class={controls.format.name}
+      aria-hidden="true"
+      on.mount={@thumbnails[Int(side)] = element}
+    ></canvas>
+    <span><Icon name={icons.paintbrush}/>"Paint {side.name}"</span>
+  </button>
+}
+
+pub view Paints(can_undo: Bool) {
+  <section aria-label="Brush">
+    <h2>"Brush"</h2>
+    <div class="buttons">
+      for ink in Ink.all {
+        <button
+          class="plain swatch"
+          aria-label={ink.label}
+          aria-pressed={controls.ink == ink}
+          style.background-color={ink.css}
+          on.click={controls.dip(ink)}
+        ></button>
+      }
+      <button aria-pressed={controls.ink is none} on.click={controls.dip(none)}>
+        <Icon name={icons.eraser}/>"Erase"
+      </button>
+    </div>
+    <div class="sliders">
+      <label>
+        "Size"
+        <input
+          type="range"
+          min="3"
+          max="70"
+          value={controls.brush_size}
+          on.input={controls.set_brush_size(value)}
+        />
+      </label>
+      <label>
+        "Tone"
+        <input
+          type="range"
+          min="1"
+          max="10"
+          value={controls.tone}
+          on.input={controls.set_tone(value)}
+        />
+      </label>
+    </div>
+    <div class="buttons">
+      <button disabled={not can_undo} on.click={controls.ask(:paint(:undo))}>
+        <Icon name={icons.undo_2}/>"Undo"
+      </button>
+      <button on.click={controls.ask(:paint(:clear))}><Icon name={icons.file}/>"Clear"</button>
+      <button on.click={controls.ask(:paint(:borrow))}><Icon name={icons.images}/>"Gallery"</button>
+    </div>
+    <button class="primary" on.click={controls.send()}>"Send the ink"</button>
+  </section>
+}

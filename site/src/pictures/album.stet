@@ -1,0 +1,46 @@
+// The two pictures, and the changes that a person makes to them.
+import extra/undo { History }
+import ../paper/sheet { Sheet }
+import ./gallery { Side, Subject }
+import ./picture { Dab, Picture }
+
+// A stroke is one `touch` and then any number of `drag`s, and is undone as a whole.
+pub type Edit = touch(Dab) | drag(Dab) | clear | borrow | undo
+
+// `edition` goes up whenever the picture changes.
+pub type Leaf {
+  pub readonly picture: Picture,
+  pub readonly edition: Int = 0,
+  history: History<Picture> = History<Picture>.new(max_steps: 50),
+}
+
+pub fn Leaf.can_undo(self) -> Bool { @history.can_undo() }
+
+// `last_borrowed` is the subject that came out of the gallery most recently.
+pub type Album { leaves: [Leaf; 2], last_borrowed: Subject }
+
+pub fn Album.new(sheet: Sheet) -> Album {
+  (first, second) = (Subject.all[0], Subject.all[1])
+  Album {
+    leaves: [
+      Leaf { picture: gallery.picture_of(first, :first, sheet) },
+      Leaf { picture: gallery.picture_of(second, :second, sheet) },
+    ],
+    last_borrowed: second,
+  }
+}
+
+pub fn Album.leaf(self, side: Side) -> read Leaf { @leaves[Int(side)] }
+
+pub fn Album.apply(edit self, side: Side, change: Edit, sheet: Sheet) {
+  if change is :borrow { @last_borrowed = @last_borrowed.next() }
+  edit leaf = @leaves[Int(side)]
+  if change is :touch(_) | :clear | :borrow { leaf.history.record(leaf.picture) }
+  leaf.edition += 1
+  match change {
+    :touch(dab) | :drag(dab) => leaf.picture.dabs.push(dab)
+    :clear => leaf.picture = Picture {}
+    :borrow => leaf.picture = gallery.picture_of(@last_borrowed, side, sheet)
+    :undo => leaf.history.undo(edit leaf.picture)
+  }
+}
