@@ -107,6 +107,7 @@ fn World.tick(edit self) {
   @stains.soak(@traffic)
   @update_errands()
   @ticks_at_rest = if @traffic.has_arrived() { @ticks_at_rest + 1 } else { 0 }
+  if @ticks_at_rest == 1 { @album.turn_page(@goal.other(), @sheet) }
   if @ticks_at_rest >= rest_ticks { @head_for(@goal.other()) }
 }
 

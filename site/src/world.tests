@@ -1,5 +1,6 @@
 import shading { vec2 }
 import ./errands { Errand }
+import ./pictures/gallery { Subject }
 import ./pictures/picture { Dab }
 
 fn run_until_arrived(edit world: World) {
@@ -10,7 +11,7 @@ fn run_until_arrived(edit world: World) {
   }
 }
 
-test "the ink rests, goes to the second picture, rests again and comes back" {
+test "the ink rests, goes to the second picture, rests again and goes on" {
   var world = World(:landscape, 1)
   for side in [Side.second, Side.first] {
     world.pass_time(1.5)
@@ -129,4 +130,40 @@ test "nothing is painted during a journey" {
   var world = World(:landscape, 1)
   paint_dot(edit world, vec2(9, 9))
   expect world.stage is :journey and world.album.leaf(:first).edition == 0
+}
+
+// Waits for the ink to set out, and then for it to arrive.
+fn make_next_journey(edit world: World) {
+  goal = world.goal
+  while world.goal == goal { world.pass_time(0.1) }
+  run_until_arrived(edit world)
+}
+
+test "left alone, the ink goes through the whole gallery and starts again" {
+  set_time_limit(2m)
+  var world = World(each(Format.landscape, Format.portrait), 1)
+  for subject in Subject.all[1..] + [Subject.koi] {
+    make_next_journey(edit world)
+    expect world.album.leaf(world.goal).picture
+      == gallery.picture_of(subject, world.goal, world.sheet)
+    expect world.traffic.census().settled == 100_000
+  }
+}
+
+test "a picture that has been painted on stays, while the other one changes" {
+  var world = World(:landscape, 1)
+  world.obey(:open_easel(:first))
+  world.obey(:paint(:touch(Dab {
+    from: vec2(9, 9),
+    to: vec2(9, 9),
+    radius: 3,
+    ink: :soot,
+    tone: 10,
+  })))
+
+  world.obey(:send)
+  painted = world.album.leaf(:first).picture
+  for _ in 0..3 { make_next_journey(edit world) }
+  expect world.album.leaf(:first).picture == painted
+  expect world.album.leaf(:second).picture == gallery.picture_of(:sailboat, :second, world.sheet)
 }

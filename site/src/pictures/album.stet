@@ -38,9 +38,24 @@ pub fn Album.apply(edit self, side: Side, change: Edit, sheet: Sheet) {
   if change is :touch(_) | :clear | :borrow { leaf.history.record(leaf.picture) }
   leaf.edition += 1
   match change {
-    :touch(dab) | :drag(dab) => leaf.picture.dabs.push(dab)
+    :touch(dab) | :drag(dab) => {
+      leaf.picture.dabs.push(dab)
+      leaf.picture.is_borrowed = false
+    }
     :clear => leaf.picture = Picture {}
     :borrow => leaf.picture = gallery.picture_of(@last_borrowed, side, sheet)
     :undo => leaf.history.undo(edit leaf.picture)
   }
+}
+
+// Swaps a borrowed picture for the gallery's next.
+pub fn Album.turn_page(edit self, side: Side, sheet: Sheet) {
+  // What a person has painted is never thrown away.
+  claim if not (old self).leaf(side).picture.is_borrowed { identical(self, old self) }
+
+  edit leaf = @leaves[Int(side)]
+  if not leaf.picture.is_borrowed { return }
+  @last_borrowed = @last_borrowed.next()
+  leaf.picture = gallery.picture_of(@last_borrowed, side, sheet)
+  leaf.edition += 1
 }

@@ -20,7 +20,8 @@ pub const darkest = 10
 // A straight line with round ends.
 pub data Dab { from: Vec2, to: Vec2, radius: F32, ink: Ink, tone: Tone }
 
-pub data Picture { dabs: List<Dab> = [] }
+// A picture `is_borrowed` if it came from the gallery, and nobody has painted on it.
+pub data Picture { dabs: List<Dab> = [], is_borrowed: Bool = false }
 
 // How far a point is outside the dab, which is negative if it's inside.
 pub fn Dab.distance_to(self, at: Vec2) -> F32 {

@@ -54,6 +54,7 @@ pub fn Sketch.placed(self, center: Vec2, side: F32) -> Picture {
   scale = side / 100
   corner = center - vec2(side, side) / 2
   Picture {
+    is_borrowed: true,
     dabs: @dabs.map(dab => Dab {
       ..dab,
       from: corner + dab.from * scale,
