@@ -30,6 +30,7 @@ h2 { margin: 0; font: 600 0.72rem/1 var(--font-sans); letter-spacing: 0.12em; te
 aside section { display: grid; gap: 0.6rem; padding-top: 0.9rem; border-top: 1px solid var(--rule); }
 
 .buttons { display: flex; gap: 0.35rem; }
+.buttons.pairs { display: grid; grid-template-columns: 1fr 1fr; }
 .buttons button { flex: 1 1 auto; padding-inline: 0.4rem; }
 aside button:not(.primary, .plain) { background: transparent; border: 1px solid var(--rule); box-shadow: none; }
 aside button:not(.primary, .plain):hover { background: #fbf7ec; }
@@ -56,15 +57,16 @@ aside .pictures { grid-template-columns: minmax(0, 1fr) auto minmax(0, 1fr); ali
 .bar { display: flex; height: 6px; overflow: hidden; border-radius: 3px; }
 .bar span { background: var(--swatch); }
 .tally dl { display: grid; grid-template-columns: 1fr auto; gap: 0.15rem 0; margin: 0; }
-.tally dt { font-size: 1rem; color: var(--muted-foreground); font-weight: 400; }
+.tally dt { font-size: inherit; color: var(--muted-foreground); font-weight: 400; }
 .tally dt[class]::before { content: ""; display: inline-block; width: 0.55em; height: 0.55em; margin-right: 0.55em; border-radius: 50%; background: var(--swatch); }
-.tally dd { margin: 0; font-size: 1rem; text-align: right; font-variant-numeric: tabular-nums; }
+.tally dd { margin: 0; font-size: inherit; text-align: right; font-variant-numeric: tabular-nums; }
 
 @media (max-aspect-ratio: 1/1) {
   main { grid-template: minmax(0, 1fr) auto / minmax(0, 1fr); }
   aside { order: 1; gap: 0.5rem; padding: 0.3rem 0.75rem 0.75rem; }
   aside section { padding-top: 0; border: none; }
   .pictures button { display: flex; align-items: center; justify-content: center; gap: 0.5rem; }
+  .buttons.pairs { display: flex; }
   .pictures > svg { margin: 0; }
   .pictures canvas.landscape { width: 4rem; }
   .pictures canvas.portrait { width: 2rem; }

@@ -51,7 +51,7 @@ task play {
     world.pass_time(seconds, speed: controls.speed)
     @latest = Report(world, controls.hand?.at)
     var scene = drawn.take() else Scene(world)
-    scene.follow(world, controls.hand, F32(seconds), F32(seconds * controls.speed))
+    scene.follow(world, controls.viewer, F32(seconds))
     scene.draw(world, canvas)
     for side in Side.all {
       if easel.thumbnails[Int(side)] is some(small) { scene.draw_thumbnail(side, small) }
@@ -80,7 +80,7 @@ view Page() {
         if @has_gpu == false {
           <span role="alert">"This page needs WebGPU."</span>
         } else if @latest is some(figures) {
-          {caption_for(figures, controls.tool)}
+          {caption_for(figures, controls.tool, controls.shows_prices)}
         }
       </figcaption>
     </figure>

@@ -163,7 +163,7 @@ test "the ink can be hurried, and turned back" {
   wait(3s)
   expect (figure(tab, 3) - twin_after(9.0).traffic.census().settled).abs() < 3000
 
-  tab.click("Turn")
+  tab.click("Turn back")
   expect becomes_true(10s, () => figure(tab, 3) == 100_000)
   wait(1s)
   redraw(tab)
@@ -273,4 +273,22 @@ test "the eraser takes ink off a picture, and Undo puts it back" {
   wait(2s)
   redraw(tab)
   expect is_red(color_on_sheet(tab, koi_patch)) and tab.is_disabled("Undo")
+}
+
+test "Prices draws lines on the paper, which is warmer where ink is dearer" {
+  set_time_limit(8m)
+  tab = open_page()
+  tab.click("Prices")
+  wait(3s)
+  redraw(tab)
+  expect tab.is_visible(
+    "The lines join equal prices. Every grain gains just what its trip costs, so no plan is cheaper."
+  )
+
+  // These are beside the koi, where the ink starts, and beyond the plum tree.
+  (cheap, dear) = (color_on_sheet(tab, vec2(170, 640)), color_on_sheet(tab, vec2(1440, 640)))
+  expect dear.r - dear.b > cheap.r - cheap.b + 12
+
+  across = List.filled_by(40, step => color_on_sheet(tab, vec2(1240 + F32(step) * 2, 700)))
+  expect across.any(color => color.r - color.g > 22) and across.any(color => color.r - color.g < 18)
 }

@@ -6,6 +6,7 @@ import shading { Vec2, exp, mix, vec2 }
 import ../hand { Hand }
 import ../pictures/gallery { Side }
 import ../world { World }
+import ./contours { Contours }
 import ./grooves
 import ./lens { Lens }
 import ./marks { Marks }
@@ -14,6 +15,9 @@ import ./prints { Print }
 import ./specks { Speck }
 import ./wash
 
+// `speed` is how many of the journey's seconds go by in each real one.
+pub data Viewer { hand: Hand?, speed: F64, wants_prices: Bool }
+
 // `layings` is the world's, as of when the specks were made. `prints` has each side's picture.
 pub type Scene {
   wells: gpu.Buffer<Vec2>,
@@ -21,6 +25,7 @@ pub type Scene {
   layings: Int,
   speck_opacity: F32 = 1,
   prints: List<Print>,
+  contours: Contours = Contours(),
   marks: Marks = Marks(),
 }
 
@@ -36,11 +41,10 @@ pub fn Scene.new(world: World) -> Scene {
 
 // ## Keeping up
 
-// Catches up after `seconds`, in which `passed` went by in the world. That may be paused or
-// hurried.
-pub fn Scene.follow(edit self, world: World, hand: Hand?, seconds: F32, passed: F32) {
-  @marks.follow(hand, seconds)
-  @follow_grains(world, seconds, passed)
+pub fn Scene.follow(edit self, world: World, viewer: Viewer, seconds: F32) {
+  @marks.follow(viewer.hand, seconds)
+  @contours.follow(world.traffic.plan.prices, viewer.wants_prices, seconds)
+  @follow_grains(world, seconds, seconds * F32(viewer.speed))
   for side in Side.all {
     edit print = @prints[Int(side)]
     print.keep_up_with(world.album.leaf(side), world.sheet.size)
@@ -49,6 +53,7 @@ pub fn Scene.follow(edit self, world: World, hand: Hand?, seconds: F32, passed: 
   }
 }
 
+// `passed` is the journey's share of those `seconds`, since it may be paused or hurried.
 fn Scene.follow_grains(edit self, world: World, seconds: F32, passed: F32) {
   // Ink that's laid on a picture doesn't travel there, so it fades in.
   if @layings != world.layings {
@@ -87,6 +92,7 @@ pub fn Scene.draw(self, world: World, canvas: HTMLCanvasElement) {
   frame.render_to_screen(paper.cream, (edit pass) => {
     pass.camera = lens.camera
     @draw_paper(edit pass, world.sheet.size, dampness, lens)
+    @contours.draw(edit pass, world.sheet)
     grooves.draw(edit pass, world.sheet, world.traffic.plan, @wells, world.seconds(), lens)
     specks.draw(edit pass, @specks, @speck_opacity, lens)
     @marks.draw(edit pass, world.sheet, world.traffic.plan.grooves, lens)

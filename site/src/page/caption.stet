@@ -2,16 +2,22 @@
 import ../hand { Tool }
 import ../report { GrooveReport, Report }
 
-pub fn caption_for(report: Report, tool: Tool) -> Text {
+pub fn caption_for(report: Report, tool: Tool, shows_prices: Bool) -> Text {
   if tool is :brush(_) and report.is_blank {
     return "Paint anything. If you don't, the ink will lie evenly over the whole sheet."
   }
 
   if tool is :brush(_) { return hint_for(tool) }
   if report.pointed_at is some(groove) { return describe(groove) }
-  if report.stranded == 0 { return hint_for(tool) }
-  "The cuts have stranded {report.stranded.with_noun("grain", "grains")}. Draw a groove to free the ink."
+  if report.stranded > 0 {
+    return "The cuts have stranded {report.stranded.with_noun("grain", "grains")}. Draw a groove to free the ink."
+  }
+
+  if shows_prices and tool is :knife { about_prices } else { hint_for(tool) }
 }
+
+const about_prices =
+  "The lines join equal prices. Every grain gains just what its trip costs, so no plan is cheaper."
 
 fn describe(groove: GrooveReport) -> Text {
   kind = match groove.width {

@@ -2,6 +2,7 @@
 // leave commands for that task here.
 import shading { Vec2, vec2 }
 import ../drawing/lens { Lens }
+import ../drawing/scene { Viewer }
 import ../hand { Brush, Hand, Tool }
 import ../paper/sheet { Format }
 import ../pictures/gallery { Side }
@@ -12,6 +13,7 @@ pub var format = Format.landscape
 pub var hand: Hand? = none
 pub var is_paused = false
 pub var is_hurried = false
+pub var shows_prices = false
 pub live speed = if @is_paused { 0.0 } else if @is_hurried { 3.0 } else { 1.0 }
 
 // The picture that's being painted, if any. With no `ink`, the brush erases.
@@ -29,6 +31,8 @@ live brush = Brush {
 }
 
 pub live tool = if @easel is none { @groove_tool } else { Tool.brush(@brush) }
+
+pub live viewer = Viewer { hand: @hand, speed: @speed, wants_prices: @shows_prices }
 
 var commands: List<Command> = []
 
@@ -51,6 +55,8 @@ pub fn pick(picked: Tool) { (@groove_tool, @hand, @dragger) = (picked, none, non
 pub fn toggle_pause() { @is_paused = not @is_paused }
 
 pub fn toggle_hurry() { @is_hurried = not @is_hurried }
+
+pub fn toggle_prices() { @shows_prices = not @shows_prices }
 
 // ## The easel
 

@@ -28,7 +28,7 @@ pub view Panel(report: Report?) {
 view Playback() {
   <section aria-label="Journey">
     <h2>"Journey"</h2>
-    <div class="buttons">
+    <div class="buttons pairs">
       <button aria-pressed={controls.is_paused} on.click={controls.toggle_pause()}>
         <Icon name={icons.pause}/>"Pause"
       </button>
@@ -36,7 +36,10 @@ view Playback() {
         <Icon name={icons.fast_forward}/>"Hurry"
       </button>
       <button on.click={controls.ask(:turn_back)}>
-        <Icon name={icons.arrow_left_right}/>"Turn"
+        <Icon name={icons.arrow_left_right}/>"Turn back"
+      </button>
+      <button aria-pressed={controls.shows_prices} on.click={controls.toggle_prices()}>
+        <Icon name={icons.mountain}/>"Prices"
       </button>
     </div>
   </section>
