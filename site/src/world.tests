@@ -91,13 +91,10 @@ test "a sheet that's cut in two is finished through one new groove" {
   run_until_arrived(edit world)
   expect world.traffic.census().settled < 50_000
 
-  // The knife may have cut a few wells off altogether.
   world.obey(:draw_groove(vec2(600, 400), vec2(800, 400)))
   world.pass_time(0.0)
   run_until_arrived(edit world)
-  expect world.traffic.census().settled
-    == 100_000 - world.traffic.plan.left_over.sum(grains => max(grains, 0))
-  expect world.traffic.census().settled > 95_000
+  expect world.traffic.census().settled == 100_000
 }
 
 fn paint_dot(edit world: World, at: Vec2) {

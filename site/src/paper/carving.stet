@@ -3,7 +3,7 @@ import shading { Vec2, random }
 import ../rules/web { Groove, WellId, Width, max_length, well_count }
 import ./sheet { Sheet, spacing }
 
-// The knife cuts any groove that it comes this close to.
+// The knife is on a groove if it's this close.
 pub const knife_reach: F32 = 6
 
 // Joins each two wells that have no third between them. The shortest tree through all the wells
@@ -45,14 +45,15 @@ fn groove_between(sheet: Sheet, a: WellId, b: WellId, width: Width) -> Groove {
   Groove { a: min(a, b), b: max(a, b), length, width }
 }
 
-// The grooves that are left after the knife has gone from one point to another.
+// The grooves that are left after the knife has gone from one point to another. If it hasn't moved,
+// it cuts the one groove that it's on.
 pub fn after_cut(grooves: [Groove], sheet: Sheet, from: Vec2, to: Vec2) -> List<Groove> {
-  steps = ((to - from).length() / knife_reach).to_int_clamped(0, 1000) + 1
-  blade = List.filled_by(steps + 1, k => from.mix(to, F32(k) / F32(steps)))
-  grooves.filter(groove => {
-    road = sheet.road(groove.a, groove.b)
-    not blade.any(point => road.gap_to(point).length() < knife_reach)
-  })
+  if from != to {
+    return grooves.filter(groove => not sheet.road(groove.a, groove.b).is_crossed_by(from, to))
+  }
+
+  touched = groove_near(grooves, sheet, from, knife_reach) else return grooves
+  grooves[..touched] + grooves[touched + 1..]
 }
 
 // The grooves with a wide one between these two wells, in place of any that was there.

@@ -50,3 +50,23 @@ test "drawing joins any two wells, and widens a groove that's already there" {
   expect (longest.a, longest.b) == (0, 383)
   expect (F32(longest.length) - (sheet.wells[383] - sheet.wells[0]).length()).abs() < 1
 }
+
+test "a cut that passes close by a well leaves the grooves on the well's own side" {
+  sheet = Sheet(:landscape, 1)
+  grooves = first_grooves(sheet)
+  x = sheet.wells[200].x + 2
+  left = after_cut(grooves, sheet, vec2(x, 0), vec2(x, 1000))
+  expect 0
+    < left.count(groove => groove.touches(200))
+    < grooves.count(groove => groove.touches(200))
+}
+
+test "a slow cut in many small moves takes the same grooves as a quick one" {
+  sheet = Sheet(:landscape, 1)
+  var slowly = first_grooves(sheet)
+  for y in 100..400 {
+    slowly = after_cut(slowly, sheet, vec2(700, F32(y)), vec2(700, F32(y + 1)))
+  }
+
+  expect slowly == after_cut(first_grooves(sheet), sheet, vec2(700, 100), vec2(700, 400))
+}

@@ -7,6 +7,9 @@ import ../rules/web { WellId, well_count }
 const widest_bow: F32 = 6.0
 const widest_wiggle: F32 = 3.0
 
+// To be measured or cut, a road is taken as this many straight pieces.
+const pieces = 12
+
 // It leaves the straight line by one arch of height `bow`, and one S of height `wiggle`.
 pub data Road { from: Vec2, to: Vec2, bow: F32, wiggle: F32 }
 
@@ -36,11 +39,27 @@ pub fn Road.point(self, along: F32, aside: F32 = 0) -> Vec2 {
 
 pub fn Road.length(self) -> F32 {
   var length: F32 = 0
-  for k in 0..12 {
-    length += (@point(F32(k + 1) / 12) - @point(F32(k) / 12)).length()
+  for k in 0..pieces { length += (@joint(k + 1) - @joint(k)).length() }
+  length
+}
+
+// Whether the straight line between two points goes over the road.
+pub fn Road.is_crossed_by(self, from: Vec2, to: Vec2) -> Bool {
+  var start = @joint(0)
+  for k in 1..=pieces {
+    end = @joint(k)
+    if parts(from, to, start, end) and parts(start, end, from, to) { return true }
+    start = end
   }
 
-  length
+  false
+}
+
+fn Road.joint(self, k: Int) -> Vec2 { @point(F32(k) / pieces) }
+
+// Whether the endless line through `from` and `to` has `a` on one side and `b` on the other.
+fn parts(from: Vec2, to: Vec2, a: Vec2, b: Vec2) -> Bool {
+  ((to - from).cross(a - from) > 0) != ((to - from).cross(b - from) > 0)
 }
 
 // How far along the road a point is, from 0.0 to 1.0.
