@@ -37,9 +37,8 @@ pub fn Report.new(world: World, pointer: Vec2?) -> Report {
 // What's left of the plan, and of the grooves that grains are in.
 fn distance_to_go(traffic: Traffic) -> Int {
   planned = traffic.plan.routes.sum(route => route.grains.abs() * route.groove.length)
-  under_way = traffic.wells.sum(
-    well => well.coming.sum(convoy => convoy.grains.size * (convoy.due - traffic.now))
-  )
+  under_way =
+    traffic.wells.sum(well => well.coming.sum(convoy => convoy.grains.size * convoy.ticks_left))
   planned + under_way * pace
 }
 

@@ -53,7 +53,7 @@ test "in mid-journey, each grain's errand says where the traffic has it" {
       expect not errand.is_resting() and not errand.is_queuing()
       expect (errand.from(), errand.well()) == (convoy.from, id)
       expect errand.width_number() == Int(convoy.width)
-      expect errand.ticks_left() == convoy.due - world.traffic.now
+      expect errand.ticks_left() == convoy.ticks_left
     }
   }
 }

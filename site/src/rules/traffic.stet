@@ -1,7 +1,11 @@
 // The grains on their journey, which goes on one tick at a time.
-import ./plan { Plan }
+import ./plan { Plan, is_supplied }
 import ./web { Groove, WellId, Width, connects_all, well_count }
-import ./well { Convoy, Grain, Well, copies, has_same_grains, most_grains, total }
+import ./well {
+  Convoy, Grain, Well, chores, copies, has_same_grains, most_grains, most_ticks, total,
+}
+
+part proofs/traffic
 
 // A grain goes this far along a groove in each tick.
 pub const pace = 4
@@ -94,22 +98,51 @@ pub fn Traffic.reroute(edit self, take grooves: List<Groove>) {
 
 // ## Moving
 
+// A measure of what's left of the journey. A groove that's still to be crossed counts for more than
+// the chores that crossing it makes.
+pub spec fn work_left(traffic: Traffic) -> Int {
+  claim result >= 0
+
+  crossings = traffic.plan.routes.sum(route => max(route.grains, -route.grains))
+  crossings * (most_ticks + 1) + traffic.wells.sum(chores)
+}
+
 pub fn Traffic.tick(edit self) {
+  // Every journey ends, since there's less of it left after each tick.
+  claim is_over(old self) or work_left(self) < work_left(old self)
+  claim terminates
   claim @grain_count == old @grain_count
   claim @plan.grooves == old @plan.grooves and @plan.targets == old @plan.targets
 
+  for id in 0..well_count {
+    invariant work_left(self) < work_left(old self)
+      or (identical(self, old self) and every other in 0..id { is_idle(old self, other) })
+
+    @tend(id)
+  }
+
+  for at in 0..@plan.routes.size {
+    invariant work_left(self) < work_left(old self)
+      or (identical(self, old self) and is_stuck(old self, at))
+
+    @dispatch(at)
+  }
+
+  prove if is_stuck(old self, (old @plan.routes).size) { is_over(old self) } by {
+    only_stops_at_the_end(old self)
+  }
+
   @now += 1
-  for id in 0..well_count { @tend(id) }
-  for at in 0..@plan.routes.size { @dispatch(at) }
 }
 
 // Takes in what has arrived at a well, lifts a little of its old picture and lays a little of its
 // new one. Ink that has no way out stays where it lies.
 fn Traffic.tend(edit self, id: WellId) {
   claim identical(self, Traffic { ..old self, wells: @wells })
+  claim work_left(self) < work_left(old self) or (identical(self, old self) and is_idle(self, id))
 
   edit here = @wells[id]
-  here.receive(@now)
+  here.receive()
 
   movable = max(here.waiting.size - max(@plan.left_over[id], 0), 0)
   here.lift(
@@ -125,6 +158,9 @@ fn Traffic.dispatch(edit self, at: Size) {
   proved require at < @plan.routes.size
   claim @grain_count == old @grain_count
   claim @plan.grooves == old @plan.grooves and @plan.targets == old @plan.targets
+  claim @plan.routes.size == old @plan.routes.size
+  claim work_left(self) < work_left(old self)
+    or (identical(self, old self) and is_held_up(self, at))
 
   route = @plan.routes[at]
   (from, to, width) = (route.from(), route.to(), route.groove.width)
@@ -135,9 +171,9 @@ fn Traffic.dispatch(edit self, at: Size) {
   // An earlier plan may have sent grains the other way, and those have to get clear first.
   if @wells[from].coming.any(convoy => convoy.from == to) { return }
 
-  due = @now + route.groove.length.ceil_div(pace)
+  ticks_left = route.groove.length.ceil_div(pace)
   grains = @wells[from].release(count)
-  @wells[to].await_convoy(Convoy { from, width, due, grains })
+  @wells[to].await_convoy(Convoy { from, width, ticks_left, grains })
   @plan.send(at, count)
 }
 
@@ -156,8 +192,16 @@ fn room_in(width: Width, queued: Size) -> Int {
 
 // ## Arriving
 
-// Whether the plan has been carried out, and every grain that has somewhere to settle has done so.
+// The plan has been carried out, and every grain that has somewhere to settle has done so.
+pub spec fn is_over(traffic: Traffic) -> Bool {
+  (every route in traffic.plan.routes { route.grains == 0 }) and every id, here in traffic.wells {
+    here.coming.is_empty()
+      and here.settled.size == traffic.plan.targets[id] + min(traffic.plan.left_over[id], 0)
+  }
+}
+
 pub fn Traffic.has_arrived(self) -> Bool {
+  claim result == is_over(self)
   claim if result and connects_all(@plan.grooves) {
     every id in 0..well_count {
       @wells[id].settled.size == @plan.targets[id] and total(@wells[id]) == @plan.targets[id]

@@ -5,8 +5,12 @@ pub const most_grains = 100_000
 
 pub type Grain = Int where 0 <= it < most_grains
 
-// The grains that entered a groove at the same tick. They come out of it at the tick `due`.
-pub data Convoy { from: WellId, width: Width, due: Int, grains: List<Grain> }
+pub const most_ticks = 500
+
+pub type Ticks = Int where 1 <= it <= most_ticks
+
+// The grains that entered a groove at the same tick.
+pub data Convoy { from: WellId, width: Width, ticks_left: Ticks, grains: List<Grain> }
 
 // Grains lie `waiting` on the old picture until they're lifted into the `queue`, and others join
 // that from the grooves. They leave it by a groove, or to be `settled` on the new picture.
@@ -36,6 +40,15 @@ pub spec fn copies(well: Well, grain: Grain) -> Int {
 
 pub spec fn has_same_grains(a: Well, b: Well) -> Bool {
   total(a) == total(b) and every grain: Grain { copies(a, grain) == copies(b, grain) }
+}
+
+// A measure of what's left to do in a well, which each step of a grain toward settling lessens.
+pub spec fn chores(well: Well) -> Int {
+  claim result >= 0
+
+  well.coming.sum(convoy => convoy.ticks_left + convoy.grains.size)
+    + 2 * well.waiting.size
+    + well.queue.size
 }
 
 pub fn Well.count(self) -> Int {
@@ -69,21 +82,34 @@ pub fn Well.release(edit self, count: Size) -> List<Grain> {
 
 // ## Grains that move within the well
 
-// The convoys that are due join the back of the queue.
-pub fn Well.receive(edit self, now: Int) {
+// The convoys come one tick nearer, and those that arrive join the back of the queue.
+pub fn Well.receive(edit self) {
   claim has_same_grains(self, old self) and @settled == old @settled
+  claim if old @coming.is_empty() {
+    identical(self, old self)
+  } else {
+    chores(self) < chores(old self)
+  }
 
   var at: Size = 0
   while at < @coming.size {
     invariant has_same_grains(self, old self) and @settled == old @settled
+    invariant chores(self) < chores(old self) or (at == 0 and identical(self, old self))
+    decreases @coming.size - at
 
-    if @coming[at].due <= now { @queue.extend(@coming.remove(at).grains) } else { at += 1 }
+    if @coming[at].ticks_left == 1 {
+      @queue.extend(@coming.remove(at).grains)
+    } else {
+      @coming[at].ticks_left -= 1
+      at += 1
+    }
   }
 }
 
 pub fn Well.lift(edit self, count: Size) {
   proved require count <= @waiting.size
   claim has_same_grains(self, old self) and @settled == old @settled
+  claim chores(self) == chores(old self) - count
 
   @queue.append(take_front(edit @waiting, count))
 }
@@ -91,6 +117,7 @@ pub fn Well.lift(edit self, count: Size) {
 pub fn Well.settle(edit self, count: Size) {
   proved require count <= @queue.size
   claim has_same_grains(self, old self) and @settled.size == old @settled.size + count
+  claim chores(self) == chores(old self) - count
 
   @settled.append(take_front(edit @queue, count))
 }
