@@ -8,7 +8,7 @@ import ./pictures/album { Album, Edit }
 import ./pictures/gallery { Side }
 import ./pictures/stipple { Stipple, grain_count }
 import ./rules/traffic { Traffic }
-import ./rules/web { Groove }
+import ./rules/web { Groove, well_count }
 import ./stains { Stains }
 
 pub const ticks_per_second = 30
@@ -51,6 +51,8 @@ pub type World {
   ticks_at_rest: Int = rest_ticks - first_rest_ticks,
 }
   claim @traffic.grain_count == 100_000
+  // Each well's target is the number of the picture's spots that it has.
+  claim every id in 0..well_count { @traffic.plan.targets[id] == @stipple.spots[id].size }
 
 pub fn World.new(format: Format, seed: u32) -> World {
   sheet = Sheet(format, seed)

@@ -28,7 +28,8 @@ pub type Stipple {
   pub readonly spots: List<List<Spot>>,
   pub readonly is_blank: Bool,
 }
-  claim @homes.size == grain_count
+  claim @homes.size == grain_count and @spots.size == well_count
+  claim every id in 0..well_count { @spots[id].size == @homes.count_of(id) }
 
 pub fn Stipple.new(picture: Picture, sheet: Sheet) -> Stipple {
   var raster = Raster(sheet.size)

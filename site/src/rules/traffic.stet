@@ -41,6 +41,7 @@ pub spec fn has_each_grain_once(wells: [Well], grain_count: Int) -> Bool {
 pub fn Traffic.new(take grooves: List<Groove>, homes: [WellId]) -> Traffic {
   proved require homes.size <= most_grains
   claim result.grain_count == homes.size and result.plan.grooves == grooves
+  claim every id in 0..well_count { result.plan.targets[id] == homes.count_of(id) }
 
   counts = tally(homes)
   var wells = List.filled(well_count, Well())
