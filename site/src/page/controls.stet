@@ -98,7 +98,7 @@ pub fn move(event: PointerEvent) {
   at = on_sheet(event)
   if @dragger is none {
     @hand = Hand { tool: @tool, at }
-  } else if @dragger == event.id and @hand is some(before) {
+  } else if @dragger == event.id and @hand is some(before) and before.at != at {
     sweep(before.at, at)
     @hand = Hand { ..before, at }
   }

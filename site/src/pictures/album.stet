@@ -38,10 +38,7 @@ pub fn Album.apply(edit self, side: Side, change: Edit, sheet: Sheet) {
   if change is :touch(_) | :clear | :borrow { leaf.history.record(leaf.picture) }
   leaf.edition += 1
   match change {
-    :touch(dab) | :drag(dab) => {
-      leaf.picture.dabs.push(dab)
-      leaf.picture.is_borrowed = false
-    }
+    :touch(dab) | :drag(dab) => leaf.picture.add(dab)
     :clear => leaf.picture = Picture {}
     :borrow => leaf.picture = gallery.picture_of(@last_borrowed, side, sheet)
     :undo => leaf.history.undo(edit leaf.picture)

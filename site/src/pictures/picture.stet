@@ -23,6 +23,24 @@ pub data Dab { from: Vec2, to: Vec2, radius: F32, ink: Ink, tone: Tone }
 // A picture `is_borrowed` if it came from the gallery, and nobody has painted on it.
 pub data Picture { dabs: List<Dab> = [], is_borrowed: Bool = false }
 
+// A slow stroke comes as many tiny dabs, each of which would cost as much to stipple as a long one.
+// So one that goes on from a short dab only lengthens that.
+pub fn Picture.add(edit self, dab: Dab) {
+  claim not @is_borrowed
+
+  @is_borrowed = false
+  if edit @dabs.last() is some(last) and last.can_stretch_over(dab) {
+    last.to = dab.to
+  } else {
+    @dabs.push(dab)
+  }
+}
+
+fn Dab.can_stretch_over(self, next: Dab) -> Bool {
+  next == Dab { ..self, from: @to, to: next.to }
+    and max((@to - @from).length(), (next.to - @to).length()) < @radius / 3
+}
+
 // How far a point is outside the dab, which is negative if it's inside.
 pub fn Dab.distance_to(self, at: Vec2) -> F32 {
   line = @to - @from
