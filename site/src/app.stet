@@ -1,7 +1,10 @@
 // The page: it moves the world on at each frame, and draws it.
 import browser
 import gpu
+import widgets/shortcuts
+import widgets/tooltips
 import ./drawing/scene { Scene }
+import ./page/actions
 import ./page/caption { caption_for }
 import ./page/controls
 import ./page/easel
@@ -62,7 +65,12 @@ task play {
 }
 
 view Page() {
-  <main class="light">
+  var keys = shortcuts.Listener()
+
+  <main
+    class="light"
+    on.keydown={if @keys.press(event, actions.commands) is some(chosen) { actions.perform(chosen) }}
+  >
     <Panel report={@latest}/>
     <figure>
       <canvas
@@ -84,5 +92,6 @@ view Page() {
         }
       </figcaption>
     </figure>
+    <tooltips.Tooltips/>
   </main>
 }

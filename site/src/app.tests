@@ -292,3 +292,38 @@ test "Prices draws lines on the paper, which is warmer where ink is dearer" {
   across = List.filled_by(40, step => color_on_sheet(tab, vec2(1240 + F32(step) * 2, 700)))
   expect across.any(color => color.r - color.g > 22) and across.any(color => color.r - color.g < 18)
 }
+
+// ## Keys, and small screens
+
+test "keys work the buttons that are showing, and no others" {
+  tab = open_tab("/")
+  tab.press("d")
+  tab.press("p")
+  expect tab.attribute("Draw", "aria-pressed") == "true"
+    and tab.attribute("Cut", "aria-pressed") == "false"
+  expect tab.attribute("Pause", "aria-pressed") == "true"
+
+  tab.click("Paint first")
+  tab.press("c")
+  tab.press("e")
+  expect tab.attribute("Erase", "aria-pressed") == "true"
+
+  // Sending the ink also ends the pause.
+  tab.press("s")
+  expect tab.attribute("Draw", "aria-pressed") == "true"
+    and tab.attribute("Pause", "aria-pressed") == "false"
+}
+
+test "on a phone, the sheet stands upright above the controls" {
+  set_time_limit(8m)
+  tab = open_page(390, 800)
+  wait(300ms)
+  redraw(tab)
+  box = tab.bounding_box(css("#sheet"))
+  expect box.height > 500.0 and box.y + box.height <= tab.bounding_box(css("aside")).y
+  expect not tab.overflows_horizontally(css("aside"))
+
+  // The koi is in the top half, and its patch is where it would be on an upright sheet.
+  scale = box.height / 1544.0
+  expect is_red(tab.color_at(css("#sheet"), box.width / 2.0 - 90.0 * scale, (22.0 + 260.0) * scale))
+}

@@ -3,6 +3,7 @@ import browser
 import icons { Icon }
 import ../pictures/gallery { Side }
 import ../pictures/picture { Ink }
+import ./actions { Button }
 import ./controls
 
 // Where each side's picture is to be drawn.
@@ -45,9 +46,7 @@ pub view Paints(can_undo: Bool) {
           on.click={controls.dip(ink)}
         ></button>
       }
-      <button aria-pressed={controls.ink is none} on.click={controls.dip(none)}>
-        <Icon name={icons.eraser}/>"Erase"
-      </button>
+      <Button does={:erase}/>
     </div>
     <div class="sliders">
       <label>
@@ -72,12 +71,10 @@ pub view Paints(can_undo: Bool) {
       </label>
     </div>
     <div class="buttons">
-      <button disabled={not can_undo} on.click={controls.ask(:paint(:undo))}>
-        <Icon name={icons.undo_2}/>"Undo"
-      </button>
-      <button on.click={controls.ask(:paint(:clear))}><Icon name={icons.file}/>"Clear"</button>
-      <button on.click={controls.ask(:paint(:borrow))}><Icon name={icons.images}/>"Gallery"</button>
+      <Button does={:undo} disabled={not can_undo}/>
+      <Button does={:clear}/>
+      <Button does={:borrow}/>
     </div>
-    <button class="primary" on.click={controls.send()}>"Send the ink"</button>
+    <Button does={:send} class="primary"/>
   </section>
 }

@@ -1,0 +1,69 @@
+// Everything that a button or a key can do. One table feeds both, so they can't disagree.
+import icons { Drawing, Icon }
+import widgets/shortcuts
+import ./controls
+
+pub table Action | label: Str     | icon: Drawing          | keys: Str | tip: Str {
+  pause          | "Pause"        | icons.pause            | "p"       | "Hold the ink still. You can go on cutting."
+  hurry          | "Hurry"        | icons.fast_forward     | "h"       | "Go three times as fast"
+  turn_back      | "Turn back"    | icons.arrow_left_right | "t"       | "Head for the other picture from here"
+  prices         | "Prices"       | icons.mountain         | "m"       | "Show the map that explains the plan"
+  cut            | "Cut"          | icons.scissors         | "c"       | "Take grooves away"
+  draw           | "Draw"         | icons.spline           | "d"       | "Join two wells by a wide groove"
+  restore        | "Restore"      | icons.rotate_ccw       | "r"       | "Put the grooves back as they were"
+  erase          | "Erase"        | icons.eraser           | "e"       | "Take paint off the picture"
+  undo           | "Undo"         | icons.undo_2           | "mod+z"   | "Take back the last change to this picture"
+  clear          | "Clear"        | icons.file             | "x"       | "Start this picture afresh"
+  borrow         | "Gallery"      | icons.images           | "g"       | "Take the gallery's next picture"
+  send           | "Send the ink" | icons.play             | "s"       | "Turn the first picture into the second"
+}
+
+fn Action.is_for_easel(self) -> Bool { self is :erase | :undo | :clear | :borrow | :send }
+
+// The keys that work just now.
+pub live commands = Action.all
+  .filter(one => one.is_for_easel() == (controls.easel is not none))
+  .map(one => shortcuts.Command { id: one, label: one.label, keys: one.keys })
+
+pub fn perform(chosen: Action) {
+  match chosen {
+    :pause => controls.toggle_pause()
+    :hurry => controls.toggle_hurry()
+    :turn_back => controls.ask(:turn_back)
+    :prices => controls.toggle_prices()
+    :cut => controls.pick(:knife)
+    :draw => controls.pick(:graver)
+    :restore => controls.ask(:restore_grooves)
+    :erase => controls.dip(none)
+    :undo => controls.ask(:paint(:undo))
+    :clear => controls.ask(:paint(:clear))
+    :borrow => controls.ask(:paint(:borrow))
+    :send => controls.send()
+  }
+}
+
+// It's none for an action that isn't a switch.
+fn is_on(chosen: Action) -> Bool? {
+  match chosen {
+    :pause => controls.is_paused
+    :hurry => controls.is_hurried
+    :prices => controls.shows_prices
+    :cut => controls.tool is :knife
+    :draw => controls.tool is :graver
+    :erase => controls.ink is none
+    else => none
+  }
+}
+
+pub view Button(does: Action, ...button) {
+  <button
+    aria-pressed={is_on(does)}
+    data-tip={does.tip}
+    data-tip-keys={does.keys.replace("mod+", "Ctrl+")}
+    on.click={perform(does)}
+    ...
+  >
+    <Icon name={does.icon}/>
+    {does.label}
+  </button>
+}
