@@ -65,7 +65,12 @@ test "ink runs in the grooves, pools at the narrow ones, and ends as the plum tr
 
   wait(20s)
   redraw(tab)
-  expect is_wash(color_on_sheet(tab, twin.sheet.wells[jammed] + vec2(0, 14)))
+  trail = twin_after(30.0).stains.trails
+      .values()
+      .filter(one => twin.sheet.wells[one.a].x < 520)
+      .max_by(one => one.grains.to_int_clamped())
+    else panic("the koi has left trails")
+  expect is_wash(color_on_sheet(tab, twin.sheet.road(trail.a, trail.b).point(0.5, 9)))
   expect is_black(color_on_sheet(tab, plum_trunk))
   expect not is_ink(color_on_sheet(tab, koi_patch))
 }

@@ -11,7 +11,7 @@ const units_per_meter = 5000
 
 // `stranded` counts the grains that have no road to any well that's short.
 pub data Report {
-  goal: Side,
+  bound_for: Side,
   is_blank: Bool,
   can_undo: Bool,
   census: Census,
@@ -24,7 +24,7 @@ pub data GrooveReport { width: Width, millimeters: Int, grains_to_cross: Int }
 
 pub fn Report.new(world: World, pointer: Vec2?) -> Report {
   Report {
-    goal: world.goal,
+    bound_for: bound_for(world),
     is_blank: world.stipple.is_blank,
     can_undo: world.album.leaf(world.goal).can_undo(),
     census: world.traffic.census(),
@@ -32,6 +32,12 @@ pub fn Report.new(world: World, pointer: Vec2?) -> Report {
     stranded: world.traffic.plan.left_over.sum(grains => max(grains, 0)),
     pointed_at: if pointer is some(at) { groove_at(world, at) } else { none },
   }
+}
+
+// The picture that the ink is heading for, or will be when it next sets out.
+fn bound_for(world: World) -> Side {
+  if world.stage is not :journey { return :second }
+  if world.traffic.has_arrived() { world.goal.other() } else { world.goal }
 }
 
 // What's left of the plan, and of the grooves that grains are in.

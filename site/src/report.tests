@@ -7,3 +7,12 @@ test "the distance to go counts the grains that are already in a groove" {
   for _ in 0..26 { traffic.tick() }
   expect distance_to_go(traffic) == 600
 }
+
+test "the ink is bound for the second picture before it sets out, and for the first once turned" {
+  var world = World(:landscape, 1)
+  expect bound_for(world) is :second
+  world.pass_time(4.0)
+  expect bound_for(world) is :second
+  world.obey(:turn_back)
+  expect bound_for(world) is :first
+}

@@ -2,8 +2,8 @@
 import ./rules/traffic { Traffic }
 import ./rules/web { WellId, well_count }
 
-// At each tick a stain keeps this much of its strength, so it halves in about 20 seconds.
-const fastness: F32 = 0.99885
+// At each tick a stain keeps this much of its strength, so it halves in about 11 seconds.
+const fastness: F32 = 0.998
 
 // `grains` is how many have gone between the two wells, where older ones count for less.
 pub data Trail { a: WellId, b: WellId, grains: F32 = 0 }

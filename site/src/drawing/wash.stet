@@ -21,7 +21,7 @@ pub fn render(edit frame: Frame, stains: Stains, sheet: Sheet, lens: Lens) -> Te
   streaks = stains.trails.values().map(trail => Streak {
     road: sheet.road(trail.a, trail.b),
     height: height_for(trail.grains),
-    reach: 9 + 0.24 * sqrt(min(trail.grains, 30_000)),
+    reach: 8 + 0.22 * sqrt(min(trail.grains, 30_000)),
   })
 
   puddles = List.filled_by(sheet.wells.size, id => Puddle {

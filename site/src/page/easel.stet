@@ -9,14 +9,10 @@ import ./controls
 // Where each side's picture is to be drawn.
 pub var thumbnails: [HTMLCanvasElement?; 2] = [none, none]
 
-pub view Pictures(goal: Side) {
+pub view Pictures(bound_for: Side) {
   <section class="pictures" aria-label="Pictures">
     <Thumbnail side={:first}/>
-    <Icon
-      name={
-        if goal is :first and controls.easel is none { icons.arrow_left } else { icons.arrow_right }
-      }
-    />
+    <Icon name={if bound_for is :first { icons.arrow_left } else { icons.arrow_right }}/>
     <Thumbnail side={:second}/>
   </section>
 }
