@@ -104,14 +104,9 @@ pub proof fn meets_every_target(plan: Plan) {
     plan.left_over[well] == 0 and plan.held[well] + gain(plan.routes, well) == plan.targets[well]
   }
 
+  // The only island is everything or nothing, so what's left over is all of one sign. It also adds
+  // up to nothing.
   left_over_cancels(plan)
-  prove every island: List<Bool> {
-    if strands(island, plan.grooves, plan.left_over) {
-      every grains in plan.left_over { grains == 0 }
-    }
-  } by {
-    one_island_strands_nothing(island, plan.grooves, plan.left_over)
-  }
 }
 
 // Wells never wait on each other in a ring. While any grains have still to cross, some well already

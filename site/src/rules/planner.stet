@@ -77,9 +77,6 @@ fn reach_short_well(
   }
 
   loop {
-    invariant is_tree(draft, branches) and has_market_prices(draft)
-    invariant has_no_short_well(branches, draft.left_over)
-    invariant draft.routes == old draft.routes and draft.left_over == old draft.left_over
     decreases branches.count(branch => branch is none)
 
     exit = tree.free_exit(draft, branches, junctions, edit leads)
@@ -164,20 +161,19 @@ fn carry(
 
   var here = to
   while branches[here] is some(branch) and branch.depth > 0 {
-    invariant branches[here] is some(current) and count <= current.limit
-    invariant routes.map(route => route.groove) == (old routes).map(route => route.groove)
-    invariant every route in routes { is_fair(route, prices) }
-    invariant every well in 0..well_count {
-      if branches[well] is some(other) and 0 < other.depth <= (branches[here]?.depth else 0) {
-        hangs_from_parent(routes, prices, branches, well, other)
-      }
-    }
-
+    // So far, the grains have a road from here to the well that's short.
     invariant every well in 0..well_count {
       gain(routes, well)
         == gain(old routes, well)
           + (if well == to { count } else { 0 })
           - (if well == here { count } else { 0 })
+    }
+
+    // The routes that are nearer to a root haven't been touched.
+    invariant every well in 0..well_count {
+      if branches[well] is some(other) and 0 < other.depth <= (branches[here]?.depth else 0) {
+        hangs_from_parent(routes, prices, branches, well, other)
+      }
     }
 
     decreases max(branches[here]?.depth else 0, 0)

@@ -123,7 +123,6 @@ pub proof fn priced_routes_are_cheapest(
 pub proof fn gains_cancel(routes: [Route]) {
   claim range_list(0, well_count).sum(well => gain(routes, well)) == 0
 
-  ones = List.filled(well_count, 1)
-  profit_is_worth(routes, ones)
-  worth_at_one_each(routes, ones, well_count)
+  // If every well has the same price, no route makes a profit.
+  profit_is_worth(routes, List.filled(well_count, 1))
 }

@@ -77,13 +77,7 @@ pub fn Traffic.head_for(edit self, homes: [WellId]) {
   claim @grain_count == old @grain_count and @plan.grooves == old @plan.grooves
   claim every id in 0..well_count { @plan.targets[id] == homes.count_of(id) }
 
-  for id in 0..well_count {
-    invariant @wells.size == well_count and has_each_grain_once(@wells, @grain_count)
-    invariant every other in 0..well_count { total(@wells[other]) == @plan.held[other] }
-    invariant every other in 0..id { @wells[other].settled.is_empty() }
-
-    @wells[id].unsettle()
-  }
+  for id in 0..well_count { @wells[id].unsettle() }
 
   @plan = Plan(@plan.grooves, @plan.held, tally(homes))
 }

@@ -59,7 +59,7 @@ test "a cut strands the ink behind it, until another groove is drawn" {
   traffic.reroute([last])
   _ = finish(edit traffic)
   expect settled_counts(traffic) == [0, 0, 3000 - behind, 0, 0, 0]
-  expect traffic.wells[0].count() == behind
+  expect traffic.wells[0].waiting.size + traffic.wells[0].queue.size == behind
 
   traffic.reroute([last, Groove { a: 0, b: 2, length: 90 }])
   _ = finish(edit traffic)

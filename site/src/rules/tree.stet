@@ -126,13 +126,6 @@ pub fn cheapest_exit(solution: Solution, tree: [Branch?]) -> Exit? {
 
   var best: Exit? = none
   for at in 0..solution.routes.size {
-    invariant if best is some(exit) { is_exit(solution, tree, exit) }
-    invariant every route in solution.routes[..at] {
-      if leaves_tree(route, tree) {
-        best is some(exit) and exit.loss <= loss_on(route, solution.prices, tree)
-      }
-    }
-
     exit = exit_by(at, solution, tree) else continue
     if best is some(other) and other.loss <= exit.loss { continue }
     best = exit

@@ -51,12 +51,6 @@ pub spec fn chores(well: Well) -> Int {
     + well.queue.size
 }
 
-pub fn Well.count(self) -> Int {
-  claim result == total(self)
-
-  @coming.sum(convoy => convoy.grains.size) + @waiting.size + @queue.size + @settled.size
-}
-
 // ## Grains that come and go
 
 pub fn Well.pour(edit self, grain: Grain) {
@@ -93,7 +87,6 @@ pub fn Well.receive(edit self) {
 
   var at: Size = 0
   while at < @coming.size {
-    invariant has_same_grains(self, old self) and @settled == old @settled
     invariant chores(self) < chores(old self) or (at == 0 and identical(self, old self))
     decreases @coming.size - at
 

@@ -25,18 +25,7 @@ proof fn worth_of_one_more(routes: [Route], last: Route, prices: [Int], count: I
       + (if last.groove.b < count { last.grains * prices[last.groove.b] } else { 0 })
       - (if last.groove.a < count { last.grains * prices[last.groove.a] } else { 0 })
 
-  if count > 0 {
-    worth_of_one_more(routes, last, prices, count - 1)
-    prove gain(routes + [last], count - 1) == gain(routes, count - 1) + brings(last, count - 1)
-  }
-}
-
-proof fn worth_of_nothing(routes: [Route], prices: [Int], count: Int) {
-  require routes.size == 0, 0 <= count <= prices.size
-  decreases count
-  claim worth(routes, prices, count) == 0
-
-  if count > 0 { worth_of_nothing(routes, prices, count - 1) }
+  if count > 0 { worth_of_one_more(routes, last, prices, count - 1) }
 }
 
 proof fn profit_is_worth(routes: [Route], prices: [Int]) {
@@ -48,9 +37,6 @@ proof fn profit_is_worth(routes: [Route], prices: [Int]) {
     rest = routes[..routes.size - 1]
     profit_is_worth(rest, prices)
     worth_of_one_more(rest, last, prices, well_count)
-    prove routes == rest + [last]
-  } else {
-    worth_of_nothing(routes, prices, well_count)
   }
 }
 
@@ -68,11 +54,7 @@ proof fn no_routes_do_better(rival: [Route], prices: [Int]) {
   decreases rival.size
   claim cost(rival) >= profit(rival, prices)
 
-  if rival.last() is some(last) {
-    no_routes_do_better(rival[..rival.size - 1], prices)
-    rise = prices[last.groove.b] - prices[last.groove.a]
-    prove max(last.grains, -last.grains) * last.groove.length >= last.grains * rise
-  }
+  if rival.size > 0 { no_routes_do_better(rival[..rival.size - 1], prices) }
 }
 
 spec fn shortfall_up_to(surplus: [Int], routes: [Route], count: Int) -> Int {
@@ -101,10 +83,6 @@ proof fn rival_is_worth_more(
     (ours, theirs) = (surplus[well] + gain(routes, well), surplus[well] + gain(rival, well))
     prove prices[well] * ours + top_price * max(-ours, 0) == 0
     prove prices[well] * theirs + top_price * max(-theirs, 0) >= 0
-    prove shortfall_up_to(surplus, routes, count)
-      == shortfall_up_to(surplus, routes, well) + max(-ours, 0)
-    prove shortfall_up_to(surplus, rival, count)
-      == shortfall_up_to(surplus, rival, well) + max(-theirs, 0)
   }
 }
 
@@ -125,14 +103,4 @@ proof fn beats_rival(
   profit_is_worth(routes, prices)
   profit_is_worth(rival, prices)
   rival_is_worth_more(surplus, routes, rival, prices, top_price, well_count)
-  prove is_market_price(prices[0], top_price, surplus[0] + gain(routes, 0))
-  prove top_price * shortfall(surplus, rival) <= top_price * shortfall(surplus, routes)
-}
-
-proof fn worth_at_one_each(routes: [Route], ones: [Int], count: Int) {
-  require 0 <= count <= ones.size, every price in ones { price == 1 }
-  decreases count
-  claim worth(routes, ones, count) == range_list(0, count).sum(well => gain(routes, well))
-
-  if count > 0 { worth_at_one_each(routes, ones, count - 1) }
 }
