@@ -102,6 +102,11 @@ test "the plan is penciled on its grooves, and the knife takes one away" {
   line = twin.sheet.road(planned.from(), planned.to())
   expect colors_along(tab, line).any(color => lightness(color) < 170)
 
+  // The knife outlines the groove that it's on.
+  point_at(tab, line.point(0.5))
+  redraw(tab)
+  expect colors_along(tab, road.straight(line.point(0.5, 2), line.point(0.5, 12))).any(is_red)
+
   drag(tab, line.point(0.15, -14), line.point(0.15, 14))
   redraw(tab)
   expect colors_along(tab, line).all(color => lightness(color) > 205)
@@ -127,7 +132,14 @@ test "a groove that's drawn is first shown in blue, and then carries ink" {
   expect is_blue(color_on_sheet(tab, line.point(0.7)))
 
   tab.pointer_up()
-  wait(9s)
+
+  // The first grains are only part of the way along.
+  wait(6s)
+  redraw(tab)
+  expect is_ink(color_on_sheet(tab, line.point(0.25)))
+    and not is_ink(color_on_sheet(tab, line.point(0.75)))
+
+  wait(3s)
   redraw(tab)
   expect colors_along(tab, line).count(is_ink) >= 6
 }
@@ -273,6 +285,10 @@ test "the eraser takes ink off a picture, and Undo puts it back" {
   point_at(tab, vec2(0, 0))
   redraw(tab)
   expect not is_ink(color_on_sheet(tab, koi_patch))
+
+  // The brush is a ring of its own size, here on bare paper.
+  ring = colors_along(tab, road.straight(vec2(10, 0), vec2(22, 0)))
+  expect ring.any(color => lightness(color) < 190)
 
   tab.click("Undo")
   wait(2s)
