@@ -61,6 +61,11 @@ aside .pictures { grid-template-columns: minmax(0, 1fr) auto minmax(0, 1fr); ali
 .tally dt[class]::before { content: ""; display: inline-block; width: 0.55em; height: 0.55em; margin-right: 0.55em; border-radius: 50%; background: var(--swatch); }
 .tally dd { margin: 0; font-size: inherit; text-align: right; font-variant-numeric: tabular-nums; }
 
+@media (max-height: 720px) {
+  aside { gap: 0.7rem; }
+  aside header p { display: none; }
+}
+
 @media (max-aspect-ratio: 1/1) {
   main { grid-template: minmax(0, 1fr) auto / minmax(0, 1fr); }
   aside { order: 1; gap: 0.5rem; padding: 0.3rem 0.75rem 0.75rem; }
