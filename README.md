@@ -29,8 +29,8 @@ The planner itself is proved, so its answers aren't checked as it runs. The proo
 
 These are only tested:
 
-- A new sheet's grooves connect all its wells, and a groove's length is that of its line on the paper, to the nearest unit.
-- A picture's grains are spread by its paint, and each is given to a well that's nearest, to within a few units.
+- A new sheet's grooves connect all its wells, and a groove's length is measured along its line on the paper.
+- A picture's grains are spread by its paint, and each is given to a well that's nearest, to within a millimeter.
 - The knife cuts the grooves that it crosses.
 - Grains queue at narrow grooves, and don't enter a groove while others are coming the other way.
 - Everything that's shown: that the GPU is told where each grain is, the wash, the marks and the figures. The page's tests look for each in the picture or the text. They use a software GPU, so the frame rate on a real one hasn't been measured.

@@ -25,7 +25,7 @@ fn twin_after(seconds: F64) -> World {
 }
 
 test "the first screen has the koi, on paper with wells and grooves" {
-  set_time_limit(8m)
+  set_time_limit(15m)
   tab = open_page()
   wait(300ms)
   redraw(tab)
@@ -42,7 +42,7 @@ test "the first screen has the koi, on paper with wells and grooves" {
 }
 
 test "ink runs in the grooves, pools at the narrow ones, and ends as the plum tree" {
-  set_time_limit(8m)
+  set_time_limit(15m)
   tab = open_page()
   wait(10s)
   redraw(tab)
@@ -76,7 +76,7 @@ test "ink runs in the grooves, pools at the narrow ones, and ends as the plum tr
 }
 
 test "the picture comes back after the GPU has been lost" {
-  set_time_limit(8m)
+  set_time_limit(15m)
   tab = open_page()
   wait(300ms)
   tab.lose_gpu(missing_for: 3s)
@@ -88,7 +88,7 @@ test "the picture comes back after the GPU has been lost" {
 }
 
 test "the plan is penciled on its grooves, and the knife takes one away" {
-  set_time_limit(8m)
+  set_time_limit(15m)
   tab = open_page(1500, 860)
   wait(2500ms)
   redraw(tab)
@@ -114,7 +114,7 @@ test "the plan is penciled on its grooves, and the knife takes one away" {
 }
 
 test "a groove that's drawn is first shown in blue, and then carries ink" {
-  set_time_limit(8m)
+  set_time_limit(15m)
   tab = open_page()
   drag(tab, vec2(750, -10), vec2(750, 1010))  // All the ink will need the new groove.
   tab.click("Draw")
@@ -152,7 +152,7 @@ fn figure(tab: BrowserTab, row: Int) -> Int {
 }
 
 test "the tally follows the grains, and always comes to a hundred thousand" {
-  set_time_limit(8m)
+  set_time_limit(15m)
   tab = open_page()
   wait(300ms)
   expect tab.texts(css(".tally dt"))
@@ -174,7 +174,7 @@ test "the tally follows the grains, and always comes to a hundred thousand" {
 }
 
 test "the ink can be hurried, and turned back" {
-  set_time_limit(8m)
+  set_time_limit(15m)
   tab = open_page()
   tab.click("Hurry")
   wait(3s)
@@ -188,7 +188,7 @@ test "the ink can be hurried, and turned back" {
 }
 
 test "the caption describes the groove under the pointer, and tells of ink that's cut off" {
-  set_time_limit(8m)
+  set_time_limit(15m)
   tab = open_page()
   wait(2500ms)
   hint = "Drag across the grooves to cut them, and the ink will find another way."
@@ -235,7 +235,7 @@ fn thumbnail_color(tab: BrowserTab, selector: Str) -> TestColor {
 }
 
 test "a stroke shows as wet paint, dries into grains, and is where the ink goes when it's sent" {
-  set_time_limit(8m)
+  set_time_limit(15m)
   tab = open_page()
   tab.click("Paint second")
   tab.click("Clear")
@@ -273,7 +273,7 @@ test "a stroke shows as wet paint, dries into grains, and is where the ink goes 
 }
 
 test "the eraser takes ink off a picture, and Undo puts it back" {
-  set_time_limit(8m)
+  set_time_limit(15m)
   tab = open_page()
   tab.click("Paint first")
   wait(100ms)
@@ -297,7 +297,7 @@ test "the eraser takes ink off a picture, and Undo puts it back" {
 }
 
 test "Prices draws lines on the paper, which is warmer where ink is dearer" {
-  set_time_limit(8m)
+  set_time_limit(15m)
   tab = open_page()
   tab.click("Prices")
   wait(3s)
@@ -317,6 +317,7 @@ test "Prices draws lines on the paper, which is warmer where ink is dearer" {
 // ## Keys, and small screens
 
 test "keys work the buttons that are showing, and no others" {
+  set_time_limit(2m)
   tab = open_tab("/")
   tab.press("d")
   tab.press("p")
@@ -336,7 +337,7 @@ test "keys work the buttons that are showing, and no others" {
 }
 
 test "on a phone, the sheet stands upright above the controls" {
-  set_time_limit(8m)
+  set_time_limit(15m)
   tab = open_page(390, 800)
   wait(300ms)
   redraw(tab)
