@@ -69,6 +69,18 @@ pub fn World.seconds(self) -> F32 {
 }
 
 pub fn World.obey(edit self, command: Command) {
+  // Only the knife, the graver and Restore change the grooves, so they outlast painting and
+  // sending.
+  claim @grooves == match command {
+    :cut(from, to) => carving.after_cut(old @grooves, @sheet, from, to)
+    :draw_groove(from, to) =>
+      carving.after_drawing(old @grooves, @sheet, @sheet.well_at(from), @sheet.well_at(to))
+    :restore_grooves => carving.first_grooves(@sheet)
+    else => old @grooves
+  }
+
+  claim identical(@sheet, old @sheet)
+
   match command {
     :cut(from, to) => @grooves = carving.after_cut(@grooves, @sheet, from, to)
     :draw_groove(from, to) =>
@@ -81,8 +93,17 @@ pub fn World.obey(edit self, command: Command) {
   }
 }
 
+// The sheet has the grooves that the person left on it, and the plan is over just those.
+pub spec fn keeps_grooves(before: World, after: World) -> Bool {
+  identical(after.sheet, before.sheet)
+    and after.grooves == before.grooves
+    and after.traffic.plan.grooves == before.grooves
+}
+
 // `speed` is how many of the journey's seconds go by in each real one.
 pub fn World.pass_time(edit self, seconds: F64, speed: F64 = 1.0) {
+  claim keeps_grooves(old self, self)
+
   // One stroke of the knife is many commands, so they share one new plan for each frame.
   if @grooves != @traffic.plan.grooves { @traffic.reroute(@grooves) }
 
@@ -97,14 +118,23 @@ pub fn World.pass_time(edit self, seconds: F64, speed: F64 = 1.0) {
 // ## The journey
 
 fn World.travel(edit self, seconds: F64) {
+  proved require @traffic.plan.grooves == @grooves
+  claim keeps_grooves(old self, self)
+
   @phase += seconds * ticks_per_second
   while @phase >= 1.0 {
+    invariant keeps_grooves(old self, self)
+
     @phase -= 1.0
     @tick()
   }
 }
 
 fn World.tick(edit self) {
+  // No grain moves by a plan that's out of date.
+  proved require @traffic.plan.grooves == @grooves
+  claim keeps_grooves(old self, self)
+
   @traffic.tick()
   @stains.soak(@traffic)
   @update_errands()

@@ -97,6 +97,17 @@ test "a sheet that's cut in two is finished through one new groove" {
   expect world.traffic.census().settled == 100_000
 }
 
+test "widening a groove reaches the plan, even while the ink is paused" {
+  var world = World(:landscape, 1)
+  world.pass_time(3.0)
+  before = copy world.traffic.plan.grooves
+  narrow = before.first_where(groove => groove.width is :narrow) else panic("some are narrow")
+  world.obey(:draw_groove(world.sheet.wells[narrow.a], world.sheet.wells[narrow.b]))
+  world.pass_time(0.1, speed: 0.0)
+  expect world.traffic.plan.grooves
+    == before.filter(groove => groove != narrow) + [Groove { ..narrow, width: :wide }]
+}
+
 fn paint_dot(edit world: World, at: Vec2) {
   world.obey(:paint(:clear))
   world.obey(:paint(:touch(Dab { from: at, to: at, radius: 3, ink: :soot, tone: 10 })))
@@ -121,6 +132,27 @@ test "the ink waits on the easel, and is sent from the first picture to the seco
   expect world.goal is :second
   run_until_arrived(edit world)
   expect world.traffic.wells[358].settled.size == 100_000
+}
+
+test "cut and drawn grooves outlast painting, sending and turning back, until they're restored" {
+  var world = World(:landscape, 1)
+  first = copy world.traffic.plan.grooves
+  world.obey(:cut(vec2(700, 0), vec2(700, 700)))
+  world.obey(:draw_groove(world.sheet.wells[25], world.sheet.wells[358]))
+  world.pass_time(0.0)
+  carved = copy world.traffic.plan.grooves
+  expect carved.size < first.size and carved.any(groove => (groove.a, groove.b) == (25, 358))
+
+  // A second is long enough for the paint to dry.
+  for command in [Command.open_easel(:second), :paint(:borrow), :send, :turn_back] {
+    world.obey(command)
+    world.pass_time(1.0)
+    expect world.traffic.plan.grooves == carved
+  }
+
+  world.obey(:restore_grooves)
+  world.pass_time(0.0)
+  expect world.traffic.plan.grooves == first
 }
 
 test "nothing is painted during a journey" {
