@@ -1,6 +1,6 @@
 // The grooves that a sheet starts with, and the two ways to change them: to cut and to draw.
 import shading { Vec2, random }
-import ../rules/web { Groove, WellId, Width, max_length, well_count }
+import ../rules/web { Groove, WellId, Width, joins, max_length, well_count }
 import ./sheet { Sheet, spacing }
 
 // The knife is on a groove if it's this close.
@@ -40,6 +40,7 @@ fn chance_width(seed: Int) -> Width {
 
 fn groove_between(sheet: Sheet, a: WellId, b: WellId, width: Width) -> Groove {
   require a != b
+  claim joins(result, a, b) and result.width == width
 
   length = sheet.road(a, b).length().round().to_int_clamped(1, max_length)
   Groove { a: min(a, b), b: max(a, b), length, width }
@@ -48,6 +49,9 @@ fn groove_between(sheet: Sheet, a: WellId, b: WellId, width: Width) -> Groove {
 // The grooves that are left after the knife has gone from one point to another. If it hasn't moved,
 // it cuts the one groove that it's on.
 pub fn after_cut(grooves: [Groove], sheet: Sheet, from: Vec2, to: Vec2) -> List<Groove> {
+  // The knife never makes a groove or alters one.
+  claim every groove in result { grooves.has(groove) }
+
   if from != to {
     return grooves.filter(groove => not sheet.road(groove.a, groove.b).is_crossed_by(from, to))
   }
@@ -58,6 +62,16 @@ pub fn after_cut(grooves: [Groove], sheet: Sheet, from: Vec2, to: Vec2) -> List<
 
 // The grooves with a wide one between these two wells, in place of any that was there.
 pub fn after_drawing(grooves: [Groove], sheet: Sheet, a: WellId, b: WellId) -> List<Groove> {
+  claim if a == b {
+    result == grooves
+  } else {
+    result.filter(groove => joins(groove, a, b)).map(groove => groove.width) == [Width.wide]
+  }
+
+  // No other groove comes, goes or changes.
+  claim result.filter(groove => not joins(groove, a, b))
+    == grooves.filter(groove => not joins(groove, a, b))
+
   if a == b { return grooves }
   others = grooves.filter(groove => not (groove.touches(a) and groove.touches(b)))
   others + [groove_between(sheet, a, b, :wide)]

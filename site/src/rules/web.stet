@@ -18,6 +18,10 @@ pub fn Groove.other_end(self, well: WellId) -> WellId {
   if well == @a { @b } else { @a }
 }
 
+pub spec fn joins(groove: Groove, one: Int, other: Int) -> Bool {
+  (groove.a == one and groove.b == other) or (groove.a == other and groove.b == one)
+}
+
 // An island is a set of wells that no groove leads out of.
 pub spec fn is_island(grooves: [Groove], wells: [Bool]) -> Bool {
   wells.size == well_count and every groove in grooves { wells[groove.a] == wells[groove.b] }
