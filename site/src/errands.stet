@@ -21,7 +21,7 @@ pub fn update(edit words: List<u32>, traffic: Traffic, spots: [List<Spot>]) {
     for place, grain in well.settled { words[grain] = (places[place] << 2) | resting }
     for place, grain in well.queue { words[grain] = (u32(place) << 11) | (u32(id) << 2) | queuing }
     for convoy in well.coming {
-      leg = (u32(convoy.ticks_left) << 11) | (u32(Int(convoy.width)) << 9) | u32(convoy.from)
+      leg = (u32(convoy.ticks_left()) << 11) | (u32(Int(convoy.width)) << 9) | u32(convoy.from)
       word = (leg << 11) | (u32(id) << 2) | traveling
       for grain in convoy.grains { words[grain] = word }
     }

@@ -2,7 +2,7 @@
 import shading { Vec2 }
 import ./paper/carving
 import ./pictures/gallery { Side }
-import ./rules/traffic { Census, Traffic, pace }
+import ./rules/traffic { Census, Traffic, distance_ahead }
 import ./rules/web { Width }
 import ./world { World }
 
@@ -40,12 +40,13 @@ fn bound_for(world: World) -> Side {
   if world.traffic.has_arrived() { world.goal.other() } else { world.goal }
 }
 
-// What's left of the plan, and of the grooves that grains are in.
 fn distance_to_go(traffic: Traffic) -> Int {
+  claim result == distance_ahead(traffic)
+
   planned = traffic.plan.routes.sum(route => route.grains.abs() * route.groove.length)
   under_way =
-    traffic.wells.sum(well => well.coming.sum(convoy => convoy.grains.size * convoy.ticks_left))
-  planned + under_way * pace
+    traffic.wells.sum(well => well.coming.sum(convoy => convoy.grains.size * convoy.distance_left))
+  planned + under_way
 }
 
 fn groove_at(world: World, at: Vec2) -> GrooveReport? {

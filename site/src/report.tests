@@ -8,6 +8,17 @@ test "the distance to go counts the grains that are already in a groove" {
   expect distance_to_go(traffic) == 600
 }
 
+test "the distance to go doesn't jump when grains enter a groove that's no whole number of paces" {
+  var traffic = Traffic([Groove { a: 0, b: 1, length: 9 }], [0]), distances = List<Int>()
+  traffic.head_for([1])
+  for _ in 0..4 {
+    traffic.tick()
+    distances.push(distance_to_go(traffic))
+  }
+
+  expect distances == [9, 5, 1, 0]
+}
+
 test "the ink is bound for the second picture before it sets out, and for the first once turned" {
   var world = World(:landscape, 1)
   expect bound_for(world) is :second

@@ -21,7 +21,7 @@ pub fn Stains.soak(edit self, traffic: Traffic) {
   for id, well in traffic.wells {
     @blots[id] = max(@blots[id] * fastness, F32(well.queue.size))
     for convoy in well.coming {
-      if convoy.ticks_left != 1 { continue }
+      if convoy.ticks_left() != 1 { continue }
       (a, b) = (min(id, convoy.from), max(id, convoy.from))
       @trails.get_or_insert(a * well_count + b, Trail { a, b }).grains += F32(convoy.grains.size)
     }

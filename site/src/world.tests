@@ -2,6 +2,7 @@ import shading { vec2 }
 import ./errands { Errand }
 import ./pictures/gallery { Subject }
 import ./pictures/picture { Dab }
+import ./rules/web { WellId }
 
 fn run_until_arrived(edit world: World) {
   start = world.traffic.now
@@ -53,13 +54,44 @@ test "in mid-journey, each grain's errand says where the traffic has it" {
       expect not errand.is_resting() and not errand.is_queuing()
       expect (errand.from(), errand.well()) == (convoy.from, id)
       expect errand.width_number() == Int(convoy.width)
-      expect errand.ticks_left() == convoy.ticks_left
+      expect errand.ticks_left() == convoy.ticks_left()
     }
   }
 }
 
 fn distance_to_go(world: World) -> Int {
   world.traffic.plan.routes.sum(route => route.grains.abs() * route.groove.length)
+}
+
+test "over a whole journey, the grooves that the GPU sees the grains take add up to the plan's cost" {
+  set_time_limit(2m)
+  var world = World(each(Format.landscape, Format.portrait), 1)
+  world.obey(:turn_back)
+  planned = distance_to_go(world)
+  lengths = Map.of(world.traffic.plan.grooves, groove => ((groove.a, groove.b), groove.length))
+
+  // Each grain is followed from well to well, by its errands alone.
+  var last_wells = world.errands.map(word => well_of(Errand { word }, world.sheet)), traveled = 0
+  while not world.traffic.has_arrived() {
+    world.tick()
+    for grain, word in world.errands {
+      (errand, last) = (Errand { word }, last_wells[grain])
+      if errand.is_resting() or errand.well() == last { continue }
+      expect not errand.is_queuing() and errand.from() == last
+      length = lengths.get((min(last, errand.well()), max(last, errand.well())))
+        else panic("the grain left the grooves")
+      expect errand.ticks_left() == length.ceil_div(4)
+      traveled += length
+      last_wells[grain] = errand.well()
+    }
+  }
+
+  expect traveled == planned and planned > 100_000 * 300
+  expect last_wells == world.errands.map(word => well_of(Errand { word }, world.sheet))
+}
+
+fn well_of(resting: Errand, sheet: Sheet) -> WellId {
+  sheet.well_at(stipple.place_of(resting.spot()))
 }
 
 test "a cut makes the rest of the journey longer, and a short cut makes it shorter" {

@@ -10,7 +10,7 @@ import ../errands { Errand }
 import ../paper/road
 import ../pictures/picture
 import ../pictures/stipple { grain_count }
-import ../rules/traffic { pace }
+import ../rules/well { pace }
 import ./grooves
 import ./lens { Lens }
 

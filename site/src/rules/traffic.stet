@@ -1,14 +1,12 @@
 // The grains on their journey, which goes on one tick at a time.
 import ./plan { Plan, is_supplied }
-import ./web { Groove, WellId, Width, connects_all, well_count }
+import ./routes { cost }
+import ./web { Groove, WellId, Width, connects_all, max_length, well_count }
 import ./well {
-  Convoy, Grain, Well, chores, copies, has_same_grains, most_grains, most_ticks, total,
+  Convoy, Grain, Well, chores, copies, has_same_grains, distance_out, most_grains, stride, total,
 }
 
 part proofs/traffic
-
-// A grain goes this far along a groove in each tick.
-pub const pace = 4
 
 // A well lifts its old picture more slowly while its queue is this long.
 const long_queue = 120
@@ -99,10 +97,18 @@ pub spec fn work_left(traffic: Traffic) -> Int {
   claim result >= 0
 
   crossings = traffic.plan.routes.sum(route => max(route.grains, -route.grains))
-  crossings * (most_ticks + 1) + traffic.wells.sum(chores)
+  crossings * (max_length + 1) + traffic.wells.sum(chores)
+}
+
+// What's left of the plan, and of the grooves that grains are in.
+pub spec fn distance_ahead(traffic: Traffic) -> Int {
+  cost(traffic.plan.routes) + traffic.wells.sum(distance_out)
 }
 
 pub fn Traffic.tick(edit self) {
+  // The distance that's ahead falls by just as much as the grains move.
+  claim distance_ahead(self) == distance_ahead(old self) - (old @wells).sum(stride)
+
   // Every journey ends, since there's less of it left after each tick.
   claim is_over(old self) or work_left(self) < work_left(old self)
   claim terminates
@@ -112,6 +118,8 @@ pub fn Traffic.tick(edit self) {
   for id in 0..well_count {
     invariant work_left(self) < work_left(old self)
       or (identical(self, old self) and every other in 0..id { is_idle(old self, other) })
+    invariant distance_ahead(self) == distance_ahead(old self) - (old @wells)[..id].sum(stride)
+    invariant every other in id..well_count { identical(@wells[other], (old @wells)[other]) }
 
     @tend(id)
   }
@@ -119,6 +127,7 @@ pub fn Traffic.tick(edit self) {
   for at in 0..@plan.routes.size {
     invariant work_left(self) < work_left(old self)
       or (identical(self, old self) and is_stuck(old self, at))
+    invariant distance_ahead(self) == distance_ahead(old self) - (old @wells).sum(stride)
 
     @dispatch(at)
   }
@@ -133,7 +142,8 @@ pub fn Traffic.tick(edit self) {
 // Takes in what has arrived at a well, lifts a little of its old picture and lays a little of its
 // new one. Ink that has no way out stays where it lies.
 fn Traffic.tend(edit self, id: WellId) {
-  claim identical(self, Traffic { ..old self, wells: @wells })
+  claim identical(self, Traffic { ..old self, wells: (old @wells).with_item_at(id, @wells[id]) })
+  claim distance_ahead(self) == distance_ahead(old self) - stride((old @wells)[id])
   claim work_left(self) < work_left(old self) or (identical(self, old self) and is_idle(self, id))
 
   edit here = @wells[id]
@@ -154,6 +164,7 @@ fn Traffic.dispatch(edit self, at: Size) {
   claim @grain_count == old @grain_count
   claim @plan.grooves == old @plan.grooves and @plan.targets == old @plan.targets
   claim @plan.routes.size == old @plan.routes.size
+  claim distance_ahead(self) == distance_ahead(old self)
   claim work_left(self) < work_left(old self)
     or (identical(self, old self) and is_held_up(self, at))
 
@@ -166,9 +177,8 @@ fn Traffic.dispatch(edit self, at: Size) {
   // An earlier plan may have sent grains the other way, and those have to get clear first.
   if @wells[from].coming.any(convoy => convoy.from == to) { return }
 
-  ticks_left = route.groove.length.ceil_div(pace)
   grains = @wells[from].release(count)
-  @wells[to].await_convoy(Convoy { from, width, ticks_left, grains })
+  @wells[to].await_convoy(Convoy { from, width, distance_left: route.groove.length, grains })
   @plan.send(at, count)
 }
 
@@ -215,6 +225,26 @@ pub fn Traffic.has_arrived(self) -> Bool {
   }
 
   true
+}
+
+// Makes a whole journey that's left alone, and adds up how far the grains move. Nothing calls this:
+// it's here for its claims.
+pub fn travels_as_planned(start: Traffic) -> ProofOnly<Bool> {
+  claim terminates
+  claim result
+
+  var traffic = copy start
+  spec var traveled = 0
+  while not traffic.has_arrived() {
+    invariant traveled + distance_ahead(traffic) == distance_ahead(start)
+    decreases work_left(traffic)
+
+    spec traveled += traffic.wells.sum(stride)
+    traffic.tick()
+  }
+
+  // That's the plan's cost, once any grains that were already in grooves have come out of them.
+  proof_only(traveled == cost(start.plan.routes) + start.wells.sum(distance_out))
 }
 
 // Where the grains are, all told.

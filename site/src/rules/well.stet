@@ -1,16 +1,17 @@
 // The grains that one well has, each of which is in one of four places.
-import ./web { WellId, Width }
+import ./web { Length, WellId, Width }
 
 pub const most_grains = 100_000
 
 pub type Grain = Int where 0 <= it < most_grains
 
-pub const most_ticks = 500
-
-pub type Ticks = Int where 1 <= it <= most_ticks
+// A grain goes this far along a groove in each tick.
+pub const pace = 4
 
 // The grains that entered a groove at the same tick.
-pub data Convoy { from: WellId, width: Width, ticks_left: Ticks, grains: List<Grain> }
+pub data Convoy { from: WellId, width: Width, distance_left: Length, grains: List<Grain> }
+
+pub fn Convoy.ticks_left(self) -> Int { @distance_left.ceil_div(pace) }
 
 // Grains lie `waiting` on the old picture until they're lifted into the `queue`, and others join
 // that from the grooves. They leave it by a groove, or to be `settled` on the new picture.
@@ -46,9 +47,19 @@ pub spec fn has_same_grains(a: Well, b: Well) -> Bool {
 pub spec fn chores(well: Well) -> Int {
   claim result >= 0
 
-  well.coming.sum(convoy => convoy.ticks_left + convoy.grains.size)
+  well.coming.sum(convoy => convoy.distance_left + convoy.grains.size)
     + 2 * well.waiting.size
     + well.queue.size
+}
+
+// How far the grains that are coming have still to go, all told.
+pub spec fn distance_out(well: Well) -> Int {
+  well.coming.sum(convoy => convoy.grains.size * convoy.distance_left)
+}
+
+// How far they go in the next tick. None goes past the well.
+pub spec fn stride(well: Well) -> Int {
+  well.coming.sum(convoy => convoy.grains.size * min(convoy.distance_left, pace))
 }
 
 // ## Grains that come and go
@@ -79,6 +90,7 @@ pub fn Well.release(edit self, count: Size) -> List<Grain> {
 // The convoys come one tick nearer, and those that arrive join the back of the queue.
 pub fn Well.receive(edit self) {
   claim has_same_grains(self, old self) and @settled == old @settled
+  claim distance_out(self) == distance_out(old self) - stride(old self)
   claim if old @coming.is_empty() {
     identical(self, old self)
   } else {
@@ -88,12 +100,15 @@ pub fn Well.receive(edit self) {
   var at: Size = 0
   while at < @coming.size {
     invariant chores(self) < chores(old self) or (at == 0 and identical(self, old self))
+    invariant distance_out(self)
+        - @coming[at..].sum(convoy => convoy.grains.size * min(convoy.distance_left, pace))
+      == distance_out(old self) - stride(old self)
     decreases @coming.size - at
 
-    if @coming[at].ticks_left == 1 {
+    if @coming[at].distance_left <= pace {
       @queue.extend(@coming.remove(at).grains)
     } else {
-      @coming[at].ticks_left -= 1
+      @coming[at].distance_left -= pace
       at += 1
     }
   }
