@@ -14,10 +14,14 @@ part proofs/routes
 pub data Route { groove: Groove, grains: Int = 0 }
 
 pub fn Route.from(self) -> WellId {
+  claim @groove.touches(result) and brings(self, result) == -max(@grains, -@grains)
+
   if @grains < 0 { @groove.b } else { @groove.a }
 }
 
 pub fn Route.to(self) -> WellId {
+  claim @groove.touches(result) and brings(self, result) == max(@grains, -@grains)
+
   if @grains < 0 { @groove.a } else { @groove.b }
 }
 

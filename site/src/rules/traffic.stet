@@ -1,9 +1,10 @@
 // The grains on their journey, which goes on one tick at a time.
 import ./plan { Plan, is_supplied }
 import ./routes { cost }
-import ./web { Groove, WellId, Width, connects_all, max_length, well_count }
+import ./web { Groove, WellId, Width, connects_all, joins, max_length, well_count }
 import ./well {
-  Convoy, Grain, Well, chores, copies, has_same_grains, distance_out, most_grains, stride, total,
+  Convoy, Grain, Well, awaits, chores, copies, has_same_grains, distance_out, most_grains, stride,
+  total,
 }
 
 part proofs/traffic
@@ -28,6 +29,16 @@ pub type Traffic {
   claim every id in 0..well_count { total(@wells[id]) == @plan.held[id] }
   // No well settles a grain that it would have to give up again.
   claim every id in 0..well_count { @wells[id].settled.size <= share_of(@plan, id) }
+  // Grains never meet head on in a groove, however the plan has changed under them.
+  claim is_one_way(@wells)
+
+pub spec fn is_one_way(wells: [Well]) -> Bool {
+  require wells.size == well_count
+
+  every id in 0..well_count {
+    every convoy in wells[id].coming { not awaits(wells[convoy.from], id) }
+  }
+}
 
 pub spec fn has_each_grain_once(wells: [Well], grain_count: Int) -> Bool {
   every grain: Grain {
@@ -45,6 +56,7 @@ pub fn Traffic.new(take grooves: List<Groove>, homes: [WellId]) -> Traffic {
   var wells = List.filled(well_count, Well())
   for grain, home in homes {
     invariant wells.size == well_count and has_each_grain_once(wells, grain)
+    invariant every id in 0..well_count { wells[id].coming.is_empty() }
     invariant every id in 0..well_count {
       total(wells[id]) == homes[..grain].count_of(id) and wells[id].settled.size == total(wells[id])
     }
@@ -143,6 +155,7 @@ pub fn Traffic.tick(edit self) {
 // new one. Ink that has no way out stays where it lies.
 fn Traffic.tend(edit self, id: WellId) {
   claim identical(self, Traffic { ..old self, wells: (old @wells).with_item_at(id, @wells[id]) })
+  claim has_same_grains(@wells[id], (old @wells)[id])
   claim distance_ahead(self) == distance_ahead(old self) - stride((old @wells)[id])
   claim work_left(self) < work_left(old self) or (identical(self, old self) and is_idle(self, id))
 
@@ -165,6 +178,18 @@ fn Traffic.dispatch(edit self, at: Size) {
   claim @plan.grooves == old @plan.grooves and @plan.targets == old @plan.targets
   claim @plan.routes.size == old @plan.routes.size
   claim distance_ahead(self) == distance_ahead(old self)
+
+  // Grains only set out by this route's groove, and with the whole of it ahead of them.
+  spec groove = (old @plan.routes)[at].groove
+  claim every id in 0..well_count {
+    every convoy in @wells[id].coming {
+      (old @wells)[id].coming.has(convoy)
+        or (joins(groove, convoy.from, id)
+          and convoy.distance_left == groove.length
+          and convoy.width == groove.width)
+    }
+  }
+
   claim work_left(self) < work_left(old self)
     or (identical(self, old self) and is_held_up(self, at))
 

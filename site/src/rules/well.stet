@@ -62,6 +62,11 @@ pub spec fn stride(well: Well) -> Int {
   well.coming.sum(convoy => convoy.grains.size * min(convoy.distance_left, pace))
 }
 
+// Some grains are on their way here from that well.
+pub spec fn awaits(well: Well, from: Int) -> Bool {
+  any convoy in well.coming { convoy.from == from }
+}
+
 // ## Grains that come and go
 
 pub fn Well.pour(edit self, grain: Grain) {
@@ -91,6 +96,7 @@ pub fn Well.release(edit self, count: Size) -> List<Grain> {
 pub fn Well.receive(edit self) {
   claim has_same_grains(self, old self) and @settled == old @settled
   claim distance_out(self) == distance_out(old self) - stride(old self)
+  claim every convoy in @coming { awaits(old self, convoy.from) }
   claim if old @coming.is_empty() {
     identical(self, old self)
   } else {
@@ -103,6 +109,7 @@ pub fn Well.receive(edit self) {
     invariant distance_out(self)
         - @coming[at..].sum(convoy => convoy.grains.size * min(convoy.distance_left, pace))
       == distance_out(old self) - stride(old self)
+    invariant every convoy in @coming { awaits(old self, convoy.from) }
     decreases @coming.size - at
 
     if @coming[at].distance_left <= pace {
