@@ -7,7 +7,7 @@ import ./paper/sheet { Format, Sheet }
 import ./pictures/album { Album, Edit }
 import ./pictures/gallery { Side }
 import ./pictures/stipple { Stipple, grain_count }
-import ./rules/traffic { Traffic }
+import ./rules/traffic { Traffic, is_over, work_left }
 import ./rules/web { Groove, well_count }
 import ./stains { Stains }
 
@@ -53,6 +53,10 @@ pub type World {
   claim @traffic.grain_count == 100_000
   // Each well's target is the number of the picture's spots that it has.
   claim every id in 0..well_count { @traffic.plan.targets[id] == @stipple.spots[id].size }
+  // Those are the spots of the picture that the ink is heading for, unless its paint is still wet.
+  claim if Stipple(@album.leaf(@goal).picture, @sheet) returns wanted {
+    @stage is :wet_easel(_) or identical(@stipple, wanted)
+  }
 
 pub fn World.new(format: Format, seed: u32) -> World {
   sheet = Sheet(format, seed)
@@ -81,6 +85,12 @@ pub fn World.obey(edit self, command: Command) {
 
   claim identical(@sheet, old @sheet)
 
+  // Only painting changes a picture, and only the one on the easel.
+  claim every side: Side {
+    identical(@album.leaf(side), (old @album).leaf(side))
+      or (command is :paint(_) and old @stage is not :journey and side == old @goal)
+  }
+
   match command {
     :cut(from, to) => @grooves = carving.after_cut(@grooves, @sheet, from, to)
     :draw_groove(from, to) =>
@@ -100,9 +110,17 @@ pub spec fn keeps_grooves(before: World, after: World) -> Bool {
     and after.traffic.plan.grooves == before.grooves
 }
 
+// Each picture that a person has painted on is just as it was.
+pub spec fn keeps_paintings(before: World, after: World) -> Bool {
+  every side: Side {
+    before.album.leaf(side).picture.is_borrowed
+      or identical(after.album.leaf(side), before.album.leaf(side))
+  }
+}
+
 // `speed` is how many of the journey's seconds go by in each real one.
 pub fn World.pass_time(edit self, seconds: F64, speed: F64 = 1.0) {
-  claim keeps_grooves(old self, self)
+  claim keeps_grooves(old self, self) and keeps_paintings(old self, self)
 
   // One stroke of the knife is many commands, so they share one new plan for each frame.
   if @grooves != @traffic.plan.grooves { @traffic.reroute(@grooves) }
@@ -119,11 +137,11 @@ pub fn World.pass_time(edit self, seconds: F64, speed: F64 = 1.0) {
 
 fn World.travel(edit self, seconds: F64) {
   proved require @traffic.plan.grooves == @grooves
-  claim keeps_grooves(old self, self)
+  claim keeps_grooves(old self, self) and keeps_paintings(old self, self)
 
   @phase += seconds * ticks_per_second
   while @phase >= 1.0 {
-    invariant keeps_grooves(old self, self)
+    invariant keeps_grooves(old self, self) and keeps_paintings(old self, self)
 
     @phase -= 1.0
     @tick()
@@ -133,7 +151,17 @@ fn World.travel(edit self, seconds: F64) {
 fn World.tick(edit self) {
   // No grain moves by a plan that's out of date.
   proved require @traffic.plan.grooves == @grooves
-  claim keeps_grooves(old self, self)
+  claim keeps_grooves(old self, self) and keeps_paintings(old self, self)
+
+  // A journey that's left alone goes on to its end, and only then does the next one begin.
+  claim if @goal == old @goal {
+    is_over(old @traffic) or work_left(@traffic) < work_left(old @traffic)
+  } else {
+    plan = old @traffic.plan
+    every id, well in @traffic.wells {
+      well.coming.is_empty() and @traffic.plan.held[id] == plan.targets[id] + plan.left_over[id]
+    }
+  }
 
   @traffic.tick()
   @stains.soak(@traffic)

@@ -33,6 +33,12 @@ pub fn Album.new(sheet: Sheet) -> Album {
 pub fn Album.leaf(self, side: Side) -> read Leaf { @leaves[Int(side)] }
 
 pub fn Album.apply(edit self, side: Side, change: Edit, sheet: Sheet) {
+  claim identical(@leaf(side.other()), (old self).leaf(side.other()))
+
+  // A picture counts as painted on after any stroke, and after it's cleared.
+  claim if change is :touch(_) | :drag(_) | :clear { not @leaf(side).picture.is_borrowed }
+  claim @leaf(side).edition > (old self).leaf(side).edition
+
   if change is :borrow { @last_borrowed = @last_borrowed.next() }
   edit leaf = @leaves[Int(side)]
   if change is :touch(_) | :clear | :borrow { leaf.history.record(leaf.picture) }
@@ -49,6 +55,14 @@ pub fn Album.apply(edit self, side: Side, change: Edit, sheet: Sheet) {
 pub fn Album.turn_page(edit self, side: Side, sheet: Sheet) {
   // What a person has painted is never thrown away.
   claim if not (old self).leaf(side).picture.is_borrowed { identical(self, old self) }
+  claim identical(@leaf(side.other()), (old self).leaf(side.other()))
+
+  // A borrowed one gives way to the next, in a new edition so that it's drawn again.
+  claim if (old self).leaf(side).picture.is_borrowed {
+    @last_borrowed == (old @last_borrowed).next()
+      and identical(@leaf(side).picture, gallery.picture_of(@last_borrowed, side, sheet))
+      and @leaf(side).edition > (old self).leaf(side).edition
+  }
 
   edit leaf = @leaves[Int(side)]
   if not leaf.picture.is_borrowed { return }

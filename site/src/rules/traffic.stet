@@ -85,6 +85,8 @@ fn share_of(plan: Plan, id: WellId) -> Int { plan.targets[id] + min(plan.left_ov
 pub fn Traffic.head_for(edit self, homes: [WellId]) {
   proved require homes.size == @grain_count
   claim @grain_count == old @grain_count and @plan.grooves == old @plan.grooves
+  claim @plan.held == old @plan.held
+  claim every id in 0..well_count { @wells[id].coming == (old @wells)[id].coming }
   claim every id in 0..well_count { @plan.targets[id] == homes.count_of(id) }
 
   for id in 0..well_count { @wells[id].unsettle() }
@@ -126,6 +128,7 @@ pub fn Traffic.tick(edit self) {
   claim terminates
   claim @grain_count == old @grain_count
   claim @plan.grooves == old @plan.grooves and @plan.targets == old @plan.targets
+  claim @plan.left_over == old @plan.left_over
 
   for id in 0..well_count {
     invariant work_left(self) < work_left(old self)
@@ -176,7 +179,7 @@ fn Traffic.dispatch(edit self, at: Size) {
   proved require at < @plan.routes.size
   claim @grain_count == old @grain_count
   claim @plan.grooves == old @plan.grooves and @plan.targets == old @plan.targets
-  claim @plan.routes.size == old @plan.routes.size
+  claim @plan.routes.size == old @plan.routes.size and @plan.left_over == old @plan.left_over
   claim distance_ahead(self) == distance_ahead(old self)
 
   // Grains only set out by this route's groove, and with the whole of it ahead of them.
@@ -232,6 +235,10 @@ pub spec fn is_over(traffic: Traffic) -> Bool {
 
 pub fn Traffic.has_arrived(self) -> Bool {
   claim result == is_over(self)
+  claim if result {
+    every id in 0..well_count { @plan.held[id] == @plan.targets[id] + @plan.left_over[id] }
+  }
+
   claim if result and connects_all(@plan.grooves) {
     every id in 0..well_count {
       @wells[id].settled.size == @plan.targets[id] and total(@wells[id]) == @plan.targets[id]

@@ -139,7 +139,7 @@ pub fn Well.settle(edit self, count: Size) {
 
 // The new picture becomes the old one.
 pub fn Well.unsettle(edit self) {
-  claim has_same_grains(self, old self) and @settled.is_empty()
+  claim has_same_grains(self, old self) and @settled.is_empty() and @coming == old @coming
 
   @waiting.append(replace(edit @settled, []))
 }
