@@ -1,7 +1,7 @@
 // All that goes on, apart from drawing: two pictures, and the ink that goes back and forth between
 // them.
 import shading { Vec2 }
-import ./errands
+import ./errands { is_told }
 import ./paper/carving
 import ./paper/sheet { Format, Sheet }
 import ./pictures/album { Album, Edit }
@@ -44,7 +44,7 @@ pub type World {
   pub readonly goal: Side = :first,
   pub readonly stipple: Stipple,
   pub readonly traffic: Traffic,
-  pub readonly errands: List<u32> = List.filled(grain_count, 0),
+  pub readonly errands: List<u32>,
   pub readonly stains: Stains = Stains(),
   pub readonly layings: Int = 0,
   pub readonly phase: F64 = 0.0,
@@ -57,14 +57,17 @@ pub type World {
   claim if Stipple(@album.leaf(@goal).picture, @sheet) returns wanted {
     @stage is :wet_easel(_) or identical(@stipple, wanted)
   }
+  // The GPU is told where each grain is, once that grain has left the old picture.
+  claim every well in @traffic.wells { is_told(well, @errands, @traffic.wells, @stipple.spots) }
 
 pub fn World.new(format: Format, seed: u32) -> World {
   sheet = Sheet(format, seed)
   (album, grooves) = (Album(sheet), carving.first_grooves(sheet))
   stipple = Stipple(album.leaf(:first).picture, sheet)
-  var world = World { traffic: Traffic(grooves, stipple.homes), sheet, grooves, album, stipple }
-  world.update_errands()
-  world
+  traffic = Traffic(grooves, stipple.homes)
+  var words = List.filled(grain_count, u32(0))
+  errands.update(edit words, traffic.wells, stipple.spots)
+  World { sheet, grooves, album, stipple, traffic, errands: words }
 }
 
 // The time by the traffic's clock, which starts again each minute so that it's exact in an F32.
@@ -165,18 +168,17 @@ fn World.tick(edit self) {
 
   @traffic.tick()
   @stains.soak(@traffic)
-  @update_errands()
+  errands.update(edit @errands, @traffic.wells, @stipple.spots)
   @ticks_at_rest = if @traffic.has_arrived() { @ticks_at_rest + 1 } else { 0 }
   if @ticks_at_rest == 1 { @album.turn_page(@goal.other(), @sheet) }
   if @ticks_at_rest >= rest_ticks { @head_for(@goal.other()) }
 }
 
-fn World.update_errands(edit self) { errands.update(edit @errands, @traffic, @stipple.spots) }
-
 fn World.head_for(edit self, side: Side) {
   (@goal, @ticks_at_rest) = (side, 0)
   @stipple = Stipple(@album.leaf(side).picture, @sheet)
   @traffic.head_for(@stipple.homes)
+  errands.update(edit @errands, @traffic.wells, @stipple.spots)
 }
 
 // ## The easel
@@ -193,5 +195,5 @@ fn World.lay_ink_on(edit self, side: Side, stage: Stage) {
   @traffic = Traffic(@grooves, @stipple.homes)
   @stains = Stains()
   @layings += 1
-  @update_errands()
+  errands.update(edit @errands, @traffic.wells, @stipple.spots)
 }
