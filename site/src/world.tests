@@ -1,7 +1,8 @@
+import random { Rng }
 import shading { vec2 }
 import ./errands { Errand }
 import ./pictures/gallery { Subject }
-import ./pictures/picture { Dab }
+import ./pictures/picture { Dab, Ink }
 import ./rules/web { WellId }
 
 fn run_until_arrived(edit world: World) {
@@ -10,6 +11,17 @@ fn run_until_arrived(edit world: World) {
     expect world.traffic.now - start < 60 * ticks_per_second
     world.pass_time(0.1)
   }
+}
+
+fn expect_picture(world: World, side: Side) {
+  wanted = Stipple(world.album.leaf(side).picture, world.sheet).spots
+  expect world.traffic.wells.map(well => well.settled.size) == wanted.map(spots => spots.size)
+
+  // The GPU is told to put one grain on each of the picture's spots.
+  told = world.errands.map(word => Errand { word })
+  expect told.all(errand => errand.is_resting())
+  expect told.map(errand => errand.spot()).sorted()
+    == wanted.flat_map(spots => spots).map(spot => u32(spot)).sorted()
 }
 
 test "the ink rests, goes to the second picture, rests again and goes on" {
@@ -21,14 +33,7 @@ test "the ink rests, goes to the second picture, rests again and goes on" {
     expect world.goal == side and not world.traffic.has_arrived()
 
     run_until_arrived(edit world)
-    wanted = Stipple(world.album.leaf(side).picture, world.sheet).spots
-    expect world.traffic.wells.map(well => well.settled.size) == wanted.map(spots => spots.size)
-
-    // The GPU is told to put one grain on each of the picture's spots.
-    told = world.errands.map(word => Errand { word })
-    expect told.all(errand => errand.is_resting())
-    expect told.map(errand => errand.spot()).sorted()
-      == wanted.flat_map(spots => spots).map(spot => u32(spot)).sorted()
+    expect_picture(world, side)
   }
 }
 
@@ -187,6 +192,19 @@ test "cut and drawn grooves outlast painting, sending and turning back, until th
   expect world.traffic.plan.grooves == first
 }
 
+test "opening a picture in mid-journey lays all the ink on it at once, on clean paper" {
+  var world = World(:landscape, 1)
+  world.pass_time(8.0)
+  expect not world.stains.trails.is_empty()
+
+  side = each(Side.first, Side.second)
+  layings = world.layings
+  world.obey(:open_easel(side))
+  expect world.goal == side and world.layings == layings + 1
+  expect_picture(world, side)
+  expect world.stains.trails.is_empty() and world.stains.blots.all(blot => blot == 0)
+}
+
 test "nothing is painted during a journey" {
   var world = World(:landscape, 1)
   paint_dot(edit world, vec2(9, 9))
@@ -227,4 +245,75 @@ test "a picture that has been painted on stays, while the other one changes" {
   for _ in 0..3 { make_next_journey(edit world) }
   expect world.album.leaf(:first).picture == painted
   expect world.album.leaf(:second).picture == gallery.picture_of(:sailboat, :second, world.sheet)
+}
+
+// ## Any meddling
+
+// A drag can go on beyond the sheet.
+fn any_point(edit rng: Rng, sheet: Sheet) -> Vec2 {
+  (x, y) = rng.float32_pair()
+  (vec2(x, y) * 1.6 - 0.3) * sheet.size
+}
+
+fn any_command(edit rng: Rng, sheet: Sheet) -> Command {
+  (from, to) = (any_point(edit rng, sheet), any_point(edit rng, sheet))
+  dab = Dab {
+    from,
+    to,
+    radius: F32(3 + rng.below(68)),
+    ink: Ink.all[rng.below(Ink.all.size)],
+    tone: u8(rng.below(11)),
+  }
+
+  match rng.below(20) {
+    0..=3 => :cut(from, to)
+    4 => :cut(from, from)
+    5..=6 => :draw_groove(from, to)
+    7 => :restore_grooves
+    8..=10 => :turn_back
+    11 => :open_easel(Side.all[rng.below(2)])
+    12 => :paint(:touch(dab))
+    13 => :paint(:drag(dab))
+    14 => :paint(:clear)
+    15 => :paint(:borrow)
+    16 => :paint(:undo)
+    else => :send
+  }
+}
+
+test "after any commands, waiting grains lie still, and the ink ends as the picture" {
+  set_time_limit(2m)
+  var world = World(each(Format.landscape, Format.portrait), 1), rng = random.new(each(0..6))
+  for _ in 0..50 {
+    world.obey(any_command(edit rng, world.sheet))
+
+    // Several commands can come within one frame, and the ink may be paused.
+    if rng.below(3) == 0 { continue }
+    world.pass_time(0.0)
+    for _ in 0..rng.below(30) {
+      before = copy world.errands
+      world.pass_time(1.0 / ticks_per_second)
+      expect_waiting_grains_at(before, world)
+    }
+  }
+
+  if world.stage is not :journey { world.obey(:send) }
+  world.obey(:restore_grooves)
+  world.obey(:turn_back)
+  goal = world.goal
+  for _ in 0..3000 {
+    world.pass_time(0.1)
+    if world.traffic.has_arrived() { break }
+  }
+
+  expect_picture(world, goal)
+}
+
+fn expect_waiting_grains_at(before: [u32], world: World) {
+  for id, well in world.traffic.wells {
+    expect well.waiting.all(grain => {
+      errand = Errand { word: world.errands[grain] }
+      errand.word == before[grain] and errand.is_resting() and well_of(errand, world.sheet) == id
+    })
+  }
 }
