@@ -4,7 +4,10 @@ import ./looking {
   color_on_sheet, colors_along, drag, is_black, is_blue, is_indigo, is_ink, is_paper, is_red,
   is_wash, lightness, open_page, point_at, redraw,
 }
+import ./paper/carving
 import ./paper/road
+import ./pictures/gallery
+import ./pictures/picture { Picture }
 import ./world { Command }
 
 with test_tabs
@@ -312,6 +315,70 @@ test "Prices draws lines on the paper, which is warmer where ink is dearer" {
 
   across = List.filled_by(40, step => color_on_sheet(tab, vec2(1240 + F32(step) * 2, 700)))
   expect across.any(color => color.r - color.g > 22) and across.any(color => color.r - color.g < 18)
+}
+
+// ## The tour
+
+// The tones of a picture at a point and all round it.
+fn tones_around(painted: Picture, at: shading.Vec2) -> List<u8> {
+  List
+    .filled_by(9, k => at + vec2(F32(k % 3 - 1), F32(k / 3 - 1)) * 12)
+    .map(near => painted.dabs.last_where(dab => dab.distance_to(near) <= 0)?.tone else 0)
+}
+
+// Three places that are thick with paint in one picture and bare in another. They're clear of the
+// grooves, and on the half of the sheet where the plum tree leaves no ink.
+fn places_only_in(painted: Picture, other: Picture, twin: World) -> List<shading.Vec2> {
+  List
+    .filled_by(50 * 100, k => vec2(F32(k % 50), F32(k / 50)) * 10)
+    .filter(
+      at => tones_around(painted, at).all(tone => tone >= 5)
+        and tones_around(other, at).all(tone => tone == 0)
+        and carving.groove_near(twin.traffic.plan.grooves, twin.sheet, at, 10) is none
+    )[..3]
+}
+
+fn is_in_thumbnail(tab: BrowserTab, selector: Str, at: shading.Vec2) -> Bool {
+  box = tab.bounding_box(css(selector))
+  color = tab.color_at(css(selector), box.width * F64(at.x / 1500), box.height * F64(at.y / 1000))
+  lightness(color) < 200
+}
+
+test "when the tour changes a picture, its thumbnail and its ghost change too" {
+  set_time_limit(15m)
+  var twin = twin_after(0.0), until_change = 0ms
+  koi = copy twin.album.leaf(:first).picture
+  while twin.album.leaf(:first).picture == koi {
+    twin.pass_time(0.1, speed: 3.0)
+    until_change += 100ms
+  }
+
+  boat = gallery.picture_of(:sailboat, :first, twin.sheet)
+  (on_koi, on_boat) = (places_only_in(koi, boat, twin), places_only_in(boat, koi, twin))
+  tab = open_page()
+  tab.click("Hurry")
+  wait(until_change - 400ms)
+  redraw(tab)
+  expect on_koi.all(at => is_in_thumbnail(tab, "#picture-first", at))
+  expect not on_boat.any(at => is_in_thumbnail(tab, "#picture-first", at))
+
+  // A picture is only drawn afresh in the frame in which it changes, so the GPU can't skip these.
+  tab.set_gpu_drawing(true)
+  wait(800ms)
+  tab.set_gpu_drawing(false)
+  expect on_boat.all(at => is_in_thumbnail(tab, "#picture-first", at))
+  expect not on_koi.any(at => is_in_thumbnail(tab, "#picture-first", at))
+  expect is_in_thumbnail(tab, "#picture-second", plum_trunk)
+
+  // The ghost comes when the ink sets out, and the pause keeps the ink from covering it.
+  before = (on_koi + on_boat).map(at => lightness(color_on_sheet(tab, at)))
+  expect becomes_true(3s, () => figure(tab, 0) > 0)
+  tab.click("Pause")
+  wait(2s)
+  redraw(tab)
+  darkening =
+    List.filled_by(6, k => before[k] - lightness(color_on_sheet(tab, (on_koi + on_boat)[k])))
+  expect darkening[..3].all(step => step.abs() <= 3) and darkening[3..].all(step => 6 < step < 25)
 }
 
 // ## Keys, and small screens
