@@ -14,6 +14,7 @@ with test_tabs
 
 const koi_patch: shading.Vec2 = vec2(380, 290)
 const plum_lawn: shading.Vec2 = vec2(1190, 868)
+const boat_hull: shading.Vec2 = vec2(470, 676)
 const plum_trunk: shading.Vec2 = vec2(1025, 800)
 
 fn is_ghost_of_moss(color: TestColor) -> Bool {
@@ -152,6 +153,29 @@ test "a groove that's drawn is first shown in blue, and then carries ink" {
 fn figure(tab: BrowserTab, row: Int) -> Int {
   tab.texts(css(".tally dd"))[row].replace(",", "").replace(" m", "").to_int()
     else panic("it's a number")
+}
+
+fn caption_of(tab: BrowserTab) -> Text { tab.texts(css("figcaption")).join("") }
+
+// Five thousand of the sheet's units make a meter.
+fn meters_planned(twin: World) -> Int {
+  twin.traffic.plan.routes.sum(route => route.grains.abs() * route.groove.length).ceil_div(5000)
+}
+
+test "Still to travel is the plan's cost, which a cut changes even while the ink is paused" {
+  set_time_limit(15m)
+  tab = open_page()
+  tab.click("Pause")
+  tab.click("Turn back")
+  wait(200ms)
+  twin = after_command(twin_after(0.0), :turn_back)
+  expect figure(tab, 0) == 100_000 and figure(tab, 5) == meters_planned(twin)
+
+  drag(tab, vec2(700, -15), vec2(700, 700))
+  wait(200ms)
+  longer = meters_planned(after_command(twin, :cut(vec2(700, -15), vec2(700, 700))))
+  expect figure(tab, 5) == longer and longer > meters_planned(twin)
+  expect figure(tab, 0) == 100_000
 }
 
 test "the tally follows the grains, and always comes to a hundred thousand" {
@@ -299,6 +323,23 @@ test "the eraser takes ink off a picture, and Undo puts it back" {
   expect is_red(color_on_sheet(tab, koi_patch)) and tab.is_disabled("Undo")
 }
 
+test "Gallery brings the next picture, and the brush has the ink and the tone that were chosen" {
+  set_time_limit(15m)
+  tab = open_page()
+  tab.click("Paint first")
+  tab.click("Vermilion")
+  tab.type("Size", "60")
+  tab.set_gpu_drawing(true)
+  tab.click("Gallery")
+  drag(tab, vec2(1300, 200), vec2(1300, 400))
+  tab.type("Tone", "1")
+  drag(tab, vec2(1300, 600), vec2(1300, 800))
+  redraw(tab)
+  expect is_black(color_on_sheet(tab, boat_hull))
+  (thick, thin) = (color_on_sheet(tab, vec2(1290, 300)), color_on_sheet(tab, vec2(1290, 700)))
+  expect is_red(thick) and thin.r > thin.g + 20 and lightness(thin) > lightness(thick) + 40
+}
+
 test "Prices draws lines on the paper, which is warmer where ink is dearer" {
   set_time_limit(15m)
   tab = open_page()
@@ -415,4 +456,56 @@ test "on a phone, the sheet stands upright above the controls" {
   // The koi is in the top half, and its patch is where it would be on an upright sheet.
   scale = box.height / 1544.0
   expect is_red(tab.color_at(css("#sheet"), box.width / 2.0 - 90.0 * scale, (22.0 + 260.0) * scale))
+}
+
+// Where a place on an upright sheet is in the canvas, if the sheet and its margin just fit that.
+fn on_phone(tab: BrowserTab, at: shading.Vec2) -> (F64, F64) {
+  box = tab.bounding_box(css("#sheet"))
+  scale = min(box.width / 1044.0, box.height / 1544.0)
+  (box.width / 2.0 + F64(at.x - 500) * scale, box.height / 2.0 + F64(at.y - 750) * scale)
+}
+
+fn slide(tab: BrowserTab, finger: Int, from: shading.Vec2, to: shading.Vec2) {
+  (start, end) = (on_phone(tab, from), on_phone(tab, to))
+  tab.finger_down(css("#sheet"), start.0, start.1, finger: finger)
+  tab.finger_move(css("#sheet"), end.0, end.1, finger: finger)
+  wait(200ms)
+}
+
+test "on a phone, a finger cuts and draws where it is, while a second or an interrupted one doesn't" {
+  set_time_limit(15m)
+  tab = open_page(390, 800)
+  tab.click("Pause")
+  tab.click("Turn back")
+  wait(200ms)
+  slide(tab, 1, vec2(-15, 100), vec2(-15, 200))
+  slide(tab, 2, vec2(-15, 1190), vec2(1015, 1190))
+  tab.finger_up(finger: 2)
+  tab.finger_up(finger: 1)
+  wait(200ms)
+  expect caption_of(tab)
+    == "Drag across the grooves to cut them, and the ink will find another way."
+
+  twin = after_command(
+    after_command(World(:portrait, 1), :turn_back),
+    :cut(vec2(-15, 1190), vec2(1015, 1190)),
+  )
+  stranded = -twin.traffic.plan.left_over.sum(grains => min(grains, 0))
+  warning = "The cuts have stranded {stranded.with_commas()} grains. Draw a groove to free the ink."
+  slide(tab, 1, vec2(-15, 1190), vec2(1015, 1190))
+  tab.finger_up()
+  wait(200ms)
+  expect caption_of(tab) == warning
+
+  tab.click("Draw")
+  slide(tab, 1, vec2(500, 1000), vec2(500, 1400))
+  tab.cancel_touch()
+  wait(200ms)
+  expect caption_of(tab) == warning
+
+  slide(tab, 1, vec2(500, 1000), vec2(500, 1400))
+  tab.finger_up()
+  wait(200ms)
+  expect caption_of(tab)
+    == "Drag from any well to another for a short cut, or along a groove to widen it."
 }
