@@ -1,3 +1,4 @@
+import shading { vec2 }
 import ./rules/web { Groove }
 
 test "the distance to go counts the grains that are already in a groove" {
@@ -26,4 +27,47 @@ test "the ink is bound for the second picture before it sets out, and for the fi
   expect bound_for(world) is :second
   world.obey(:turn_back)
   expect bound_for(world) is :first
+}
+
+test "on the easel, the ink is bound for the second picture, and Undo is for the open one" {
+  var world = World(:landscape, 1)
+  world.obey(:open_easel(:second))
+  world.obey(:paint(:clear))
+  world.pass_time(1.0)
+  second = Report(world, none)
+  expect second.bound_for is :second and second.can_undo and second.is_blank
+
+  world.obey(:open_easel(:first))
+  first = Report(world, none)
+  expect first.bound_for is :second and not first.can_undo and not first.is_blank
+}
+
+test "the stranded grains are those that never settle" {
+  var world = World(:landscape, 1)
+  world.obey(:turn_back)
+  expect Report(world, none).stranded == 0
+
+  world.obey(:cut(vec2(1250, -10), vec2(1250, 1010)))
+  world.pass_time(0.0)
+  stranded = Report(world, none).stranded
+  while not world.traffic.has_arrived() { world.pass_time(0.1) }
+  ending = Report(world, none)
+  expect stranded > 1000 and ending.census.settled == 100_000 - stranded
+  expect ending.stranded == stranded and ending.meters_to_go == 0
+}
+
+test "a groove's figures count its grains whichever way they go, on a sheet that's 30 cm long" {
+  var world = World(:landscape, 1)
+  world.obey(:turn_back)
+  sign = each(1, -1)
+  route = world.traffic.plan.routes.first_where(one => one.grains * sign > 100)
+    else panic("grains go both ways")
+  middle = world.sheet.road(route.groove.a, route.groove.b).point(0.5)
+  expect Report(world, middle).pointed_at == GrooveReport {
+    width: route.groove.width,
+    millimeters: (route.groove.length * 300).ceil_div(1500),
+    grains_to_cross: route.grains * sign,
+  }
+
+  expect Report(world, vec2(-50, -50)).pointed_at is none
 }

@@ -205,6 +205,19 @@ test "opening a picture in mid-journey lays all the ink on it at once, on clean 
   expect world.stains.trails.is_empty() and world.stains.blots.all(blot => blot == 0)
 }
 
+test "paint dries once the brush has been still for half a second, even while the ink is paused" {
+  var world = World(:landscape, 1)
+  world.obey(:open_easel(:first))
+  for _ in 0..2 {
+    paint_dot(edit world, world.sheet.wells[25])
+    for _ in 0..4 { world.pass_time(0.1, speed: 0.0) }
+    expect world.stage is :wet_easel(_)
+  }
+
+  for _ in 0..2 { world.pass_time(0.1, speed: 0.0) }
+  expect world.stage is :easel and world.traffic.wells[25].settled.size == 100_000
+}
+
 test "nothing is painted during a journey" {
   var world = World(:landscape, 1)
   paint_dot(edit world, vec2(9, 9))

@@ -284,6 +284,9 @@ pub data Census { waiting: Int, queuing: Int, traveling: Int, settled: Int }
 
 pub fn Traffic.census(self) -> Census {
   claim result.waiting + result.queuing + result.traveling + result.settled == @grain_count
+  claim result.waiting == @wells.sum(here => here.waiting.size)
+    and result.queuing == @wells.sum(here => here.queue.size)
+    and result.settled == @wells.sum(here => here.settled.size)
 
   var census = Census { waiting: 0, queuing: 0, traveling: 0, settled: 0 }
   for id, here in @wells {

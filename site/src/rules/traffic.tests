@@ -49,6 +49,28 @@ test "grains queue at a narrow groove, and not at a wide one" {
   expect settled_counts(narrow) == [0, 0, 6000, 0, 0, 0]
 }
 
+// How many grains enter a groove of this width in the tick after so many have queued for it.
+fn grains_let_in(width: Width, queued: Size) -> Int {
+  groove = Groove { a: 0, b: 1, length: 400, width }
+  var traffic = Traffic([groove], crowd(queued, 0))
+  traffic.head_for(crowd(queued, 1))
+  traffic.wells[0].lift(queued)
+  traffic.tick()
+  traffic.census().traveling
+}
+
+test "a wider groove lets more grains in, and so does a longer queue" {
+  expect 0 < grains_let_in(:narrow, 500) < grains_let_in(:ordinary, 500) < grains_let_in(:wide, 500)
+  width = each(Width.narrow, Width.ordinary, Width.wide)
+  expect grains_let_in(width, 5000) > 2 * grains_let_in(width, 500)
+}
+
+test "nobody jumps a queue, so grains that share a road arrive in the order that they left" {
+  var traffic = line(6000, :narrow)
+  _ = finish(edit traffic)
+  expect traffic.wells[2].settled == List.filled_by(6000, grain => Grain(grain))
+}
+
 test "a cut strands the ink behind it, until another groove is drawn" {
   var traffic = line(3000, :ordinary)
   run_for(edit traffic, 20)
