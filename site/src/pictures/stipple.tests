@@ -1,3 +1,5 @@
+import ../paper/sheet { Format }
+
 fn landscape() -> Sheet { Sheet(:landscape, 1) }
 
 fn disc(x: F32, y: F32, radius: F32, ink: Ink, tone: Tone) -> Dab {
@@ -53,4 +55,47 @@ test "a picture that's empty, erased or off the sheet is spread over every well"
     stipple = Stipple(Picture { dabs }, landscape())
     expect stipple.is_blank and stipple.spots.all(spots => 50 < spots.size < 600)
   }
+}
+
+test "a stroke's grains lie evenly from one of its ends to the other, whichever way it was drawn" {
+  (from, to) = each(
+    (vec2(300, 200), vec2(900, 650)),
+    (vec2(900, 200), vec2(300, 650)),
+    (vec2(900, 650), vec2(300, 200)),
+  )
+  forward = (to - from) / 750
+  places =
+    spots_of([Dab { from, to, radius: 20, ink: :indigo, tone: 6 }]).map(spot => place_of(spot))
+  expect places.all(at => {
+    nearest = from + forward * (at - from).dot(forward).clamp(0, 750)
+    (at - nearest).length() < 22
+  })
+
+  // A fifth of the stroke's length has 150 * 40 of its area, which is 31,257 with its round ends.
+  for fifth in 0..5 {
+    count =
+      places.count(at => F32(fifth * 150) <= (at - from).dot(forward) < F32(fifth * 150 + 150))
+    expect (count - 19_196).abs() < 300
+  }
+}
+
+test "a blank picture's grains lie evenly all over the page's sheet, each at a nearest well" {
+  set_time_limit(2m)
+  sheet = Sheet(each(Format.landscape, Format.portrait), 1)
+  var by_square = Map<(Int, Int), Int>()
+  for id, spots in Stipple(Picture {}, sheet).spots {
+    for spot in spots {
+      at = place_of(spot)
+      by_square.get_or_insert(
+        ((at.x / 250).to_int_clamped(), (at.y / 250).to_int_clamped()),
+        0,
+      ) += 1
+
+      // Five units are a millimeter.
+      limit = (sheet.wells[id] - at).length() - 5
+      expect sheet.wells.all(well => (well - at).length() > limit)
+    }
+  }
+
+  expect by_square.size == 24 and by_square.all((_, count) => (count - 100_000 / 24).abs() < 100)
 }
