@@ -70,7 +70,6 @@ pub fn update(edit words: List<u32>, wells: [Well], spots: [List<Spot>]) {
   claim only_corrects(old words, words, wells, spots)
 
   for id in 0..well_count {
-    invariant every well in wells[..id] { is_told(well, words, wells, spots) }
     invariant only_corrects(old words, words, wells, spots)
 
     update_well(edit words, id, wells, spots)

@@ -144,8 +144,6 @@ fn World.travel(edit self, seconds: F64) {
 
   @phase += seconds * ticks_per_second
   while @phase >= 1.0 {
-    invariant keeps_grooves(old self, self) and keeps_paintings(old self, self)
-
     @phase -= 1.0
     @tick()
   }

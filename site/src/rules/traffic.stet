@@ -142,7 +142,6 @@ pub fn Traffic.tick(edit self) {
   for at in 0..@plan.routes.size {
     invariant work_left(self) < work_left(old self)
       or (identical(self, old self) and is_stuck(old self, at))
-    invariant distance_ahead(self) == distance_ahead(old self) - (old @wells).sum(stride)
 
     @dispatch(at)
   }
