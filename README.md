@@ -9,7 +9,7 @@ A hundred thousand grains of ink turn one picture into another. They travel a we
 ## What you can do
 
 - **Cut** grooves by dragging across them, or **draw** a wide one from any well to any other. The plan changes at once.
-- **Paint** either picture, in five inks, and send the ink from the first to the second. A picture that you've painted on stays out of the tour, until the page is reloaded.
+- **Paint** either picture, in five inks, and send the ink from the first to the second. A picture that you've painted on stays out of the tour, until you undo the painting, take another from the gallery or reload the page.
 - **Pause** or **hurry** the ink, or **turn it back** in mid-journey.
 - Point at a groove to see how many grains have still to enter it. **Prices** draws the contour map that shows why no plan is cheaper.
 
@@ -21,19 +21,25 @@ These are proved, for any grooves, any pictures and any cuts or turns along the 
 
 - **No grain is added or lost.** There are always 100,000, and each one is in exactly one place: waiting on the old picture, in a queue, in a groove or settled.
 - **No cheaper plan exists between the wells.** No other way of using the grooves fills the wells as far for less distance. That's also true of what's left of the plan at each moment.
-- **The plan never sends grains both ways along one groove.**
-- **Every journey ends,** if it's left alone. The planner always finishes, and each tick leaves less to do until nothing is left.
-- **Each well ends with exactly its target, if the grooves connect them all.** Its target is the number of the picture's grains that were given to it. If the grooves don't connect them all, ink is only left over where it has no road to a well that's short.
+- **The grains travel just the plan's cost,** over a whole journey that's left alone. Any that were in a groove when the plan was made add what they had left of it. The distance behind Still to travel falls at each tick by just as much as the grains move.
+- **The plan is over the grooves that you've left on the sheet,** with their widths, before any grain moves again. Only Cut, Draw and Restore change those, so they outlast painting, sending and the tour. Cutting only takes grooves away, and drawing leaves one wide groove between its two wells and changes no other.
+- **The plan never sends grains both ways along one groove.** Nor do grains ever meet head on between two wells, even after the plan has changed.
+- **Every journey ends,** if it's left alone. The planner always finishes, each tick leaves less to do until nothing is left, and only then does the tour set out again.
+- **Each well ends with exactly its target, if the grooves connect them all.** Its target is the number of grains that were given to it from the picture that the ink is heading for, as that is now, unless its paint is still wet. If the grooves don't connect them all, ink is only left over where it has no road to a well that's short.
+- **The tour never changes a painting,** and painting changes only the picture on the easel.
+- **The list that's made for the GPU says where each grain is,** if it's in a queue, in a groove or settled.
 
-The planner itself is proved, so its answers aren't checked as it runs. The proofs don't rule out a panic, such as an overflow, and no test has met one.
+The planner itself is proved, so its answers aren't checked as it runs. The proofs don't rule out a panic, such as an overflow, and no test has met one. They take each groove's length as given, and they stop at the world's edge: they say nothing of the page's controls, its clock or its shaders.
 
 These are only tested:
 
 - A new sheet's grooves connect all its wells, and a groove's length is measured along its line on the paper.
 - A picture's grains are spread by its paint, and each is given to a well that's nearest, to within a millimeter.
-- The knife cuts the grooves that it crosses.
-- Grains queue at narrow grooves, and don't enter a groove while others are coming the other way.
-- Everything that's shown: that the GPU is told where each grain is, the wash, the marks and the figures. The page's tests look for each in the picture or the text. They use a software GPU, so the frame rate on a real one hasn't been measured.
+- The knife cuts the grooves that it crosses, and no others.
+- Grains queue at narrow grooves, and keep their order. A wider groove or a longer queue lets more through.
+- The page turns presses and drags into the right commands, and time into ticks. The ink rests between journeys, and paint dries.
+- A grain that's waiting is shown where it lay. A speck follows its grain without a jump, and keeps its color until it dries.
+- Everything else that's shown: the wash, the marks, the thumbnails, the ghost of the next picture and the figures. The page's tests look for each in the picture or the text, at a few places. They use a software GPU, so the frame rate on a real one hasn't been measured.
 
 ## Where the brief is silent
 
@@ -54,7 +60,7 @@ It's all in site/src.
 | rules/ | The proved rules, in whole numbers. routes.stet says what "cheapest" means, planner.stet finds it, plan.stet states the plan's rules, and traffic.stet moves the grains |
 | paper/ | Where the wells and grooves are, and how they're cut and drawn |
 | pictures/ | Painting, the gallery, and sharing out the grains |
-| world.stet | Ties those together. errands.stet tells the GPU where each grain is |
+| world.stet | Ties those together, and states the rules that span them. errands.stet tells the GPU where each grain is |
 | drawing/ | The shaders, starting from scene.stet |
 | app.stet, page/ | The page and its controls |
 
