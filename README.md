@@ -24,7 +24,7 @@ These are proved, for any grooves, any pictures and any cuts or turns along the 
 - **The grains travel just the plan's cost,** over a whole journey that's left alone. Any that were in a groove when the plan was made add what they had left of it. The distance behind Still to travel falls at each tick by just as much as the grains move.
 - **The plan is over the grooves that you've left on the sheet,** with their widths, before any grain moves again. Only Cut, Draw and Restore change those, so they outlast painting, sending and the tour. Cutting only takes grooves away, and drawing leaves one wide groove between its two wells and changes no other.
 - **The plan never sends grains both ways along one groove.** Nor do grains ever meet head on between two wells, even after the plan has changed.
-- **Every journey ends,** if it's left alone. The planner always finishes, each tick leaves less to do until nothing is left, and only then does the tour set out again.
+- **Every journey ends,** if it's left alone. The planner always finishes, each tick leaves less to do until nothing is left, and the tour doesn't set out again until the grooves are empty and each well has all the ink that it will get.
 - **Each well ends with exactly its target, if the grooves connect them all.** Its target is the number of grains that were given to it from the picture that the ink is heading for, as that is now, unless its paint is still wet. If the grooves don't connect them all, ink is only left over where it has no road to a well that's short.
 - **The tour never changes a painting,** and painting changes only the picture on the easel.
 - **The list that's made for the GPU says where each grain is,** if it's in a queue, in a groove or settled.
@@ -37,7 +37,7 @@ These are only tested:
 - A picture's grains are spread by its paint, and each is given to a well that's nearest, to within a millimeter.
 - The knife cuts the grooves that it crosses, and no others.
 - Grains queue at narrow grooves, and keep their order. A wider groove or a longer queue lets more through.
-- The page turns presses and drags into the right commands, and time into ticks. The ink rests between journeys, and paint dries.
+- The page turns presses and drags into the right commands, and time into ticks. The ink settles and rests between journeys, and paint dries.
 - A grain that's waiting is shown where it lay. A speck follows its grain without a jump, and keeps its color until it dries.
 - Everything else that's shown: the wash, the marks, the thumbnails, the ghost of the next picture and the figures. The page's tests look for each in the picture or the text, at a few places. They use a software GPU, so the frame rate on a real one hasn't been measured.
 
