@@ -91,6 +91,19 @@ test "the picture comes back after the GPU has been lost" {
   expect is_red(color_on_sheet(tab, koi_patch))
 }
 
+test "the picture comes back if the GPU was lost and found while the tab was hidden" {
+  set_time_limit(15m)
+  tab = open_page()
+  wait(300ms)
+  tab.hide()
+  tab.lose_gpu(missing_for: 1s)
+  wait(10s)
+  tab.show()
+  wait(200ms)
+  redraw(tab)
+  expect is_red(color_on_sheet(tab, koi_patch))
+}
+
 test "the plan is penciled on its grooves, and the knife takes one away" {
   set_time_limit(15m)
   tab = open_page(1500, 860)
