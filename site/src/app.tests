@@ -104,6 +104,33 @@ test "the picture comes back if the GPU was lost and found while the tab was hid
   expect is_red(color_on_sheet(tab, koi_patch))
 }
 
+test "a painting outlasts each loss of the GPU, whichever part of that the tab is hidden for" {
+  set_time_limit(15m)
+  tab = open_page()
+  tab.click("Paint second")
+  tab.click("Clear")
+  tab.type("Size", "60")
+  drag(tab, vec2(750, 400), vec2(750, 800))
+  wait(1s)
+  for hidden_at_loss in [false, true] {
+    for hidden_at_return in [false, true] {
+      set_hidden(tab, hidden_at_loss)
+      tab.lose_gpu(missing_for: 1s)
+      wait(500ms)
+      set_hidden(tab, hidden_at_return)
+      wait(2s)
+      tab.show()
+      wait(200ms)
+      redraw(tab)
+      expect is_indigo(color_on_sheet(tab, vec2(790, 600))) and not tab.is_disabled("Undo")
+    }
+  }
+}
+
+fn set_hidden(tab: BrowserTab, is_hidden: Bool) {
+  if is_hidden { tab.hide() } else { tab.show() }
+}
+
 test "the plan is penciled on its grooves, and the knife takes one away" {
   set_time_limit(15m)
   tab = open_page(1500, 860)
