@@ -20,13 +20,17 @@ var screen: HTMLCanvasElement? = none
 var has_gpu: Bool? = none
 var latest: Report? = none
 
+// A scene goes with the GPU that it was made on. A hidden tab may get no frame until the next GPU
+// has started, so this stays true until a frame has seen it.
+var is_scene_lost = false
+
 // A browser may take its GPU away, as after a long sleep, and then have none for a while.
 task find_gpu {
   loop {
     @has_gpu = await gpu.start()
     if @has_gpu == true {
       await gpu.lost()
-      @has_gpu = none
+      (@has_gpu, @is_scene_lost) = (none, true)
     }
 
     await sleep(2s)
@@ -45,10 +49,8 @@ task play {
     now = await Window.next_frame()
     seconds = min((now - last_frame) / 1000.0, longest_frame)
     last_frame = now
-    if @has_gpu != true {
-      drawn = none
-      continue
-    }
+    if replace(edit @is_scene_lost, false) { drawn = none }
+    if @has_gpu != true { continue }
 
     for command in controls.take_commands() { world.obey(command) }
     world.pass_time(seconds, speed: controls.speed)
