@@ -106,11 +106,7 @@ test "the picture comes back if the GPU was lost and found while the tab was hid
 
 test "a painting outlasts each loss of the GPU, whichever part of that the tab is hidden for" {
   set_time_limit(15m)
-  tab = open_page()
-  tab.click("Paint second")
-  tab.click("Clear")
-  tab.type("Size", "60")
-  drag(tab, vec2(750, 400), vec2(750, 800))
+  tab = open_painting()
   wait(1s)
   for hidden_at_loss in [false, true] {
     for hidden_at_return in [false, true] {
@@ -482,6 +478,39 @@ test "keys work the buttons that are showing, and no others" {
   tab.press("s")
   expect tab.attribute("Draw", "aria-pressed") == "true"
     and tab.attribute("Pause", "aria-pressed") == "false"
+}
+
+// A keyboard repeats a key about 30 times a second, so this is a hold of two seconds or so.
+fn hold(tab: BrowserTab, key: Str) {
+  tab.key_down(key)
+  for _ in 0..59 { tab.key_repeat(key) }
+  tab.key_up(key)
+  wait(100ms)
+}
+
+// A page whose second picture is one broad stroke, and is on the easel.
+fn open_painting() -> BrowserTab {
+  tab = open_page()
+  tab.click("Paint second")
+  tab.click("Clear")
+  tab.type("Size", "60")
+  drag(tab, vec2(750, 400), vec2(750, 800))
+  tab
+}
+
+fn shows_painting(tab: BrowserTab) -> Bool {
+  wait(1500ms)
+  redraw(tab)
+  is_indigo(color_on_sheet(tab, vec2(790, 600)))
+}
+
+test "Undo brings back a painting after the key for Clear has been held down" {
+  set_time_limit(15m)
+  tab = open_painting()
+  hold(tab, "x")
+  expect not shows_painting(tab)
+  tab.click("Undo")
+  expect shows_painting(tab)
 }
 
 test "on a phone, the sheet stands upright above the controls" {
