@@ -513,6 +513,29 @@ test "Undo brings back a painting after the key for Clear has been held down" {
   expect shows_painting(tab)
 }
 
+test "any key that's held on the easel makes one change, whether it's a shortcut or Enter" {
+  set_time_limit(15m)
+  tab = open_painting()
+  for (button, key) in [("Size", "g"), ("Gallery", "enter"), ("Clear", "enter")] {
+    tab.focus(button)
+    hold(tab, key)
+    expect not shows_painting(tab)
+    tab.key_down("control")
+    hold(tab, "z")
+    tab.key_up("control")
+    expect shows_painting(tab)
+  }
+}
+
+test "any switch whose key is held changes once" {
+  set_time_limit(2m)
+  tab = open_tab("/")
+  (button, shortcut) = each(("Pause", "p"), ("Hurry", "h"), ("Prices", "m"))
+  tab.focus(button)
+  hold(tab, each(shortcut, "enter"))
+  expect tab.attribute(button, "aria-pressed") == "true"
+}
+
 test "on a phone, the sheet stands upright above the controls" {
   set_time_limit(15m)
   tab = open_page(390, 800)
