@@ -13,7 +13,7 @@ A hundred thousand grains of ink turn one picture into another. They travel a we
 - **Pause** or **hurry** the ink, or **turn it back** in mid-journey.
 - Point at a groove to see how many grains have still to enter it. **Prices** draws the contour map that shows why no plan is cheaper.
 
-Each button's tooltip gives its key.
+A button's tooltip gives its key. A key that's held acts once.
 
 ## The rules
 

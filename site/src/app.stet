@@ -69,10 +69,15 @@ task play {
 view Page() {
   var keys = shortcuts.Listener()
 
-  <main
-    class="light"
-    on.keydown={if @keys.press(event, actions.commands) is some(chosen) { actions.perform(chosen) }}
-  >
+  // A key that's held acts once, or it would soon take a painting beyond the reach of Undo. That
+  // goes for Enter too, whose repeats the browser would turn into clicks.
+  fn press_key(event: KeyEvent) {
+    if event.repeat and event.key == "Enter" { event.prevent_default() }
+    chosen = @keys.press(event, actions.commands) else return
+    if not event.repeat { actions.perform(chosen) }
+  }
+
+  <main class="light" on.keydown={press_key(event)}>
     <Panel report={@latest}/>
     <figure>
       <canvas

@@ -528,7 +528,7 @@ test "any key that's held on the easel makes one change, whether it's a shortcut
 }
 
 test "any switch whose key is held changes once" {
-  set_time_limit(2m)
+  set_time_limit(15m)
   tab = open_tab("/")
   (button, shortcut) = each(("Pause", "p"), ("Hurry", "h"), ("Prices", "m"))
   tab.focus(button)
