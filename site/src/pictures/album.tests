@@ -26,3 +26,16 @@ test "each stroke, clearing and borrowing is undone as one step, and the other p
 
   expect not album.leaf(:second).can_undo() and album.leaf(:first).picture == untouched
 }
+
+test "what's erased after an Undo in mid-stroke can be undone, without losing the stroke before" {
+  sheet = Sheet(:landscape, 1)
+  var album = Album(sheet)
+  album.apply(:first, :touch(dab), sheet)
+  painted = album.leaf(:first).picture
+  eraser = Dab { ..dab, tone: 0 }
+  for change in [Edit.touch(eraser), :undo, :drag(eraser), :undo] {
+    album.apply(:first, change, sheet)
+  }
+
+  expect album.leaf(:first).picture == painted
+}
