@@ -39,3 +39,50 @@ test "what's erased after an Undo in mid-stroke can be undone, without losing th
 
   expect album.leaf(:first).picture == painted
 }
+
+type Step = press | move | clear | borrow | undo | tour
+
+// Each dab is in a place of its own, so that no two pictures are alike by chance.
+fn edit_for(step: Step, number: Int) -> Edit? {
+  mark = Dab { ..dab, to: vec2(90, F32(number)) }
+  match step {
+    :press => :touch(mark)
+    :move => :drag(mark)
+    :clear => :clear
+    :borrow => :borrow
+    :undo => :undo
+    :tour => none
+  }
+}
+
+test "in any order of changes, Undo takes back the last one and no more" (steps: List<Step>) {
+  sheet = Sheet(:landscape, 1)
+  var album = Album(sheet), versions = List<Picture>(), last_step = Step.undo
+  for number, step in steps {
+    before = album.leaf(:first).picture
+    change = edit_for(step, number) else {
+      album.turn_page(:first, sheet)
+      continue
+    }
+
+    album.apply(:first, change, sheet)
+    if step is :undo {
+      expect album.leaf(:first).picture == (versions.pop() else before)
+    } else if not (step is :move and last_step is :press | :move) {
+      versions.push(before)
+      if versions.size > 50 { _ = versions.remove(0) }
+    }
+
+    expect album.leaf(:first).can_undo() == not versions.is_empty()
+    last_step = step
+  }
+}
+
+test "Undo goes back 50 changes" {
+  sheet = Sheet(:landscape, 1)
+  var album = Album(sheet)
+  album.apply(:first, :clear, sheet)
+  for _ in 0..60 { album.apply(:first, :touch(dab), sheet) }
+  while album.leaf(:first).can_undo() { album.apply(:first, :undo, sheet) }
+  expect album.leaf(:first).picture.dabs.size == 10
+}
