@@ -4,7 +4,8 @@ import ../paper/sheet { Sheet }
 import ./gallery { Side, Subject }
 import ./picture { Dab, Picture }
 
-// A stroke is one `touch` and then any number of `drag`s, and is undone as a whole.
+// A stroke is one `touch` and then any number of `drag`s, and is undone as a whole. If another edit
+// interrupts it, the rest is a stroke of its own.
 pub type Edit = touch(Dab) | drag(Dab) | clear | borrow | undo
 
 // `edition` goes up whenever the picture changes.
@@ -12,6 +13,7 @@ pub type Leaf {
   pub readonly picture: Picture,
   pub readonly edition: Int = 0,
   history: History<Picture> = History<Picture>.new(max_steps: 50),
+  is_in_stroke: Bool = false,
 }
 
 pub fn Leaf.can_undo(self) -> Bool { @history.can_undo() }
@@ -41,7 +43,9 @@ pub fn Album.apply(edit self, side: Side, change: Edit, sheet: Sheet) {
 
   if change is :borrow { @last_borrowed = @last_borrowed.next() }
   edit leaf = @leaves[Int(side)]
-  if change is :touch(_) | :clear | :borrow { leaf.history.record(leaf.picture) }
+  goes_on = change is :drag(_) and leaf.is_in_stroke
+  if change is not :undo and not goes_on { leaf.history.record(leaf.picture) }
+  leaf.is_in_stroke = change is :touch(_) | :drag(_)
   leaf.edition += 1
   match change {
     :touch(dab) | :drag(dab) => leaf.picture.add(dab)
