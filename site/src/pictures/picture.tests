@@ -25,3 +25,24 @@ test "a dab in another ink or another place is kept apart" {
 
   expect picture.dabs.size == 3
 }
+
+fn stroke_through(points: [Vec2], radius: F32) -> List<Dab> {
+  List.filled_by(points.size, at => Dab {
+    from: points[max(at - 1, 0)],
+    to: points[at],
+    radius,
+    ink: :moss,
+    tone: 7,
+  })
+}
+
+fn picture_of(dabs: [Dab]) -> Picture {
+  var picture = Picture {}
+  for dab in dabs { picture.add(dab) }
+  picture
+}
+
+test "paint stays where it was put, when a broad brush goes a little way and comes back" {
+  picture = picture_of(stroke_through([vec2(500, 500), vec2(520, 500), vec2(500, 500)], 70))
+  expect picture.dabs.any(dab => dab.distance_to(vec2(585, 500)) < 0)
+}
