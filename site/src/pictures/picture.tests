@@ -1,4 +1,5 @@
-import shading { vec2 }
+import math { tau }
+import shading { direction, vec2 }
 
 test "a slow stroke is kept in a few dabs, which cover the same line" {
   var picture = Picture {}
@@ -45,4 +46,32 @@ fn picture_of(dabs: [Dab]) -> Picture {
 test "paint stays where it was put, when a broad brush goes a little way and comes back" {
   picture = picture_of(stroke_through([vec2(500, 500), vec2(520, 500), vec2(500, 500)], 70))
   expect picture.dabs.any(dab => dab.distance_to(vec2(585, 500)) < 0)
+}
+
+type BrushSize = Int where 3 <= it <= 70
+type Nudge = Int where -25 <= it <= 25
+
+fn outside_of(dabs: [Dab], at: Vec2) -> F32 {
+  dabs.map(dab => dab.distance_to(at)).min() else panic("a stroke has a dab")
+}
+
+// Five units are a millimeter.
+test "a stroke of any shape covers what the brush went over and no more, to half a millimeter" (
+  size: BrushSize,
+  nudges: List<(Nudge, Nudge)>,
+) {
+  var points: List<Vec2> = [vec2(500, 500)]
+  scale: F32 = each(0.1, 1.0)
+  for (x, y) in nudges {
+    points.push(points[points.size - 1] + vec2(F32(x), F32(y)) * scale)
+  }
+
+  swept = stroke_through(points, F32(size))
+  kept = picture_of(swept).dabs
+  for point in points {
+    for turn in 0..12 {
+      rim = point + direction(F32(turn) * tau / 12) * F32(size)
+      expect (outside_of(kept, rim) - outside_of(swept, rim)).abs() < 2.5
+    }
+  }
 }
