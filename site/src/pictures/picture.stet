@@ -20,25 +20,34 @@ pub const darkest = 10
 // A straight line with round ends.
 pub data Dab { from: Vec2, to: Vec2, radius: F32, ink: Ink, tone: Tone }
 
-// A picture `is_borrowed` if it came from the gallery, and nobody has painted on it.
-pub data Picture { dabs: List<Dab> = [], is_borrowed: Bool = false }
+// A picture `is_borrowed` if it came from the gallery, and nobody has painted on it. `joints` has
+// the ends that its last dab had before it was stretched.
+pub data Picture { dabs: List<Dab> = [], is_borrowed: Bool = false, joints: List<Vec2> = [] }
+
+// A stretched dab passes this close to each of its joints. A pointer moves by whole pixels, so even
+// a straight stroke strays nearly so far.
+const stray: F32 = 2
 
 // A slow stroke comes as many tiny dabs, each of which would cost as much to stipple as a long one.
-// So one that goes on from a short dab only lengthens that.
+// So one that goes straight on from a short dab only lengthens that.
 pub fn Picture.add(edit self, dab: Dab) {
   claim not @is_borrowed
 
   @is_borrowed = false
-  if edit @dabs.last() is some(last) and last.can_stretch_over(dab) {
+  if edit @dabs.last() is some(last) and last.can_stretch_over(dab, @joints) {
+    @joints.push(last.to)
     last.to = dab.to
   } else {
+    @joints.clear()
     @dabs.push(dab)
   }
 }
 
-fn Dab.can_stretch_over(self, next: Dab) -> Bool {
+fn Dab.can_stretch_over(self, next: Dab, joints: [Vec2]) -> Bool {
+  middle = Dab { ..self, to: next.to, radius: stray }
   next == Dab { ..self, from: @to, to: next.to }
     and max((@to - @from).length(), (next.to - @to).length()) < @radius / 3
+    and (joints + [@to]).all(joint => middle.distance_to(joint) <= 0)
 }
 
 // How far a point is outside the dab, which is negative if it's inside.
