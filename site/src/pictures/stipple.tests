@@ -1,3 +1,4 @@
+import shading { sin }
 import ../paper/sheet { Format }
 
 fn landscape() -> Sheet { Sheet(:landscape, 1) }
@@ -98,4 +99,23 @@ test "a blank picture's grains lie evenly all over the page's sheet, each at a n
   }
 
   expect by_square.size == 24 and by_square.all((_, count) => (count - 100_000 / 24).abs() < 100)
+}
+
+// This relies on a test's usual limit of 30 seconds. It takes about two, and a minute or more if
+// each dab is tried on every cell under it.
+test "three hours of scribbling with the broadest brush dries without a long wait" {
+  path = List.filled_by(3 * 60 * 60 * 60 + 1, frame => {
+    turns = F32(frame) / 8
+    vec2(750 + 500 * sin(turns), 500 + 350 * sin(0.37 * turns))
+  })
+
+  dabs = List.filled_by(path.size - 1, at => Dab {
+    from: path[at],
+    to: path[at + 1],
+    radius: 70,
+    ink: :moss,
+    tone: 5,
+  })
+
+  expect spots_of(dabs).size == 100_000
 }
