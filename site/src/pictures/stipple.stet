@@ -32,8 +32,7 @@ pub type Stipple {
   claim every id in 0..well_count { @spots[id].size == @homes.count_of(id) }
 
 pub fn Stipple.new(picture: Picture, sheet: Sheet) -> Stipple {
-  var raster = Raster(sheet.size)
-  for dab in picture.dabs { raster.paint(dab) }
+  var raster = Raster(picture, sheet.size)
   is_blank = raster.tones.all(tone => tone == 0)
   if is_blank { raster.tones.fill(1) }
 
@@ -66,14 +65,17 @@ const cell_size: F32 = 2
 
 type Raster { columns: Int, rows: Int, tones: List<Tone>, inks: List<Ink> }
 
-fn Raster.new(size: Vec2) -> Raster {
+fn Raster.new(picture: Picture, size: Vec2) -> Raster {
   (columns, rows) = ((size.x / cell_size).to_int_clamped(), (size.y / cell_size).to_int_clamped())
-  Raster {
+  var raster = Raster {
     columns,
     rows,
     tones: List.filled(columns * rows, 0),
     inks: List.filled(columns * rows, Ink.soot),
   }
+
+  for dab in picture.dabs { raster.paint(dab) }
+  raster
 }
 
 fn Raster.corner_of(self, cell: Int) -> Vec2 {

@@ -101,21 +101,48 @@ test "a blank picture's grains lie evenly all over the page's sheet, each at a n
   expect by_square.size == 24 and by_square.all((_, count) => (count - 100_000 / 24).abs() < 100)
 }
 
-// This relies on a test's usual limit of 30 seconds. It takes about two, and a minute or more if
-// each dab is tried on every cell under it.
-test "three hours of scribbling with the broadest brush dries without a long wait" {
-  path = List.filled_by(3 * 60 * 60 * 60 + 1, frame => {
-    turns = F32(frame) / 8
+// The dabs of a brush that's swung about the sheet for three hours, at 60 frames a second.
+fn scribble(radius: F32, speed: F32) -> List<Dab> {
+  path = List.filled_by(3 * 60 * 60 * 60, frame => {
+    turns = F32(frame) * speed
     vec2(750 + 500 * sin(turns), 500 + 350 * sin(0.37 * turns))
   })
 
-  dabs = List.filled_by(path.size - 1, at => Dab {
+  List.filled_by(path.size - 1, at => Dab {
     from: path[at],
     to: path[at + 1],
-    radius: 70,
+    radius,
     ink: :moss,
-    tone: 5,
+    tone: u8(at / 100 % 11),
+  })
+}
+
+// This relies on a test's usual limit of 30 seconds. A run takes about two, and a minute or more if
+// each dab is tried on every cell under it.
+test "hours of painting and erasing dry without a long wait, with any brush at any speed" {
+  expect spots_of(scribble(each(3.0, 16.0, 70.0), each(0.01, 0.125))).size == 100_000
+}
+
+test "each part of a picture has the tone and the ink of the last dab over it" (
+  seed: u32,
+  count: u8,
+) {
+  var rng = random.new(Int(seed))
+  size = vec2(60, 40)
+  dabs = List.filled_by(count % 20, _ => {
+    ((x, y), (to_x, to_y)) = (rng.float32_pair(), rng.float32_pair())
+    Dab {
+      from: (vec2(x, y) * 2 - 0.5) * size,
+      to: (vec2(to_x, to_y) * 2 - 0.5) * size,
+      radius: F32(1 + rng.below(15)),
+      ink: Ink.all[rng.below(Ink.all.size)],
+      tone: u8(rng.below(11)),
+    }
   })
 
-  expect spots_of(dabs).size == 100_000
+  raster = Raster(Picture { dabs }, size)
+  for cell, tone in raster.tones {
+    top = dabs.last_where(dab => dab.distance_to(raster.corner_of(cell) + cell_size / 2) <= 0)
+    expect tone == (top?.tone else 0) and raster.inks[cell] == (top?.ink else :soot)
+  }
 }
