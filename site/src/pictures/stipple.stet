@@ -63,7 +63,9 @@ fn with_rank(spot: Spot, from_well: Vec2, edit rng: Rng) -> u64 {
 
 const cell_size: F32 = 2
 
-type Raster { columns: Int, rows: Int, tones: List<Tone>, inks: List<Ink> }
+// A cell that's bare has itself in `skips`. One that's covered has a later cell, with none that's
+// bare in between. There's one more at the end, which stays bare.
+type Raster { columns: Int, rows: Int, tones: List<Tone>, inks: List<Ink>, skips: List<Int> }
 
 fn Raster.new(picture: Picture, size: Vec2) -> Raster {
   (columns, rows) = ((size.x / cell_size).to_int_clamped(), (size.y / cell_size).to_int_clamped())
@@ -72,9 +74,10 @@ fn Raster.new(picture: Picture, size: Vec2) -> Raster {
     rows,
     tones: List.filled(columns * rows, 0),
     inks: List.filled(columns * rows, Ink.soot),
+    skips: List.filled_by(columns * rows + 1, cell => cell),
   }
 
-  for dab in picture.dabs { raster.paint(dab) }
+  for dab in reverse picture.dabs { raster.paint_under(dab) }
   raster
 }
 
@@ -82,16 +85,34 @@ fn Raster.corner_of(self, cell: Int) -> Vec2 {
   vec2(F32(cell % @columns), F32(cell / @columns)) * cell_size
 }
 
-fn Raster.paint(edit self, dab: Dab) {
+// Paints just the cells that are still bare. A doodle goes over the same paper many times, so it's
+// far quicker to start from its last dab and skip what's covered.
+fn Raster.paint_under(edit self, dab: Dab) {
   low = (dab.from.min(dab.to) - dab.radius) / cell_size
   high = (dab.from.max(dab.to) + dab.radius) / cell_size + 1
+  (left, right) = (low.x.to_int_clamped(0, @columns), high.x.to_int_clamped(0, @columns))
   for row in low.y.to_int_clamped(0, @rows)..high.y.to_int_clamped(0, @rows) {
-    for column in low.x.to_int_clamped(0, @columns)..high.x.to_int_clamped(0, @columns) {
-      if dab.distance_to(vec2(F32(column) + 0.5, F32(row) + 0.5) * cell_size) > 0 { continue }
-      @tones[row * @columns + column] = dab.tone
-      @inks[row * @columns + column] = dab.ink
+    start = row * @columns
+    var cell = @next_bare(start + left)
+    while cell < start + right {
+      if dab.distance_to(vec2(F32(cell - start) + 0.5, F32(row) + 0.5) * cell_size) <= 0 {
+        (@tones[cell], @inks[cell], @skips[cell]) = (dab.tone, dab.ink, cell + 1)
+      }
+
+      cell = @next_bare(cell + 1)
     }
   }
+}
+
+// The first bare cell from this one on. It lengthens the skips that it takes, for next time.
+fn Raster.next_bare(edit self, from: Int) -> Int {
+  var cell = from
+  while @skips[cell] != cell {
+    @skips[cell] = @skips[@skips[cell]]
+    cell = @skips[cell]
+  }
+
+  cell
 }
 
 // A cell for each grain. The cells' tones are laid end to end and cut into equal lengths, and each
