@@ -144,6 +144,13 @@ pub fn Errand.is_queuing(self) -> Bool { @word & 3 == queuing }
 
 // Whether a grain can go from the other errand to this one without a jump.
 pub fn Errand.continues(self, before: Errand) -> Bool {
+  // It's on the same spot, in the same queue or on its way to the same well.
+  claim if result {
+    @is_resting() == before.is_resting()
+      and @is_queuing() == before.is_queuing()
+      and if @is_resting() { @spot() == before.spot() } else { @well() == before.well() }
+  }
+
   if @is_resting() { @word == before.word } else { @word & 2047 == before.word & 2047 }
 }
 

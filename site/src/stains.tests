@@ -20,3 +20,21 @@ test "a trail counts the grains that went by, and then fades away" {
 
   expect stains.trails.is_empty() and stains.blots[3] < 1
 }
+
+test "grains stain a groove once, in their last tick in it" {
+  length = each(1, 4, 5, 8, 9, 40)
+  var traffic = Traffic([Groove { a: 0, b: 1, length }], [0, 0]), stains = Stains()
+  traffic.head_for([1, 1])
+  for _ in 0..length.ceil_div(4) {
+    expect stains.trails.is_empty()
+    traffic.tick()
+    stains.soak(traffic)
+  }
+
+  expect traffic.census().traveling == 2
+  expect stains.trails.values().map(trail => trail.grains) == [2 * fastness]
+
+  traffic.tick()
+  stains.soak(traffic)
+  expect traffic.census().traveling == 0 and stains.trails.all((_, trail) => trail.grains < 2)
+}
