@@ -94,6 +94,17 @@ pub fn World.obey(edit self, command: Command) {
       or (command is :paint(_) and old @stage is not :journey and side == old @goal)
   }
 
+  // That's the one that was opened, and it stays there until the ink is sent from the first.
+  claim match command {
+    :open_easel(side) => @stage is not :journey and @goal == side
+    :send => @stage is :journey and @goal is :first
+    else => if old @stage is :journey {
+      @stage is :journey
+    } else {
+      @stage is not :journey and @goal == old @goal
+    }
+  }
+
   match command {
     :cut(from, to) => @grooves = carving.after_cut(@grooves, @sheet, from, to)
     :draw_groove(from, to) =>
@@ -124,6 +135,9 @@ pub spec fn keeps_paintings(before: World, after: World) -> Bool {
 // `speed` is how many of the journey's seconds go by in each real one.
 pub fn World.pass_time(edit self, seconds: F64, speed: F64 = 1.0) {
   claim keeps_grooves(old self, self) and keeps_paintings(old self, self)
+  claim if old @stage is not :journey {
+    @stage is not :journey and @goal == old @goal and identical(@album, old @album)
+  }
 
   // One stroke of the knife is many commands, so they share one new plan for each frame.
   if @grooves != @traffic.plan.grooves { @traffic.reroute(@grooves) }
