@@ -91,6 +91,17 @@ test "the picture comes back after the GPU has been lost" {
   expect is_red(color_on_sheet(tab, koi_patch))
 }
 
+test "ink that's queuing is still red after the GPU has been lost" {
+  set_time_limit(15m)
+  tab = open_page()
+  wait(7s)
+  tab.click("Pause")
+  tab.lose_gpu(missing_for: 1s)
+  wait(3s)
+  redraw(tab)
+  expect is_red(color_on_sheet(tab, vec2(518, 735)))  // This is a blot by the koi's tail.
+}
+
 test "the picture comes back if the GPU was lost and found while the tab was hidden" {
   set_time_limit(15m)
   tab = open_page()
