@@ -32,7 +32,7 @@ pub type Scene {
 pub fn Scene.new(world: World) -> Scene {
   wells = gpu.Buffer.of(world.sheet.wells)
   Scene {
-    specks: specks.new(world.errands, wells),
+    specks: specks.new(world, wells),
     wells,
     layings: world.layings,
     prints: Side.all.map(side => Print(world.album.leaf(side), world.sheet.size)),
@@ -57,7 +57,7 @@ pub fn Scene.follow(edit self, world: World, viewer: Viewer, seconds: F32) {
 fn Scene.follow_grains(edit self, world: World, seconds: F32, passed: F32) {
   // Ink that's laid on a picture doesn't travel there, so it fades in.
   if @layings != world.layings {
-    (@specks, @layings, @speck_opacity) = (specks.new(world.errands, @wells), world.layings, 0)
+    (@specks, @layings, @speck_opacity) = (specks.new(world, @wells), world.layings, 0)
   }
 
   specks.follow(edit @specks, world.errands, @wells, F32(world.phase), passed)

@@ -11,6 +11,7 @@ import ../paper/road
 import ../pictures/picture
 import ../pictures/stipple { grain_count }
 import ../rules/well { pace }
+import ../world { World }
 import ./grooves
 import ./lens { Lens }
 
@@ -19,7 +20,7 @@ import ./lens { Lens }
 pub data Speck { at: Vec2, lag: Vec2, color: Rgb, wetness: F32 = 0, luck: Vec3, errand: Errand }
 
 // Specks that are already where their errands put them.
-pub fn new(words: [u32], wells: gpu.Buffer<Vec2>) -> gpu.Buffer<Speck> {
+pub fn new(world: World, wells: gpu.Buffer<Vec2>) -> gpu.Buffer<Speck> {
   var specks = gpu.Buffer.filled_by(grain_count, k => Speck {
     at: Vec2.zero(),
     lag: Vec2.zero(),
@@ -28,7 +29,7 @@ pub fn new(words: [u32], wells: gpu.Buffer<Vec2>) -> gpu.Buffer<Speck> {
     errand: Errand { word: 0 },
   })
 
-  follow(edit specks, words, wells, 0, 60)
+  follow(edit specks, world.errands, wells, 0, 60)
   specks
 }
 

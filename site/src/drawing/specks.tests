@@ -1,4 +1,4 @@
-import ../world { World }
+import ../world { Command }
 
 const frame = 1.0 / 60.0
 
@@ -8,7 +8,7 @@ fn sample_of(world: World) -> List<u32> { List.filled_by(200, k => world.errands
 // Those grains' specks in each frame of the first journey, and of the rest that follows it.
 fn film(edit world: World) -> List<List<Speck>> {
   wells = gpu.Buffer.of(world.sheet.wells)
-  all = new(world.errands, wells)
+  all = new(world, wells)
   var filmed = gpu.Buffer.of(List.filled_by(200, k => all.items()[500 * k]))
   var frames: List<List<Speck>> = [filmed.items()], rested = 0.0
   world.obey(:turn_back)
@@ -22,12 +22,16 @@ fn film(edit world: World) -> List<List<Speck>> {
   frames
 }
 
+fn has_color_of(speck: Speck, spot: u32) -> Bool {
+  (color, ink) = (speck.color, picture.colors[stipple.ink_number_of(spot)])
+  vec3(color.r - ink.r, color.g - ink.g, color.b - ink.b).length() < 0.01
+}
+
 fn is_on_its_spot(speck: Speck) -> Bool {
-  (spot, color) = (speck.errand.spot(), speck.color)
-  ink = picture.colors[stipple.ink_number_of(spot)]
+  spot = speck.errand.spot()
   speck.errand.is_resting()
     and (speck.at - stipple.place_of(spot)).length() < 0.1
-    and vec3(color.r - ink.r, color.g - ink.g, color.b - ink.b).length() < 0.01
+    and has_color_of(speck, spot)
 }
 
 test "a speck goes from spot to spot without a jump, and keeps its color until it dries" {
@@ -83,4 +87,27 @@ test "a speck heads for its place in a queue's blot, or goes along its groove at
   }
 
   expect steps_in_grooves > 10_000
+}
+
+test "specks that are made at any moment have the color of where their grains last lay" {
+  set_time_limit(2m)
+  var world = World(:landscape, 1), last_rests = sample_of(world)
+  wells = gpu.Buffer.of(world.sheet.wells)
+
+  // Some grains are still on the road at each turn, and others have settled.
+  commands: List<Command> = [:turn_back, :turn_back, :turn_back, :open_easel(:second), :send]
+  for command in commands {
+    world.obey(command)
+    for _ in 0..300 {
+      world.pass_time(frame)
+      for k, word in sample_of(world) {
+        if (Errand { word }).is_resting() { last_rests[k] = word }
+      }
+    }
+
+    fresh = new(world, wells)
+    for k, word in last_rests {
+      expect has_color_of(fresh.items()[500 * k], Errand { word }.spot())
+    }
+  }
 }
