@@ -1,7 +1,7 @@
 // All that goes on, apart from drawing: two pictures, and the ink that goes back and forth between
 // them.
 import shading { Vec2 }
-import ./errands { is_told }
+import ./errands { Errand, is_told }
 import ./paper/carving
 import ./paper/sheet { Format, Sheet }
 import ./pictures/album { Album, Edit }
@@ -35,7 +35,8 @@ pub type Stage = journey | easel | wet_easel(seconds_to_dry: F64)
 
 // The ink is on or heading for the picture on the side `goal`, whose spots are in `stipple`.
 // `layings` counts the times that it has been laid straight on a picture, and `phase` is how much
-// of the next tick has gone by.
+// of the next tick has gone by. `origins` has each grain's errand from when it last lay still
+// before this journey, which gives its color on the road.
 pub type World {
   pub readonly sheet: Sheet,
   grooves: List<Groove>,
@@ -45,6 +46,7 @@ pub type World {
   pub readonly stipple: Stipple,
   pub readonly traffic: Traffic,
   pub readonly errands: List<u32>,
+  pub readonly origins: List<u32>,
   pub readonly stains: Stains = Stains(),
   pub readonly layings: Int = 0,
   pub readonly phase: F64 = 0.0,
@@ -67,7 +69,7 @@ pub fn World.new(format: Format, seed: u32) -> World {
   traffic = Traffic(grooves, stipple.homes)
   var words = List.filled(grain_count, u32(0))
   errands.update(edit words, traffic.wells, stipple.spots)
-  World { sheet, grooves, album, stipple, traffic, errands: words }
+  World { sheet, grooves, album, stipple, traffic, origins: words, errands: words }
 }
 
 // The time by the traffic's clock, which starts again each minute so that it's exact in an F32.
@@ -187,6 +189,10 @@ fn World.tick(edit self) {
 }
 
 fn World.head_for(edit self, side: Side) {
+  for grain, word in @errands {
+    if (Errand { word }).is_resting() { @origins[grain] = word }
+  }
+
   (@goal, @ticks_at_rest) = (side, 0)
   @stipple = Stipple(@album.leaf(side).picture, @sheet)
   @traffic.head_for(@stipple.homes)

@@ -29,6 +29,8 @@ pub fn new(world: World, wells: gpu.Buffer<Vec2>) -> gpu.Buffer<Speck> {
     errand: Errand { word: 0 },
   })
 
+  // They dry where their grains set out from, so that those on the road have their colors.
+  follow(edit specks, world.origins, wells, 0, 60)
   follow(edit specks, world.errands, wells, 0, 60)
   specks
 }
