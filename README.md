@@ -6,6 +6,15 @@ A hundred thousand grains of ink turn one picture into another. They travel a we
     stet prove   # proves the rules
     stet test    # runs the tests, some of which draw the page in Chromium
 
+## Questions for the owner
+
+The brief doesn't settle these, so each is left as it was built.
+
+- **Should paintings and grooves be saved?** Reloading or closing the page loses them, with no warning. They could be kept in the browser.
+- **Should more be undoable?** Undo goes back 50 changes to each picture, so a painting that was cleared 50 strokes ago is gone. There's no Redo, and no Undo for Cut, Draw or Restore.
+- **Should the sheet work by keyboard alone?** The buttons and sliders do, but cutting, drawing, painting and pointing at a groove need a pointer. Arrow keys could move the tool.
+- **Should a tall window show the figures?** A phone held upright shows the bar of grains, but not their numbers or Still to travel.
+
 ## What you can do
 
 - **Cut** grooves by dragging across them, or **draw** a wide one from any well to any other. The plan changes at once.
@@ -26,7 +35,7 @@ These are proved, for any grooves, any pictures and any cuts or turns along the 
 - **The plan never sends grains both ways along one groove.** Nor do grains ever meet head on between two wells, even after the plan has changed.
 - **Every journey ends,** if it's left alone. The planner always finishes, each tick leaves less to do until nothing is left, and the tour doesn't set out again until the grooves are empty and each well has all the ink that it will get.
 - **Each well ends with exactly its target, if the grooves connect them all.** Its target is the number of grains that were given to it from the picture that the ink is heading for, as that is now, unless its paint is still wet. If the grooves don't connect them all, ink is only left over where it has no road to a well that's short.
-- **The tour never changes a painting,** and painting changes only the picture on the easel.
+- **The tour never changes a painting,** and painting changes only the picture that you opened on the easel.
 - **The list that's made for the GPU says where each grain is,** if it's in a queue, in a groove or settled.
 
 The planner itself is proved, so its answers aren't checked as it runs. The proofs don't rule out a panic, such as an overflow, and no test has met one. They take each groove's length as given, and they stop at the world's edge: they say nothing of the page's controls, its clock or its shaders.
@@ -35,10 +44,13 @@ These are only tested:
 
 - A new sheet's grooves connect all its wells, and a groove's length is measured along its line on the paper.
 - A picture's grains are spread by its paint, and each is given to a well that's nearest, to within a millimeter.
-- The knife cuts the grooves that it crosses, and no others.
+- The knife cuts the grooves that it crosses and the one that it's pressed on, and no others.
+- A stroke covers what the brush went over, to within half a millimeter, and later paint covers earlier. Hours of scribbling still dry quickly.
+- Undo takes back the last stroke, clearing or gallery picture, and no more. A painting that it brings back is still kept out of the tour.
 - Grains queue at narrow grooves, and keep their order. A wider groove or a longer queue lets more through.
 - The page turns presses and drags into the right commands, and time into ticks. The ink settles and rests between journeys, and paint dries.
 - A grain that's waiting is shown where it lay. A speck follows its grain without a jump, and keeps its color until it dries.
+- If the browser takes the GPU away, the paintings and the ink's colors come back with it, even in a hidden tab.
 - Everything else that's shown: the wash, the marks, the thumbnails, the ghost of the next picture and the figures. The page's tests look for each in the picture or the text, at a few places. They use a software GPU, so the frame rate on a real one hasn't been measured.
 
 ## Where the brief is silent
