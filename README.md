@@ -6,23 +6,30 @@ A hundred thousand grains of ink turn one picture into another. They travel a we
     stet prove   # proves the rules
     stet test    # runs the tests, some of which draw the page in Chromium
 
-## Questions for the owner
-
-The brief doesn't settle these, so each is left as it was built.
-
-- **Should paintings and grooves be saved?** Reloading or closing the page loses them, with no warning. They could be kept in the browser.
-- **Should more be undoable?** Undo goes back 50 changes to each picture, so a painting that was cleared 50 strokes ago is gone. There's no Redo, and no Undo for Cut, Draw or Restore.
-- **Should the sheet work by keyboard alone?** The buttons and sliders do, but cutting, drawing, painting and pointing at a groove need a pointer. Arrow keys could move the tool.
-- **Should a tall window show the figures?** A phone held upright shows the bar of grains, but not their numbers or Still to travel.
-
 ## What you can do
 
-- **Cut** grooves by dragging across them, or **draw** a wide one from any well to any other. The plan changes at once.
-- **Paint** either picture, in five inks, and send the ink from the first to the second. A picture that you've painted on stays out of the tour, until you undo the painting, take another from the gallery or reload the page.
+- **Cut** grooves by dragging across them, or **draw** a wide one from any well to any other. The plan changes at once. Each of the new sheet's grooves that's missing leaves a rust-colored mark, until its wells are joined again. While any ink is stranded, the tour waits.
+- **Paint** either picture, in five inks, and send the ink from the first to the second. A picture that you've painted on stays out of the tour, until you undo the painting or take another from the gallery.
 - **Pause** or **hurry** the ink, or **turn it back** in mid-journey.
 - Point at a groove to see how many grains have still to enter it. **Prices** draws the contour map that shows why no plan is cheaper.
 
-A button's tooltip gives its key. A key that's held acts once.
+A button's tooltip gives its key. A key that's held acts once. A context menu or hiding the tab ends a drag: what was cut or painted stays, and an unfinished Draw draws nothing.
+
+## What's kept
+
+The browser keeps each picture that has been painted on or cleared, and the grooves with their widths, within a second of finishing any change.
+
+- The page reopens as after Send, on the sheet that the work was made on, upright or lying. A side with no painting shows what it does on a first visit. With no painting and the grooves as new, the window decides how the sheet lies.
+- A tab that's only watched never saves.
+- If saving fails, the page says so until a later change is saved, and what was kept before stays.
+- If what was kept is damaged, the page opens as on a first visit. It says so, and leaves that untouched, until the next change.
+
+## Limits
+
+- Of two tabs, the one that was changed last is kept, whole. Their work isn't merged, and an open tab doesn't show what another has saved.
+- The journey, the wash and Undo's history aren't kept.
+- Undo goes back 50 changes to each picture. There's no Redo, and no Undo for Cut, Draw or Restore.
+- The buttons and sliders work by keyboard, but cutting, drawing, painting and pointing at a groove need a pointer.
 
 ## The rules
 
