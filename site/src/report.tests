@@ -54,6 +54,9 @@ test "the stranded grains are those that never settle" {
   ending = Report(world, none)
   expect stranded > 1000 and ending.census.settled == 100_000 - stranded
   expect ending.stranded == stranded and ending.meters_to_go == 0
+
+  // The arrow still points at the picture that's unfinished.
+  expect ending.bound_for is :second
 }
 
 test "a groove's figures count its grains whichever way they go, on a sheet that's 30 cm long" {

@@ -2,7 +2,7 @@ import random { Rng }
 import shading { vec2 }
 import ./errands { Errand }
 import ./pictures/gallery { Subject }
-import ./pictures/picture { Dab, Ink }
+import ./pictures/picture { Dab, Ink, Picture }
 import ./rules/web { WellId }
 
 fn run_until_arrived(edit world: World) {
@@ -258,6 +258,36 @@ test "a picture that has been painted on stays, while the other one changes" {
   for _ in 0..3 { make_next_journey(edit world) }
   expect world.album.leaf(:first).picture == painted
   expect world.album.leaf(:second).picture == gallery.picture_of(:sailboat, :second, world.sheet)
+}
+
+test "the tour waits for ink that's stranded, and goes on once that has settled and rested" {
+  var world = World(:landscape, 1)
+  world.pass_time(6.0)
+  pictures = pictures_of(world)
+  world.obey(:cut(vec2(800, -10), vec2(800, 1010)))
+  for _ in 0..120 {
+    world.pass_time(1.0)
+    expect world.goal is :second and pictures_of(world) == pictures
+  }
+
+  expect world.traffic.census().settled == 100_000 - 68_955
+
+  world.obey(:restore_grooves)
+  world.pass_time(0.0)
+  while world.traffic.census().settled < 100_000 { world.tick() }
+  expect_picture(world, :second)
+  expect ticks_until_it_leaves(edit world) == 149
+}
+
+fn pictures_of(world: World) -> List<Picture> {
+  Side.all.map(side => copy world.album.leaf(side).picture)
+}
+
+// The tick in which the last grain settles is the first of the 150 that make five seconds' rest.
+fn ticks_until_it_leaves(edit world: World) -> Int {
+  (goal, start) = (world.goal, world.traffic.now)
+  while world.goal == goal { world.tick() }
+  world.traffic.now - start
 }
 
 // ## Any meddling
