@@ -7,7 +7,7 @@ import ./paper/sheet { Format, Sheet }
 import ./pictures/album { Album, Edit }
 import ./pictures/gallery { Side }
 import ./pictures/stipple { Stipple, grain_count }
-import ./rules/traffic { Traffic, is_over, work_left }
+import ./rules/traffic { Traffic, is_over, settled_count, work_left }
 import ./rules/web { Groove, well_count }
 import ./stains { Stains }
 
@@ -61,6 +61,8 @@ pub type World {
   }
   // The GPU is told where each grain is, once that grain has left the old picture.
   claim every well in @traffic.wells { is_told(well, @errands, @traffic.wells, @stipple.spots) }
+  // The ink only counts as resting while every grain lies on the picture that it was heading for.
+  claim @ticks_at_rest == 0 or settled_count(@traffic) == 100_000
 
 pub fn World.new(format: Format, seed: u32) -> World {
   sheet = Sheet(format, seed)
@@ -179,6 +181,18 @@ fn World.tick(edit self) {
       well.coming.is_empty() and @traffic.plan.held[id] == plan.targets[id] + plan.left_over[id]
     }
   }
+
+  // The ink doesn't leave a picture until all of it has settled there, and lain for five seconds.
+  claim if @goal == old @goal {
+    @ticks_at_rest == 0 or @ticks_at_rest == old @ticks_at_rest + 1
+  } else {
+    settled_count(old @traffic) == 100_000
+      and old @ticks_at_rest + 1 >= 5 * ticks_per_second
+      and @ticks_at_rest == 0
+  }
+
+  // Nor does either picture change before it has all settled.
+  claim identical(@album, old @album) or settled_count(@traffic) == 100_000
 
   @traffic.tick()
   @stains.soak(@traffic)

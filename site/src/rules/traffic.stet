@@ -51,6 +51,7 @@ pub fn Traffic.new(take grooves: List<Groove>, homes: [WellId]) -> Traffic {
   proved require homes.size <= most_grains
   claim result.grain_count == homes.size and result.plan.grooves == grooves
   claim every id in 0..well_count { result.plan.targets[id] == homes.count_of(id) }
+  claim settled_count(result) == homes.size
 
   counts = tally(homes)
   var wells = List.filled(well_count, Well())
@@ -231,6 +232,8 @@ pub spec fn is_over(traffic: Traffic) -> Bool {
       and here.settled.size == traffic.plan.targets[id] + min(traffic.plan.left_over[id], 0)
   }
 }
+
+pub spec fn settled_count(traffic: Traffic) -> Int { traffic.wells.sum(here => here.settled.size) }
 
 pub fn Traffic.has_arrived(self) -> Bool {
   claim result == is_over(self)
