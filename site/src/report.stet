@@ -37,7 +37,7 @@ pub fn Report.new(world: World, pointer: Vec2?) -> Report {
 // The picture that the ink is heading for, or will be when it next sets out.
 fn bound_for(world: World) -> Side {
   if world.stage is not :journey { return :second }
-  if world.traffic.has_arrived() { world.goal.other() } else { world.goal }
+  if world.traffic.has_settled() { world.goal.other() } else { world.goal }
 }
 
 fn distance_to_go(traffic: Traffic) -> Int {

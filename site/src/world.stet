@@ -197,7 +197,7 @@ fn World.tick(edit self) {
   @traffic.tick()
   @stains.soak(@traffic)
   errands.update(edit @errands, @traffic.wells, @stipple.spots)
-  @ticks_at_rest = if @traffic.has_arrived() { @ticks_at_rest + 1 } else { 0 }
+  @ticks_at_rest = if @traffic.has_settled() { @ticks_at_rest + 1 } else { 0 }
   if @ticks_at_rest == 1 { @album.turn_page(@goal.other(), @sheet) }
   if @ticks_at_rest >= rest_ticks { @head_for(@goal.other()) }
 }

@@ -262,7 +262,7 @@ test "a picture that has been painted on stays, while the other one changes" {
 
 test "the tour waits for ink that's stranded, and goes on once that has settled and rested" {
   var world = World(:landscape, 1)
-  world.pass_time(6.0)
+  world.pass_time(6.1)
   pictures = pictures_of(world)
   world.obey(:cut(vec2(800, -10), vec2(800, 1010)))
   for _ in 0..120 {

@@ -261,6 +261,13 @@ pub fn Traffic.has_arrived(self) -> Bool {
   true
 }
 
+// The journey is over, and no grain was stranded on the way.
+pub fn Traffic.has_settled(self) -> Bool {
+  claim result == (is_over(self) and settled_count(self) == @grain_count)
+
+  @has_arrived() and @census().settled == @grain_count
+}
+
 // Makes a whole journey that's left alone, and adds up how far the grains move. Nothing calls this:
 // it's here for its claims.
 pub fn travels_as_planned(start: Traffic) -> ProofOnly<Bool> {
