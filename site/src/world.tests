@@ -279,6 +279,29 @@ test "the tour waits for ink that's stranded, and goes on once that has settled 
   expect ticks_until_it_leaves(edit world) == 149
 }
 
+// Every grain lies in the right well from the start, and only has to be lifted and laid again.
+test "ink that has nowhere to travel still settles and rests before it leaves" {
+  var world = World(:landscape, 1)
+  at = vec2(400, 500)
+  for (side, ink) in [(Side.first, Ink.indigo), (Side.second, Ink.vermilion)] {
+    world.obey(:open_easel(side))
+    world.obey(:paint(:clear))
+    world.obey(:paint(:touch(Dab { from: at, to: at, radius: 16, ink, tone: 10 })))
+  }
+
+  world.obey(:send)
+  expect ticks_until_it_leaves(edit world) == 60
+
+  start = world.traffic.now
+  while world.traffic.census().settled < 100_000 {
+    expect world.goal is :second
+    world.tick()
+  }
+
+  expect (F64(world.traffic.now - start) / 30.0 - 17.6).abs() < 0.1
+  expect ticks_until_it_leaves(edit world) == 149
+}
+
 fn pictures_of(world: World) -> List<Picture> {
   Side.all.map(side => copy world.album.leaf(side).picture)
 }
