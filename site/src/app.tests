@@ -300,6 +300,50 @@ fn after_command(take twin: World, command: Command) -> World {
   twin
 }
 
+// ## Drags whose release never comes
+
+// A page whose ink is paused as it sets out, so that only the grooves change Still to travel.
+fn open_paused() -> BrowserTab {
+  tab = open_page()
+  tab.click("Pause")
+  tab.click("Turn back")
+  wait(200ms)
+  tab
+}
+
+fn meters_shown(tab: BrowserTab) -> Int {
+  wait(200ms)
+  figure(tab, 5)
+}
+
+test "nothing is cut after a context menu, or drawn after the tab was hidden, until a fresh drag" {
+  set_time_limit(15m)
+  tab = open_paused()
+  uncut = meters_shown(tab)
+  point_at(tab, vec2(800, -10))
+  tab.pointer_down()
+  tab.fire_event(css("#sheet"), "contextmenu")
+  point_at(tab, vec2(800, 1010))
+  expect meters_shown(tab) == uncut
+
+  tab.pointer_up()
+  drag(tab, vec2(800, -10), vec2(800, 1010))
+  parted = meters_shown(tab)
+  expect caption_of(tab).starts_with("The cuts have stranded")
+
+  tab.click("Draw")
+  point_at(tab, vec2(600, 400))
+  tab.pointer_down()
+  tab.hide()
+  tab.show()
+  point_at(tab, vec2(1100, 300))
+  tab.pointer_up()
+  expect meters_shown(tab) == parted
+
+  drag(tab, vec2(600, 400), vec2(1100, 300))
+  expect meters_shown(tab) > parted
+}
+
 // ## Painting
 
 // The middle of the small picture of one side.
