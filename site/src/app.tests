@@ -1,4 +1,4 @@
-import shading { vec2 }
+import shading { Vec2, vec2 }
 import test_tabs { BrowserTab, TestColor, becomes_true, css, open_tab, wait }
 import ./looking {
   color_on_sheet, colors_along, drag, is_black, is_blue, is_indigo, is_ink, is_paper, is_red,
@@ -342,6 +342,46 @@ test "nothing is cut after a context menu, or drawn after the tab was hidden, un
 
   drag(tab, vec2(600, 400), vec2(1100, 300))
   expect meters_shown(tab) > parted
+}
+
+// The keyboard opens a menu on whatever has the focus, which needn't be the sheet.
+type Interruption = menu_on_sheet | menu_in_margin | hiding
+
+// Drags from `from` to `until`, and after the interruption goes on to `to` and lets go there.
+fn drag_through(tab: BrowserTab, interruption: Interruption, from: Vec2, until: Vec2, to: Vec2) {
+  point_at(tab, from)
+  tab.pointer_down()
+  point_at(tab, until)
+  match interruption {
+    :menu_on_sheet => tab.fire_event(css("#sheet"), "contextmenu")
+    :menu_in_margin => tab.fire_event("Paint first", "contextmenu")
+    :hiding => {
+      tab.hide()
+      tab.show()
+    }
+  }
+
+  point_at(tab, to)
+  tab.pointer_up()
+}
+
+test "any interruption stops any tool, and what it had cut or painted stays" {
+  set_time_limit(15m)
+  interruption = each(Interruption.menu_on_sheet, :menu_in_margin, :hiding)
+  tab = open_paused()
+  (from, until, to) = (vec2(700, -15), vec2(700, 700), vec2(700, 1015))
+  twin = after_command(after_command(twin_after(0.0), :turn_back), :cut(from, until))
+  drag_through(tab, interruption, from, until, to)
+  expect meters_shown(tab) == meters_planned(twin)
+
+  tab.click("Draw")
+  drag_through(tab, interruption, vec2(600, 400), vec2(900, 400), vec2(1100, 300))
+  expect meters_shown(tab) == meters_planned(twin)
+
+  tab.click("Paint second")
+  tab.click("Clear")
+  drag_through(tab, interruption, vec2(790, 400), vec2(790, 700), vec2(790, 900))
+  expect shows_painting(tab) and not is_ink(color_on_sheet(tab, vec2(790, 800)))
 }
 
 // ## Painting
