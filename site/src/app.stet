@@ -1,6 +1,7 @@
 // The page: it moves the world on at each frame, and draws it.
 import browser
 import gpu
+import tab
 import widgets/shortcuts
 import widgets/tooltips
 import ./drawing/scene { Scene }
@@ -35,6 +36,13 @@ task find_gpu {
 
     await sleep(2s)
   }
+}
+
+// A hidden tab may never hear the release. Nor may one with a context menu, which Page listens for.
+task end_drag_when_hidden {
+  run while not tab.visible
+
+  controls.end_drag()
 }
 
 // The world outlasts the GPU, and stands still while there is none.
@@ -77,7 +85,7 @@ view Page() {
     if not event.repeat { actions.perform(chosen) }
   }
 
-  <main class="light" on.keydown={press_key(event)}>
+  <main class="light" on.keydown={press_key(event)} on.contextmenu={controls.end_drag()}>
     <Panel report={@latest}/>
     <figure>
       <canvas

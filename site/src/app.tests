@@ -326,6 +326,11 @@ test "nothing is cut after a context menu, or drawn after the tab was hidden, un
   point_at(tab, vec2(800, 1010))
   expect meters_shown(tab) == uncut
 
+  // Nor does the knife leave its scratch.
+  redraw(tab)
+  expect colors_along(tab, road.straight(vec2(800, 900), vec2(800, 1000)))
+    .all(color => color.r - color.g < 20)
+
   tab.pointer_up()
   drag(tab, vec2(800, -10), vec2(800, 1010))
   parted = meters_shown(tab)

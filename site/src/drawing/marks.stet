@@ -27,7 +27,8 @@ pub fn Marks.follow(edit self, hand: Hand?, seconds: F32) {
   @scratches.retain(scratch => scratch.alpha > 0)
   if (@hand, hand) is (some(before), some(now))
       and now.tool is :knife
-      and before.pressed_at is not none
+      and now.pressed_at is not none
+      and before.pressed_at == now.pressed_at
       and before.at != now.at {
     @scratches.push(Mark {
       road: road.straight(before.at, now.at),

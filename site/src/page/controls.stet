@@ -50,7 +50,10 @@ pub fn choose_format(width: F64, height: F64) {
   @format = if height > width { :portrait } else { :landscape }
 }
 
-pub fn pick(picked: Tool) { (@groove_tool, @hand, @dragger) = (picked, none, none) }
+pub fn pick(picked: Tool) {
+  end_drag()
+  @groove_tool = picked
+}
 
 pub fn toggle_pause() { @is_paused = not @is_paused }
 
@@ -61,12 +64,14 @@ pub fn toggle_prices() { @shows_prices = not @shows_prices }
 // ## The easel
 
 pub fn open_easel(side: Side) {
-  (@easel, @hand, @dragger) = (side, none, none)
+  end_drag()
+  @easel = side
   ask(:open_easel(side))
 }
 
 pub fn send() {
-  (@easel, @hand, @dragger, @is_paused) = (none, none, none, false)
+  end_drag()
+  (@easel, @is_paused) = (none, false)
   ask(:send)
 }
 
@@ -116,12 +121,16 @@ pub fn release(event: PointerEvent) {
   if @dragger != event.id { return }
   at = on_sheet(event)
   if @tool is :graver and @hand?.pressed_at is some(start) { ask(:draw_groove(start, at)) }
-  (@hand, @dragger) = (if event.touch { none } else { Hand { tool: @tool, at } }, none)
+  end_drag()
+  if not event.touch { @hand = Hand { tool: @tool, at } }
 }
 
 pub fn cancel(event: PointerEvent) {
-  if @dragger == event.id { (@hand, @dragger) = (none, none) }
+  if @dragger == event.id { end_drag() }
 }
+
+// What was cut or painted stays, and a groove that was still being drawn doesn't.
+pub fn end_drag() { (@hand, @dragger) = (none, none) }
 
 pub fn leave() {
   if @dragger is none { @hand = none }
