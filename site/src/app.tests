@@ -494,6 +494,16 @@ test "Prices draws lines on the paper, which is warmer where ink is dearer" {
   expect across.any(color => color.r - color.g > 22) and across.any(color => color.r - color.g < 18)
 }
 
+test "Prices is explained with Draw in hand" {
+  set_time_limit(15m)
+  tab = open_page()
+  tab.click("Draw")
+  tab.click("Prices")
+  wait(200ms)
+  expect caption_of(tab)
+    == "The lines join equal prices. Every grain gains just what its trip costs, so no plan is cheaper."
+}
+
 // ## The tour
 
 // The tones of a picture at a point and all round it.
@@ -648,6 +658,20 @@ test "on a phone, the sheet stands upright above the controls" {
   // The koi is in the top half, and its patch is where it would be on an upright sheet.
   scale = box.height / 1544.0
   expect is_red(tab.color_at(css("#sheet"), box.width / 2.0 - 90.0 * scale, (22.0 + 260.0) * scale))
+}
+
+test "an upright phone shows how many grains have settled, and how far the rest have to go" {
+  set_time_limit(15m)
+  tab = open_page(390, 800)
+  wait(300ms)
+  expect tab.texts(css(".tally dt")) == ["Settled", "Still to travel"]
+  expect tab.texts(css(".tally dd")) == ["100,000", "0 m"]
+
+  tab.click("Pause")
+  tab.click("Turn back")
+  wait(200ms)
+  meters = meters_planned(after_command(World(:portrait, 1), :turn_back))
+  expect tab.texts(css(".tally dd")) == ["0", "{meters.with_commas()} m"]
 }
 
 // Where a place on an upright sheet is in the canvas, if the sheet and its margin just fit that.
