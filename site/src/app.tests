@@ -1,8 +1,8 @@
 import shading { Vec2, vec2 }
 import test_tabs { BrowserTab, TestColor, becomes_true, css, open_tab, wait }
 import ./looking {
-  color_on_sheet, colors_along, drag, is_black, is_blue, is_indigo, is_ink, is_paper, is_red,
-  is_wash, lightness, open_page, point_at, redraw,
+  is_in_view, color_on_sheet, colors_along, drag, is_black, is_blue, is_indigo, is_ink, is_paper,
+  is_red, is_wash, lightness, open_page, point_at, redraw,
 }
 import ./paper/carving
 import ./paper/road
@@ -672,6 +672,19 @@ test "an upright phone shows how many grains have settled, and how far the rest 
   wait(200ms)
   meters = meters_planned(after_command(World(:portrait, 1), :turn_back))
   expect tab.texts(css(".tally dd")) == ["0", "{meters.with_commas()} m"]
+}
+
+test "in a window of any shape, the two main figures and every control are in view" {
+  set_time_limit(15m)
+  tab = open_page(390, 800)
+  wait(6s)  // The figures are at their longest in mid-journey.
+  tab.click("Pause")
+  for (width, height) in [(390, 800), (360, 640), (800, 1100), (700, 700), (1280, 760)] {
+    tab.resize(width, height)
+    wait(100ms)
+    for label in ["Settled", "Still to travel"] { expect tab.is_visible(label) }
+    expect is_in_view(tab, "button, .tally dt, .tally dd", width, height)
+  }
 }
 
 // Where a place on an upright sheet is in the canvas, if the sheet and its margin just fit that.

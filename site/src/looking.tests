@@ -43,6 +43,15 @@ pub fn drag(tab: BrowserTab, from: Vec2, to: Vec2) {
   tab.pointer_up()
 }
 
+// Whether all that shows of these elements is inside a window of this size.
+pub fn is_in_view(tab: BrowserTab, selector: Str, width: Int, height: Int) -> Bool {
+  tab.bounding_boxes(css(selector)).all(
+    box => min(box.x, box.y) >= 0.0
+      and box.x + box.width <= F64(width)
+      and box.y + box.height <= F64(height)
+  )
+}
+
 // The colors at even steps along a road, away from its wells.
 pub fn colors_along(tab: BrowserTab, line: Road) -> List<TestColor> {
   List.filled_by(12, step => color_on_sheet(tab, line.point(0.3 + F32(step) / 30)))
