@@ -76,6 +76,12 @@ aside .pictures { grid-template-columns: minmax(0, 1fr) auto minmax(0, 1fr); ali
   .pictures canvas.landscape { width: 4rem; }
   .pictures canvas.portrait { width: 2rem; }
   .sliders label { display: flex; align-items: center; gap: 0.5rem; }
-  aside header, h2, .tally dl { display: none; }
+  aside header, h2 { display: none; }
+
+  /* There's room for one row of figures: Settled, and Still to travel, which is last. */
+  aside .tally { gap: 0.3rem; }
+  .tally dl { grid-template-columns: auto 1fr auto auto; column-gap: 0.5rem; }
+  .tally dl > :not(.settled, .settled + dd, :last-of-type) { display: none; }
+  .tally .settled + dd { text-align: left; }
   figcaption { font-size: 0.95rem; }
 }

@@ -13,7 +13,7 @@ pub fn caption_for(report: Report, tool: Tool, shows_prices: Bool) -> Text {
     return "The cuts have stranded {report.stranded.with_noun("grain", "grains")}. Draw a groove to free the ink."
   }
 
-  if shows_prices and tool is :knife { about_prices } else { hint_for(tool) }
+  if shows_prices { about_prices } else { hint_for(tool) }
 }
 
 const about_prices =
