@@ -2,7 +2,7 @@ import shading { Vec2, vec2 }
 import test_tabs { BrowserTab, TestColor, becomes_true, css, open_tab, wait }
 import ./looking {
   is_in_view, color_on_sheet, colors_along, drag, is_black, is_blue, is_indigo, is_ink, is_paper,
-  is_red, is_wash, lightness, open_page, point_at, redraw,
+  is_red, is_rust, is_wash, lightness, open_page, point_at, redraw,
 }
 import ./paper/carving
 import ./paper/road
@@ -160,7 +160,11 @@ test "the plan is penciled on its grooves, and the knife takes one away" {
 
   drag(tab, line.point(0.15, -14), line.point(0.15, 14))
   redraw(tab)
-  expect colors_along(tab, line).all(color => lightness(color) > 205)
+  for step, color in colors_along(tab, line) {
+    // The groove's mark is at the sixth step, and touches the next on each side.
+    expect if step == 6 { is_rust(color) } else { step is 5 | 7 or lightness(color) > 205 }
+  }
+
   expect colors_along(tab, road.straight(line.point(0.15, -14), line.point(0.15, 14))).any(is_red)
 }
 
@@ -193,6 +197,42 @@ test "a groove that's drawn is first shown in blue, and then carries ink" {
   wait(3s)
   redraw(tab)
   expect colors_along(tab, line).count(is_ink) >= 6
+}
+
+test "each missing groove has a mark until its wells are joined again, but a cut short cut has none" {
+  set_time_limit(15m)
+  tab = open_paused()
+  sheet = twin_after(0.0).sheet
+  middle_of = Map.of(
+    carving.first_grooves(sheet),
+    groove => ((groove.a, groove.b), sheet.road(groove.a, groove.b).point(0.5)),
+  )
+  parted = middle_of.keys()
+    .filter(((a, b)) => sheet.road(a, b).is_crossed_by(vec2(800, -10), vec2(800, 1010)))
+  (a, b) = parted[0]
+  short_cut = sheet.road(sheet.well_at(vec2(600, 900)), sheet.well_at(vec2(1100, 900)))
+  places = parted.map(ends => middle_of[ends]) + [short_cut.point(0.5)]
+  expect parted.size > 15 and marked(tab, places).is_empty()
+
+  tab.click("Draw")
+  drag(tab, short_cut.from, short_cut.to)
+  tab.click("Cut")
+  drag(tab, vec2(800, -10), vec2(800, 1010))
+  expect marked(tab, places) == places[..parted.size]
+
+  tab.click("Draw")
+  drag(tab, sheet.wells[a], sheet.wells[b])
+  expect marked(tab, places) == places[1..parted.size]
+
+  tab.click("Restore")
+  expect marked(tab, places).is_empty()
+}
+
+// Those of the places that have a rust-colored mark, once the knife's scratch has faded.
+fn marked(tab: BrowserTab, places: [Vec2]) -> List<Vec2> {
+  wait(1500ms)
+  redraw(tab)
+  places.filter(at => is_rust(color_on_sheet(tab, at)))
 }
 
 // ## The words and figures

@@ -72,6 +72,11 @@ pub fn is_ink(color: TestColor) -> Bool { min(color.r, color.b) < 125 }
 
 pub fn is_red(color: TestColor) -> Bool { color.r > color.g + 60 and color.r > color.b + 70 }
 
+// It's browner than vermilion, and has less green than ochre.
+pub fn is_rust(color: TestColor) -> Bool {
+  150 < color.r < 200 and 40 < color.r - color.g < 85 and 15 < color.g - color.b < 50
+}
+
 pub fn is_black(color: TestColor) -> Bool { max(color.r, color.b) < 120 }
 
 pub fn is_wash(color: TestColor) -> Bool {

@@ -1,4 +1,5 @@
-// Pencil marks that show what the tool in hand is doing, or is about to do.
+// Pencil marks that show what the tool in hand is doing, or is about to do, and where the web has
+// been parted.
 import gpu
 import graphics { RenderPass }
 import shading { Quad, Rgb, Vec2, abs, srgb }
@@ -8,19 +9,21 @@ import ../paper/road { Road }
 import ../paper/sheet { Sheet }
 import ../rules/web { Groove }
 import ./lens { Lens }
+import ./paper
 
 const knife_color: Rgb = srgb(0xc2281a)
 const graver_color: Rgb = srgb(0x1f5fb8)
 const brush_color: Rgb = srgb(0x6b6458)
+const rust: Rgb = srgb(0x9c4a1e)
 const scratch_seconds: F32 = 1.5
 
 // A line that's `radius` thick, or its outline.
 data Mark { road: Road, radius: F32, color: Rgb, alpha: F32 = 0.9, is_outline: Bool = false }
 
 // The knife leaves `scratches`, which fade.
-pub type Marks { scratches: List<Mark> = [], hand: Hand? = none }
+pub type Marks { first_grooves: List<Groove>, scratches: List<Mark> = [], hand: Hand? = none }
 
-pub fn Marks.new() -> Marks { Marks {} }
+pub fn Marks.new(sheet: Sheet) -> Marks { Marks { first_grooves: carving.first_grooves(sheet) } }
 
 pub fn Marks.follow(edit self, hand: Hand?, seconds: F32) {
   for edit scratch in @scratches { scratch.alpha -= seconds / scratch_seconds }
@@ -42,6 +45,17 @@ pub fn Marks.follow(edit self, hand: Hand?, seconds: F32) {
 
 fn ring(at: Vec2, radius: F32, color: Rgb) -> Mark {
   Mark { road: road.straight(at, at), radius, color, is_outline: true }
+}
+
+// A short line across the middle of where a groove ran. A pale rim sets it off from any red ink.
+fn scar(groove: Groove, sheet: Sheet, lens: Lens) -> List<Mark> {
+  line = sheet.road(groove.a, groove.b)
+  across = road.straight(line.point(0.5, -8), line.point(0.5, 8))
+  radius = max(1.8, 0.8 * lens.pixel)
+  [
+    Mark { road: across, radius: radius + 1.4, color: paper.cream, alpha: 0.7 },
+    Mark { road: across, radius, color: rust },
+  ]
 }
 
 fn aim(hand: Hand, sheet: Sheet, grooves: [Groove]) -> List<Mark> {
@@ -75,8 +89,9 @@ fn aim(hand: Hand, sheet: Sheet, grooves: [Groove]) -> List<Mark> {
 
 pub fn Marks.draw(self, edit pass: RenderPass, sheet: Sheet, grooves: [Groove], lens: Lens) {
   aimed: List<Mark> = if @hand is some(hand) { aim(hand, sheet, grooves) } else { [] }
+  scars = carving.missing(@first_grooves, grooves).flat_map(groove => scar(groove, sheet, lens))
   pass.draw_quads(
-    gpu.Buffer.of(@scratches + aimed),
+    gpu.Buffer.of(scars + @scratches + aimed),
     :alpha,
     mark => mark.road.quad(mark.radius + 2 * lens.pixel),
     (pixel, mark) => {

@@ -26,7 +26,7 @@ pub type Scene {
   speck_opacity: F32 = 1,
   prints: List<Print>,
   contours: Contours = Contours(),
-  marks: Marks = Marks(),
+  marks: Marks,
 }
 
 pub fn Scene.new(world: World) -> Scene {
@@ -36,6 +36,7 @@ pub fn Scene.new(world: World) -> Scene {
     wells,
     layings: world.layings,
     prints: Side.all.map(side => Print(world.album.leaf(side), world.sheet.size)),
+    marks: Marks(world.sheet),
   }
 }
 

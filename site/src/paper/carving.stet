@@ -77,6 +77,14 @@ pub fn after_drawing(grooves: [Groove], sheet: Sheet, a: WellId, b: WellId) -> L
   others + [groove_between(sheet, a, b, :wide)]
 }
 
+// Those of the `first` grooves whose wells aren't joined by any of the `present` ones.
+pub fn missing(first: [Groove], present: [Groove]) -> List<Groove> {
+  claim result == first.filter(groove => not present.any(one => joins(one, groove.a, groove.b)))
+
+  joined = Set.of(present.map(groove => groove.a * well_count + groove.b))
+  first.filter(groove => not joined.has(groove.a * well_count + groove.b))
+}
+
 // The index of the groove that's nearest to a point, unless they're all further than `reach`.
 pub fn groove_near(grooves: [Groove], sheet: Sheet, at: Vec2, reach: F32) -> Size? {
   var best: Size? = none, least = reach

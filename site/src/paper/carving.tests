@@ -105,6 +105,19 @@ test "a slow cut in many small moves takes the same grooves as a quick one" {
   expect slowly == after_cut(first_grooves(sheet), sheet, vec2(700, 100), vec2(700, 400))
 }
 
+test "a groove is missing until its own wells are joined again, and a drawn one never is" {
+  sheet = Sheet(:landscape, 1)
+  first = first_grooves(sheet)
+  narrow = first.first_where(groove => groove.width is :narrow) else panic("some are narrow")
+  middle = sheet.road(narrow.a, narrow.b).point(0.5)
+  expect missing(first, first).is_empty()
+
+  cut = after_cut(first, sheet, middle, middle)
+  expect missing(first, cut) == [narrow]
+  expect missing(first, after_drawing(cut, sheet, narrow.a, 383)) == [narrow]
+  expect missing(first, after_drawing(cut, sheet, narrow.b, narrow.a)).is_empty()
+}
+
 // ## The knife, at any angle
 
 // How far a groove's line passes from a stroke of the knife, which is next to nothing if they
