@@ -10,6 +10,7 @@ import ./pictures/stipple { Stipple, grain_count }
 import ./rules/traffic { Traffic, is_over, settled_count, work_left }
 import ./rules/web { Groove, well_count }
 import ./stains { Stains }
+import ./work { Work, link_for }
 
 pub const ticks_per_second = 30
 
@@ -66,12 +67,36 @@ pub type World {
 
 pub fn World.new(format: Format, seed: u32) -> World {
   sheet = Sheet(format, seed)
-  (album, grooves) = (Album(sheet), carving.first_grooves(sheet))
+  World.of(sheet, Album(sheet), carving.first_grooves(sheet))
+}
+
+// The world as after Send, on the sheet that the work was made on.
+pub fn World.reopen(kept: Work, seed: u32) -> World {
+  claim identical(result.work(), kept)
+  claim result.traffic.plan.grooves == result.grooves
+  claim result.stage is :journey and result.goal is :first
+  claim settled_count(result.traffic) == 100_000
+
+  sheet = Sheet(kept.format, seed)
+  grooves = kept.links.map(link => carving.groove_between(sheet, link.a, link.b, link.width))
+  World.of(sheet, Album(sheet, first: kept.first, second: kept.second), grooves)
+}
+
+fn World.of(take sheet: Sheet, take album: Album, take grooves: List<Groove>) -> World {
   stipple = Stipple(album.leaf(:first).picture, sheet)
   traffic = Traffic(grooves, stipple.homes)
   var words = List.filled(grain_count, u32(0))
   errands.update(edit words, traffic.wells, stipple.spots)
   World { sheet, grooves, album, stipple, traffic, origins: words, errands: words }
+}
+
+pub fn World.work(self) -> Work {
+  Work {
+    format: @sheet.format,
+    first: @album.leaf(:first).painting(),
+    second: @album.leaf(:second).painting(),
+    links: @grooves.map(link_for),
+  }
 }
 
 // The time by the traffic's clock, which starts again each minute so that it's exact in an F32.

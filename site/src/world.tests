@@ -313,6 +313,49 @@ fn ticks_until_it_leaves(edit world: World) -> Int {
   world.traffic.now - start
 }
 
+// ## Reopening
+
+fn reloaded(world: World) -> World {
+  World.reopen(work.decode(world.work().encode()) else panic("it reads back"), 1)
+}
+
+test "a painting and a blank picture that were reopened both stay out of the tour" {
+  set_time_limit(2m)
+  var world = World(:landscape, 1)
+  stroke = Dab { from: vec2(300, 300), to: vec2(700, 600), radius: 60, ink: :moss, tone: 10 }
+  dabs = [
+    stroke,
+    Dab { ..stroke, to: vec2(300, 800), ink: :ochre, tone: 4 },
+    Dab { ..stroke, from: vec2(200, 600), radius: 16, tone: 0 },
+  ]
+  for side in [Side.second, Side.first] {
+    world.obey(:open_easel(side))
+    world.obey(:paint(:clear))
+  }
+
+  for dab in dabs { world.obey(:paint(:touch(dab))) }
+  world.obey(:send)
+  world.obey(:cut(vec2(800, -10), vec2(800, 1010)))
+  world.obey(:draw_groove(vec2(600, 400), vec2(1100, 300)))
+
+  var reopened = reloaded(world)
+  expect reopened.traffic.plan.grooves == world.grooves
+  for _ in 0..2 {
+    make_next_journey(edit reopened)
+    expect_picture(reopened, reopened.goal)
+    expect pictures_of(reopened) == [Picture { dabs }, Picture {}]
+  }
+}
+
+test "any work at all opens with all the ink on its first picture, and can set out" (kept: Work) {
+  set_time_limit(2m)
+  var world = World.reopen(kept, 1)
+  expect_picture(world, :first)
+  world.obey(:turn_back)
+  world.pass_time(0.1)
+  expect world.traffic.plan.grooves.map(link_for) == kept.links
+}
+
 // ## Any meddling
 
 // A drag can go on beyond the sheet.
@@ -373,6 +416,26 @@ test "after any commands, waiting grains lie still, and the ink ends as the pict
   }
 
   expect_picture(world, goal)
+}
+
+test "after any commands, what's kept reopens with the same paintings and grooves, and no Undo" {
+  set_time_limit(2m)
+  var world = World(each(Format.landscape, Format.portrait), 1), rng = random.new(each(0..3))
+  for _ in 0..6 {
+    for _ in 0..15 { world.obey(any_command(edit rng, world.sheet)) }
+    reopened = reloaded(world)
+    expect reopened.sheet.wells == world.sheet.wells
+    expect reopened.traffic.plan.grooves == world.grooves
+    expect_picture(reopened, :first)
+
+    first_visit = Album(world.sheet)
+    for side in Side.all {
+      (before, after) = (world.album.leaf(side).picture, reopened.album.leaf(side))
+      wanted = if before.is_borrowed { first_visit.leaf(side).picture } else { before }
+      expect (after.picture.dabs, after.picture.is_borrowed) == (wanted.dabs, wanted.is_borrowed)
+      expect not after.can_undo()
+    }
+  }
 }
 
 fn expect_waiting_grains_at(before: [u32], world: World) {

@@ -38,7 +38,7 @@ fn chance_width(seed: Int) -> Width {
   if luck < 0.16 { :narrow } else if luck < 0.8 { :ordinary } else { :wide }
 }
 
-fn groove_between(sheet: Sheet, a: WellId, b: WellId, width: Width) -> Groove {
+pub fn groove_between(sheet: Sheet, a: WellId, b: WellId, width: Width) -> Groove {
   require a != b
   claim joins(result, a, b) and result.width == width
 

@@ -18,18 +18,32 @@ pub type Leaf {
 
 pub fn Leaf.can_undo(self) -> Bool { @history.can_undo() }
 
+// The picture's dabs, if a person has painted on it or cleared it.
+pub fn Leaf.painting(self) -> List<Dab>? {
+  if @picture.is_borrowed { none } else { @picture.dabs }
+}
+
 // `last_borrowed` is the subject that came out of the gallery most recently.
 pub type Album { leaves: [Leaf; 2], last_borrowed: Subject }
 
-pub fn Album.new(sheet: Sheet) -> Album {
-  (first, second) = (Subject.all[0], Subject.all[1])
+// A side with no painting has one of the gallery's first two pictures.
+pub fn Album.new(
+  sheet: Sheet,
+  take first: List<Dab>? = none,
+  take second: List<Dab>? = none,
+) -> Album {
   Album {
-    leaves: [
-      Leaf { picture: gallery.picture_of(first, :first, sheet) },
-      Leaf { picture: gallery.picture_of(second, :second, sheet) },
-    ],
-    last_borrowed: second,
+    leaves: [first_leaf(first, :first, sheet), first_leaf(second, :second, sheet)],
+    last_borrowed: Subject.all[1],
   }
+}
+
+fn first_leaf(take painting: List<Dab>?, side: Side, sheet: Sheet) -> Leaf {
+  claim identical(result.painting(), painting)
+
+  dabs = painting
+    else return Leaf { picture: gallery.picture_of(Subject.all[Int(side)], side, sheet) }
+  Leaf { picture: Picture { dabs } }
 }
 
 pub fn Album.leaf(self, side: Side) -> read Leaf { @leaves[Int(side)] }

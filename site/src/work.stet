@@ -1,0 +1,47 @@
+// What a person has made, in the form that's kept from one visit to the next.
+import bytes { Bytes }
+import ./paper/carving
+import ./paper/sheet { Format, Sheet }
+import ./pictures/picture { Dab }
+import ./rules/web { Groove, WellId, Width }
+
+// A groove without its length. That's measured again on the sheet, so that nothing in storage can
+// mislead the planner.
+pub data Link { a: WellId, b: WellId, width: Width } where a < b
+
+// A side has none if it shows a picture from the gallery, and no dabs if it was cleared.
+pub data Work { format: Format, first: List<Dab>?, second: List<Dab>?, links: List<Link> }
+Work is Bytes
+
+pub fn link_for(groove: Groove) -> Link { Link { a: groove.a, b: groove.b, width: groove.width } }
+
+pub fn Work.encode(self) -> List<u8> {
+  claim if @is_sound() { identical(decode(result), some(self)) }
+
+  bytes.encode(self)
+}
+
+// It's none if the bytes are damaged.
+pub fn decode(kept: [u8]) -> Work? {
+  work = try bytes.try_decode<Work>(kept)
+  if work.is_sound() { work } else { none }
+}
+
+// No brush or graver could have made work that fails this.
+fn Work.is_sound(self) -> Bool {
+  Set.of(@links.map(link => (link.a, link.b))).size == @links.size
+    and is_finite(@first)
+    and is_finite(@second)
+}
+
+fn is_finite(painting: List<Dab>?) -> Bool {
+  dabs = painting else return true
+  dabs.all(dab => [dab.from.x, dab.from.y, dab.to.x, dab.to.y, dab.radius].all(n => n.is_finite()))
+}
+
+// Whether there's no painting, and the grooves are those of a new sheet, in any order.
+pub fn Work.is_as_new(self, seed: u32) -> Bool {
+  @first is none
+    and @second is none
+    and Set.of(@links).same_as(Set.of(carving.first_grooves(Sheet(@format, seed)).map(link_for)))
+}
