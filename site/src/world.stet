@@ -37,7 +37,8 @@ pub type Stage = journey | easel | wet_easel(seconds_to_dry: F64)
 // The ink is on or heading for the picture on the side `goal`, whose spots are in `stipple`.
 // `layings` counts the times that it has been laid straight on a picture, and `phase` is how much
 // of the next tick has gone by. `origins` has each grain's errand from when it last lay still
-// before this journey, which gives its color on the road.
+// before this journey, which gives its color on the road. `changes` counts the commands that have
+// changed a picture or the grooves.
 pub type World {
   pub readonly sheet: Sheet,
   grooves: List<Groove>,
@@ -50,6 +51,7 @@ pub type World {
   pub readonly origins: List<u32>,
   pub readonly stains: Stains = Stains(),
   pub readonly layings: Int = 0,
+  pub readonly changes: Int = 0,
   pub readonly phase: F64 = 0.0,
   ticks_at_rest: Int = rest_ticks - first_rest_ticks,
 }
@@ -134,16 +136,29 @@ pub fn World.obey(edit self, command: Command) {
     }
   }
 
+  // No change to the work goes uncounted, and nothing counts that only moves the ink.
+  claim @changes > old @changes or keeps_work(old self, self)
+  claim if command is not :paint(_) and @grooves == old @grooves { keeps_work(old self, self) }
+
   match command {
-    :cut(from, to) => @grooves = carving.after_cut(@grooves, @sheet, from, to)
+    :cut(from, to) => @carve(carving.after_cut(@grooves, @sheet, from, to))
     :draw_groove(from, to) =>
-      @grooves = carving.after_drawing(@grooves, @sheet, @sheet.well_at(from), @sheet.well_at(to))
-    :restore_grooves => @grooves = carving.first_grooves(@sheet)
+      @carve(carving.after_drawing(@grooves, @sheet, @sheet.well_at(from), @sheet.well_at(to)))
+    :restore_grooves => @carve(carving.first_grooves(@sheet))
     :turn_back => if @stage is :journey { @head_for(@goal.other()) }
     :open_easel(side) => @lay_ink_on(side, :easel)
     :paint(change) => if @stage is not :journey { @paint(change) }
     :send => @lay_ink_on(:first, :journey)
   }
+}
+
+fn World.carve(edit self, take grooves: List<Groove>) {
+  if grooves != @grooves { (@grooves, @changes) = (grooves, @changes + 1) }
+}
+
+// There's nothing new to save.
+pub spec fn keeps_work(before: World, after: World) -> Bool {
+  after.changes == before.changes and identical(after.work(), before.work())
 }
 
 // The sheet has the grooves that the person left on it, and the plan is over just those.
@@ -164,6 +179,7 @@ pub spec fn keeps_paintings(before: World, after: World) -> Bool {
 // `speed` is how many of the journey's seconds go by in each real one.
 pub fn World.pass_time(edit self, seconds: F64, speed: F64 = 1.0) {
   claim keeps_grooves(old self, self) and keeps_paintings(old self, self)
+  claim keeps_work(old self, self)
   claim if old @stage is not :journey {
     @stage is not :journey and @goal == old @goal and identical(@album, old @album)
   }
@@ -184,6 +200,7 @@ pub fn World.pass_time(edit self, seconds: F64, speed: F64 = 1.0) {
 fn World.travel(edit self, seconds: F64) {
   proved require @traffic.plan.grooves == @grooves
   claim keeps_grooves(old self, self) and keeps_paintings(old self, self)
+  claim keeps_work(old self, self)
 
   @phase += seconds * ticks_per_second
   while @phase >= 1.0 {
@@ -196,6 +213,7 @@ fn World.tick(edit self) {
   // No grain moves by a plan that's out of date.
   proved require @traffic.plan.grooves == @grooves
   claim keeps_grooves(old self, self) and keeps_paintings(old self, self)
+  claim keeps_work(old self, self)
 
   // A journey that's left alone goes on to its end, and only then does the next one begin.
   claim if @goal == old @goal {
@@ -241,6 +259,7 @@ fn World.head_for(edit self, side: Side) {
 // ## The easel
 
 fn World.paint(edit self, change: Edit) {
+  if change is not :undo or @album.leaf(@goal).can_undo() { @changes += 1 }
   @album.apply(@goal, change, @sheet)
   @stage = :wet_easel(drying_time)
 }

@@ -347,6 +347,35 @@ test "a painting and a blank picture that were reopened both stay out of the tou
   }
 }
 
+test "a command counts as a change if it alters a picture or the grooves, and not otherwise" {
+  var world = World(:landscape, 1)
+  (near, far) = (world.sheet.wells[25], world.sheet.wells[358])
+  dab = Dab { from: near, to: far, radius: 9, ink: :soot, tone: 10 }
+  steps: List<(Command, Bool)> = [
+    (:restore_grooves, false),
+    (:cut(vec2(-20, -20), vec2(-20, 500)), false),
+    (:draw_groove(near, near), false),
+    (:turn_back, false),
+    (:cut(near, far), true),
+    (:draw_groove(near, far), true),
+    (:restore_grooves, true),
+    (:open_easel(:second), false),
+    (:paint(:undo), false),
+    (:paint(:borrow), true),
+    (:paint(:touch(dab)), true),
+    (:paint(:drag(dab)), true),
+    (:paint(:clear), true),
+    (:paint(:undo), true),
+    (:send, false),
+  ]
+  for (command, is_change) in steps {
+    before = world.changes
+    world.obey(command)
+    world.pass_time(0.6)
+    expect (world.changes > before) == is_change
+  }
+}
+
 test "any work at all opens with all the ink on its first picture, and can set out" (kept: Work) {
   set_time_limit(2m)
   var world = World.reopen(kept, 1)
