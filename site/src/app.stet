@@ -9,6 +9,7 @@ import ./page/actions
 import ./page/caption { caption_for }
 import ./page/controls
 import ./page/easel
+import ./page/keeping
 import ./page/panel { Panel }
 import ./pictures/gallery { Side }
 import ./report { Report }
@@ -16,6 +17,9 @@ import ./world { World }
 
 // A hidden tab gets no frames, so the time between two is limited.
 const longest_frame = 0.1
+
+// This places the wells, so kept grooves only make sense with the same one.
+const seed = 1
 
 var screen: HTMLCanvasElement? = none
 var has_gpu: Bool? = none
@@ -45,22 +49,47 @@ task end_drag_when_hidden {
   controls.end_drag()
 }
 
+// Kept work reopens on its own sheet. A new sheet is turned to suit the canvas.
+fn open_world(canvas: HTMLCanvasElement) -> World {
+  kept = await keeping.load()
+  if kept is some(work) and not work.is_as_new(seed) { return World.reopen(work, seed) }
+  World(if canvas.client_height > canvas.client_width { :portrait } else { :landscape }, seed)
+}
+
+// The time of the next frame, or none if the person finishes something first. That has to be saved
+// even if no frame comes, as in a tab that has just been hidden.
+fn next_turn() -> F64? {
+  await race(
+    () => some(await Window.next_frame()),
+    () => {
+      await until controls.has_finished
+      none
+    },
+  )
+}
+
 // The world outlasts the GPU, and stands still while there is none.
 task play {
   run while @screen is some(canvas)
 
   var last_frame = await Window.next_frame()
-  controls.choose_format(F64(canvas.client_width), F64(canvas.client_height))
-  var world = World(controls.format, 1)
-  var drawn: Scene? = none
+  var world = await open_world(canvas)
+  controls.set_format(world.sheet.format)
+  var drawn: Scene? = none, changes_saved = world.changes
   loop {
-    now = await Window.next_frame()
+    frame = await next_turn()
+    for command in controls.take_commands() { world.obey(command) }
+    if controls.take_finished() and world.changes != changes_saved {
+      changes_saved = world.changes
+      keeping.save(world.work().encode())
+    }
+
+    now = frame else continue
     seconds = min((now - last_frame) / 1000.0, longest_frame)
     last_frame = now
     if replace(edit @is_scene_lost, false) { drawn = none }
     if @has_gpu != true { continue }
 
-    for command in controls.take_commands() { world.obey(command) }
     world.pass_time(seconds, speed: controls.speed)
     @latest = Report(world, controls.hand?.at)
     var scene = drawn.take() else Scene(world)
@@ -99,6 +128,7 @@ view Page() {
         on.pointercancel={controls.cancel(event)}
         on.pointerleave={controls.leave()}
       ></canvas>
+      <keeping.Notice/>
       <figcaption>
         if @has_gpu == false {
           <span role="alert">"This page needs WebGPU."</span>

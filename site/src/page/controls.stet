@@ -36,19 +36,24 @@ pub live viewer = Viewer { hand: @hand, speed: @speed, wants_prices: @shows_pric
 
 var commands: List<Command> = []
 
+// Whether a drag has ended or a button has been pressed, since that task last looked.
+pub var has_finished = false
+
 // The pointer that's dragging. Any other finger is ignored until it lifts.
 var dragger: Int? = none
 
-pub fn ask(take command: Command) { @commands.push(command) }
+pub fn ask(take command: Command) {
+  @commands.push(command)
+  @has_finished = true
+}
+
+pub fn take_finished() -> Bool { replace(edit @has_finished, false) }
 
 pub fn take_commands() -> List<Command> {
   if @commands.is_empty() { [] } else { replace(edit @commands, []) }
 }
 
-// The sheet is turned to suit the window when the page opens.
-pub fn choose_format(width: F64, height: F64) {
-  @format = if height > width { :portrait } else { :landscape }
-}
+pub fn set_format(chosen: Format) { @format = chosen }
 
 pub fn pick(picked: Tool) {
   end_drag()
@@ -93,8 +98,8 @@ pub fn press(event: PointerEvent) {
   at = on_sheet(event)
   (@hand, @dragger) = (Hand { tool: @tool, at, pressed_at: at }, event.id)
   match @tool {
-    :knife => ask(:cut(at, at))
-    :brush(held) => ask(:paint(:touch(held.dab(at, at))))
+    :knife => @commands.push(:cut(at, at))
+    :brush(held) => @commands.push(:paint(:touch(held.dab(at, at))))
     :graver => {}
   }
 }
@@ -111,8 +116,8 @@ pub fn move(event: PointerEvent) {
 
 fn sweep(from: Vec2, to: Vec2) {
   match @tool {
-    :knife => ask(:cut(from, to))
-    :brush(held) => ask(:paint(:drag(held.dab(from, to))))
+    :knife => @commands.push(:cut(from, to))
+    :brush(held) => @commands.push(:paint(:drag(held.dab(from, to))))
     :graver => {}
   }
 }
@@ -130,7 +135,7 @@ pub fn cancel(event: PointerEvent) {
 }
 
 // What was cut or painted stays, and a groove that was still being drawn doesn't.
-pub fn end_drag() { (@hand, @dragger) = (none, none) }
+pub fn end_drag() { (@hand, @dragger, @has_finished) = (none, none, true) }
 
 pub fn leave() {
   if @dragger is none { @hand = none }

@@ -1,0 +1,238 @@
+import shading { Vec2, vec2 }
+import test_tabs { BrowserTab, css, wait }
+import ../looking {
+  color_on_sheet, drag, is_in_view, is_indigo, is_ink, is_red, open_page, point_at, redraw,
+}
+import ../world { World }
+
+with test_tabs
+
+const koi_patch: Vec2 = vec2(380, 290)
+
+fn kept_in(tab: BrowserTab) -> Work? { work.decode((try tab.stored_file(file_name)).body) }
+
+fn notices(tab: BrowserTab) -> List<Text> { tab.texts(css("[role=alert]")) }
+
+fn reload(tab: BrowserTab) {
+  wait(1s)
+  tab.reload()
+  tab.set_gpu_drawing(false)
+  wait(300ms)
+}
+
+// A page with its first picture on the easel, cleared, and a broad brush.
+fn open_easel(width: Int = 1100, height: Int = 600) -> BrowserTab {
+  tab = open_page(width, height)
+  tab.click("Paint first")
+  tab.click("Clear")
+  tab.type("Size", "60")
+  tab
+}
+
+fn paint_stripe(tab: BrowserTab, x: F32) { drag(tab, vec2(x, 400), vec2(x, 700)) }
+
+// Which of three places have a stripe of indigo.
+fn stripes(tab: BrowserTab) -> List<Int> {
+  redraw(tab)
+  [300, 600, 900].filter(x => is_indigo(color_on_sheet(tab, vec2(F32(x), 600))))
+}
+
+test "both paintings and the grooves come back after a reload, even if the ink was paused" {
+  set_time_limit(15m)
+  tab = open_easel()
+  paint_stripe(tab, 300)
+  tab.click("Vermilion")
+  tab.type("Tone", "6")
+  paint_stripe(tab, 600)
+  tab.click("Erase")
+  tab.type("Size", "30")
+  drag(tab, vec2(200, 480), vec2(700, 480))
+  tab.click("Paint second")
+  tab.click("Clear")
+  tab.click("Send the ink")
+  tab.click("Pause")
+  drag(tab, vec2(800, -10), vec2(800, 1010))
+  tab.click("Draw")
+  drag(tab, vec2(600, 400), vec2(1100, 300))
+  reload(tab)
+
+  expect stripes(tab) == [300] and is_red(color_on_sheet(tab, vec2(600, 600)))
+  expect not [vec2(300, 480), vec2(600, 480), koi_patch].any(at => is_ink(color_on_sheet(tab, at)))
+  expect tab.texts(css(".tally dd"))[3] == "100,000" and notices(tab).is_empty()
+
+  // The page plans just as a world does that has those paintings, and was cut and drawn on afresh.
+  kept = kept_in(tab) else panic("the work was saved")
+  var twin = World.reopen(kept, 1)
+  twin.obey(:restore_grooves)
+  twin.obey(:cut(vec2(800, -10), vec2(800, 1010)))
+  twin.obey(:draw_groove(vec2(600, 400), vec2(1100, 300)))
+  expect twin.work() == kept and kept.second == []
+  twin.obey(:turn_back)
+  twin.pass_time(0.0)
+  cost = twin.traffic.plan.routes.sum(route => route.grains.abs() * route.groove.length)
+  tab.click("Pause")
+  tab.click("Turn back")
+  wait(200ms)
+  expect tab.texts(css(".tally dd"))[5] == "{cost.ceil_div(5000).with_commas()} m"
+
+  for side in ["Paint first", "Paint second"] {
+    tab.click(side)
+    wait(200ms)
+    expect tab.is_disabled("Undo")
+  }
+
+  expect tab.is_visible(
+    "Paint anything. If you don't, the ink will lie evenly over the whole sheet."
+  )
+}
+
+test "a painting reopens on its own sheet, and the window decides again once it's gone" {
+  set_time_limit(15m)
+  tab = open_easel(1280, 760)
+  corners = [vec2(40, 40), vec2(1460, 960)]
+  for at in corners { drag(tab, at, at) }
+  tab.resize(390, 800)
+  reload(tab)
+  redraw(tab)
+  expect tab.count(css("canvas.landscape")) == 2
+  expect corners.all(at => is_indigo(color_on_sheet(tab, at)))
+  expect is_in_view(tab, "button, #sheet", 390, 800)
+
+  tab.click("Paint first")
+  expect is_in_view(tab, "button, input, #sheet", 390, 800)
+  tab.click("Gallery")
+  reload(tab)
+  expect tab.count(css("canvas.portrait")) == 2
+  expect tab.texts(css(".tally dd")) == ["100,000", "0 m"]
+  expect is_in_view(tab, "button, .tally dt, .tally dd", 390, 800)
+}
+
+test "Undo, Gallery and Restore are saved, and so is a stroke that another follows at once" {
+  set_time_limit(15m)
+  tab = open_page()
+  drag(tab, vec2(800, -10), vec2(800, 1010))
+  wait(200ms)
+  expect kept_in(tab)?.is_as_new(1) == false
+  tab.click("Restore")
+  wait(200ms)
+  expect kept_in(tab)?.is_as_new(1) == true
+
+  tab.click("Paint second")
+  for (button, is_painted) in [("Clear", true), ("Gallery", false), ("Undo", true)] {
+    tab.click(button)
+    wait(200ms)
+    expect kept_in(tab) is some(kept) and (kept.second is not none) == is_painted
+  }
+
+  point_at(tab, vec2(300, 400))
+  tab.pointer_down()
+  tab.pointer_up()
+  point_at(tab, vec2(600, 400))
+  tab.pointer_down()
+  wait(1s)
+  expect kept_in(tab) is some(kept) and kept.second is some(dabs) and dabs.size == 1
+}
+
+test "a stroke is saved if the tab is hidden or the GPU is lost before the next frame" {
+  set_time_limit(15m)
+  tab = open_easel()
+  wait(200ms)
+  point_at(tab, vec2(300, 400))
+  tab.pointer_down()
+  point_at(tab, vec2(300, 700))
+  if each(true, false) {
+    tab.hide()
+  } else {
+    tab.lose_gpu(missing_for: 5s)
+    tab.pointer_up()
+  }
+
+  wait(1s)
+  expect kept_in(tab) is some(kept) and kept.first is some(dabs) and dabs.size == 2
+}
+
+test "a tab that's only watched doesn't save over another's painting" {
+  set_time_limit(15m)
+  watched = open_page()
+  watched.click("Hurry")
+  painter = open_easel()
+  paint_stripe(painter, 300)
+  wait(1s)
+  painter.close()
+
+  wait(40s)  // That's two minutes of the tour.
+  watched.click("Turn back")
+  watched.hide()
+  watched.show()
+  reload(watched)
+  expect stripes(watched) == [300]
+}
+
+test "of two tabs, the one that was changed last is kept whole, whichever is looked at last" {
+  set_time_limit(15m)
+  (earlier, later) = (open_page(), open_easel())
+  point_at(earlier, vec2(800, -10))
+  earlier.pointer_down()
+  point_at(earlier, vec2(800, 1010))
+  earlier.pointer_up()
+  earlier.hide()
+  paint_stripe(later, 600)
+  earlier.show()
+  reload(earlier)
+  expect stripes(earlier) == [600]
+  expect kept_in(earlier)?.links == World(:landscape, 1).work().links
+}
+
+test "when storage is full the page says so and goes on, and what was kept stays" {
+  set_time_limit(15m)
+  tab = open_easel()
+  paint_stripe(tab, 300)
+  wait(1s)
+  expect notices(tab).is_empty()
+
+  tab.set_storage_full(true)
+  paint_stripe(tab, 600)
+  wait(2s)
+  expect stripes(tab) == [300, 600] and notices(tab) == ["Your work couldn't be saved."]
+
+  makes_room = each(false, true)
+  if makes_room {
+    tab.set_storage_full(false)
+    paint_stripe(tab, 900)
+    wait(1s)
+    expect notices(tab).is_empty()
+  }
+
+  reload(tab)
+  expect stripes(tab) == if makes_room { [300, 600, 900] } else { [300] }
+}
+
+test "damaged work opens as a first visit does, and is left alone until the next change" {
+  set_time_limit(15m)
+  whole = World(:portrait, 1).work().encode()
+  damaged: List<u8> = each(
+    whole[..whole.size / 2],
+    work.kept_with_grooves([(0, 1), (1, 384)]),
+    work.kept_with_grooves([(0, 1), (7, 7)]),
+  )
+
+  tab = open_page()
+  tab.store_file(file_name, damaged)
+  reload(tab)
+  redraw(tab)
+  expect is_red(color_on_sheet(tab, koi_patch))
+  expect notices(tab) == ["Your saved work couldn't be read."]
+
+  tab.click("Hurry")
+  wait(20s)                                  // That's a minute of the tour.
+  drag(tab, vec2(-15, 100), vec2(-15, 900))  // This cuts nothing.
+  wait(1s)
+  expect tab.stored_file(file_name)?.body == damaged
+  expect notices(tab) == ["Your saved work couldn't be read."]
+
+  drag(tab, vec2(800, -10), vec2(800, 1010))
+  wait(1s)
+  var twin = World(:landscape, 1)
+  twin.obey(:cut(vec2(800, -10), vec2(800, 1010)))
+  expect notices(tab).is_empty() and kept_in(tab) == twin.work()
+}
