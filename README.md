@@ -20,7 +20,7 @@ A button's tooltip gives its key. A key that's held acts once. A context menu or
 The browser keeps each picture that has been painted on or cleared, and the grooves with their widths, within a second of finishing any change.
 
 - The page reopens as after Send, on the sheet that the work was made on, upright or lying. A side with no painting shows what it does on a first visit. With no painting and the grooves as new, the window decides how the sheet lies.
-- A tab that's only watched never saves.
+- A tab that's only watched never saves. Nor does something that changes nothing, such as a cut that misses every groove, or Restore on a new sheet.
 - If saving fails, the page says so until a later change is saved, and what was kept before stays.
 - If what was kept is damaged, the page opens as on a first visit. It says so, and leaves that untouched, until the next change.
 
@@ -40,12 +40,16 @@ These are proved, for any grooves, any pictures and any cuts or turns along the 
 - **The grains travel just the plan's cost,** over a whole journey that's left alone. Any that were in a groove when the plan was made add what they had left of it. The distance behind Still to travel falls at each tick by just as much as the grains move.
 - **The plan is over the grooves that you've left on the sheet,** with their widths, before any grain moves again. Only Cut, Draw and Restore change those, so they outlast painting, sending and the tour. Cutting only takes grooves away, and drawing leaves one wide groove between its two wells and changes no other.
 - **The plan never sends grains both ways along one groove.** Nor do grains ever meet head on between two wells, even after the plan has changed.
-- **Every journey ends,** if it's left alone. The planner always finishes, each tick leaves less to do until nothing is left, and the tour doesn't set out again until the grooves are empty and each well has all the ink that it will get.
+- **Every journey ends,** if it's left alone. The planner always finishes, and each tick leaves less to do until nothing is left.
+- **Left alone, the ink leaves a picture only after all 100,000 grains have settled on it** and rested there. Nor does the tour change either picture before they've all settled, so it waits for stranded ink.
 - **Each well ends with exactly its target, if the grooves connect them all.** Its target is the number of grains that were given to it from the picture that the ink is heading for, as that is now, unless its paint is still wet. If the grooves don't connect them all, ink is only left over where it has no road to a well that's short.
 - **The tour never changes a painting,** and painting changes only the picture that you opened on the easel.
+- **Reopening gives back just the paintings and grooves that were kept,** with all the ink on the first picture, and the rules above hold of it whatever was kept. Work that's sound reads back as it was written. That a person can only make sound work, with no infinite dab or doubled groove, is only tested.
+- **Every change to a painting or the grooves is counted as one to save,** and the tour makes none.
+- **The grooves that are listed for a mark** are just those of the new sheet whose wells aren't joined.
 - **The list that's made for the GPU says where each grain is,** if it's in a queue, in a groove or settled.
 
-The planner itself is proved, so its answers aren't checked as it runs. The proofs don't rule out a panic, such as an overflow, and no test has met one. They take each groove's length as given, and they stop at the world's edge: they say nothing of the page's controls, its clock or its shaders.
+The planner itself is proved, so its answers aren't checked as it runs. The proofs don't rule out a panic, such as an overflow, and no test has met one. They take each groove's length as given, and they stop at the world's edge: they say nothing of the page's controls, its clock, its storage or its shaders.
 
 These are only tested:
 
@@ -55,7 +59,8 @@ These are only tested:
 - A stroke covers what the brush went over, to within half a millimeter, and later paint covers earlier. Hours of scribbling still dry quickly.
 - Undo takes back the last stroke, clearing or gallery picture, and no more. A painting that it brings back is still kept out of the tour.
 - Grains queue at narrow grooves, and keep their order. A wider groove or a longer queue lets more through.
-- The page turns presses and drags into the right commands, and time into ticks. The ink settles and rests between journeys, and paint dries.
+- The page turns presses and drags into the right commands, and time into ticks. A context menu or a hidden tab ends a drag. The ink goes on after five seconds' rest, or two if it has just been laid, and paint dries.
+- The page saves each change once it's finished, even in a hidden tab, and says when it can't save or read. Damaged work is refused, and a reopened groove has the length that it had.
 - A grain that's waiting is shown where it lay. A speck follows its grain without a jump, and keeps its color until it dries.
 - If the browser takes the GPU away, the paintings and the ink's colors come back with it, even in a hidden tab.
 - Everything else that's shown: the wash, the marks, the thumbnails, the ghost of the next picture and the figures. The page's tests look for each in the picture or the text, at a few places. They use a software GPU, so the frame rate on a real one hasn't been measured.
@@ -80,7 +85,8 @@ It's all in site/src.
 | paper/ | Where the wells and grooves are, and how they're cut and drawn |
 | pictures/ | Painting, the gallery, and sharing out the grains |
 | world.stet | Ties those together, and states the rules that span them. errands.stet tells the GPU where each grain is |
+| work.stet | What's kept between visits, and what counts as damaged. page/keeping.stet stores it, as one file in the browser |
 | drawing/ | The shaders, starting from scene.stet |
 | app.stet, page/ | The page and its controls |
 
-The page uses Stet's look, icons, shortcuts, tooltips and extra/undo. It leaves extra/zoomable and extra/gestures, since a drag on the sheet belongs to the tool in hand and the whole sheet is always in view. It leaves extra/data_table, since the tally is six labeled figures with nothing to sort or filter.
+The page uses Stet's look, icons, shortcuts, tooltips and extra/undo. It leaves extra/zoomable and extra/gestures, since a drag on the sheet belongs to the tool in hand and the whole sheet is always in view. It leaves extra/data_table, since the tally is six labeled figures with nothing to sort or filter. It leaves widgets/toasts, since a message about saving has to go when a later save works and not before, and storage's slots and records, whose JSON would make a long painting slow to save.
