@@ -1,7 +1,6 @@
 // The page: it moves the world on at each frame, and draws it.
 import browser
 import gpu
-import tab
 import widgets/shortcuts
 import widgets/tooltips
 import ./drawing/scene { Scene }
@@ -44,9 +43,10 @@ task find_gpu {
 
 // A hidden tab may never hear the release. Nor may one with a context menu, which Page listens for.
 task end_drag_when_hidden {
-  run while not tab.visible
-
-  controls.end_drag()
+  loop {
+    await Window.wait_for(["visibilitychange"])
+    controls.end_drag()
+  }
 }
 
 // Kept work reopens on its own sheet. A new sheet is turned to suit the canvas.
