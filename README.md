@@ -9,25 +9,33 @@ A hundred thousand grains of ink turn one picture into another. They travel a we
 ## What you can do
 
 - **Cut** grooves by dragging across them, or **draw** a wide one from any well to any other. The plan changes at once. Each of the new sheet's grooves that's missing leaves a rust-colored mark, until its wells are joined again. While any ink is stranded, the tour waits.
-- **Paint** either picture, in five inks, and send the ink from the first to the second. A picture that you've painted on stays out of the tour, until you undo the painting or take another from the gallery.
-- **Pause** or **hurry** the ink, or **turn it back** in mid-journey.
+- **Paint** any picture in a strip of two to eight, in five inks, and send the ink round them. The picture before the open one shows faintly, for tracing, and before the first comes the last. A picture that you've painted on stays out of the tour, until you undo the painting or take another from the gallery.
+- **Add** a cleared picture after the open one, or a **Copy**, which counts as a painting. Move the open one **Earlier** or **Later**, or **Remove** it. **Put back** returns the last one that was removed to the place that it had, once. Undo's history goes with its picture, and Undo never changes the strip.
+- **Pause** or **hurry** the ink, or **turn it back**, which reverses the tour until the next Turn back or Send.
 - Point at a groove to see how many grains have still to enter it. **Prices** draws the contour map that shows why no plan is cheaper.
 
 A button's tooltip gives its key. A key that's held acts once. A context menu or hiding the tab ends a drag: what was cut or painted stays, and an unfinished Draw draws nothing.
 
+## The tour
+
+Send lays the ink on the first picture. It goes to each in turn, and from the last to the first. Once it has settled after a journey, the picture behind it gives way to the gallery's next, unless that's a painting. Gallery pictures are laid toward one end of the sheet in odd places and the other in even ones, and stay where they lie if they're moved.
+
+The strip's arrows show the tour's direction, and a drop marks the picture that the ink is heading for or will leave for next.
+
 ## What's kept
 
-The browser keeps each picture that has been painted on or cleared, and the grooves with their widths, within a second of finishing any change.
+The browser keeps the strip's length and order, each picture that has been painted on or cleared, and the grooves with their widths, within a second of finishing any change.
 
-- The page reopens as after Send, on the sheet that the work was made on, upright or lying. A side with no painting shows what it does on a first visit. With no painting and the grooves as new, the window decides how the sheet lies.
-- A tab that's only watched never saves. Nor does something that changes nothing, such as a cut that misses every groove, or Restore on a new sheet.
+- The page reopens as after Send, on the sheet that the work was made on, upright or lying. An unpainted picture in the nth place reopens as the gallery's nth. With two pictures, no painting and the grooves as new, the window decides how the sheet lies.
+- Work that was saved before there was a strip opens as a strip of two. A kept strip of under two or over eight is damaged.
+- A tab that's only watched never saves. Nor does something that changes nothing, such as a cut that misses every groove, or Restore on a new sheet. Using any of the strip's six buttons is a change.
 - If saving fails, the page says so until a later change is saved, and what was kept before stays.
 - If what was kept is damaged, the page opens as on a first visit. It says so, and leaves that untouched, until the next change.
 
 ## Limits
 
 - Of two tabs, the one that was changed last is kept, whole. Their work isn't merged, and an open tab doesn't show what another has saved.
-- The journey, the wash and Undo's history aren't kept.
+- The journey, its direction, the wash, Undo's history and a removed picture aren't kept.
 - Undo goes back 50 changes to each picture. There's no Redo, and no Undo for Cut, Draw or Restore.
 - The buttons and sliders work by keyboard, but cutting, drawing, painting and pointing at a groove need a pointer.
 
