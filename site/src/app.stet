@@ -10,7 +10,6 @@ import ./page/controls
 import ./page/easel
 import ./page/keeping
 import ./page/panel { Panel }
-import ./pictures/gallery { Side }
 import ./report { Report }
 import ./world { World }
 
@@ -95,8 +94,8 @@ task play {
     var scene = drawn.take() else Scene(world)
     scene.follow(world, controls.viewer, F32(seconds))
     scene.draw(world, canvas)
-    for side in Side.all {
-      if easel.thumbnails[Int(side)] is some(small) { scene.draw_thumbnail(side, small) }
+    for place in 0..world.album.length() {
+      if easel.thumbnails[place] is some(small) { scene.draw_thumbnail(place, small) }
     }
 
     drawn = scene

@@ -574,13 +574,13 @@ fn is_in_thumbnail(tab: BrowserTab, selector: Str, at: shading.Vec2) -> Bool {
 test "when the tour changes a picture, its thumbnail and its ghost change too" {
   set_time_limit(15m)
   var twin = twin_after(0.0), until_change = 0ms
-  koi = copy twin.album.leaf(:first).picture
-  while twin.album.leaf(:first).picture == koi {
+  koi = copy twin.album.leaves[0].picture
+  while twin.album.leaves[0].picture == koi {
     twin.pass_time(0.1, speed: 3.0)
     until_change += 100ms
   }
 
-  boat = gallery.picture_of(:sailboat, :first, twin.sheet)
+  boat = gallery.picture_of(:sailboat, 0, twin.sheet)
   (on_koi, on_boat) = (places_only_in(koi, boat, twin), places_only_in(boat, koi, twin))
   tab = open_page()
   tab.click("Hurry")

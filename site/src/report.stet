@@ -1,7 +1,7 @@
 // The figures that the page shows about the world.
 import shading { Vec2 }
 import ./paper/carving
-import ./pictures/gallery { Side }
+import ./pictures/strip { Place }
 import ./rules/traffic { Census, Traffic, distance_ahead }
 import ./rules/web { Width }
 import ./world { World }
@@ -11,7 +11,7 @@ const units_per_meter = 5000
 
 // `stranded` counts the grains that have no road to any well that's short.
 pub data Report {
-  bound_for: Side,
+  bound_for: Place,
   is_blank: Bool,
   can_undo: Bool,
   census: Census,
@@ -26,7 +26,7 @@ pub fn Report.new(world: World, pointer: Vec2?) -> Report {
   Report {
     bound_for: bound_for(world),
     is_blank: world.stipple.is_blank,
-    can_undo: world.album.leaf(world.goal).can_undo(),
+    can_undo: world.album.leaves[world.goal].can_undo(),
     census: world.traffic.census(),
     meters_to_go: distance_to_go(world.traffic).ceil_div(units_per_meter),
     stranded: world.traffic.plan.left_over.sum(grains => max(grains, 0)),
@@ -35,9 +35,9 @@ pub fn Report.new(world: World, pointer: Vec2?) -> Report {
 }
 
 // The picture that the ink is heading for, or will be when it next sets out.
-fn bound_for(world: World) -> Side {
-  if world.stage is not :journey { return :second }
-  if world.traffic.has_settled() { world.goal.other() } else { world.goal }
+fn bound_for(world: World) -> Place {
+  if world.stage is not :journey { return 1 }
+  if world.traffic.has_settled() { world.ahead() } else { world.goal }
 }
 
 fn distance_to_go(traffic: Traffic) -> Int {

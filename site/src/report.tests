@@ -22,24 +22,24 @@ test "the distance to go doesn't jump when grains enter a groove that's no whole
 
 test "the ink is bound for the second picture before it sets out, and for the first once turned" {
   var world = World(:landscape, 1)
-  expect bound_for(world) is :second
+  expect bound_for(world) == 1
   world.pass_time(4.0)
-  expect bound_for(world) is :second
+  expect bound_for(world) == 1
   world.obey(:turn_back)
-  expect bound_for(world) is :first
+  expect bound_for(world) == 0
 }
 
 test "on the easel, the ink is bound for the second picture, and Undo is for the open one" {
   var world = World(:landscape, 1)
-  world.obey(:open_easel(:second))
+  world.obey(:open_easel(1))
   world.obey(:paint(:clear))
   world.pass_time(1.0)
   second = Report(world, none)
-  expect second.bound_for is :second and second.can_undo and second.is_blank
+  expect second.bound_for == 1 and second.can_undo and second.is_blank
 
-  world.obey(:open_easel(:first))
+  world.obey(:open_easel(0))
   first = Report(world, none)
-  expect first.bound_for is :second and not first.can_undo and not first.is_blank
+  expect first.bound_for == 1 and not first.can_undo and not first.is_blank
 }
 
 test "the stranded grains are those that never settle" {
@@ -56,7 +56,7 @@ test "the stranded grains are those that never settle" {
   expect ending.stranded == stranded and ending.meters_to_go == 0
 
   // The arrow still points at the picture that's unfinished.
-  expect ending.bound_for is :second
+  expect ending.bound_for == 1
 }
 
 test "a groove's figures count its grains whichever way they go, on a sheet that's 30 cm long" {

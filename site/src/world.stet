@@ -1,12 +1,11 @@
-// All that goes on, apart from drawing: two pictures, and the ink that goes back and forth between
-// them.
+// All that goes on, apart from drawing: a strip of pictures, and the ink that visits them in turn.
 import shading { Vec2 }
 import ./errands { Errand, is_told }
 import ./paper/carving
 import ./paper/sheet { Format, Sheet }
-import ./pictures/album { Album, Edit }
-import ./pictures/gallery { Side }
+import ./pictures/album { Album, Edit, differs_only_at }
 import ./pictures/stipple { Stipple, grain_count }
+import ./pictures/strip { Direction, Place }
 import ./rules/traffic { Traffic, is_over, settled_count, work_left }
 import ./rules/web { Groove, well_count }
 import ./stains { Stains }
@@ -27,14 +26,14 @@ pub type Command =
   | draw_groove(from: Vec2, to: Vec2)
   | restore_grooves
   | turn_back
-  | open_easel(Side)
+  | open_easel(Place)
   | paint(Edit)
   | send
 
 // On the easel, the ink lies still on the picture that's being painted.
 pub type Stage = journey | easel | wet_easel(seconds_to_dry: F64)
 
-// The ink is on or heading for the picture on the side `goal`, whose spots are in `stipple`.
+// The ink is on or heading for the picture in the place `goal`, whose spots are in `stipple`.
 // `layings` counts the times that it has been laid straight on a picture, and `phase` is how much
 // of the next tick has gone by. `origins` has each grain's errand from when it last lay still
 // before this journey, which gives its color on the road. `changes` counts the commands that have
@@ -44,7 +43,8 @@ pub type World {
   grooves: List<Groove>,
   pub readonly album: Album,
   pub readonly stage: Stage = :journey,
-  pub readonly goal: Side = :first,
+  pub readonly goal: Place = 0,
+  pub readonly direction: Direction = :forward,
   pub readonly stipple: Stipple,
   pub readonly traffic: Traffic,
   pub readonly errands: List<u32>,
@@ -56,10 +56,11 @@ pub type World {
   ticks_at_rest: Int = rest_ticks - first_rest_ticks,
 }
   claim @traffic.grain_count == 100_000
+  claim @goal < @album.leaves.size
   // Each well's target is the number of the picture's spots that it has.
   claim every id in 0..well_count { @traffic.plan.targets[id] == @stipple.spots[id].size }
   // Those are the spots of the picture that the ink is heading for, unless its paint is still wet.
-  claim if Stipple(@album.leaf(@goal).picture, @sheet) returns wanted {
+  claim if Stipple(@album.leaves[@goal].picture, @sheet) returns wanted {
     @stage is :wet_easel(_) or identical(@stipple, wanted)
   }
   // The GPU is told where each grain is, once that grain has left the old picture.
@@ -76,7 +77,7 @@ pub fn World.new(format: Format, seed: u32) -> World {
 pub fn World.reopen(kept: Work, seed: u32) -> World {
   claim identical(result.work(), kept)
   claim result.traffic.plan.grooves == result.grooves
-  claim result.stage is :journey and result.goal is :first
+  claim result.stage is :journey and result.goal == 0 and result.direction is :forward
   claim settled_count(result.traffic) == 100_000
 
   sheet = Sheet(kept.format, seed)
@@ -85,7 +86,7 @@ pub fn World.reopen(kept: Work, seed: u32) -> World {
 }
 
 fn World.of(take sheet: Sheet, take album: Album, take grooves: List<Groove>) -> World {
-  stipple = Stipple(album.leaf(:first).picture, sheet)
+  stipple = Stipple(album.leaves[0].picture, sheet)
   traffic = Traffic(grooves, stipple.homes)
   var words = List.filled(grain_count, u32(0))
   errands.update(edit words, traffic.wells, stipple.spots)
@@ -95,8 +96,8 @@ fn World.of(take sheet: Sheet, take album: Album, take grooves: List<Groove>) ->
 pub fn World.work(self) -> Work {
   Work {
     format: @sheet.format,
-    first: @album.leaf(:first).painting(),
-    second: @album.leaf(:second).painting(),
+    first: @album.leaves[0].painting(),
+    second: @album.leaves[1].painting(),
     links: @grooves.map(link_for),
   }
 }
@@ -120,15 +121,16 @@ pub fn World.obey(edit self, command: Command) {
   claim identical(@sheet, old @sheet)
 
   // Only painting changes a picture, and only the one on the easel.
-  claim every side: Side {
-    identical(@album.leaf(side), (old @album).leaf(side))
-      or (command is :paint(_) and old @stage is not :journey and side == old @goal)
+  claim if command is :paint(_) and old @stage is not :journey {
+    differs_only_at(old @album, @album, old @goal)
+  } else {
+    identical(@album, old @album)
   }
 
   // That's the one that was opened, and it stays there until the ink is sent from the first.
   claim match command {
-    :open_easel(side) => @stage is not :journey and @goal == side
-    :send => @stage is :journey and @goal is :first
+    :open_easel(place) if place < @album.leaves.size => @stage is not :journey and @goal == place
+    :send => @stage is :journey and @goal == 0 and @direction is :forward
     else => if old @stage is :journey {
       @stage is :journey
     } else {
@@ -145,10 +147,10 @@ pub fn World.obey(edit self, command: Command) {
     :draw_groove(from, to) =>
       @carve(carving.after_drawing(@grooves, @sheet, @sheet.well_at(from), @sheet.well_at(to)))
     :restore_grooves => @carve(carving.first_grooves(@sheet))
-    :turn_back => if @stage is :journey { @head_for(@goal.other()) }
-    :open_easel(side) => @lay_ink_on(side, :easel)
+    :turn_back => if @stage is :journey { @turn_back() }
+    :open_easel(place) => if place < @album.length() { @lay_ink_on(place, :easel) }
     :paint(change) => if @stage is not :journey { @paint(change) }
-    :send => @lay_ink_on(:first, :journey)
+    :send => @lay_ink_on(0, :journey)
   }
 }
 
@@ -170,9 +172,8 @@ pub spec fn keeps_grooves(before: World, after: World) -> Bool {
 
 // Each picture that a person has painted on is just as it was.
 pub spec fn keeps_paintings(before: World, after: World) -> Bool {
-  every side: Side {
-    before.album.leaf(side).picture.is_borrowed
-      or identical(after.album.leaf(side), before.album.leaf(side))
+  after.album.leaves.size == before.album.leaves.size and every place, leaf in before.album.leaves {
+    leaf.picture.is_borrowed or identical(after.album.leaves[place], leaf)
   }
 }
 
@@ -196,6 +197,10 @@ pub fn World.pass_time(edit self, seconds: F64, speed: F64 = 1.0) {
 }
 
 // ## The journey
+
+// The places that come after and before the goal, in the tour's direction.
+pub fn World.ahead(self) -> Place { @direction.neighbor(@goal, @album.length()) }
+pub fn World.behind(self) -> Place { @direction.reversed().neighbor(@goal, @album.length()) }
 
 fn World.travel(edit self, seconds: F64) {
   proved require @traffic.plan.grooves == @grooves
@@ -234,24 +239,29 @@ fn World.tick(edit self) {
       and @ticks_at_rest == 0
   }
 
-  // Nor does either picture change before it has all settled.
+  // Nor does any picture change before it has all settled.
   claim identical(@album, old @album) or settled_count(@traffic) == 100_000
 
   @traffic.tick()
   @stains.soak(@traffic)
   errands.update(edit @errands, @traffic.wells, @stipple.spots)
   @ticks_at_rest = if @traffic.has_settled() { @ticks_at_rest + 1 } else { 0 }
-  if @ticks_at_rest == 1 { @album.turn_page(@goal.other(), @sheet) }
-  if @ticks_at_rest >= rest_ticks { @head_for(@goal.other()) }
+  if @ticks_at_rest == 1 { @album.turn_page(@behind(), @sheet) }
+  if @ticks_at_rest >= rest_ticks { @head_for(@ahead()) }
 }
 
-fn World.head_for(edit self, side: Side) {
+fn World.turn_back(edit self) {
+  @direction = @direction.reversed()
+  @head_for(@ahead())
+}
+
+fn World.head_for(edit self, place: Place) {
   for grain, word in @errands {
     if (Errand { word }).is_resting() { @origins[grain] = word }
   }
 
-  (@goal, @ticks_at_rest) = (side, 0)
-  @stipple = Stipple(@album.leaf(side).picture, @sheet)
+  (@goal, @ticks_at_rest) = (place, 0)
+  @stipple = Stipple(@album.leaves[place].picture, @sheet)
   @traffic.head_for(@stipple.homes)
   errands.update(edit @errands, @traffic.wells, @stipple.spots)
 }
@@ -259,15 +269,16 @@ fn World.head_for(edit self, side: Side) {
 // ## The easel
 
 fn World.paint(edit self, change: Edit) {
-  if change is not :undo or @album.leaf(@goal).can_undo() { @changes += 1 }
+  if change is not :undo or @album.leaves[@goal].can_undo() { @changes += 1 }
   @album.apply(@goal, change, @sheet)
   @stage = :wet_easel(drying_time)
 }
 
 // Gathers up all the ink, wherever it has got to, and lays it on one picture, on clean paper.
-fn World.lay_ink_on(edit self, side: Side, stage: Stage) {
-  (@goal, @stage, @ticks_at_rest) = (side, stage, rest_ticks - first_rest_ticks)
-  @stipple = Stipple(@album.leaf(side).picture, @sheet)
+fn World.lay_ink_on(edit self, place: Place, stage: Stage) {
+  (@goal, @direction, @stage) = (place, :forward, stage)
+  @ticks_at_rest = rest_ticks - first_rest_ticks
+  @stipple = Stipple(@album.leaves[place].picture, @sheet)
   @traffic = Traffic(@grooves, @stipple.homes)
   @stains = Stains()
   @layings += 1

@@ -13,8 +13,8 @@ fn run_until_arrived(edit world: World) {
   }
 }
 
-fn expect_picture(world: World, side: Side) {
-  wanted = Stipple(world.album.leaf(side).picture, world.sheet).spots
+fn expect_picture(world: World, place: Place) {
+  wanted = Stipple(world.album.leaves[place].picture, world.sheet).spots
   expect world.traffic.wells.map(well => well.settled.size) == wanted.map(spots => spots.size)
 
   // The GPU is told to put one grain on each of the picture's spots.
@@ -26,14 +26,14 @@ fn expect_picture(world: World, side: Side) {
 
 test "the ink rests, goes to the second picture, rests again and goes on" {
   var world = World(:landscape, 1)
-  for side in [Side.second, Side.first] {
+  for place in [1, 0] {
     world.pass_time(1.5)
-    expect world.traffic.has_arrived() and world.goal != side
+    expect world.traffic.has_arrived() and world.goal != place
     world.pass_time(4.0)
-    expect world.goal == side and not world.traffic.has_arrived()
+    expect world.goal == place and not world.traffic.has_arrived()
 
     run_until_arrived(edit world)
-    expect_picture(world, side)
+    expect_picture(world, place)
   }
 }
 
@@ -154,9 +154,9 @@ test "the ink waits on the easel, and is sent from the first picture to the seco
   var world = World(:landscape, 1)
   world.pass_time(6.0)
   (start, end) = (world.sheet.wells[25], world.sheet.wells[358])
-  world.obey(:open_easel(:first))
+  world.obey(:open_easel(0))
   paint_dot(edit world, start)
-  world.obey(:open_easel(:second))
+  world.obey(:open_easel(1))
   paint_dot(edit world, end)
   world.obey(:turn_back)
   for _ in 0..20 { world.pass_time(1.0) }
@@ -166,7 +166,7 @@ test "the ink waits on the easel, and is sent from the first picture to the seco
   world.obey(:send)
   expect world.traffic.wells[25].settled.size == 100_000
   world.pass_time(90.0)
-  expect world.goal is :second
+  expect world.goal == 1
   run_until_arrived(edit world)
   expect world.traffic.wells[358].settled.size == 100_000
 }
@@ -181,7 +181,7 @@ test "cut and drawn grooves outlast painting, sending and turning back, until th
   expect carved.size < first.size and carved.any(groove => (groove.a, groove.b) == (25, 358))
 
   // A second is long enough for the paint to dry.
-  for command in [Command.open_easel(:second), :paint(:borrow), :send, :turn_back] {
+  for command in [Command.open_easel(1), :paint(:borrow), :send, :turn_back] {
     world.obey(command)
     world.pass_time(1.0)
     expect world.traffic.plan.grooves == carved
@@ -197,17 +197,17 @@ test "opening a picture in mid-journey lays all the ink on it at once, on clean 
   world.pass_time(8.0)
   expect not world.stains.trails.is_empty()
 
-  side = each(Side.first, Side.second)
+  place = each(0, 1)
   layings = world.layings
-  world.obey(:open_easel(side))
-  expect world.goal == side and world.layings == layings + 1
-  expect_picture(world, side)
+  world.obey(:open_easel(place))
+  expect world.goal == place and world.layings == layings + 1
+  expect_picture(world, place)
   expect world.stains.trails.is_empty() and world.stains.blots.all(blot => blot == 0)
 }
 
 test "paint dries once the brush has been still for half a second, even while the ink is paused" {
   var world = World(:landscape, 1)
-  world.obey(:open_easel(:first))
+  world.obey(:open_easel(0))
   for _ in 0..2 {
     paint_dot(edit world, world.sheet.wells[25])
     for _ in 0..4 { world.pass_time(0.1, speed: 0.0) }
@@ -221,7 +221,7 @@ test "paint dries once the brush has been still for half a second, even while th
 test "nothing is painted during a journey" {
   var world = World(:landscape, 1)
   paint_dot(edit world, vec2(9, 9))
-  expect world.stage is :journey and world.album.leaf(:first).edition == 0
+  expect world.stage is :journey and world.album.leaves[0].edition == 0
 }
 
 // Waits for the ink to set out, and then for it to arrive.
@@ -236,7 +236,7 @@ test "left alone, the ink goes through the whole gallery and starts again" {
   var world = World(each(Format.landscape, Format.portrait), 1)
   for subject in Subject.all[1..] + [Subject.koi] {
     make_next_journey(edit world)
-    expect world.album.leaf(world.goal).picture
+    expect world.album.leaves[world.goal].picture
       == gallery.picture_of(subject, world.goal, world.sheet)
     expect world.traffic.census().settled == 100_000
   }
@@ -244,7 +244,7 @@ test "left alone, the ink goes through the whole gallery and starts again" {
 
 test "a picture that has been painted on stays, while the other one changes" {
   var world = World(:landscape, 1)
-  world.obey(:open_easel(:first))
+  world.obey(:open_easel(0))
   world.obey(:paint(:touch(Dab {
     from: vec2(9, 9),
     to: vec2(9, 9),
@@ -254,10 +254,10 @@ test "a picture that has been painted on stays, while the other one changes" {
   })))
 
   world.obey(:send)
-  painted = world.album.leaf(:first).picture
+  painted = world.album.leaves[0].picture
   for _ in 0..3 { make_next_journey(edit world) }
-  expect world.album.leaf(:first).picture == painted
-  expect world.album.leaf(:second).picture == gallery.picture_of(:sailboat, :second, world.sheet)
+  expect world.album.leaves[0].picture == painted
+  expect world.album.leaves[1].picture == gallery.picture_of(:sailboat, 1, world.sheet)
 }
 
 test "the tour waits for ink that's stranded, and goes on once that has settled and rested" {
@@ -267,7 +267,7 @@ test "the tour waits for ink that's stranded, and goes on once that has settled 
   world.obey(:cut(vec2(800, -10), vec2(800, 1010)))
   for _ in 0..120 {
     world.pass_time(1.0)
-    expect world.goal is :second and pictures_of(world) == pictures
+    expect world.goal == 1 and pictures_of(world) == pictures
   }
 
   expect world.traffic.census().settled == 100_000 - 68_955
@@ -275,7 +275,7 @@ test "the tour waits for ink that's stranded, and goes on once that has settled 
   world.obey(:restore_grooves)
   world.pass_time(0.0)
   while world.traffic.census().settled < 100_000 { world.tick() }
-  expect_picture(world, :second)
+  expect_picture(world, 1)
   expect ticks_until_it_leaves(edit world) == 149
 }
 
@@ -283,8 +283,8 @@ test "the tour waits for ink that's stranded, and goes on once that has settled 
 test "ink that has nowhere to travel still settles and rests before it leaves" {
   var world = World(:landscape, 1)
   at = vec2(400, 500)
-  for (side, ink) in [(Side.first, Ink.indigo), (Side.second, Ink.vermilion)] {
-    world.obey(:open_easel(side))
+  for (place, ink) in [(0, Ink.indigo), (1, Ink.vermilion)] {
+    world.obey(:open_easel(place))
     world.obey(:paint(:clear))
     world.obey(:paint(:touch(Dab { from: at, to: at, radius: 16, ink, tone: 10 })))
   }
@@ -294,7 +294,7 @@ test "ink that has nowhere to travel still settles and rests before it leaves" {
 
   start = world.traffic.now
   while world.traffic.census().settled < 100_000 {
-    expect world.goal is :second
+    expect world.goal == 1
     world.tick()
   }
 
@@ -302,9 +302,7 @@ test "ink that has nowhere to travel still settles and rests before it leaves" {
   expect ticks_until_it_leaves(edit world) == 149
 }
 
-fn pictures_of(world: World) -> List<Picture> {
-  Side.all.map(side => copy world.album.leaf(side).picture)
-}
+fn pictures_of(world: World) -> List<Picture> { world.album.leaves.map(leaf => copy leaf.picture) }
 
 // The tick in which the last grain settles is the first of the 150 that make five seconds' rest.
 fn ticks_until_it_leaves(edit world: World) -> Int {
@@ -328,8 +326,8 @@ test "a painting and a blank picture that were reopened both stay out of the tou
     Dab { ..stroke, to: vec2(300, 800), ink: :ochre, tone: 4 },
     Dab { ..stroke, from: vec2(200, 600), radius: 16, tone: 0 },
   ]
-  for side in [Side.second, Side.first] {
-    world.obey(:open_easel(side))
+  for place in [1, 0] {
+    world.obey(:open_easel(place))
     world.obey(:paint(:clear))
   }
 
@@ -359,7 +357,7 @@ test "a command counts as a change if it alters a picture or the grooves, and no
     (:cut(near, far), true),
     (:draw_groove(near, far), true),
     (:restore_grooves, true),
-    (:open_easel(:second), false),
+    (:open_easel(1), false),
     (:paint(:undo), false),
     (:paint(:borrow), true),
     (:paint(:touch(dab)), true),
@@ -379,7 +377,7 @@ test "a command counts as a change if it alters a picture or the grooves, and no
 test "any work at all opens with all the ink on its first picture, and can set out" (kept: Work) {
   set_time_limit(2m)
   var world = World.reopen(kept, 1)
-  expect_picture(world, :first)
+  expect_picture(world, 0)
   world.obey(:turn_back)
   world.pass_time(0.1)
   expect world.traffic.plan.grooves.map(link_for) == kept.links
@@ -409,7 +407,7 @@ fn any_command(edit rng: Rng, sheet: Sheet) -> Command {
     5..=6 => :draw_groove(from, to)
     7 => :restore_grooves
     8..=10 => :turn_back
-    11 => :open_easel(Side.all[rng.below(2)])
+    11 => :open_easel(rng.below(2))
     12 => :paint(:touch(dab))
     13 => :paint(:drag(dab))
     14 => :paint(:clear)
@@ -455,12 +453,12 @@ test "after any commands, what's kept reopens with the same paintings and groove
     reopened = reloaded(world)
     expect reopened.sheet.wells == world.sheet.wells
     expect reopened.traffic.plan.grooves == world.grooves
-    expect_picture(reopened, :first)
+    expect_picture(reopened, 0)
 
     first_visit = Album(world.sheet)
-    for side in Side.all {
-      (before, after) = (world.album.leaf(side).picture, reopened.album.leaf(side))
-      wanted = if before.is_borrowed { first_visit.leaf(side).picture } else { before }
+    for place in 0..2 {
+      (before, after) = (world.album.leaves[place].picture, reopened.album.leaves[place])
+      wanted = if before.is_borrowed { first_visit.leaves[place].picture } else { before }
       expect (after.picture.dabs, after.picture.is_borrowed) == (wanted.dabs, wanted.is_borrowed)
       expect not after.can_undo()
     }

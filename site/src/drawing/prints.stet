@@ -2,7 +2,7 @@
 // and it shows faintly on the sheet where the ink is heading.
 import gpu
 import graphics { RenderPass, Sampler, Texture }
-import shading { Camera2d, Quad, Rgb, Vec2, vec2, white }
+import shading { Camera2d, Quad, Vec2, vec2, white }
 import ../pictures/album { Leaf }
 import ../pictures/picture { Picture, darkest }
 import ./lens { Lens }
@@ -48,8 +48,14 @@ fn draw_dabs(edit pass: RenderPass, painted: Picture, sheet_size: Vec2) {
   )
 }
 
-// What to multiply the paper's color by, to show a print's texture at this strength.
-pub fn tint_at(texture: Texture, uv: Vec2, strength: F32) -> Rgb {
-  if (uv - 0.5).max_abs_component() > 0.5 { return white }
-  white.mix(texture.sample(uv).rgb(), strength)
+// Tints the paper with the picture, unless that's too faint to see.
+pub fn Print.draw(self, edit pass: RenderPass, sheet_size: Vec2) {
+  (texture, strength) = (@texture, @strength)
+  if strength < 0.002 { return }
+  pass.draw_quads(
+    gpu.Buffer.of([Quad.rectangle(sheet_size / 2, sheet_size, 0)]),
+    :multiply,
+    sheet => sheet,
+    (pixel, _) => white.mix(texture.sample(pixel.uv).rgb(), strength).opaque(),
+  )
 }

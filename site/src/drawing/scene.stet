@@ -4,7 +4,7 @@ import gpu
 import graphics { Frame, RenderPass, Texture }
 import shading { Vec2, exp, mix, vec2 }
 import ../hand { Hand }
-import ../pictures/gallery { Side }
+import ../pictures/strip { Place }
 import ../world { World }
 import ./contours { Contours }
 import ./grooves
@@ -18,7 +18,7 @@ import ./wash
 // `speed` is how many of the journey's seconds go by in each real one.
 pub data Viewer { hand: Hand?, speed: F64, wants_prices: Bool }
 
-// `layings` is the world's, as of when the specks were made. `prints` has each side's picture.
+// `layings` is the world's, as of when the specks were made. `prints` has each place's picture.
 pub type Scene {
   wells: gpu.Buffer<Vec2>,
   specks: gpu.Buffer<Speck>,
@@ -35,7 +35,7 @@ pub fn Scene.new(world: World) -> Scene {
     specks: specks.new(world, wells),
     wells,
     layings: world.layings,
-    prints: Side.all.map(side => Print(world.album.leaf(side), world.sheet.size)),
+    prints: world.album.leaves.map(leaf => Print(leaf, world.sheet.size)),
     marks: Marks(world.sheet),
   }
 }
@@ -46,11 +46,11 @@ pub fn Scene.follow(edit self, world: World, viewer: Viewer, seconds: F32) {
   @marks.follow(viewer.hand, seconds)
   @contours.follow(world.traffic.plan.prices, viewer.wants_prices, seconds)
   @follow_grains(world, seconds, seconds * F32(viewer.speed))
-  for side in Side.all {
-    edit print = @prints[Int(side)]
-    print.keep_up_with(world.album.leaf(side), world.sheet.size)
+  for place, leaf in world.album.leaves {
+    edit print = @prints[place]
+    print.keep_up_with(leaf, world.sheet.size)
     rate: F32 = if world.stage is :wet_easel(_) { 20 } else { 3 }
-    print.strength = eased(print.strength, strength_for(side, world), rate * seconds)
+    print.strength = eased(print.strength, strength_for(place, world), rate * seconds)
   }
 }
 
@@ -70,14 +70,14 @@ fn Scene.follow_grains(edit self, world: World, seconds: F32, passed: F32) {
   }
 }
 
-// Wet paint is shown in full, the picture that the ink is heading for as a ghost, and the other one
-// only as a guide to whoever is painting.
-fn strength_for(side: Side, world: World) -> F32 {
-  match (world.stage, side == world.goal) {
+// Wet paint is shown in full, the picture that the ink is heading for as a ghost, and the one
+// before it only as a guide to whoever is painting.
+fn strength_for(place: Place, world: World) -> F32 {
+  match (world.stage, place == world.goal) {
     (:wet_easel(_), true) => 0.96
     (_, true) => 0.17
     (:journey, false) => 0
-    (_, false) => 0.07
+    (_, false) => if place == world.behind() { 0.07 } else { 0 }
   }
 }
 
@@ -101,20 +101,18 @@ pub fn Scene.draw(self, world: World, canvas: HTMLCanvasElement) {
 }
 
 fn Scene.draw_paper(self, edit pass: RenderPass, size: Vec2, dampness: Texture, lens: Lens) {
-  (first, first_strength) = (@prints[0].texture, @prints[0].strength)
-  (second, second_strength) = (@prints[1].texture, @prints[1].strength)
   pass.fill(pixel => {
     at = pixel.position_2d()
     tooth = paper.tooth(at)
     paper.color_at(at, size, tooth) * wash.tint_at(dampness, at, tooth, lens)
-      * prints.tint_at(first, at / size, first_strength)
-      * prints.tint_at(second, at / size, second_strength)
   })
+
+  for print in @prints { print.draw(edit pass, size) }
 }
 
-pub fn Scene.draw_thumbnail(self, side: Side, canvas: HTMLCanvasElement) {
+pub fn Scene.draw_thumbnail(self, place: Place, canvas: HTMLCanvasElement) {
   graphics.resize_to_display(canvas)
-  texture = @prints[Int(side)].texture
+  texture = @prints[place].texture
   Frame.new(canvas).render_to_screen(paper.cream, (edit pass) => {
     pass.fill(pixel => paper.cream * 1.04 * pixel.sample(texture, pixel.uv).rgb())
   })

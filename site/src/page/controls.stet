@@ -5,8 +5,8 @@ import ../drawing/lens { Lens }
 import ../drawing/scene { Viewer }
 import ../hand { Brush, Hand, Tool }
 import ../paper/sheet { Format }
-import ../pictures/gallery { Side }
 import ../pictures/picture { Ink, Tone, darkest }
+import ../pictures/strip { Place }
 import ../world { Command }
 
 pub var format = Format.landscape
@@ -17,7 +17,7 @@ pub var shows_prices = false
 pub live speed = if @is_paused { 0.0 } else if @is_hurried { 3.0 } else { 1.0 }
 
 // The picture that's being painted, if any. With no `ink`, the brush erases.
-pub var easel: Side? = none
+pub var easel: Place? = none
 pub var ink: Ink? = Ink.indigo
 pub var brush_size = 16
 pub var tone = 10
@@ -68,10 +68,10 @@ pub fn toggle_prices() { @shows_prices = not @shows_prices }
 
 // ## The easel
 
-pub fn open_easel(side: Side) {
+pub fn open_easel(place: Place) {
   end_drag()
-  @easel = side
-  ask(:open_easel(side))
+  @easel = place
+  ask(:open_easel(place))
 }
 
 pub fn send() {

@@ -1,31 +1,35 @@
 // The two small pictures in the margin, and the controls for painting them.
 import browser
 import icons { Icon }
-import ../pictures/gallery { Side }
 import ../pictures/picture { Ink }
+import ../pictures/strip { Place, most_pictures, ordinals }
 import ./actions { Button }
 import ./controls
 
-// Where each side's picture is to be drawn.
-pub var thumbnails: [HTMLCanvasElement?; 2] = [none, none]
+// Where each place's picture is to be drawn.
+pub var thumbnails: List<HTMLCanvasElement?> = List.filled(most_pictures, none)
 
-pub view Pictures(bound_for: Side) {
+pub view Pictures(bound_for: Place) {
   <section class="pictures" aria-label="Pictures">
-    <Thumbnail side={:first}/>
-    <Icon name={if bound_for is :first { icons.arrow_left } else { icons.arrow_right }}/>
-    <Thumbnail side={:second}/>
+    <Thumbnail place={0}/>
+    <Icon name={if bound_for == 0 { icons.arrow_left } else { icons.arrow_right }}/>
+    <Thumbnail place={1}/>
   </section>
 }
 
-view Thumbnail(side: Side) {
-  <button class="plain" aria-pressed={controls.easel == side} on.click={controls.open_easel(side)}>
+view Thumbnail(place: Place) {
+  <button
+    class="plain"
+    aria-pressed={controls.easel == place}
+    on.click={controls.open_easel(place)}
+  >
     <canvas
-      id="picture-{side.name}"
+      id="picture-{ordinals[place]}"
       class={controls.format.name}
       aria-hidden="true"
-      on.mount={@thumbnails[Int(side)] = element}
+      on.mount={@thumbnails[place] = element}
     ></canvas>
-    <span><Icon name={icons.paintbrush}/>"Paint {side.name}"</span>
+    <span><Icon name={icons.paintbrush}/>"Paint {ordinals[place]}"</span>
   </button>
 }
 

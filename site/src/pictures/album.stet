@@ -1,8 +1,9 @@
-// The two pictures, and the changes that a person makes to them.
+// The strip's pictures, and the changes that a person makes to them.
 import extra/undo { History }
 import ../paper/sheet { Sheet }
-import ./gallery { Side, Subject }
+import ./gallery { Subject }
 import ./picture { Dab, Picture }
+import ./strip { Length, Place, fewest_pictures, most_pictures }
 
 // A stroke is one `touch` and then any number of `drag`s, and is undone as a whole. If another edit
 // interrupts it, the rest is a stroke of its own.
@@ -24,39 +25,47 @@ pub fn Leaf.painting(self) -> List<Dab>? {
 }
 
 // `last_borrowed` is the subject that came out of the gallery most recently.
-pub type Album { leaves: [Leaf; 2], last_borrowed: Subject }
+pub type Album { pub readonly leaves: List<Leaf>, last_borrowed: Subject }
+  claim fewest_pictures <= @leaves.size <= most_pictures
 
-// A side with no painting has one of the gallery's first two pictures.
+// A place with no painting has one of the gallery's first two pictures.
 pub fn Album.new(
   sheet: Sheet,
   take first: List<Dab>? = none,
   take second: List<Dab>? = none,
 ) -> Album {
   Album {
-    leaves: [first_leaf(first, :first, sheet), first_leaf(second, :second, sheet)],
+    leaves: [first_leaf(first, 0, sheet), first_leaf(second, 1, sheet)],
     last_borrowed: Subject.all[1],
   }
 }
 
-fn first_leaf(take painting: List<Dab>?, side: Side, sheet: Sheet) -> Leaf {
+fn first_leaf(take painting: List<Dab>?, place: Place, sheet: Sheet) -> Leaf {
   claim identical(result.painting(), painting)
 
-  dabs = painting
-    else return Leaf { picture: gallery.picture_of(Subject.all[Int(side)], side, sheet) }
+  dabs = painting else return Leaf { picture: gallery.picture_of(Subject.all[place], place, sheet) }
   Leaf { picture: Picture { dabs } }
 }
 
-pub fn Album.leaf(self, side: Side) -> read Leaf { @leaves[Int(side)] }
+pub fn Album.length(self) -> Length { @leaves.size }
 
-pub fn Album.apply(edit self, side: Side, change: Edit, sheet: Sheet) {
-  claim identical(@leaf(side.other()), (old self).leaf(side.other()))
+// No picture has come, gone or changed, except perhaps for a change to the one in this place.
+pub spec fn differs_only_at(before: Album, after: Album, place: Int) -> Bool {
+  after.leaves.size == before.leaves.size and every other in 0..before.leaves.size {
+    other == place or identical(after.leaves[other], before.leaves[other])
+  }
+}
+
+pub fn Album.apply(edit self, place: Place, change: Edit, sheet: Sheet) {
+  require place < @leaves.size
+  claim differs_only_at(old self, self, place)
 
   // A picture counts as painted on after any stroke, and after it's cleared.
-  claim if change is :touch(_) | :drag(_) | :clear { not @leaf(side).picture.is_borrowed }
-  claim @leaf(side).edition > (old self).leaf(side).edition
+  claim if change is :touch(_) | :drag(_) | :clear { not @leaves[place].picture.is_borrowed }
+  claim @leaves[place].edition > (old @leaves)[place].edition
 
   if change is :borrow { @last_borrowed = @last_borrowed.next() }
-  edit leaf = @leaves[Int(side)]
+  edit leaf = @leaves[place]
   goes_on = change is :drag(_) and leaf.is_in_stroke
   if change is not :undo and not goes_on { leaf.history.record(leaf.picture) }
   leaf.is_in_stroke = change is :touch(_) | :drag(_)
@@ -64,27 +73,29 @@ pub fn Album.apply(edit self, side: Side, change: Edit, sheet: Sheet) {
   match change {
     :touch(dab) | :drag(dab) => leaf.picture.add(dab)
     :clear => leaf.picture = Picture {}
-    :borrow => leaf.picture = gallery.picture_of(@last_borrowed, side, sheet)
+    :borrow => leaf.picture = gallery.picture_of(@last_borrowed, place, sheet)
     :undo => leaf.history.undo(edit leaf.picture)
   }
 }
 
 // Swaps a borrowed picture for the gallery's next.
-pub fn Album.turn_page(edit self, side: Side, sheet: Sheet) {
+pub fn Album.turn_page(edit self, place: Place, sheet: Sheet) {
+  require place < @leaves.size
+
   // What a person has painted is never thrown away.
-  claim if not (old self).leaf(side).picture.is_borrowed { identical(self, old self) }
-  claim identical(@leaf(side.other()), (old self).leaf(side.other()))
+  claim if not (old @leaves)[place].picture.is_borrowed { identical(self, old self) }
+  claim differs_only_at(old self, self, place)
 
   // A borrowed one gives way to the next, in a new edition so that it's drawn again.
-  claim if (old self).leaf(side).picture.is_borrowed {
+  claim if (old @leaves)[place].picture.is_borrowed {
     @last_borrowed == (old @last_borrowed).next()
-      and identical(@leaf(side).picture, gallery.picture_of(@last_borrowed, side, sheet))
-      and @leaf(side).edition > (old self).leaf(side).edition
+      and identical(@leaves[place].picture, gallery.picture_of(@last_borrowed, place, sheet))
+      and @leaves[place].edition > (old @leaves)[place].edition
   }
 
-  edit leaf = @leaves[Int(side)]
+  edit leaf = @leaves[place]
   if not leaf.picture.is_borrowed { return }
   @last_borrowed = @last_borrowed.next()
-  leaf.picture = gallery.picture_of(@last_borrowed, side, sheet)
+  leaf.picture = gallery.picture_of(@last_borrowed, place, sheet)
   leaf.edition += 1
 }

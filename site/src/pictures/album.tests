@@ -5,7 +5,7 @@ const dab: Dab = Dab { from: vec2(10, 10), to: vec2(90, 10), radius: 5, ink: :mo
 test "each stroke, clearing and borrowing is undone as one step, and the other picture is left alone" {
   sheet = Sheet(:landscape, 1)
   var album = Album(sheet), versions = List<Picture>()
-  untouched = album.leaf(:first).picture
+  untouched = album.leaves[0].picture
   steps: List<List<Edit>> = [
     [:touch(dab), :drag(dab)],
     [:clear],
@@ -13,31 +13,29 @@ test "each stroke, clearing and borrowing is undone as one step, and the other p
     [:borrow],
   ]
   for step in steps {
-    versions.push(album.leaf(:second).picture)
-    for change in step { album.apply(:second, change, sheet) }
+    versions.push(album.leaves[1].picture)
+    for change in step { album.apply(1, change, sheet) }
   }
 
   expect versions[2].dabs.is_empty() and versions[3].dabs == [dab, dab, dab]
   for version in reverse versions {
-    expect album.leaf(:second).can_undo()
-    album.apply(:second, :undo, sheet)
-    expect album.leaf(:second).picture == version
+    expect album.leaves[1].can_undo()
+    album.apply(1, :undo, sheet)
+    expect album.leaves[1].picture == version
   }
 
-  expect not album.leaf(:second).can_undo() and album.leaf(:first).picture == untouched
+  expect not album.leaves[1].can_undo() and album.leaves[0].picture == untouched
 }
 
 test "what's erased after an Undo in mid-stroke can be undone, without losing the stroke before" {
   sheet = Sheet(:landscape, 1)
   var album = Album(sheet)
-  album.apply(:first, :touch(dab), sheet)
-  painted = album.leaf(:first).picture
+  album.apply(0, :touch(dab), sheet)
+  painted = album.leaves[0].picture
   eraser = Dab { ..dab, tone: 0 }
-  for change in [Edit.touch(eraser), :undo, :drag(eraser), :undo] {
-    album.apply(:first, change, sheet)
-  }
+  for change in [Edit.touch(eraser), :undo, :drag(eraser), :undo] { album.apply(0, change, sheet) }
 
-  expect album.leaf(:first).picture == painted
+  expect album.leaves[0].picture == painted
 }
 
 type Step = press | move | clear | borrow | undo | tour
@@ -59,21 +57,21 @@ test "in any order of changes, Undo takes back the last one and no more" (steps:
   sheet = Sheet(:landscape, 1)
   var album = Album(sheet), versions = List<Picture>(), last_step = Step.undo
   for number, step in steps {
-    before = album.leaf(:first).picture
+    before = album.leaves[0].picture
     change = edit_for(step, number) else {
-      album.turn_page(:first, sheet)
+      album.turn_page(0, sheet)
       continue
     }
 
-    album.apply(:first, change, sheet)
+    album.apply(0, change, sheet)
     if step is :undo {
-      expect album.leaf(:first).picture == (versions.pop() else before)
+      expect album.leaves[0].picture == (versions.pop() else before)
     } else if not (step is :move and last_step is :press | :move) {
       versions.push(before)
       if versions.size > 50 { _ = versions.remove(0) }
     }
 
-    expect album.leaf(:first).can_undo() == not versions.is_empty()
+    expect album.leaves[0].can_undo() == not versions.is_empty()
     last_step = step
   }
 }
@@ -81,8 +79,8 @@ test "in any order of changes, Undo takes back the last one and no more" (steps:
 test "Undo goes back 50 changes" {
   sheet = Sheet(:landscape, 1)
   var album = Album(sheet)
-  album.apply(:first, :clear, sheet)
-  for _ in 0..60 { album.apply(:first, :touch(dab), sheet) }
-  while album.leaf(:first).can_undo() { album.apply(:first, :undo, sheet) }
-  expect album.leaf(:first).picture.dabs.size == 10
+  album.apply(0, :clear, sheet)
+  for _ in 0..60 { album.apply(0, :touch(dab), sheet) }
+  while album.leaves[0].can_undo() { album.apply(0, :undo, sheet) }
+  expect album.leaves[0].picture.dabs.size == 10
 }

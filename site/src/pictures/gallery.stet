@@ -5,20 +5,14 @@ import ./animals
 import ./picture { Picture }
 import ./places
 import ./plants
-
-// The program holds two pictures at a time.
-pub type Side = first | second
-
-pub fn Side.other(self) -> Side {
-  if self is :first { :second } else { :first }
-}
+import ./strip { Place }
 
 pub type Subject = koi | plum_tree | sailboat | butterfly | cat | sunflower | snail | mountain
 
 pub fn Subject.next(self) -> Subject { Subject.all[(Int(self) + 1) % Subject.all.size] }
 
-// The two sides' pictures lie toward opposite ends of the sheet, so that the ink has far to go.
-pub fn picture_of(subject: Subject, side: Side, sheet: Sheet) -> Picture {
+// Odd and even places have their pictures at opposite ends of the sheet, so the ink has far to go.
+pub fn picture_of(subject: Subject, place: Place, sheet: Sheet) -> Picture {
   sketch = match subject {
     :koi => animals.koi()
     :plum_tree => plants.plum_tree()
@@ -31,5 +25,5 @@ pub fn picture_of(subject: Subject, side: Side, sheet: Sheet) -> Picture {
   }
 
   shift = if sheet.format is :landscape { vec2(280, 0) } else { vec2(0, 280) }
-  sketch.placed(sheet.size / 2 + (if side is :first { -shift } else { shift }), 880)
+  sketch.placed(sheet.size / 2 + (if place % 2 == 0 { -shift } else { shift }), 880)
 }
