@@ -2,6 +2,7 @@
 import bytes { Bytes }
 import ./paper/carving
 import ./paper/sheet { Format, Sheet }
+import ./pictures/album { Paintings }
 import ./pictures/picture { Dab }
 import ./rules/web { Groove, WellId, Width }
 
@@ -9,9 +10,19 @@ import ./rules/web { Groove, WellId, Width }
 // mislead the planner.
 pub data Link { a: WellId, b: WellId, width: Width } where a < b
 
-// A side has none if it shows a picture from the gallery, and no dabs if it was cleared.
-pub data Work { format: Format, first: List<Dab>?, second: List<Dab>?, links: List<Link> }
-Work is Bytes
+pub data Work { format: Format, paintings: Paintings, links: List<Link> }
+
+Work is Bytes {
+  is_saved = true
+  version = 2
+  fn upgrade(take old: WorkV1) -> Work {
+    Work { format: old.format, paintings: [old.first, old.second], links: old.links }
+  }
+}
+
+// This is what was kept when there were always two pictures.
+data WorkV1 { format: Format, first: List<Dab>?, second: List<Dab>?, links: List<Link> }
+WorkV1 is Bytes
 
 pub fn link_for(groove: Groove) -> Link { Link { a: groove.a, b: groove.b, width: groove.width } }
 
@@ -29,9 +40,7 @@ pub fn decode(kept: [u8]) -> Work? {
 
 // No brush or graver could have made work that fails this.
 fn Work.is_sound(self) -> Bool {
-  Set.of(@links.map(link => (link.a, link.b))).size == @links.size
-    and is_finite(@first)
-    and is_finite(@second)
+  Set.of(@links.map(link => (link.a, link.b))).size == @links.size and @paintings.all(is_finite)
 }
 
 fn is_finite(painting: List<Dab>?) -> Bool {
@@ -39,9 +48,8 @@ fn is_finite(painting: List<Dab>?) -> Bool {
   dabs.all(dab => [dab.from.x, dab.from.y, dab.to.x, dab.to.y, dab.radius].all(n => n.is_finite()))
 }
 
-// Whether there's no painting, and the grooves are those of a new sheet, in any order.
+// Whether there are two pictures, no painting, and the grooves of a new sheet in any order.
 pub fn Work.is_as_new(self, seed: u32) -> Bool {
-  @first is none
-    and @second is none
+  @paintings == [none, none]
     and Set.of(@links).same_as(Set.of(carving.first_grooves(Sheet(@format, seed)).map(link_for)))
 }

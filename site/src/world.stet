@@ -82,7 +82,7 @@ pub fn World.reopen(kept: Work, seed: u32) -> World {
 
   sheet = Sheet(kept.format, seed)
   grooves = kept.links.map(link => carving.groove_between(sheet, link.a, link.b, link.width))
-  World.of(sheet, Album(sheet, first: kept.first, second: kept.second), grooves)
+  World.of(sheet, Album(sheet, paintings: kept.paintings), grooves)
 }
 
 fn World.of(take sheet: Sheet, take album: Album, take grooves: List<Groove>) -> World {
@@ -94,12 +94,7 @@ fn World.of(take sheet: Sheet, take album: Album, take grooves: List<Groove>) ->
 }
 
 pub fn World.work(self) -> Work {
-  Work {
-    format: @sheet.format,
-    first: @album.leaves[0].painting(),
-    second: @album.leaves[1].painting(),
-    links: @grooves.map(link_for),
-  }
+  Work { format: @sheet.format, paintings: @album.paintings(), links: @grooves.map(link_for) }
 }
 
 // The time by the traffic's clock, which starts again each minute so that it's exact in an F32.

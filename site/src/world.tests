@@ -1,6 +1,7 @@
 import random { Rng }
 import shading { vec2 }
 import ./errands { Errand }
+import ./pictures/album { Paintings }
 import ./pictures/gallery { Subject }
 import ./pictures/picture { Dab, Ink, Picture }
 import ./rules/web { WellId }
@@ -309,6 +310,110 @@ fn ticks_until_it_leaves(edit world: World) -> Int {
   (goal, start) = (world.goal, world.traffic.now)
   while world.goal == goal { world.tick() }
   world.traffic.now - start
+}
+
+// ## A longer strip
+
+fn dot(at: Vec2, ink: Ink) -> List<Dab> { [Dab { from: at, to: at, radius: 60, ink, tone: 10 }] }
+
+// These are the pictures A, B and C.
+pub const dot_a: List<Dab> = dot(vec2(300, 300), :indigo)
+pub const dot_b: List<Dab> = dot(vec2(1200, 300), :vermilion)
+pub const dot_c: List<Dab> = dot(vec2(750, 800), :moss)
+
+// A new sheet that has this strip, as after Send.
+pub fn work_with(paintings: Paintings) -> Work { Work { ..World(:landscape, 1).work(), paintings } }
+
+fn world_with(paintings: Paintings) -> World { World.reopen(work_with(paintings), 1) }
+
+// Waits for every grain to settle, which has to be on this picture.
+fn expect_to_settle_on(edit world: World, place: Place) {
+  expect world.goal == place
+  while not world.traffic.has_arrived() { world.tick() }
+  expect world.traffic.census().settled == 100_000
+  expect_picture(world, place)
+}
+
+test "the ink goes round three pictures by the cheapest plans, and rests five seconds on each" {
+  set_time_limit(2m)
+  var world = world_with([some(dot_a), some(dot_b), some(dot_c)])
+  expect ticks_until_it_leaves(edit world) == 60
+  for (place, meters) in [(1, 19_942), (2, 15_468), (0, 15_235), (1, 19_942)] {
+    expect distance_to_go(world).ceil_div(5000) == meters
+    expect_to_settle_on(edit world, place)
+    expect ticks_until_it_leaves(edit world) == 149
+  }
+}
+
+test "Turn back reverses the tour until the next Send, and either way it waits for stranded ink" {
+  set_time_limit(2m)
+  var world = world_with([some(dot_a), some(dot_b), some(dot_c)])
+  world.obey(:cut(vec2(1000, -10), vec2(1000, 1010)))
+  world.pass_time(60.0)
+  expect world.goal == 1 and world.traffic.plan.left_over.sum(grains => max(grains, 0)) == 100_000
+
+  world.obey(:turn_back)
+  for place in [0, 2] {
+    expect_to_settle_on(edit world, place)
+    expect ticks_until_it_leaves(edit world) == 149
+  }
+
+  world.pass_time(60.0)
+  expect world.goal == 1 and world.traffic.census().settled == 0
+
+  world.obey(:restore_grooves)
+  world.pass_time(0.0)
+  expect_to_settle_on(edit world, 1)
+  expect ticks_until_it_leaves(edit world) == 149
+  expect_to_settle_on(edit world, 0)
+
+  world.obey(:open_easel(2))
+  world.obey(:send)
+  expect_picture(world, 0)
+  expect ticks_until_it_leaves(edit world) == 60 and world.goal == 1
+}
+
+test "Turn back heads for the neighbor of the picture that the ink was on or heading for" {
+  var world = world_with([none, none, none, none])
+  for place in [3, 0, 3] {
+    world.obey(:turn_back)
+    expect world.goal == place and not world.traffic.has_arrived()
+  }
+}
+
+fn gallery_strip(subjects: [Subject], sheet: Sheet) -> List<Picture> {
+  List.filled_by(subjects.size, place => gallery.picture_of(subjects[place], place, sheet))
+}
+
+test "only the picture behind the ink gives way to the gallery's next, whichever way it's going" {
+  set_time_limit(2m)
+  var world = world_with([none, none, none])
+  world.pass_time(2.5)
+  expect pictures_of(world) == gallery_strip([:koi, :plum_tree, :sailboat], world.sheet)
+  expect_to_settle_on(edit world, 1)
+  expect pictures_of(world) == gallery_strip([:butterfly, :plum_tree, :sailboat], world.sheet)
+  make_next_journey(edit world)
+  expect pictures_of(world) == gallery_strip([:butterfly, :cat, :sailboat], world.sheet)
+
+  world.obey(:turn_back)
+  expect_to_settle_on(edit world, 1)
+  expect pictures_of(world) == gallery_strip([:butterfly, :cat, :sunflower], world.sheet)
+}
+
+test "the ink visits all of eight pictures in turn" {
+  set_time_limit(3m)
+  var world = world_with(List.filled(8, none))
+  expect pictures_of(world) == gallery_strip(Subject.all, world.sheet)
+  for place in [1, 2, 3, 4, 5, 6, 7, 0] {
+    _ = ticks_until_it_leaves(edit world)
+    expect_to_settle_on(edit world, place)
+  }
+}
+
+test "a place that the strip doesn't have can't be opened" {
+  var world = World(:landscape, 1)
+  world.obey(:open_easel(2))
+  expect world.stage is :journey and world.goal == 0
 }
 
 // ## Reopening

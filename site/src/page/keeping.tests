@@ -66,7 +66,7 @@ test "both paintings and the grooves come back after a reload, even if the ink w
   twin.obey(:restore_grooves)
   twin.obey(:cut(vec2(800, -10), vec2(800, 1010)))
   twin.obey(:draw_groove(vec2(600, 400), vec2(1100, 300)))
-  expect twin.work() == kept and kept.second == []
+  expect twin.work() == kept and kept.paintings[1] == []
   twin.obey(:turn_back)
   twin.pass_time(0.0)
   cost = twin.traffic.plan.routes.sum(route => route.grains.abs() * route.groove.length)
@@ -121,7 +121,7 @@ test "Undo, Gallery and Restore are saved, and so is a stroke that another follo
   for (button, is_painted) in [("Clear", true), ("Gallery", false), ("Undo", true)] {
     tab.click(button)
     wait(200ms)
-    expect kept_in(tab) is some(kept) and (kept.second is not none) == is_painted
+    expect kept_in(tab) is some(kept) and (kept.paintings[1] is not none) == is_painted
   }
 
   point_at(tab, vec2(300, 400))
@@ -130,7 +130,7 @@ test "Undo, Gallery and Restore are saved, and so is a stroke that another follo
   point_at(tab, vec2(600, 400))
   tab.pointer_down()
   wait(1s)
-  expect kept_in(tab) is some(kept) and kept.second is some(dabs) and dabs.size == 1
+  expect kept_in(tab) is some(kept) and kept.paintings[1] is some(dabs) and dabs.size == 1
 }
 
 test "a stroke is saved if the tab is hidden or the GPU is lost before the next frame" {
@@ -148,7 +148,7 @@ test "a stroke is saved if the tab is hidden or the GPU is lost before the next 
   }
 
   wait(1s)
-  expect kept_in(tab) is some(kept) and kept.first is some(dabs) and dabs.size == 2
+  expect kept_in(tab) is some(kept) and kept.paintings[0] is some(dabs) and dabs.size == 2
 }
 
 test "a tab that's only watched doesn't save over another's painting" {

@@ -28,17 +28,22 @@ pub fn Leaf.painting(self) -> List<Dab>? {
 pub type Album { pub readonly leaves: List<Leaf>, last_borrowed: Subject }
   claim fewest_pictures <= @leaves.size <= most_pictures
 
-// A place with no painting has one of the gallery's first two pictures.
-pub fn Album.new(
-  sheet: Sheet,
-  take first: List<Dab>? = none,
-  take second: List<Dab>? = none,
-) -> Album {
+// Each place's dabs. It has none if it shows a picture from the gallery, and no dabs if it was
+// cleared.
+pub type Paintings = List<List<Dab>?> where fewest_pictures <= it.size <= most_pictures
+
+// The nth place has the gallery's nth picture if it has no painting, and the gallery goes on from
+// the end of the strip.
+pub fn Album.new(sheet: Sheet, paintings: Paintings = [none, none]) -> Album {
+  claim identical(result.paintings(), paintings)
+
   Album {
-    leaves: [first_leaf(first, 0, sheet), first_leaf(second, 1, sheet)],
-    last_borrowed: Subject.all[1],
+    leaves: List.filled_by(paintings.size, place => first_leaf(paintings[place], place, sheet)),
+    last_borrowed: Subject.all[paintings.size - 1],
   }
 }
+
+pub fn Album.paintings(self) -> Paintings { @leaves.map(leaf => leaf.painting()) }
 
 fn first_leaf(take painting: List<Dab>?, place: Place, sheet: Sheet) -> Leaf {
   claim identical(result.painting(), painting)
