@@ -5,7 +5,7 @@ import ./paper/carving
 import ./paper/sheet { Format, Sheet }
 import ./pictures/album { Album, Edit, differs_only_at }
 import ./pictures/stipple { Stipple, grain_count }
-import ./pictures/strip { Direction, Place }
+import ./pictures/strip { Direction, Place, Rearrangement }
 import ./rules/traffic { Traffic, is_over, settled_count, work_left }
 import ./rules/web { Groove, well_count }
 import ./stains { Stains }
@@ -28,6 +28,7 @@ pub type Command =
   | turn_back
   | open_easel(Place)
   | paint(Edit)
+  | rearrange(Rearrangement)
   | send
 
 // On the easel, the ink lies still on the picture that's being painted.
@@ -37,7 +38,7 @@ pub type Stage = journey | easel | wet_easel(seconds_to_dry: F64)
 // `layings` counts the times that it has been laid straight on a picture, and `phase` is how much
 // of the next tick has gone by. `origins` has each grain's errand from when it last lay still
 // before this journey, which gives its color on the road. `changes` counts the commands that have
-// changed a picture or the grooves.
+// changed the strip, a picture or the grooves.
 pub type World {
   pub readonly sheet: Sheet,
   grooves: List<Groove>,
@@ -115,11 +116,13 @@ pub fn World.obey(edit self, command: Command) {
 
   claim identical(@sheet, old @sheet)
 
+  spec is_rearranged = command is :rearrange(change) and (old self).allows(change)
+
   // Only painting changes a picture, and only the one on the easel.
   claim if command is :paint(_) and old @stage is not :journey {
     differs_only_at(old @album, @album, old @goal)
   } else {
-    identical(@album, old @album)
+    is_rearranged or identical(@album, old @album)
   }
 
   // That's the one that was opened, and it stays there until the ink is sent from the first.
@@ -129,13 +132,17 @@ pub fn World.obey(edit self, command: Command) {
     else => if old @stage is :journey {
       @stage is :journey
     } else {
-      @stage is not :journey and @goal == old @goal
+      @stage is not :journey and (is_rearranged or @goal == old @goal)
     }
   }
 
   // No change to the work goes uncounted, and nothing counts that only moves the ink.
   claim @changes > old @changes or keeps_work(old self, self)
-  claim if command is not :paint(_) and @grooves == old @grooves { keeps_work(old self, self) }
+  claim if command is not :paint(_) and not is_rearranged and @grooves == old @grooves {
+    keeps_work(old self, self)
+  }
+
+  claim if is_rearranged { @changes > old @changes }
 
   match command {
     :cut(from, to) => @carve(carving.after_cut(@grooves, @sheet, from, to))
@@ -145,6 +152,7 @@ pub fn World.obey(edit self, command: Command) {
     :turn_back => if @stage is :journey { @turn_back() }
     :open_easel(place) => if place < @album.length() { @lay_ink_on(place, :easel) }
     :paint(change) => if @stage is not :journey { @paint(change) }
+    :rearrange(change) => if @allows(change) { @rearrange(change) }
     :send => @lay_ink_on(0, :journey)
   }
 }
@@ -267,6 +275,18 @@ fn World.paint(edit self, change: Edit) {
   if change is not :undo or @album.leaves[@goal].can_undo() { @changes += 1 }
   @album.apply(@goal, change, @sheet)
   @stage = :wet_easel(drying_time)
+}
+
+fn World.allows(self, change: Rearrangement) -> Bool {
+  @stage is not :journey and @album.allows(@goal, change)
+}
+
+fn World.rearrange(edit self, change: Rearrangement) {
+  proved require @allows(change)
+
+  @changes += 1
+  opened = @album.rearrange(@goal, change)
+  @lay_ink_on(opened, :easel)
 }
 
 // Gathers up all the ink, wherever it has got to, and lays it on one picture, on clean paper.

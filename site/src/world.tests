@@ -416,6 +416,78 @@ test "a place that the strip doesn't have can't be opened" {
   expect world.stage is :journey and world.goal == 0
 }
 
+// ## Rearranging
+
+fn obey_all(edit world: World, commands: List<Command>) {
+  for command in commands { world.obey(command) }
+}
+
+test "Add and Gallery make a third picture, at the first's end of the sheet, which joins the tour" {
+  set_time_limit(2m)
+  var world = World(:landscape, 1)
+  obey_all(edit world, [:open_easel(1), :rearrange(:add)])
+  expect world.goal == 2 and world.work().paintings == [none, none, some([])]
+
+  obey_all(edit world, [:paint(:borrow), :send])
+  expect pictures_of(world) == gallery_strip([:koi, :plum_tree, :sailboat], world.sheet)
+  make_next_journey(edit world)
+  expect pictures_of(world) == gallery_strip([:butterfly, :plum_tree, :sailboat], world.sheet)
+  make_next_journey(edit world)
+  expect pictures_of(world) == gallery_strip([:butterfly, :cat, :sailboat], world.sheet)
+}
+
+test "a copy of a gallery picture is a painting of its own, which the tour leaves and a reload keeps" {
+  set_time_limit(2m)
+  var world = World(:landscape, 1)
+  [koi, plum_tree] = pictures_of(world) else panic("there are two")
+  obey_all(edit world, [:open_easel(0), :rearrange(:duplicate)])
+  expect pictures_of(world) == [koi, Picture { dabs: koi.dabs }, plum_tree]
+  expect world.goal == 1 and not world.album.leaves[1].can_undo()
+
+  eraser = Dab { from: vec2(100, 400), to: vec2(900, 400), radius: 40, ink: :soot, tone: 0 }
+  erased = Picture { dabs: koi.dabs + [eraser] }
+  obey_all(edit world, [:paint(:touch(eraser)), :send])
+  expect pictures_of(world) == [koi, erased, plum_tree]
+
+  for _ in 0..6 { make_next_journey(edit world) }
+  (cat, sunflower) =
+    (gallery.picture_of(:cat, 0, world.sheet), gallery.picture_of(:sunflower, 2, world.sheet))
+  expect pictures_of(world) == [cat, erased, sunflower]
+  expect pictures_of(reloaded(world))
+    == [koi, erased, gallery.picture_of(:sailboat, 2, world.sheet)]
+}
+
+test "wet paint goes with its picture, and the ink is laid on whichever is open afterward" {
+  var world = world_with([some(dot_a), some(dot_b), some(dot_c)])
+  stroke = Dab { from: vec2(100, 900), to: vec2(400, 900), radius: 20, ink: :soot, tone: 10 }
+  obey_all(edit world, [:open_easel(1), :paint(:touch(stroke))])
+  (a, b, c) = (dot_a, dot_b + [stroke], dot_c)
+  outcomes: List<(Rearrangement, List<List<Dab>>, Int)> = [
+    (:add, [a, b, [], c], 2),
+    (:duplicate, [a, b, b, c], 2),
+    (:earlier, [b, a, c], 0),
+    (:later, [a, c, b], 2),
+    (:remove, [a, c], 1),
+  ]
+  (change, strip, open) = outcomes[each(0..5)]
+  world.obey(:rearrange(change))
+  expect pictures_of(world) == strip.map(dabs => Picture { dabs })
+  expect world.goal == open and world.stage is :easel
+  expect_picture(world, open)
+}
+
+test "a removed picture outlasts the tour and comes back as it was, but doesn't outlast a reload" {
+  var world = world_with([none, none, none])
+  plum_tree = copy world.album.leaves[1].picture
+  obey_all(edit world, [:open_easel(1), :rearrange(:remove), :send])
+  make_next_journey(edit world)
+  world.obey(:open_easel(0))
+  expect reloaded(world).album.removed is none
+
+  world.obey(:rearrange(:put_back))
+  expect world.goal == 1 and world.album.leaves[1].picture == plum_tree
+}
+
 // ## Reopening
 
 fn reloaded(world: World) -> World {
@@ -450,7 +522,7 @@ test "a painting and a blank picture that were reopened both stay out of the tou
   }
 }
 
-test "a command counts as a change if it alters a picture or the grooves, and not otherwise" {
+test "a command counts as a change if it alters the strip, a picture or the grooves, and not otherwise" {
   var world = World(:landscape, 1)
   (near, far) = (world.sheet.wells[25], world.sheet.wells[358])
   dab = Dab { from: near, to: far, radius: 9, ink: :soot, tone: 10 }
@@ -469,7 +541,18 @@ test "a command counts as a change if it alters a picture or the grooves, and no
     (:paint(:drag(dab)), true),
     (:paint(:clear), true),
     (:paint(:undo), true),
+    (:rearrange(:later), false),
+    (:rearrange(:remove), false),
+    (:rearrange(:put_back), false),
+    (:rearrange(:earlier), true),
+    (:rearrange(:earlier), false),
+    (:rearrange(:later), true),
+    (:rearrange(:add), true),
+    (:rearrange(:duplicate), true),
+    (:rearrange(:remove), true),
+    (:rearrange(:put_back), true),
     (:send, false),
+    (:rearrange(:add), false),
   ]
   for (command, is_change) in steps {
     before = world.changes
@@ -506,7 +589,7 @@ fn any_command(edit rng: Rng, sheet: Sheet) -> Command {
     tone: u8(rng.below(11)),
   }
 
-  match rng.below(20) {
+  match rng.below(26) {
     0..=3 => :cut(from, to)
     4 => :cut(from, from)
     5..=6 => :draw_groove(from, to)
@@ -518,6 +601,8 @@ fn any_command(edit rng: Rng, sheet: Sheet) -> Command {
     14 => :paint(:clear)
     15 => :paint(:borrow)
     16 => :paint(:undo)
+    17..=18 => :open_easel(rng.below(8))
+    19..=22 => :rearrange(Rearrangement.all[rng.below(6)])
     else => :send
   }
 }
@@ -560,10 +645,11 @@ test "after any commands, what's kept reopens with the same paintings and groove
     expect reopened.traffic.plan.grooves == world.grooves
     expect_picture(reopened, 0)
 
-    first_visit = Album(world.sheet)
-    for place in 0..2 {
+    unpainted = gallery_strip(Subject.all, world.sheet)
+    expect reopened.album.leaves.size == world.album.leaves.size
+    for place in 0..world.album.leaves.size {
       (before, after) = (world.album.leaves[place].picture, reopened.album.leaves[place])
-      wanted = if before.is_borrowed { first_visit.leaves[place].picture } else { before }
+      wanted = if before.is_borrowed { unpainted[place] } else { before }
       expect (after.picture.dabs, after.picture.is_borrowed) == (wanted.dabs, wanted.is_borrowed)
       expect not after.can_undo()
     }

@@ -3,14 +3,15 @@ import extra/undo { History }
 import ../paper/sheet { Sheet }
 import ./gallery { Subject }
 import ./picture { Dab, Picture }
-import ./strip { Length, Place, fewest_pictures, most_pictures }
+import ./strip { Length, Place, Rearrangement, fewest_pictures, most_pictures }
 
 // A stroke is one `touch` and then any number of `drag`s, and is undone as a whole. If another edit
 // interrupts it, the rest is a stroke of its own.
 pub type Edit = touch(Dab) | drag(Dab) | clear | borrow | undo
 
-// `edition` goes up whenever the picture changes.
+// A leaf keeps its `id` wherever it's moved, and `edition` goes up whenever its picture changes.
 pub type Leaf {
+  pub readonly id: Int,
   pub readonly picture: Picture,
   pub readonly edition: Int = 0,
   history: History<Picture> = History<Picture>.new(max_steps: 50),
@@ -24,9 +25,19 @@ pub fn Leaf.painting(self) -> List<Dab>? {
   if @picture.is_borrowed { none } else { @picture.dabs }
 }
 
-// `last_borrowed` is the subject that came out of the gallery most recently.
-pub type Album { pub readonly leaves: List<Leaf>, last_borrowed: Subject }
+pub data Removed { leaf: Leaf, place: Place }
+
+// `removed` is what can be put back, and `last_borrowed` is the subject that came out of the
+// gallery most recently.
+pub type Album {
+  pub readonly leaves: List<Leaf>,
+  pub readonly removed: Removed? = none,
+  last_borrowed: Subject,
+  next_id: Int,
+}
   claim fewest_pictures <= @leaves.size <= most_pictures
+  // The strip still reaches to the place that a removed picture had.
+  claim if @removed is some(gone) { gone.place <= @leaves.size }
 
 // Each place's dabs. It has none if it shows a picture from the gallery, and no dabs if it was
 // cleared.
@@ -40,6 +51,7 @@ pub fn Album.new(sheet: Sheet, paintings: Paintings = [none, none]) -> Album {
   Album {
     leaves: List.filled_by(paintings.size, place => first_leaf(paintings[place], place, sheet)),
     last_borrowed: Subject.all[paintings.size - 1],
+    next_id: paintings.size,
   }
 }
 
@@ -48,17 +60,20 @@ pub fn Album.paintings(self) -> Paintings { @leaves.map(leaf => leaf.painting())
 fn first_leaf(take painting: List<Dab>?, place: Place, sheet: Sheet) -> Leaf {
   claim identical(result.painting(), painting)
 
-  dabs = painting else return Leaf { picture: gallery.picture_of(Subject.all[place], place, sheet) }
-  Leaf { picture: Picture { dabs } }
+  dabs = painting
+    else return Leaf { id: place, picture: gallery.picture_of(Subject.all[place], place, sheet) }
+  Leaf { id: place, picture: Picture { dabs } }
 }
 
 pub fn Album.length(self) -> Length { @leaves.size }
 
 // No picture has come, gone or changed, except perhaps for a change to the one in this place.
 pub spec fn differs_only_at(before: Album, after: Album, place: Int) -> Bool {
-  after.leaves.size == before.leaves.size and every other in 0..before.leaves.size {
-    other == place or identical(after.leaves[other], before.leaves[other])
-  }
+  identical(after.removed, before.removed)
+    and after.leaves.size == before.leaves.size
+    and every other in 0..before.leaves.size {
+      other == place or identical(after.leaves[other], before.leaves[other])
+    }
 }
 
 pub fn Album.apply(edit self, place: Place, change: Edit, sheet: Sheet) {
@@ -103,4 +118,45 @@ pub fn Album.turn_page(edit self, place: Place, sheet: Sheet) {
   @last_borrowed = @last_borrowed.next()
   leaf.picture = gallery.picture_of(@last_borrowed, place, sheet)
   leaf.edition += 1
+}
+
+// ## Rearranging
+
+pub fn Album.allows(self, open: Place, change: Rearrangement) -> Bool {
+  change.is_allowed(open, @length(), @removed is not none)
+}
+
+// Returns the place that's open afterward.
+pub fn Album.rearrange(edit self, open: Place, change: Rearrangement) -> Place {
+  proved require open < @leaves.size and @allows(open, change)
+
+  match change {
+    :add => @insert_new(open + 1, Picture {})
+    :duplicate => @insert_new(open + 1, Picture { dabs: @leaves[open].picture.dabs })
+    :earlier => {
+      @leaves.swap(open, open - 1)
+      open - 1
+    }
+    :later => {
+      @leaves.swap(open, open + 1)
+      open + 1
+    }
+    :remove => {
+      @removed = Removed { leaf: @leaves.remove(open), place: open }
+      min(open, @leaves.size - 1)
+    }
+    :put_back => {
+      Removed { leaf, place } = take @removed.take() else panic("there's one to put back")
+      @leaves.insert(place, leaf)
+      place
+    }
+  }
+}
+
+fn Album.insert_new(edit self, place: Place, take picture: Picture) -> Place {
+  proved require place <= @leaves.size < most_pictures
+
+  @leaves.insert(place, Leaf { id: @next_id, picture })
+  @next_id += 1
+  place
 }

@@ -1,3 +1,4 @@
+import random
 import shading { vec2 }
 
 const dab: Dab = Dab { from: vec2(10, 10), to: vec2(90, 10), radius: 5, ink: :moss, tone: 7 }
@@ -83,4 +84,97 @@ test "Undo goes back 50 changes" {
   for _ in 0..60 { album.apply(0, :touch(dab), sheet) }
   while album.leaves[0].can_undo() { album.apply(0, :undo, sheet) }
   expect album.leaves[0].picture.dabs.size == 10
+}
+
+// ## Rearranging
+
+type Use = rearrange(Rearrangement) | open(Place) | stroke | undo
+
+// A picture in the model is every version of its dabs that Undo can reach, with the newest last.
+type Versions = List<List<Dab>>
+
+data Model { strip: List<Versions>, open: Int = 0, removed: (Int, Versions)? = none }
+
+fn newest(versions: Versions) -> List<Dab> { versions[versions.size - 1] }
+
+// It's none where the button is disabled.
+fn Model.after(self, change: Rearrangement) -> Model? {
+  (before, here, behind) = (@strip[..@open], @strip[@open], @strip[@open + 1..])
+  next = match change {
+    :add => Model { ..self, strip: before + [here, [[]]] + behind, open: @open + 1 }
+    :duplicate => Model { ..self, strip: before + [here, [newest(here)]] + behind, open: @open + 1 }
+    :earlier => {
+      passed = copy try before.last()
+      Model { ..self, strip: before[..@open - 1] + [here, passed] + behind, open: @open - 1 }
+    }
+    :later => {
+      passed = copy try behind.first()
+      Model { ..self, strip: before + [passed, here] + behind[1..], open: @open + 1 }
+    }
+    :remove => Model {
+      strip: before + behind,
+      open: if behind.is_empty() { @open - 1 } else { @open },
+      removed: (@open, here),
+    }
+    :put_back => {
+      (place, versions) = try @removed
+      Model { strip: @strip[..place] + [versions] + @strip[place..], open: place }
+    }
+  }
+
+  if 2 <= next.strip.size <= 8 { next } else { none }
+}
+
+fn expect_as_modeled(length: Length, steps: [Use], sheet: Sheet) {
+  firsts = List.filled_by(length, place => List.filled(place + 1, dab))
+  var album = Album(sheet, paintings: firsts.map(dabs => some(dabs))), open: Place = 0
+  var model = Model { strip: firsts.map(dabs => List.filled(1, dabs)) }
+  for number, step in steps {
+    match step {
+      :rearrange(change) => {
+        expect album.allows(open, change) == (model.after(change) is not none)
+        model = model.after(change) else continue
+        open = album.rearrange(open, change)
+      }
+      :open(place) => if place < model.strip.size { (open, model.open) = (place, place) }
+      :stroke => {
+        mark = Dab { ..dab, to: vec2(90, F32(100 + number)) }
+        album.apply(open, :touch(mark), sheet)
+        edit versions = model.strip[model.open]
+        versions.push(newest(versions) + [mark])
+        if versions.size > 51 { _ = versions.remove(0) }
+      }
+      :undo => {
+        album.apply(open, :undo, sheet)
+        if model.strip[model.open].size > 1 { _ = model.strip[model.open].pop() }
+      }
+    }
+
+    expect open == model.open
+    expect album.paintings() == model.strip.map(versions => some(newest(versions)))
+    expect album.leaves.map(leaf => leaf.can_undo())
+      == model.strip.map(versions => versions.size > 1)
+    expect Set.of(album.leaves.map(leaf => leaf.id)).size == album.leaves.size
+  }
+}
+
+test "an album agrees with a plain list, however it's rearranged, painted on and undone" (
+  length: Length,
+  steps: List<Use>,
+) {
+  set_time_limit(2m)
+  expect_as_modeled(length, steps, Sheet(:landscape, 1))
+}
+
+test "it also agrees over long runs, which reach both limits and put pictures back" {
+  var rng = random.new(each(0..4))
+  steps = List.filled_by(600, _ => match rng.below(10) {
+    0..=5 => Use.rearrange(Rearrangement.all[rng.below(6)])
+    6 => Use.rearrange(:remove)
+    7 => Use.open(rng.below(8))
+    8 => Use.stroke
+    else => Use.undo
+  })
+
+  expect_as_modeled(2, steps, Sheet(:landscape, 1))
 }

@@ -1,4 +1,4 @@
-// The places in a strip of pictures, and the ways round them.
+// The places in a strip of pictures, the ways round them, and the ways to rearrange them.
 
 pub const fewest_pictures = 2
 pub const most_pictures = 8
@@ -23,4 +23,17 @@ pub fn Direction.neighbor(self, place: Place, length: Length) -> Place {
   require place < length
 
   (place + if self is :forward { 1 } else { length - 1 }) % length
+}
+
+// Each of these is done to the picture that's open, except for `put_back`.
+pub type Rearrangement = add | duplicate | earlier | later | remove | put_back
+
+pub fn Rearrangement.is_allowed(self, open: Place, length: Length, has_removed: Bool) -> Bool {
+  match self {
+    :add | :duplicate => length < most_pictures
+    :earlier => open > 0
+    :later => open < length - 1
+    :remove => length > fewest_pictures
+    :put_back => has_removed and length < most_pictures
+  }
 }
