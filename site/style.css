@@ -39,14 +39,21 @@ aside button:not(.primary, .plain) { background: transparent; border: 1px solid 
 aside button:not(.primary, .plain):hover { background: #fbf7ec; }
 aside button:not(.primary, .plain)[aria-pressed="true"] { background: #2b2823; border-color: #2b2823; color: var(--paper); }
 
-aside .pictures { grid-template-columns: minmax(0, 1fr) auto minmax(0, 1fr); align-items: center; gap: 0.3rem; }
-.pictures > svg { margin-bottom: 1.5rem; color: var(--muted-foreground); }
-.pictures button { display: grid; grid-template-columns: 100%; gap: 0.35rem; justify-items: center; min-width: 0; padding: 0; background: none; }
-.pictures button span { display: flex; gap: 0.3rem; align-items: center; font-size: 0.9rem; white-space: nowrap; }
-.pictures canvas { width: 100%; min-height: 0; aspect-ratio: 3 / 2; height: auto; contain: size; border-radius: 3px; box-shadow: 0 0 0 1px var(--rule); }
-.pictures canvas.portrait { width: 2.6rem; aspect-ratio: 2 / 3; }
+/* The strip is as tall for eight pictures as for two, so no button moves when one is added. */
+.pictures ol { --across: 2; --tallest: 5.2rem; display: grid; grid-template-columns: repeat(var(--across), minmax(0, 1fr)); gap: 0.6rem var(--between); --between: 1.5rem; align-content: center; height: 7rem; margin: 0; padding: 0; list-style: none; }
+.pictures ol:has(> :nth-child(3)) { --across: 3; --between: 1rem; }
+.pictures ol:has(> :nth-child(4)) { --across: 4; --tallest: 3.2rem; }
+.pictures ol:has(> :nth-child(3)) .name { display: none; }
+.pictures li { position: relative; margin: 0; }
+.pictures li > svg { position: absolute; top: 50%; right: 100%; width: var(--between); height: 0.85rem; translate: 0 -50%; color: var(--muted-foreground); }
+.pictures button { display: flex; flex-direction: column; align-items: center; justify-content: center; gap: 0.35rem; width: 100%; height: 100%; min-width: 0; padding: 0; background: none; }
+.pictures .name { display: flex; gap: 0.3rem; align-items: center; font-size: 0.9rem; white-space: nowrap; }
+.pictures .frame { --shape: 3 / 2; position: relative; flex: none; width: min(100%, var(--tallest) * var(--shape)); }
+.pictures .frame.portrait { --shape: 2 / 3; }
+.pictures canvas { display: block; width: 100%; min-height: 0; aspect-ratio: var(--shape); height: auto; contain: size; border-radius: 3px; box-shadow: 0 0 0 1px var(--rule); }
 .pictures button:hover canvas { box-shadow: 0 0 0 1px #2b2823; }
 .pictures button[aria-pressed="true"] canvas { box-shadow: 0 0 0 2px #2b2823; }
+.pictures .frame > svg { position: absolute; top: -0.35rem; right: -0.35rem; width: 1rem; height: 1rem; fill: #1f3f86; stroke: var(--paper); }
 
 .buttons .swatch { flex: none; align-self: center; width: 1.9rem; height: 1.9rem; min-height: 0; border: 3px solid var(--paper); border-radius: 50%; }
 .buttons .swatch[aria-pressed="true"] { box-shadow: 0 0 0 2px #2b2823; }
@@ -73,11 +80,10 @@ aside .pictures { grid-template-columns: minmax(0, 1fr) auto minmax(0, 1fr); ali
   main { grid-template: minmax(0, 1fr) auto / minmax(0, 1fr); }
   aside { order: 1; gap: 0.5rem; padding: 0.3rem 0.75rem 0.75rem; }
   aside section { padding-top: 0; border: none; }
-  .pictures button { display: flex; align-items: center; justify-content: center; gap: 0.5rem; }
   .buttons.pairs { display: flex; }
-  .pictures > svg { margin: 0; }
-  .pictures canvas.landscape { width: 4rem; }
-  .pictures canvas.portrait { width: 2rem; }
+  aside .pictures ol:has(> li) { --tallest: 3rem; --between: 0.75rem; grid-template-columns: none; grid-auto-flow: column; grid-auto-columns: minmax(0, 1fr); align-content: stretch; height: 3rem; }
+  .pictures button { flex-direction: row; gap: 0.5rem; }
+  .pictures .frame { max-width: 4rem; }
   .sliders label { display: flex; align-items: center; gap: 0.5rem; }
   aside header, h2 { display: none; }
 

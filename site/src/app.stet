@@ -10,7 +10,7 @@ import ./page/controls
 import ./page/easel
 import ./page/keeping
 import ./page/panel { Panel }
-import ./report { Report }
+import ./report { Report, Strip }
 import ./world { World }
 
 // A hidden tab gets no frames, so the time between two is limited.
@@ -78,6 +78,9 @@ task play {
   loop {
     frame = await next_turn()
     for command in controls.take_commands() { world.obey(command) }
+
+    // The strip's buttons have to keep up even while there's no GPU.
+    controls.set_strip(Strip(world))
     if controls.take_finished() and world.changes != changes_saved {
       changes_saved = world.changes
       keeping.save(world.work().encode())
@@ -95,7 +98,9 @@ task play {
     scene.follow(world, controls.viewer, F32(seconds))
     scene.draw(world, canvas)
     for place in 0..world.album.length() {
-      if easel.thumbnails[place] is some(small) { scene.draw_thumbnail(place, small) }
+      if easel.thumbnails[place] is some(small) and small.is_connected {
+        scene.draw_thumbnail(place, small)
+      }
     }
 
     drawn = scene

@@ -1,7 +1,7 @@
 // The figures that the page shows about the world.
 import shading { Vec2 }
 import ./paper/carving
-import ./pictures/strip { Place }
+import ./pictures/strip { Direction, Length, Place }
 import ./rules/traffic { Census, Traffic, distance_ahead }
 import ./rules/web { Width }
 import ./world { World }
@@ -11,7 +11,6 @@ const units_per_meter = 5000
 
 // `stranded` counts the grains that have no road to any well that's short.
 pub data Report {
-  bound_for: Place,
   is_blank: Bool,
   can_undo: Bool,
   census: Census,
@@ -24,13 +23,30 @@ pub data GrooveReport { width: Width, millimeters: Int, grains_to_cross: Int }
 
 pub fn Report.new(world: World, pointer: Vec2?) -> Report {
   Report {
-    bound_for: bound_for(world),
     is_blank: world.stipple.is_blank,
     can_undo: world.album.leaves[world.goal].can_undo(),
     census: world.traffic.census(),
     meters_to_go: distance_to_go(world.traffic).ceil_div(units_per_meter),
     stranded: world.traffic.plan.left_over.sum(grains => max(grains, 0)),
     pointed_at: if pointer is some(at) { groove_at(world, at) } else { none },
+  }
+}
+
+// What the page shows of the strip. `open` is the picture that's being painted, if any. The
+// defaults are a first visit's.
+pub data Strip {
+  length: Length = 2,
+  open: Place? = none,
+  direction: Direction = :forward,
+  bound_for: Place = 1,
+}
+
+pub fn Strip.new(world: World) -> Strip {
+  Strip {
+    length: world.album.length(),
+    open: if world.stage is :journey { none } else { world.goal },
+    direction: world.direction,
+    bound_for: bound_for(world),
   }
 }
 

@@ -1,5 +1,6 @@
 import shading { vec2 }
 import ./rules/web { Groove }
+import ./work { Work }
 
 test "the distance to go counts the grains that are already in a groove" {
   var traffic = Traffic([Groove { a: 0, b: 1, length: 400 }], List.filled(2, 0))
@@ -29,17 +30,33 @@ test "the ink is bound for the second picture before it sets out, and for the fi
   expect bound_for(world) == 0
 }
 
+test "the mark is on the picture that the ink is heading for, and on the next once it rests" {
+  var world = World.reopen(Work { ..World(:landscape, 1).work(), paintings: [none, none, none] }, 1)
+  expect Strip(world) == Strip { length: 3, open: none, direction: :forward, bound_for: 1 }
+  world.obey(:turn_back)
+  while not world.traffic.has_arrived() {
+    expect Strip(world) == Strip { length: 3, open: none, direction: :backward, bound_for: 2 }
+    world.pass_time(0.1)
+  }
+
+  expect Strip(world) == Strip { length: 3, open: none, direction: :backward, bound_for: 1 }
+
+  // From the easel, the ink can only be sent forward from the first.
+  world.obey(:open_easel(1))
+  expect Strip(world) == Strip { length: 3, open: 1, direction: :forward, bound_for: 1 }
+}
+
 test "on the easel, the ink is bound for the second picture, and Undo is for the open one" {
   var world = World(:landscape, 1)
   world.obey(:open_easel(1))
   world.obey(:paint(:clear))
   world.pass_time(1.0)
   second = Report(world, none)
-  expect second.bound_for == 1 and second.can_undo and second.is_blank
+  expect Strip(world).bound_for == 1 and second.can_undo and second.is_blank
 
   world.obey(:open_easel(0))
   first = Report(world, none)
-  expect first.bound_for == 1 and not first.can_undo and not first.is_blank
+  expect Strip(world).bound_for == 1 and not first.can_undo and not first.is_blank
 }
 
 test "the stranded grains are those that never settle" {
@@ -55,8 +72,8 @@ test "the stranded grains are those that never settle" {
   expect stranded > 1000 and ending.census.settled == 100_000 - stranded
   expect ending.stranded == stranded and ending.meters_to_go == 0
 
-  // The arrow still points at the picture that's unfinished.
-  expect ending.bound_for == 1
+  // The mark is still on the picture that's unfinished.
+  expect Strip(world).bound_for == 1
 }
 
 test "a groove's figures count its grains whichever way they go, on a sheet that's 30 cm long" {

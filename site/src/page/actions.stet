@@ -6,7 +6,7 @@ import ./controls
 pub table Action | label: Str     | icon: Drawing          | keys: Str | tip: Str {
   pause          | "Pause"        | icons.pause            | "p"       | "Hold the ink still. You can go on cutting."
   hurry          | "Hurry"        | icons.fast_forward     | "h"       | "Go three times as fast"
-  turn_back      | "Turn back"    | icons.arrow_left_right | "t"       | "Head for the other picture from here"
+  turn_back      | "Turn back"    | icons.arrow_left_right | "t"       | "Go round the pictures the other way"
   prices         | "Prices"       | icons.mountain         | "m"       | "Show the map that explains the plan"
   cut            | "Cut"          | icons.scissors         | "c"       | "Take grooves away"
   draw           | "Draw"         | icons.spline           | "d"       | "Join two wells by a wide groove"
@@ -15,14 +15,14 @@ pub table Action | label: Str     | icon: Drawing          | keys: Str | tip: St
   undo           | "Undo"         | icons.undo_2           | "mod+z"   | "Take back the last change to this picture"
   clear          | "Clear"        | icons.file             | "x"       | "Start this picture afresh"
   borrow         | "Gallery"      | icons.images           | "g"       | "Take the gallery's next picture"
-  send           | "Send the ink" | icons.play             | "s"       | "Turn the first picture into the second"
+  send           | "Send the ink" | icons.play             | "s"       | "Turn each picture into the next"
 }
 
 fn Action.is_for_easel(self) -> Bool { self is :erase | :undo | :clear | :borrow | :send }
 
 // The keys that work just now.
 pub live commands = Action.all
-  .filter(one => one.is_for_easel() == (controls.easel is not none))
+  .filter(one => one.is_for_easel() == controls.is_painting)
   .map(one => shortcuts.Command { id: one, label: one.label, keys: one.keys })
 
 pub fn perform(chosen: Action) {

@@ -7,6 +7,7 @@ import ../hand { Brush, Hand, Tool }
 import ../paper/sheet { Format }
 import ../pictures/picture { Ink, Tone, darkest }
 import ../pictures/strip { Place }
+import ../report { Strip }
 import ../world { Command }
 
 pub var format = Format.landscape
@@ -16,8 +17,10 @@ pub var is_hurried = false
 pub var shows_prices = false
 pub live speed = if @is_paused { 0.0 } else if @is_hurried { 3.0 } else { 1.0 }
 
-// The picture that's being painted, if any. With no `ink`, the brush erases.
-pub var easel: Place? = none
+pub var strip = Strip {}
+pub live is_painting = @strip.open is not none
+
+// With no `ink`, the brush erases.
 pub var ink: Ink? = Ink.indigo
 pub var brush_size = 16
 pub var tone = 10
@@ -30,7 +33,7 @@ live brush = Brush {
   tone: if @ink is none { 0 } else { Tone(@tone.clamp(1, darkest)) },
 }
 
-pub live tool = if @easel is none { @groove_tool } else { Tool.brush(@brush) }
+pub live tool = if @is_painting { Tool.brush(@brush) } else { @groove_tool }
 
 pub live viewer = Viewer { hand: @hand, speed: @speed, wants_prices: @shows_prices }
 
@@ -55,6 +58,8 @@ pub fn take_commands() -> List<Command> {
 
 pub fn set_format(chosen: Format) { @format = chosen }
 
+pub fn set_strip(latest: Strip) { @strip = latest }
+
 pub fn pick(picked: Tool) {
   end_drag()
   @groove_tool = picked
@@ -70,13 +75,13 @@ pub fn toggle_prices() { @shows_prices = not @shows_prices }
 
 pub fn open_easel(place: Place) {
   end_drag()
-  @easel = place
+  @strip.open = place
   ask(:open_easel(place))
 }
 
 pub fn send() {
   end_drag()
-  (@easel, @is_paused) = (none, false)
+  (@strip.open, @is_paused) = (none, false)
   ask(:send)
 }
 

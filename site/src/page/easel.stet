@@ -1,4 +1,4 @@
-// The two small pictures in the margin, and the controls for painting them.
+// The strip of small pictures in the margin, and the controls for painting them.
 import browser
 import icons { Icon }
 import ../pictures/picture { Ink }
@@ -9,27 +9,49 @@ import ./controls
 // Where each place's picture is to be drawn.
 pub var thumbnails: List<HTMLCanvasElement?> = List.filled(most_pictures, none)
 
-pub view Pictures(bound_for: Place) {
+pub view Pictures() {
+  strip = controls.strip
+  is_forward = strip.direction is :forward
+
   <section class="pictures" aria-label="Pictures">
-    <Thumbnail place={0}/>
-    <Icon name={if bound_for == 0 { icons.arrow_left } else { icons.arrow_right }}/>
-    <Thumbnail place={1}/>
+    <ol>
+      for place in 0..strip.length {
+        <li>
+          if place > 0 {
+            <Icon name={if is_forward { icons.arrow_right } else { icons.arrow_left }}/>
+          }
+          <Thumbnail place={place}/>
+        </li>
+      }
+    </ol>
+    <p class="sr-only">
+      "The ink goes {strip.direction.name}, and is bound for the {ordinals[strip.bound_for]} picture."
+    </p>
   </section>
 }
 
 view Thumbnail(place: Place) {
+  name = "Paint {ordinals[place]}"
+  is_marked = controls.strip.bound_for == place
+
   <button
     class="plain"
-    aria-pressed={controls.easel == place}
+    aria-label={name}
+    aria-pressed={controls.strip.open == place}
+    aria-current={is_marked}
+    data-tip={if is_marked { "{name}. The ink is bound for this one." } else { name }}
     on.click={controls.open_easel(place)}
   >
-    <canvas
-      id="picture-{ordinals[place]}"
-      class={controls.format.name}
-      aria-hidden="true"
-      on.mount={@thumbnails[place] = element}
-    ></canvas>
-    <span><Icon name={icons.paintbrush}/>"Paint {ordinals[place]}"</span>
+    <span class="frame {controls.format.name}">
+      <canvas
+        id="picture-{ordinals[place]}"
+        class={controls.format.name}
+        aria-hidden="true"
+        on.mount={@thumbnails[place] = element}
+      ></canvas>
+      if is_marked { <Icon name={icons.droplet}/> }
+    </span>
+    <span class="name"><Icon name={icons.paintbrush}/>{name}</span>
   </button>
 }
 

@@ -1,7 +1,7 @@
 import shading { Vec2, vec2 }
 import test_tabs { BrowserTab, css, wait }
 import ../looking {
-  color_on_sheet, drag, is_in_view, is_indigo, is_ink, is_red, open_page, point_at, redraw,
+  color_on_sheet, drag, is_black, is_in_view, is_indigo, is_ink, is_red, open_page, point_at, redraw,
 }
 import ../world { World }
 
@@ -214,6 +214,8 @@ test "damaged work opens as a first visit does, and is left alone until the next
     whole[..whole.size / 2],
     work.kept_with_grooves([(0, 1), (1, 384)]),
     work.kept_with_grooves([(0, 1), (7, 7)]),
+    work.kept_with_length(1),
+    work.kept_with_length(9),
   )
 
   tab = open_page()
@@ -222,6 +224,7 @@ test "damaged work opens as a first visit does, and is left alone until the next
   redraw(tab)
   expect is_red(color_on_sheet(tab, koi_patch))
   expect notices(tab) == ["Your saved work couldn't be read."]
+  expect tab.count(css(".pictures button")) == 2
 
   tab.click("Hurry")
   wait(20s)                                  // That's a minute of the tour.
@@ -235,4 +238,36 @@ test "damaged work opens as a first visit does, and is left alone until the next
   var twin = World(:landscape, 1)
   twin.obey(:cut(vec2(800, -10), vec2(800, 1010)))
   expect notices(tab).is_empty() and kept_in(tab) == twin.work()
+}
+
+test "work from before there was a strip opens as two pictures, and is left alone until a change" {
+  set_time_limit(15m)
+  tab = open_page()
+  tab.store_file(file_name, work.kept_before_strips)
+  reload(tab)
+  redraw(tab)
+  expect is_indigo(color_on_sheet(tab, vec2(300, 330))) and notices(tab).is_empty()
+  expect tab.count(css(".pictures button")) == 2
+
+  tab.click("Paint second")
+  wait(1s)
+  redraw(tab)
+  expect is_black(color_on_sheet(tab, vec2(1025, 800)))  // This is the plum tree's trunk.
+  tab.click("Send the ink")
+  wait(1s)
+  expect tab.stored_file(file_name)?.body == work.kept_before_strips
+
+  before = kept_in(tab) else panic("it can be read")
+  tab.click("Paint second")
+  tab.click("Clear")
+  wait(1s)
+  expect kept_in(tab) == Work { ..before, paintings: [before.paintings[0], some([])] }
+}
+
+test "a strip of three reopens on its own sheet, even with no painting" {
+  set_time_limit(15m)
+  tab = open_page(390, 800)
+  tab.store_file(file_name, world.work_with([none, none, none]).encode())
+  reload(tab)
+  expect tab.count(css("canvas.landscape")) == 3
 }

@@ -13,8 +13,8 @@ pub view Panel(report: Report?) {
         "A hundred thousand grains turn one picture into another, by the least total distance that the grooves allow."
       </p>
     </header>
-    <Pictures bound_for={report?.bound_for else 1}/>
-    if controls.easel is none {
+    <Pictures/>
+    if not controls.is_painting {
       <JourneyButtons/>
       if report is some(figures) { <Tally report={figures}/> }
     } else {
