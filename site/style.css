@@ -34,6 +34,7 @@ aside section { display: grid; gap: 0.6rem; padding-top: 0.9rem; border-top: 1px
 
 .buttons { display: flex; gap: 0.35rem; }
 .buttons.pairs { display: grid; grid-template-columns: 1fr 1fr; }
+.buttons.arranging { display: grid; grid-template-rows: auto auto; grid-auto-flow: column; }
 .buttons button { flex: 1 1 auto; padding-inline: 0.4rem; }
 aside button:not(.primary, .plain) { background: transparent; border: 1px solid var(--rule); box-shadow: none; }
 aside button:not(.primary, .plain):hover { background: #fbf7ec; }
@@ -46,13 +47,13 @@ aside button:not(.primary, .plain)[aria-pressed="true"] { background: #2b2823; b
 .pictures ol:has(> :nth-child(3)) .name { display: none; }
 .pictures li { position: relative; margin: 0; }
 .pictures li > svg { position: absolute; top: 50%; right: 100%; width: var(--between); height: 0.85rem; translate: 0 -50%; color: var(--muted-foreground); }
-.pictures button { display: flex; flex-direction: column; align-items: center; justify-content: center; gap: 0.35rem; width: 100%; height: 100%; min-width: 0; padding: 0; background: none; }
+.pictures li button { display: flex; flex-direction: column; align-items: center; justify-content: center; gap: 0.35rem; width: 100%; height: 100%; min-width: 0; padding: 0; background: none; }
 .pictures .name { display: flex; gap: 0.3rem; align-items: center; font-size: 0.9rem; white-space: nowrap; }
 .pictures .frame { --shape: 3 / 2; position: relative; flex: none; width: min(100%, var(--tallest) * var(--shape)); }
 .pictures .frame.portrait { --shape: 2 / 3; }
 .pictures canvas { display: block; width: 100%; min-height: 0; aspect-ratio: var(--shape); height: auto; contain: size; border-radius: 3px; box-shadow: 0 0 0 1px var(--rule); }
-.pictures button:hover canvas { box-shadow: 0 0 0 1px #2b2823; }
-.pictures button[aria-pressed="true"] canvas { box-shadow: 0 0 0 2px #2b2823; }
+.pictures li button:hover canvas { box-shadow: 0 0 0 1px #2b2823; }
+.pictures li button[aria-pressed="true"] canvas { box-shadow: 0 0 0 2px #2b2823; }
 .pictures .frame > svg { position: absolute; top: -0.35rem; right: -0.35rem; width: 1rem; height: 1rem; fill: #1f3f86; stroke: var(--paper); }
 
 .buttons .swatch { flex: none; align-self: center; width: 1.9rem; height: 1.9rem; min-height: 0; border: 3px solid var(--paper); border-radius: 50%; }
@@ -71,7 +72,8 @@ aside button:not(.primary, .plain)[aria-pressed="true"] { background: #2b2823; b
 .tally dt[class]::before { content: ""; display: inline-block; width: 0.55em; height: 0.55em; margin-right: 0.55em; border-radius: 50%; background: var(--swatch); }
 .tally dd { margin: 0; font-size: inherit; text-align: right; font-variant-numeric: tabular-nums; }
 
-@media (max-height: 720px) {
+/* A touch screen has larger controls. */
+@media (max-height: 720px), (pointer: coarse) and (max-height: 800px) {
   aside { gap: 0.7rem; }
   aside header p { display: none; }
 }
@@ -80,9 +82,12 @@ aside button:not(.primary, .plain)[aria-pressed="true"] { background: #2b2823; b
   main { grid-template: minmax(0, 1fr) auto / minmax(0, 1fr); }
   aside { order: 1; gap: 0.5rem; padding: 0.3rem 0.75rem 0.75rem; }
   aside section { padding-top: 0; border: none; }
-  .buttons.pairs { display: flex; }
+  .buttons.pairs, .buttons.arranging { display: flex; }
+  .arranging button { padding-inline: 0.15rem; font-size: 0.875rem; }
+  .arranging svg { display: none; }
+  aside .pictures { gap: 0.5rem; }
   aside .pictures ol:has(> li) { --tallest: 3rem; --between: 0.75rem; grid-template-columns: none; grid-auto-flow: column; grid-auto-columns: minmax(0, 1fr); align-content: stretch; height: 3rem; }
-  .pictures button { flex-direction: row; gap: 0.5rem; }
+  .pictures li button { flex-direction: row; gap: 0.5rem; }
   .pictures .frame { max-width: 4rem; }
   .sliders label { display: flex; align-items: center; gap: 0.5rem; }
   aside header, h2 { display: none; }

@@ -93,6 +93,7 @@ task play {
     if @has_gpu != true { continue }
 
     world.pass_time(seconds, speed: controls.speed)
+    controls.set_strip(Strip(world))
     @latest = Report(world, controls.hand?.at)
     var scene = drawn.take() else Scene(world)
     scene.follow(world, controls.viewer, F32(seconds))

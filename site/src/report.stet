@@ -1,7 +1,7 @@
 // The figures that the page shows about the world.
 import shading { Vec2 }
 import ./paper/carving
-import ./pictures/strip { Direction, Length, Place }
+import ./pictures/strip { Direction, Length, Place, Rearrangement }
 import ./rules/traffic { Census, Traffic, distance_ahead }
 import ./rules/web { Width }
 import ./world { World }
@@ -37,6 +37,7 @@ pub fn Report.new(world: World, pointer: Vec2?) -> Report {
 pub data Strip {
   length: Length = 2,
   open: Place? = none,
+  has_removed: Bool = false,
   direction: Direction = :forward,
   bound_for: Place = 1,
 }
@@ -45,9 +46,14 @@ pub fn Strip.new(world: World) -> Strip {
   Strip {
     length: world.album.length(),
     open: if world.stage is :journey { none } else { world.goal },
+    has_removed: world.album.removed is not none,
     direction: world.direction,
     bound_for: bound_for(world),
   }
+}
+
+pub fn Strip.allows(self, change: Rearrangement) -> Bool {
+  @open is some(place) and change.is_allowed(place, @length, @has_removed)
 }
 
 // The picture that the ink is heading for, or will be when it next sets out.

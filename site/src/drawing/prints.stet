@@ -10,8 +10,9 @@ import ./lens { Lens }
 // The size of one of the texture's pixels, on the sheet.
 const fineness: F32 = 1.25
 
-// The texture has this `edition` of its picture, which shows on the sheet with this `strength`.
-pub data Print { texture: Texture, edition: Int, strength: F32 = 0 }
+// The texture has this `edition` of a leaf's picture, which shows on the sheet with this
+// `strength`.
+pub data Print { texture: Texture, leaf_id: Int, edition: Int, strength: F32 = 0 }
 
 pub fn Print.new(leaf: Leaf, sheet_size: Vec2) -> Print {
   size = sheet_size / fineness
@@ -24,7 +25,7 @@ pub fn Print.new(leaf: Leaf, sheet_size: Vec2) -> Print {
     (edit pass) => draw_dabs(edit pass, leaf.picture, sheet_size),
   )
 
-  Print { texture, edition: leaf.edition }
+  Print { texture, leaf_id: leaf.id, edition: leaf.edition }
 }
 
 pub fn Print.keep_up_with(edit self, leaf: Leaf, sheet_size: Vec2) {

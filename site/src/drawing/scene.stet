@@ -46,11 +46,23 @@ pub fn Scene.follow(edit self, world: World, viewer: Viewer, seconds: F32) {
   @marks.follow(viewer.hand, seconds)
   @contours.follow(world.traffic.plan.prices, viewer.wants_prices, seconds)
   @follow_grains(world, seconds, seconds * F32(viewer.speed))
+  @arrange_prints(world)
   for place, leaf in world.album.leaves {
     edit print = @prints[place]
     print.keep_up_with(leaf, world.sheet.size)
     rate: F32 = if world.stage is :wet_easel(_) { 20 } else { 3 }
     print.strength = eased(print.strength, strength_for(place, world), rate * seconds)
+  }
+}
+
+// A print goes with its leaf, so that wet paint doesn't fade away on another picture.
+fn Scene.arrange_prints(edit self, world: World) {
+  var unplaced = replace(edit @prints, [])
+  for leaf in world.album.leaves {
+    @prints.push(match unplaced.find_where(print => print.leaf_id == leaf.id) {
+      some(at) => unplaced.swap_remove(at)
+      none => Print(leaf, world.sheet.size)
+    })
   }
 }
 

@@ -1,6 +1,7 @@
 // Everything that a button or a key can do. One table feeds both, so they can't disagree.
 import icons { Drawing, Icon }
 import widgets/shortcuts
+import ../pictures/strip { Rearrangement }
 import ./controls
 
 pub table Action | label: Str     | icon: Drawing          | keys: Str | tip: Str {
@@ -15,10 +16,28 @@ pub table Action | label: Str     | icon: Drawing          | keys: Str | tip: St
   undo           | "Undo"         | icons.undo_2           | "mod+z"   | "Take back the last change to this picture"
   clear          | "Clear"        | icons.file             | "x"       | "Start this picture afresh"
   borrow         | "Gallery"      | icons.images           | "g"       | "Take the gallery's next picture"
+  add            | "Add"          | icons.plus             | "a"       | "Put a cleared picture after this one"
+  duplicate      | "Copy"         | icons.copy_plus        | "o"       | "Put a copy after this picture"
+  earlier        | "Earlier"      | icons.chevron_left     | "j"       | "Swap this picture with the one before it"
+  later          | "Later"        | icons.chevron_right    | "l"       | "Swap this picture with the one after it"
+  remove         | "Remove"       | icons.x                | "v"       | "Take this picture out of the strip"
+  put_back       | "Put back"     | icons.archive_restore  | "b"       | "Return the last picture that was removed"
   send           | "Send the ink" | icons.play             | "s"       | "Turn each picture into the next"
 }
 
-fn Action.is_for_easel(self) -> Bool { self is :erase | :undo | :clear | :borrow | :send }
+table rearrangement_for(chosen: Action) -> Rearrangement? {
+  :add       => :add
+  :duplicate => :duplicate
+  :earlier   => :earlier
+  :later     => :later
+  :remove    => :remove
+  :put_back  => :put_back
+  else       => none
+}
+
+fn Action.is_for_easel(self) -> Bool {
+  self is :erase | :undo | :clear | :borrow | :send or rearrangement_for(self) is not none
+}
 
 // The keys that work just now.
 pub live commands = Action.all
@@ -38,6 +57,9 @@ pub fn perform(chosen: Action) {
     :undo => controls.ask(:paint(:undo))
     :clear => controls.ask(:paint(:clear))
     :borrow => controls.ask(:paint(:borrow))
+    :add | :duplicate | :earlier | :later | :remove | :put_back => {
+      if rearrangement_for(chosen) is some(change) { controls.rearrange(change) }
+    }
     :send => controls.send()
   }
 }
@@ -66,4 +88,14 @@ pub view Button(does: Action, ...button) {
     <Icon name={does.icon}/>
     {does.label}
   </button>
+}
+
+// The six buttons that rearrange the strip.
+pub view StripButtons() {
+  <div class="buttons arranging">
+    for one in Action.all {
+      change = rearrangement_for(one) else continue
+      <Button does={one} disabled={not controls.strip.allows(change)}/>
+    }
+  </div>
 }

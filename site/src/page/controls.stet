@@ -6,7 +6,7 @@ import ../drawing/scene { Viewer }
 import ../hand { Brush, Hand, Tool }
 import ../paper/sheet { Format }
 import ../pictures/picture { Ink, Tone, darkest }
-import ../pictures/strip { Place }
+import ../pictures/strip { Place, Rearrangement }
 import ../report { Strip }
 import ../world { Command }
 
@@ -77,6 +77,12 @@ pub fn open_easel(place: Place) {
   end_drag()
   @strip.open = place
   ask(:open_easel(place))
+}
+
+pub fn rearrange(change: Rearrangement) {
+  if not @strip.allows(change) { return }
+  end_drag()
+  ask(:rearrange(change))
 }
 
 pub fn send() {

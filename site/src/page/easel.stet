@@ -3,7 +3,7 @@ import browser
 import icons { Icon }
 import ../pictures/picture { Ink }
 import ../pictures/strip { Place, most_pictures, ordinals }
-import ./actions { Button }
+import ./actions { Button, StripButtons }
 import ./controls
 
 // Where each place's picture is to be drawn.
@@ -27,6 +27,7 @@ pub view Pictures() {
     <p class="sr-only">
       "The ink goes {strip.direction.name}, and is bound for the {ordinals[strip.bound_for]} picture."
     </p>
+    if controls.is_painting { <StripButtons/> }
   </section>
 }
 

@@ -1,7 +1,11 @@
 import shading { Vec2, vec2 }
-import test_tabs { BrowserTab, becomes_true, css, wait }
-import ../looking { color_on_sheet, drag, lightness, open_page, redraw }
+import test_tabs { BrowserTab, becomes_true, css, open_blank_tab, wait }
+import ../looking {
+  color_on_sheet, drag, is_in_view, is_ink, is_red, lightness, open_page, point_at, redraw,
+}
 import ../pictures/album { Paintings }
+import ../pictures/picture
+import ../work
 import ../world { dot_a, dot_b, dot_c, work_with }
 import ./keeping
 
@@ -29,8 +33,9 @@ fn open_strip(paintings: Paintings) -> BrowserTab {
 
 fn open_three_dots() -> BrowserTab { open_strip([some(dot_a), some(dot_b), some(dot_c)]) }
 
+// These are the three dots, and a stroke that some tests add.
 const landmarks: List<(Text, Vec2)> = [
-  ("A", vec2(300, 300)), ("B", vec2(1200, 300)), ("C", vec2(750, 800)),
+  ("A", vec2(300, 300)), ("B", vec2(1200, 300)), ("C", vec2(750, 800)), ("+", vec2(750, 450)),
 ]
 
 // What each thumbnail shows, in order.
@@ -98,4 +103,225 @@ test "on the easel, just the picture before the open one shows faintly, and the 
   bare = [seen[3][0], seen[0][1], seen[1][2]]
   expect seen[0][0] == bare[0] and seen[1][1] == bare[1] and seen[2][2] == bare[2]
   for dot, open in [2, 3, 0] { expect 3 <= bare[dot] - seen[open][dot] <= 12 }
+}
+
+// ## The six buttons
+
+const six_buttons: List<Text> = ["Add", "Copy", "Earlier", "Later", "Remove", "Put back"]
+
+fn disabled(tab: BrowserTab) -> List<Text> { six_buttons.filter(button => tab.is_disabled(button)) }
+
+fn opened(tab: BrowserTab) -> Text { tab.name_of(css(".pictures li [aria-pressed=true]")) }
+
+fn press_its_key(tab: BrowserTab, button: Str) {
+  tab.press(tab.attribute(button, "data-tip-keys") else panic("it has a key"))
+}
+
+fn kept_paintings(tab: BrowserTab) -> Paintings {
+  wait(1s)
+  file = tab.stored_file(keeping.file_name) else panic("the work was saved")
+  (work.decode(file.body) else panic("it can be read")).paintings
+}
+
+fn paint_stroke(tab: BrowserTab) {
+  tab.type("Size", "60")
+  drawing(tab, () => drag(tab, vec2(650, 450), vec2(850, 450)))
+}
+
+fn click_drawing(tab: BrowserTab, button: Str) { drawing(tab, () => tab.click(button)) }
+
+test "three pictures that are painted in turn are toured in turn" {
+  set_time_limit(15m)
+  tab = open_page()
+  steps = [("Paint first", "Indigo"), ("Paint second", "Vermilion"), ("Add", "Moss")]
+  for place, (button, ink) in steps {
+    tab.click(button)
+    if place < 2 { tab.click("Clear") }
+    tab.click(ink)
+    tab.type("Size", "60")
+    drawing(tab, () => drag(tab, landmarks[place].1, landmarks[place].1))
+  }
+
+  expect thumbnails_of(tab) == ["A", "B", "C"] and opened(tab) == "Paint third"
+  tab.click("Send the ink")
+  tab.click("Hurry")
+  for (heading_for, next) in [("second", "third"), ("third", "first"), ("first", "second")] {
+    expect becomes_true(3s, () => settled(tab) != "100,000")
+    expect marked(tab) == "Paint {heading_for}"
+    expect becomes_true(60s, () => settled(tab) == "100,000")
+    expect marked(tab) == "Paint {next}"
+  }
+}
+
+test "a picture moves with its wet paint and its Undo, and the order is kept" {
+  set_time_limit(15m)
+  tab = open_three_dots()
+  tab.click("Paint first")
+  expect disabled(tab) == ["Earlier", "Put back"]
+
+  paint_stroke(tab)
+  drawing(tab, () => {
+    tab.click("Later")
+    wait(100ms)
+
+    // It's B that is in the first place now, and that was never wet.
+    expect lightness(color_on_sheet(tab, vec2(1200, 300))) > 210
+  })
+
+  expect thumbnails_of(tab) == ["B", "A+", "C"] and opened(tab) == "Paint second"
+  click_drawing(tab, "Later")
+  expect thumbnails_of(tab) == ["B", "C", "A+"] and disabled(tab) == ["Later", "Put back"]
+  click_drawing(tab, "Undo")
+  expect thumbnails_of(tab) == ["B", "C", "A"]
+
+  reload(tab)
+  expect thumbnails_of(tab) == ["B", "C", "A"] and settled(tab) == "100,000"
+  expect is_red(color_on_sheet(tab, vec2(1200, 300)))
+}
+
+test "a removed picture is put back once, in its numbered place and with its Undo, until a reload" {
+  set_time_limit(15m)
+  tab = open_three_dots()
+  tab.click("Paint second")
+  paint_stroke(tab)
+  click_drawing(tab, "Remove")
+  expect thumbnails_of(tab) == ["A", "C"] and opened(tab) == "Paint second"
+  expect disabled(tab) == ["Later", "Remove"]
+
+  tab.click("Earlier")
+  tab.click("Send the ink")
+  wait(5s)
+  expect settled(tab) != "100,000"
+  tab.click("Paint first")
+  click_drawing(tab, "Put back")
+  expect thumbnails_of(tab) == ["C", "B+", "A"] and opened(tab) == "Paint second"
+  expect disabled(tab) == ["Put back"]
+  click_drawing(tab, "Undo")
+  expect thumbnails_of(tab) == ["C", "B", "A"]
+
+  tab.click("Paint third")
+  click_drawing(tab, "Remove")
+  expect thumbnails_of(tab) == ["C", "B"] and opened(tab) == "Paint second"
+
+  reload(tab)
+  tab.click("Paint first")
+  expect thumbnails_of(tab) == ["C", "B"] and disabled(tab) == ["Earlier", "Remove", "Put back"]
+}
+
+test "a copy of the koi opens with no Undo, is erased by itself, and is kept as a painting" {
+  set_time_limit(15m)
+  tab = open_page()
+  tab.click("Paint first")
+  tab.click("Copy")
+  wait(1s)
+  redraw(tab)
+  koi_patch = vec2(380, 290)
+  expect opened(tab) == "Paint second" and tab.is_disabled("Undo")
+  expect is_red(color_on_sheet(tab, koi_patch))
+
+  tab.click("Erase")
+  drag(tab, koi_patch - vec2(30, 0), koi_patch + vec2(30, 0))
+  for (button, is_whole) in [("Paint second", false), ("Paint first", true)] {
+    tab.click(button)
+    wait(1s)
+    redraw(tab)
+    expect is_ink(color_on_sheet(tab, koi_patch)) == is_whole
+  }
+
+  expect kept_paintings(tab).map(dabs => dabs is not none) == [false, true, false]
+}
+
+test "each button's key does what it does, on the easel alone, and even with no GPU" {
+  set_time_limit(15m)
+  tab = open_three_dots()
+  if each(false, true) { tab.lose_gpu(missing_for: 1m) }
+  for key in ["a", "o", "j", "l", "v", "b"] { tab.press(key) }
+  tab.click("Paint second")
+  (a, b, c) = (dot_a, dot_b, dot_c)
+  outcomes: List<(Text, List<List<picture.Dab>>, Text)> = [
+    ("Add", [a, b, [], c], "Paint third"),
+    ("Later", [a, b, c, []], "Paint fourth"),
+    ("Remove", [a, b, c], "Paint third"),
+    ("Earlier", [a, c, b], "Paint second"),
+    ("Copy", [a, c, c, b], "Paint third"),
+    ("Put back", [a, c, c, [], b], "Paint fourth"),
+  ]
+  for (button, strip, open) in outcomes {
+    expect tab.attribute(button, "data-tip") is not none
+    press_its_key(tab, button)
+    expect kept_paintings(tab) == strip.map(dabs => some(dabs)) and opened(tab) == open
+  }
+}
+
+test "a key ends the stroke, unless its button is disabled" {
+  set_time_limit(15m)
+  tab = open_strip([some([]), some([])])
+  tab.click("Paint first")
+  point_at(tab, vec2(300, 400))
+  tab.pointer_down()
+  for button in ["Earlier", "Remove", "Put back"] { press_its_key(tab, button) }
+  point_at(tab, vec2(300, 700))
+  button = each("Add", "Copy", "Later")
+  press_its_key(tab, button)
+  point_at(tab, vec2(900, 700))
+  tab.pointer_up()
+  wanted: List<Int> = match button {
+    "Add" => [2, 0, 0]
+    "Copy" => [2, 2, 0]
+    else => [0, 2]
+  }
+
+  expect kept_paintings(tab).map(painting => Int(painting?.size else 99)) == wanted
+}
+
+fn expect_room(tab: BrowserTab, width: Int, height: Int) {
+  wait(200ms)
+  expect tab.count(css(".pictures canvas")) == 8
+  expect is_in_view(tab, "button, input, canvas, .tally dt, .tally dd", width, height)
+  expect tab.bounding_box(css("#sheet")).height >= F64(height) / 2.0
+  expect not tab.overflows_horizontally(css("aside"))
+
+  boxes = tab.bounding_boxes(css("button, input, #sheet"))
+  for later, box in boxes { expect not boxes[..later].any(other => other.overlaps(box)) }
+}
+
+test "eight pictures and every control fit both windows, whichever way the sheet lies" {
+  set_time_limit(15m)
+  (size, other_size) = each(((1280, 760), (390, 800)), ((390, 800), (1280, 760)))
+  tab = open_blank_tab()
+  if size.0 == 390 { tab.add_touch_screen() }
+  tab.add_gpu()
+  tab.resize(size.0, size.1)
+  tab.set_frame_rate(10)
+  tab.visit("/")
+  tab.set_gpu_drawing(false)
+  tab.click("Paint second")
+  add_button = tab.bounding_box("Add")
+  for _ in 0..6 { tab.click("Add") }
+  wait(200ms)
+  expect tab.bounding_box("Add") == add_button
+    and disabled(tab) == ["Add", "Copy", "Later", "Put back"]
+
+  for button in ["Add", "Copy"] { press_its_key(tab, button) }
+  expect opened(tab) == "Paint eighth"
+  for (width, height) in [other_size, size] {
+    tab.resize(width, height)
+    expect_room(tab, width, height)
+    tab.click("Send the ink")
+    expect_room(tab, width, height)
+    tab.click("Paint eighth")
+  }
+
+  tab.click("Remove")
+  tab.click("Add")
+  expect tab.is_disabled("Put back")
+
+  // Add has the focus and is disabled, which mustn't stop the keys.
+  for _ in 0..7 { press_its_key(tab, "Earlier") }
+  tab.click("Paint second")
+  tab.click("Remove")
+  expect kept_paintings(tab).count(dabs => dabs is none) == 1
+  tab.click("Put back")
+  expect kept_paintings(tab).map(dabs => dabs is none)
+    == [false, true, true, false, false, false, false, false]
 }

@@ -1,7 +1,8 @@
 import shading { Vec2, vec2 }
 import test_tabs { BrowserTab, css, wait }
 import ../looking {
-  color_on_sheet, drag, is_black, is_in_view, is_indigo, is_ink, is_red, open_page, point_at, redraw,
+  color_on_sheet, drag, is_black, is_in_view, is_indigo, is_ink, is_red, open_page, point_at,
+  redraw,
 }
 import ../world { World }
 
