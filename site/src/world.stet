@@ -3,7 +3,7 @@ import shading { Vec2 }
 import ./errands { Errand, is_told }
 import ./paper/carving
 import ./paper/sheet { Format, Sheet }
-import ./pictures/album { Album, Edit, differs_only_at }
+import ./pictures/album { Album, Edit, differs_only_at, is_outcome }
 import ./pictures/stipple { Stipple, grain_count }
 import ./pictures/strip { Direction, Place, Rearrangement }
 import ./rules/traffic { Traffic, is_over, settled_count, work_left }
@@ -125,7 +125,19 @@ pub fn World.obey(edit self, command: Command) {
     is_rearranged or identical(@album, old @album)
   }
 
-  // That's the one that was opened, and it stays there until the ink is sent from the first.
+  claim if command is :rearrange(change) and is_rearranged {
+    is_outcome(change, old @album, old @goal, @album, @goal)
+  }
+
+  // Turn back reverses the tour and takes a step that way, and nothing else reverses it.
+  claim if command is :turn_back and old @stage is :journey {
+    @direction != old @direction and @goal == (old self).behind()
+  } else if @stage is :journey and command is not :send {
+    @direction == old @direction and @goal == old @goal
+  }
+
+  // The picture that was opened stays on the easel until the strip is rearranged, or the ink is
+  // sent from the first.
   claim match command {
     :open_easel(place) if place < @album.leaves.size => @stage is not :journey and @goal == place
     :send => @stage is :journey and @goal == 0 and @direction is :forward
@@ -203,7 +215,12 @@ pub fn World.pass_time(edit self, seconds: F64, speed: F64 = 1.0) {
 
 // The places that come after and before the goal, in the tour's direction.
 pub fn World.ahead(self) -> Place { @direction.neighbor(@goal, @album.length()) }
-pub fn World.behind(self) -> Place { @direction.reversed().neighbor(@goal, @album.length()) }
+
+pub fn World.behind(self) -> Place {
+  claim result < @album.leaves.size and @direction.neighbor(result, @album.length()) == @goal
+
+  @direction.reversed().neighbor(@goal, @album.length())
+}
 
 fn World.travel(edit self, seconds: F64) {
   proved require @traffic.plan.grooves == @grooves
@@ -242,8 +259,16 @@ fn World.tick(edit self) {
       and @ticks_at_rest == 0
   }
 
-  // Nor does any picture change before it has all settled.
-  claim identical(@album, old @album) or settled_count(@traffic) == 100_000
+  // Then it does leave, for the next picture in the tour's direction.
+  claim @direction == old @direction and (@goal == old @goal or @goal == (old self).ahead())
+  claim if @goal == old @goal and is_over(@traffic) and settled_count(@traffic) == 100_000 {
+    old @ticks_at_rest < @ticks_at_rest < 5 * ticks_per_second
+  }
+
+  // No picture changes but the one behind the ink, and that only as the ink comes to rest.
+  claim differs_only_at(old @album, @album, (old self).behind())
+  claim identical(@album, old @album)
+    or (settled_count(@traffic) == 100_000 and @ticks_at_rest == 1)
 
   @traffic.tick()
   @stains.soak(@traffic)
@@ -285,8 +310,10 @@ fn World.rearrange(edit self, change: Rearrangement) {
   proved require @allows(change)
 
   @changes += 1
-  opened = @album.rearrange(@goal, change)
-  @lay_ink_on(opened, :easel)
+  @goal = @album.rearrange(@goal, change)
+
+  // Any paint dries at the next frame, which lays the ink on whichever picture is open by then.
+  @stage = :wet_easel(0.0)
 }
 
 // Gathers up all the ink, wherever it has got to, and lays it on one picture, on clean paper.

@@ -471,6 +471,7 @@ test "wet paint goes with its picture, and the ink is laid on whichever is open 
   ]
   (change, strip, open) = outcomes[each(0..5)]
   world.obey(:rearrange(change))
+  world.pass_time(0.0)
   expect pictures_of(world) == strip.map(dabs => Picture { dabs })
   expect world.goal == open and world.stage is :easel
   expect_picture(world, open)

@@ -126,9 +126,62 @@ pub fn Album.allows(self, open: Place, change: Rearrangement) -> Bool {
   change.is_allowed(open, @length(), @removed is not none)
 }
 
+// The longer strip is the shorter one, with one more leaf in this place.
+spec fn has_one_more(longer: [Leaf], shorter: [Leaf], place: Int) -> Bool {
+  longer.size == shorter.size + 1 and 0 <= place <= shorter.size and every at, leaf in shorter {
+    identical(longer[if at < place { at } else { at + 1 }], leaf)
+  }
+}
+
+// What each of the six does, where `open` was the open place and `opened` is now.
+pub spec fn is_outcome(
+  change: Rearrangement,
+  before: Album,
+  open: Place,
+  after: Album,
+  opened: Place,
+) -> Bool {
+  require open < before.leaves.size and opened < after.leaves.size
+
+  (was_open, now_open) = (before.leaves[open], after.leaves[opened])
+  match change {
+    :add | :duplicate => opened == open + 1
+      and has_one_more(after.leaves, before.leaves, opened)
+      and now_open.painting() is some(dabs)
+      and (if change is :add { dabs.is_empty() } else { identical(dabs, was_open.picture.dabs) })
+      and not now_open.can_undo()
+      and identical(after.removed, before.removed)
+    :earlier | :later => opened == (if change is :earlier { open - 1 } else { open + 1 })
+      and after.leaves.size == before.leaves.size
+      and identical(after.removed, before.removed)
+      and every at, leaf in before.leaves {
+        identical(
+          after.leaves[if at == open { opened } else if at == opened { open } else { at }],
+          leaf,
+        )
+      }
+    :remove => has_one_more(before.leaves, after.leaves, open)
+      and opened == (if open < after.leaves.size { open } else { open - 1 })
+      and after.removed is some(gone)
+      and gone.place == open
+      and identical(gone.leaf, was_open)
+    :put_back => before.removed is some(gone)
+      and opened == gone.place
+      and has_one_more(after.leaves, before.leaves, opened)
+      and identical(now_open, gone.leaf)
+      and after.removed is none
+  }
+}
+
 // Returns the place that's open afterward.
 pub fn Album.rearrange(edit self, open: Place, change: Rearrangement) -> Place {
   proved require open < @leaves.size and @allows(open, change)
+  claim result < @leaves.size and is_outcome(change, old self, open, self, result)
+
+  // No picture is altered or lost, nor any of its history, unless it's the one to be removed.
+  claim every at, leaf in old @leaves {
+    (change is :remove and at == open) or any kept in @leaves { identical(kept, leaf) }
+  }
 
   match change {
     :add => @insert_new(open + 1, Picture {})

@@ -21,8 +21,34 @@ pub fn Direction.reversed(self) -> Direction {
 // The strip is a ring, in which the first picture comes after the last.
 pub fn Direction.neighbor(self, place: Place, length: Length) -> Place {
   require place < length
+  claim result == match self {
+    :forward => if place == length - 1 { 0 } else { place + 1 }
+    :backward => if place == 0 { length - 1 } else { place - 1 }
+  }
 
   (place + if self is :forward { 1 } else { length - 1 }) % length
+}
+
+// Where this many journeys lead.
+spec fn place_after(journeys: Int, start: Place, way: Direction, length: Length) -> Place {
+  require start < length and 0 <= journeys <= length
+  claim result < length
+  claim result == match way {
+    :forward => if start + journeys < length { start + journeys } else { start + journeys - length }
+    :backward => if start >= journeys { start - journeys } else { start - journeys + length }
+  }
+
+  if journeys == 0 { return start }
+  way.neighbor(place_after(journeys - 1, start, way, length), length)
+}
+
+// From anywhere, and either way round, one round of journeys reaches any place.
+pub proof fn skips_no_place(start: Place, wanted: Place, way: Direction, length: Length) {
+  require start < length and wanted < length
+  claim any journeys in 1..=length { place_after(journeys, start, way, length) == wanted }
+
+  gap = if way is :forward { wanted - start } else { start - wanted }
+  prove place_after(if gap > 0 { gap } else { gap + length }, start, way, length) == wanted
 }
 
 // Each of these is done to the picture that's open, except for `put_back`.
