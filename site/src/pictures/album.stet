@@ -44,13 +44,14 @@ pub type Album {
 pub type Paintings = List<List<Dab>?> where fewest_pictures <= it.size <= most_pictures
 
 // The nth place has the gallery's nth picture if it has no painting, and the gallery goes on from
-// the end of the strip.
+// the last of those. It never starts before its third picture, just as on a first visit.
 pub fn Album.new(sheet: Sheet, paintings: Paintings = [none, none]) -> Album {
   claim identical(result.paintings(), paintings)
 
+  last_unpainted = paintings.find_last_where(dabs => dabs is none) else 0
   Album {
     leaves: List.filled_by(paintings.size, place => first_leaf(paintings[place], place, sheet)),
-    last_borrowed: Subject.all[paintings.size - 1],
+    last_borrowed: Subject.all[max(last_unpainted, 1)],
     next_id: paintings.size,
   }
 }

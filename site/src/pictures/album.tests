@@ -86,6 +86,21 @@ test "Undo goes back 50 changes" {
   expect album.leaves[0].picture.dabs.size == 10
 }
 
+test "the gallery goes on from the last of its pictures that a reopened strip shows" {
+  sheet = Sheet(:landscape, 1)
+  cases: List<(Paintings, Subject)> = [
+    ([some([]), some([])], :sailboat),
+    ([none, some([]), none], :butterfly),
+    ([none, some([]), some([]), some([])], :sailboat),
+    (List.filled(8, none), :koi),
+  ]
+  for (paintings, next) in cases {
+    var album = Album(sheet, paintings: paintings)
+    album.apply(1, :borrow, sheet)
+    expect album.leaves[1].picture == gallery.picture_of(next, 1, sheet)
+  }
+}
+
 // ## Rearranging
 
 type Use = rearrange(Rearrangement) | open(Place) | stroke | undo
