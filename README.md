@@ -36,6 +36,7 @@ The browser keeps the strip's length and order, each picture that has been paint
 
 - Of two tabs, the one that was changed last is kept, whole. Their work isn't merged, and an open tab doesn't show what another has saved.
 - The journey, its direction, the wash, Undo's history and a removed picture aren't kept.
+- Each save writes the whole strip, so hours of scribbling on any of its pictures make it slower.
 - Undo goes back 50 changes to each picture. There's no Redo, and no Undo for Cut, Draw or Restore.
 - The buttons and sliders work by keyboard, but cutting, drawing, painting and pointing at a groove need a pointer.
 
@@ -49,11 +50,13 @@ These are proved, for any grooves, any pictures and any cuts or turns along the 
 - **The plan is over the grooves that you've left on the sheet,** with their widths, before any grain moves again. Only Cut, Draw and Restore change those, so they outlast painting, sending and the tour. Cutting only takes grooves away, and drawing leaves one wide groove between its two wells and changes no other.
 - **The plan never sends grains both ways along one groove.** Nor do grains ever meet head on between two wells, even after the plan has changed.
 - **Every journey ends,** if it's left alone. The planner always finishes, and each tick leaves less to do until nothing is left.
-- **Left alone, the ink leaves a picture only after all 100,000 grains have settled on it** and rested there. Nor does the tour change either picture before they've all settled, so it waits for stranded ink.
+- **Left alone, the ink leaves a picture only after all 100,000 grains have settled on it** and rested there. Nor does the tour change any picture before they've all settled, so it waits for stranded ink.
+- **The ink visits every picture in order, and skips none.** Once it has rested, it leaves for the next picture in the tour's direction, and one round of such steps reaches every place. In a journey, only Turn back and Send change that direction, and Turn back heads for the neighbor that way.
 - **Each well ends with exactly its target, if the grooves connect them all.** Its target is the number of grains that were given to it from the picture that the ink is heading for, as that is now, unless its paint is still wet. If the grooves don't connect them all, ink is only left over where it has no road to a well that's short.
-- **The tour never changes a painting,** and painting changes only the picture that you opened on the easel.
-- **Reopening gives back just the paintings and grooves that were kept,** with all the ink on the first picture, and the rules above hold of it whatever was kept. Work that's sound reads back as it was written. That a person can only make sound work, with no infinite dab or doubled groove, is only tested.
-- **Every change to a painting or the grooves is counted as one to save,** and the tour makes none.
+- **The tour never changes a painting,** nor any picture but the one behind the ink. Painting changes only the picture that's open on the easel, and so never its copy.
+- **Rearranging never alters a picture or its Undo history, and only Remove takes one away.** Each of the six buttons leaves just the strip, and the open picture, that it should, and the strip always has two to eight. Which of them are disabled is only tested.
+- **Reopening gives back just the paintings and grooves that were kept, in their places,** with all the ink on the first picture, and the rules above hold of it whatever was kept. Work that's sound reads back as it was written. That a person can only make sound work, with no infinite dab or doubled groove, is only tested.
+- **Every change to the strip, a painting or the grooves is counted as one to save,** and the tour makes none.
 - **The grooves that are listed for a mark** are just those of the new sheet whose wells aren't joined.
 - **The list that's made for the GPU says where each grain is,** if it's in a queue, in a groove or settled.
 
@@ -66,12 +69,13 @@ These are only tested:
 - The knife cuts the grooves that it crosses and the one that it's pressed on, and no others.
 - A stroke covers what the brush went over, to within half a millimeter, and later paint covers earlier. Hours of scribbling still dry quickly.
 - Undo takes back the last stroke, clearing or gallery picture, and no more. A painting that it brings back is still kept out of the tour.
+- The picture behind the ink gives way to the gallery's next, which lies at its place's end of the sheet.
 - Grains queue at narrow grooves, and keep their order. A wider groove or a longer queue lets more through.
-- The page turns presses and drags into the right commands, and time into ticks. A context menu or a hidden tab ends a drag. The ink goes on after five seconds' rest, or two if it has just been laid, and paint dries.
-- The page saves each change once it's finished, even in a hidden tab, and says when it can't save or read. Damaged work is refused, and a reopened groove has the length that it had.
+- The page turns presses and drags into the right commands, and time into ticks. A context menu, a hidden tab or one of the strip's buttons ends a drag. The ink goes on after five seconds' rest, or two if it has just been laid, and paint dries.
+- The page saves each change once it's finished, even in a hidden tab, and says when it can't save or read. Damaged work is refused, older work opens as a strip of two, and a reopened groove has the length that it had.
 - A grain that's waiting is shown where it lay. A speck follows its grain without a jump, and keeps its color until it dries.
 - If the browser takes the GPU away, the paintings and the ink's colors come back with it, even in a hidden tab.
-- Everything else that's shown: the wash, the marks, the thumbnails, the ghost of the next picture and the figures. The page's tests look for each in the picture or the text, at a few places. They use a software GPU, so the frame rate on a real one hasn't been measured.
+- Everything else that's shown: the wash, the marks, the thumbnails and their drop, the ghost of the next picture, the one for tracing and the figures. The page's tests look for each in the picture or the text, at a few places. They use a software GPU, so the frame rate on a real one hasn't been measured.
 
 ## Where the brief is silent
 
@@ -80,6 +84,8 @@ These are only tested:
 - Ink that's cut off fills the nearest wells that it can reach, and the rest stays where it is.
 - A blank picture spreads the ink evenly over the sheet.
 - Opening a picture to paint ends the journey, and lays all the ink straight on that picture. Sending lays it on the first.
+- On the easel, the strip shows what Send will do: its arrows point forward, and the drop is on the second picture.
+- After reopening, the gallery goes on from the last of its pictures that the strip shows, and never from before the sailboat. So in a reopened strip of eight with no painting, each gives way to itself.
 - A grain keeps its color on the road, and takes the new picture's as it dries.
 - The figures take the sheet to be 30 cm long. It stands upright if the page opens in a tall window.
 
@@ -91,10 +97,10 @@ It's all in site/src.
 |-|-|
 | rules/ | The proved rules, in whole numbers. routes.stet says what "cheapest" means, planner.stet finds it, plan.stet states the plan's rules, and traffic.stet moves the grains |
 | paper/ | Where the wells and grooves are, and how they're cut and drawn |
-| pictures/ | Painting, the gallery, and sharing out the grains |
+| pictures/ | The strip, painting, the gallery, and sharing out the grains |
 | world.stet | Ties those together, and states the rules that span them. errands.stet tells the GPU where each grain is |
 | work.stet | What's kept between visits, and what counts as damaged. page/keeping.stet stores it, as one file in the browser |
 | drawing/ | The shaders, starting from scene.stet |
 | app.stet, page/ | The page and its controls |
 
-The page uses Stet's look, icons, shortcuts, tooltips and extra/undo. It leaves extra/zoomable and extra/gestures, since a drag on the sheet belongs to the tool in hand and the whole sheet is always in view. It leaves extra/data_table, since the tally is six labeled figures with nothing to sort or filter. It leaves widgets/toasts, since a message about saving has to go when a later save works and not before, and storage's slots and records, whose JSON would make a long painting slow to save.
+The page uses Stet's look, icons, shortcuts, tooltips and extra/undo. It leaves extra/zoomable and extra/gestures, since a drag on the sheet belongs to the tool in hand and the whole sheet is always in view. It leaves extra/sortable, since pictures are moved by Earlier and Later, and a press on a thumbnail opens it. It leaves extra/data_table, since the tally is six labeled figures with nothing to sort or filter. It leaves widgets/toasts, since a message about saving has to go when a later save works and not before, and storage's slots and records, whose JSON would make a long painting slow to save.

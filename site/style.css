@@ -41,7 +41,7 @@ aside button:not(.primary, .plain):hover { background: #fbf7ec; }
 aside button:not(.primary, .plain)[aria-pressed="true"] { background: #2b2823; border-color: #2b2823; color: var(--paper); }
 
 /* The strip is as tall for eight pictures as for two, so no button moves when one is added. */
-.pictures ol { --across: 2; --tallest: 5.2rem; display: grid; grid-template-columns: repeat(var(--across), minmax(0, 1fr)); gap: 0.6rem var(--between); --between: 1.5rem; align-content: center; height: 7rem; margin: 0; padding: 0; list-style: none; }
+.pictures ol { --across: 2; --tallest: 5.2rem; --between: 1.5rem; display: grid; grid-template-columns: repeat(var(--across), minmax(0, 1fr)); gap: 0.6rem var(--between); align-content: center; height: 7rem; margin: 0; padding: 0; list-style: none; }
 .pictures ol:has(> :nth-child(3)) { --across: 3; --between: 1rem; }
 .pictures ol:has(> :nth-child(4)) { --across: 4; --tallest: 3.2rem; }
 .pictures ol:has(> :nth-child(3)) .name { display: none; }
