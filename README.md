@@ -8,10 +8,11 @@ A hundred thousand grains of ink turn one picture into another. They travel a we
 
 ## What you can do
 
-- **Cut** grooves by dragging across them, or **draw** a wide one from any well to any other. The plan changes at once. Each of the new sheet's grooves that's missing leaves a rust-colored mark, until its wells are joined again. While any ink is stranded, the tour waits.
+- **Cut** grooves by dragging across them, or **draw** a wide one from any well to any other. The plan changes at once. Each of the new sheet's grooves that's missing leaves a rust-colored mark, until its wells are joined again. While any ink is stranded, the tour waits, unless you skip.
 - **Paint** any picture in a strip of two to eight, in five inks, and send the ink round them. The picture before the open one shows faintly, for tracing, and before the first comes the last. A picture that you've painted on stays out of the tour, until you undo the painting or take another from the gallery.
 - **Add** a cleared picture after the open one, or a **Copy**, which counts as a painting. Move the open one **Earlier** or **Later**, or **Remove** it. **Put back** returns the last one that was removed to the place that it had, once. Undo's history goes with its picture, and Undo never changes the strip.
 - **Pause** or **hurry** the ink, or **turn it back**, which reverses the tour until the next Turn back or Send.
+- **Skip** the rest of a journey, even while it's paused. The picture that the ink was heading for is there at once, whole, and from then on it's like any other arrival. The wash that's on the paper stays, and the skipped part adds none. Skip is disabled while the ink rests, and the easel doesn't have it.
 - Point at a groove to see how many grains have still to enter it. **Prices** draws the contour map that shows why no plan is cheaper.
 
 A button's tooltip gives its key. A key that's held acts once. A context menu or hiding the tab ends a drag: what was cut or painted stays, and an unfinished Draw draws nothing.
@@ -28,7 +29,7 @@ The browser keeps the strip's length and order, each picture that has been paint
 
 - The page reopens as after Send, on the sheet that the work was made on, upright or lying. An unpainted picture in the nth place reopens as the gallery's nth. With two pictures, no painting and the grooves as new, the window decides how the sheet lies.
 - Work that was saved before there was a strip opens as a strip of two. A kept strip of under two or over eight is damaged.
-- A tab that's only watched never saves. Nor does something that changes nothing, such as a cut that misses every groove, or Restore on a new sheet. Using any of the strip's six buttons is a change.
+- A tab that's only watched never saves. Nor does something that changes nothing, such as a cut that misses every groove, or Restore on a new sheet. Using any of the strip's six buttons is a change, and skipping isn't.
 - If saving fails, the page says so until a later change is saved, and what was kept before stays.
 - If what was kept is damaged, the page opens as on a first visit. It says so, and leaves that untouched, until the next change.
 
@@ -82,6 +83,7 @@ These are only tested:
 - The cost is distance along grooves. A groove's width only sets how fast grains get through it, and a long queue presses more through. The short way between a well and its part of the picture is free.
 - A grain that's in a groove counts as being at the well ahead of it. If that groove is cut, the grain still comes out at the far end.
 - Ink that's cut off fills the nearest wells that it can reach, and the rest stays where it is.
+- Skip brings stranded ink to the picture too, and leaves the cuts as they are. Prices keeps the skipped journey's map through the rest, as after any arrival.
 - A blank picture spreads the ink evenly over the sheet.
 - Opening a picture to paint ends the journey, and lays all the ink straight on that picture. Sending lays it on the first.
 - On the easel, the strip shows what Send will do: its arrows point forward, and the drop is on the second picture.
