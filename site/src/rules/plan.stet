@@ -77,6 +77,18 @@ pub fn Plan.send(edit self, at: Size, count: Int) {
   @held[to] += count
 }
 
+// Records that every well has its target, however the grains got there. With none left to send,
+// the prices are as fair as they were.
+pub fn Plan.finish(edit self) {
+  claim @grooves == old @grooves and @targets == old @targets and @prices == old @prices
+  claim @held == @targets and every well in 0..well_count { @left_over[well] == 0 }
+  claim every route in @routes { route.grains == 0 }
+
+  @routes = @routes.map(route => Route { groove: route.groove })
+  @held = @targets
+  @left_over = List.filled(well_count, 0)
+}
+
 // ## What's true of every plan, at every moment
 
 pub proof fn no_plan_is_cheaper(plan: Plan) {

@@ -54,6 +54,12 @@ pub fn Traffic.new(take grooves: List<Groove>, homes: [WellId]) -> Traffic {
   claim settled_count(result) == homes.size
 
   counts = tally(homes)
+  Traffic { grain_count: homes.size, plan: Plan(grooves, counts, counts), wells: settled_at(homes) }
+}
+
+fn settled_at(homes: [WellId]) -> List<Well> {
+  proved require homes.size <= most_grains
+
   var wells = List.filled(well_count, Well())
   for grain, home in homes {
     invariant wells.size == well_count and has_each_grain_once(wells, grain)
@@ -65,7 +71,7 @@ pub fn Traffic.new(take grooves: List<Groove>, homes: [WellId]) -> Traffic {
     wells[home].pour(grain)
   }
 
-  Traffic { grain_count: homes.size, plan: Plan(grooves, counts, counts), wells }
+  wells
 }
 
 fn tally(homes: [WellId]) -> List<Int> {
@@ -266,6 +272,20 @@ pub fn Traffic.has_settled(self) -> Bool {
   claim result == (is_over(self) and settled_count(self) == @grain_count)
 
   @has_arrived() and @census().settled == @grain_count
+}
+
+// Ends the journey at once. Every grain is laid on the picture that it was heading for, whose wells
+// are in `homes`, even if it had no road there.
+pub fn Traffic.skip(edit self, homes: [WellId]) {
+  proved require homes.size == @grain_count
+  proved require every id in 0..well_count { @plan.targets[id] == homes.count_of(id) }
+  claim @grain_count == old @grain_count and @plan.grooves == old @plan.grooves
+  claim @plan.targets == old @plan.targets and @plan.prices == old @plan.prices
+  claim is_over(self) and settled_count(self) == @grain_count and distance_ahead(self) == 0
+  claim every id in 0..well_count { @wells[id].settled.size == @plan.targets[id] }
+
+  @wells = settled_at(homes)
+  @plan.finish()
 }
 
 // Makes a whole journey that's left alone, and adds up how far the grains move. Nothing calls this:

@@ -101,11 +101,23 @@ test "grains that are called back wait until their groove is clear" {
   expect settled_counts(traffic) == [3000, 0, 0, 0, 0, 0]
 }
 
+test "a skip settles every grain at once, even behind a cut, and keeps the grooves and the prices" {
+  var traffic = line(3000, :narrow)
+  run_for(edit traffic, 20)
+  if each(false, true) { traffic.reroute([traffic.plan.grooves[1]]) }
+  before = copy traffic.plan
+  expect before.prices[2] > before.prices[0]
+
+  traffic.skip(crowd(3000, 2))
+  expect traffic.has_settled() and settled_counts(traffic) == [0, 0, 3000, 0, 0, 0]
+  expect traffic.plan.grooves == before.grooves and traffic.plan.prices == before.prices
+}
+
 // ## Any meddling
 
 const handful = 24
 
-type Meddling = wait(Near) | head_for([Near; 24]) | reroute(List<Link>)
+type Meddling = wait(Near) | head_for([Near; 24]) | reroute(List<Link>) | skip
 
 fn all_grains(traffic: Traffic) -> List<Grain> {
   traffic.wells.flat_map(
@@ -122,6 +134,7 @@ test "after any meddling, every journey ends, and on target once the wells are j
     match step {
       :wait(ticks) => run_for(edit traffic, ticks)
       :reroute(links) => traffic.reroute(grooves_of(links))
+      :skip => traffic.skip(wanted.map(id => WellId(id)))
       :head_for(homes) => {
         traffic.head_for(homes.map(id => WellId(id)))
         wanted = homes
