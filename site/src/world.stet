@@ -26,6 +26,7 @@ pub type Command =
   | draw_groove(from: Vec2, to: Vec2)
   | restore_grooves
   | turn_back
+  | skip
   | open_easel(Place)
   | paint(Edit)
   | rearrange(Rearrangement)
@@ -118,9 +119,12 @@ pub fn World.obey(edit self, command: Command) {
 
   spec is_rearranged = command is :rearrange(change) and (old self).allows(change)
 
-  // Only painting changes a picture, and only the one on the easel.
+  // Only painting changes a picture, and only the one on the easel. Skip is an arrival, at which
+  // the picture behind the ink may give way, but never a painting.
   claim if command is :paint(_) and old @stage is not :journey {
     differs_only_at(old @album, @album, old @goal)
+  } else if command is :skip {
+    differs_only_at(old @album, @album, (old self).behind()) and keeps_paintings(old self, self)
   } else {
     is_rearranged or identical(@album, old @album)
   }
@@ -148,6 +152,22 @@ pub fn World.obey(edit self, command: Command) {
     }
   }
 
+  // Skip ends the journey that's under way, if there is one, and the rest has only just begun.
+  claim if command is :skip {
+    if old @stage is :journey and settled_count(old @traffic) < 100_000 {
+      is_over(@traffic) and settled_count(@traffic) == 100_000 and @ticks_at_rest == 1
+    } else {
+      identical(self, old self)
+    }
+  }
+
+  // It never cuts a rest short, nor changes where the ink goes next, nor touches the wash.
+  claim if command is :skip {
+    (old @ticks_at_rest == 0 or @ticks_at_rest == old @ticks_at_rest)
+      and @ahead() == (old self).ahead()
+      and identical(@stains, old @stains)
+  }
+
   // No change to the work goes uncounted, and nothing counts that only moves the ink.
   claim @changes > old @changes or keeps_work(old self, self)
   claim if command is not :paint(_) and not is_rearranged and @grooves == old @grooves {
@@ -162,6 +182,7 @@ pub fn World.obey(edit self, command: Command) {
       @carve(carving.after_drawing(@grooves, @sheet, @sheet.well_at(from), @sheet.well_at(to)))
     :restore_grooves => @carve(carving.first_grooves(@sheet))
     :turn_back => if @stage is :journey { @turn_back() }
+    :skip => if @can_skip() { @skip() }
     :open_easel(place) => if place < @album.length() { @lay_ink_on(place, :easel) }
     :paint(change) => if @stage is not :journey { @paint(change) }
     :rearrange(change) => if @allows(change) { @rearrange(change) }
@@ -281,6 +302,20 @@ fn World.tick(edit self) {
 fn World.turn_back(edit self) {
   @direction = @direction.reversed()
   @head_for(@ahead())
+}
+
+// Ink that's stranded isn't resting, so its journey can be skipped too.
+pub fn World.can_skip(self) -> Bool {
+  @stage is :journey and @traffic.census().settled < grain_count
+}
+
+// Does what the journey's last tick would, without waiting for one, since the ink may be paused.
+fn World.skip(edit self) {
+  @traffic.skip(@stipple.homes)
+  @layings += 1
+  errands.update(edit @errands, @traffic.wells, @stipple.spots)
+  @ticks_at_rest = 1
+  @album.turn_page(@behind(), @sheet)
 }
 
 fn World.head_for(edit self, place: Place) {

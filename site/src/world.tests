@@ -416,6 +416,129 @@ test "a place that the strip doesn't have can't be opened" {
   expect world.stage is :journey and world.goal == 0
 }
 
+// ## Skipping
+
+// The pictures A, B and C, this long after Send.
+fn three_dots_after(seconds: F64) -> World {
+  var world = world_with([some(dot_a), some(dot_b), some(dot_c)])
+  world.pass_time(seconds)
+  world
+}
+
+fn expect_to_rest_and_leave_for(edit world: World, place: Place, meters: Int) {
+  expect ticks_until_it_leaves(edit world) == 149
+  expect world.goal == place and distance_to_go(world).ceil_div(5000) == meters
+}
+
+test "on a first visit, Skip brings the plum tree and then the sailboat, and the gallery goes on" {
+  var world = World(:landscape, 1)
+  world.pass_time(6.0)
+  world.obey(:skip)
+  expect_picture(world, 1)
+  expect distance_to_go(world) == 0
+  expect pictures_of(world) == gallery_strip([:sailboat, :plum_tree], world.sheet)
+  expect ticks_until_it_leaves(edit world) == 149
+
+  world.pass_time(1.0)
+  world.obey(:skip)
+  expect_picture(world, 0)
+  expect pictures_of(world) == gallery_strip([:sailboat, :butterfly], world.sheet)
+  expect world.changes == 0
+}
+
+test "after Skip the wash only fades, and the ink rests and leaves for the next picture" {
+  var world = three_dots_after(10.0)
+  (before, pictures) = (copy world.stains, pictures_of(world))
+  world.obey(:skip)
+  expect_picture(world, 1)
+  expect world.stains == before and before.trails.size > 5
+
+  // It halves in about 11 seconds, so a second takes a seventeenth of it.
+  var later = copy world
+  later.pass_time(1.0)
+  expect later.stains.trails.all(
+    (ends, trail) => (trail.grains / before.trails[ends].grains - 0.942).abs() < 0.001
+  )
+  for id, blot in later.stains.blots {
+    expect (blot - 0.942 * before.blots[id]).abs() <= 0.001 * before.blots[id]
+  }
+
+  expect_to_rest_and_leave_for(edit world, 2, 15_468)
+  expect pictures_of(world) == pictures
+}
+
+fn expect_skip_to_do_nothing(edit world: World) {
+  before = copy world
+  world.obey(:skip)
+  expect not before.can_skip() and world == before
+}
+
+test "Skip does nothing while the ink rests, or on the easel" {
+  var world = three_dots_after(1.9)
+  expect_skip_to_do_nothing(edit world)
+  world.pass_time(8.1)
+  world.obey(:skip)
+  expect_skip_to_do_nothing(edit world)
+  world.pass_time(3.0)
+  expect_skip_to_do_nothing(edit world)
+  expect_picture(world, 1)
+  expect ticks_until_it_leaves(edit world) == 149 - 90 and world.goal == 2
+
+  for command in [Command.open_easel(0), :paint(:clear)] {
+    world.obey(command)
+    expect_skip_to_do_nothing(edit world)
+  }
+}
+
+test "Skip after Turn back lays the ink where it came from, and the tour goes on backward" {
+  var world = three_dots_after(10.0)
+  obey_all(edit world, [:turn_back, :skip])
+  expect_picture(world, 0)
+  expect world.direction is :backward
+  expect_to_rest_and_leave_for(edit world, 2, 15_235)
+}
+
+test "a cut outlasts Skip, even one that was made in the same frame" {
+  var world = three_dots_after(10.0)
+  world.obey(:cut(vec2(750, -10), vec2(750, 600)))
+  if each(true, false) { world.pass_time(1.0) }
+  world.obey(:skip)
+  expect_picture(world, 1)
+
+  world.obey(:turn_back)
+  world.pass_time(0.0)
+  expect world.goal == 0 and distance_to_go(world).ceil_div(5000) == 24_314
+}
+
+test "Skip brings stranded ink to its picture, and the next journey is stranded in its turn" {
+  var world = three_dots_after(0.0)
+  world.obey(:cut(vec2(1000, -10), vec2(1000, 1010)))
+  world.pass_time(30.0)
+  expect world.traffic.has_arrived() and world.traffic.census().settled == 0
+
+  world.obey(:skip)
+  expect_picture(world, 1)
+  expect ticks_until_it_leaves(edit world) == 149 and world.goal == 2
+  expect world.traffic.plan.left_over.sum(grains => max(grains, 0)) == 100_000
+}
+
+test "a journey that's skipped leaves the strip and the plans as one that's waited for does" {
+  set_time_limit(2m)
+  var waited = world_with([none, some(dot_c), none, none])
+  if each(false, true) { waited.obey(:turn_back) } else { waited.pass_time(2.5) }
+  var skipped = copy waited
+  for _ in 0..4 {
+    run_until_arrived(edit waited)
+    skipped.obey(:skip)
+    expect skipped.album == waited.album and skipped.traffic.plan == waited.traffic.plan
+
+    _ = ticks_until_it_leaves(edit waited)
+    expect ticks_until_it_leaves(edit skipped) == 149
+    expect (skipped.goal, skipped.direction) == (waited.goal, waited.direction)
+    expect skipped.album == waited.album and skipped.traffic.plan == waited.traffic.plan
+  }
+}
+
 // ## Rearranging
 
 fn obey_all(edit world: World, commands: List<Command>) {
@@ -532,6 +655,7 @@ test "a command counts as a change if it alters the strip, a picture or the groo
     (:cut(vec2(-20, -20), vec2(-20, 500)), false),
     (:draw_groove(near, near), false),
     (:turn_back, false),
+    (:skip, false),
     (:cut(near, far), true),
     (:draw_groove(near, far), true),
     (:restore_grooves, true),
@@ -590,7 +714,7 @@ fn any_command(edit rng: Rng, sheet: Sheet) -> Command {
     tone: u8(rng.below(11)),
   }
 
-  match rng.below(26) {
+  match rng.below(29) {
     0..=3 => :cut(from, to)
     4 => :cut(from, from)
     5..=6 => :draw_groove(from, to)
@@ -604,6 +728,7 @@ fn any_command(edit rng: Rng, sheet: Sheet) -> Command {
     16 => :paint(:undo)
     17..=18 => :open_easel(rng.below(8))
     19..=22 => :rearrange(Rearrangement.all[rng.below(6)])
+    23..=25 => :skip
     else => :send
   }
 }

@@ -95,7 +95,9 @@ test "specks that are made at any moment have the color of where their grains la
   wells = gpu.Buffer.of(world.sheet.wells)
 
   // Some grains are still on the road at each turn, and others have settled.
-  commands: List<Command> = [:turn_back, :turn_back, :turn_back, :open_easel(1), :send]
+  commands: List<Command> = [
+    :turn_back, :turn_back, :turn_back, :skip, :turn_back, :open_easel(1), :send,
+  ]
   for command in commands {
     world.obey(command)
     for _ in 0..300 {
