@@ -33,7 +33,9 @@ h2 { margin: 0; font: 600 0.72rem/1 var(--font-sans); letter-spacing: 0.12em; te
 aside section { display: grid; gap: 0.6rem; padding-top: 0.9rem; border-top: 1px solid var(--rule); }
 
 .buttons { display: flex; gap: 0.35rem; }
-.buttons.pairs { display: grid; grid-template-columns: 1fr 1fr; }
+.buttons.journey { display: grid; grid-template-columns: repeat(6, 1fr); }
+.journey button { grid-column: span 2; }
+.journey button:nth-child(n + 4) { grid-column: span 3; }
 .buttons.arranging { display: grid; grid-template-rows: auto auto; grid-auto-flow: column; }
 .buttons button { flex: 1 1 auto; padding-inline: 0.4rem; }
 aside button:not(.primary, .plain) { background: transparent; border: 1px solid var(--rule); box-shadow: none; }
@@ -82,7 +84,7 @@ aside button:not(.primary, .plain)[aria-pressed="true"] { background: #2b2823; b
   main { grid-template: minmax(0, 1fr) auto / minmax(0, 1fr); }
   aside { order: 1; gap: 0.5rem; padding: 0.3rem 0.75rem 0.75rem; }
   aside section { padding-top: 0; border: none; }
-  .buttons.pairs, .buttons.arranging { display: flex; }
+  .buttons.journey, .buttons.arranging { display: flex; }
   .arranging button { padding-inline: 0.15rem; font-size: 0.875rem; }
   .arranging svg { display: none; }
   aside .pictures { gap: 0.5rem; }
@@ -98,4 +100,9 @@ aside button:not(.primary, .plain)[aria-pressed="true"] { background: #2b2823; b
   .tally dl > :not(.settled, .settled + dd, :last-of-type) { display: none; }
   .tally .settled + dd { text-align: left; }
   figcaption { font-size: 0.95rem; }
+}
+
+/* A phone has room for the journey's five buttons in one row, but not for their icons too. */
+@media (max-aspect-ratio: 1/1) and (max-width: 500px) {
+  .journey svg { display: none; }
 }

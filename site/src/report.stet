@@ -40,6 +40,7 @@ pub data Strip {
   has_removed: Bool = false,
   direction: Direction = :forward,
   bound_for: Place = 1,
+  can_skip: Bool = false,
 }
 
 pub fn Strip.new(world: World) -> Strip {
@@ -49,6 +50,7 @@ pub fn Strip.new(world: World) -> Strip {
     has_removed: world.album.removed is not none,
     direction: world.direction,
     bound_for: bound_for(world),
+    can_skip: world.can_skip(),
   }
 }
 

@@ -35,7 +35,8 @@ test "the mark is on the picture that the ink is heading for, and on the next on
   expect Strip(world) == Strip { length: 3, open: none, direction: :forward, bound_for: 1 }
   world.obey(:turn_back)
   while not world.traffic.has_arrived() {
-    expect Strip(world) == Strip { length: 3, open: none, direction: :backward, bound_for: 2 }
+    expect Strip(world)
+      == Strip { length: 3, open: none, direction: :backward, bound_for: 2, can_skip: true }
     world.pass_time(0.1)
   }
 
@@ -73,7 +74,7 @@ test "the stranded grains are those that never settle" {
   expect ending.stranded == stranded and ending.meters_to_go == 0
 
   // The mark is still on the picture that's unfinished.
-  expect Strip(world).bound_for == 1
+  expect Strip(world).bound_for == 1 and Strip(world).can_skip
 }
 
 test "a groove's figures count its grains whichever way they go, on a sheet that's 30 cm long" {

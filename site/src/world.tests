@@ -419,7 +419,7 @@ test "a place that the strip doesn't have can't be opened" {
 // ## Skipping
 
 // The pictures A, B and C, this long after Send.
-fn three_dots_after(seconds: F64) -> World {
+pub fn three_dots_after(seconds: F64) -> World {
   var world = world_with([some(dot_a), some(dot_b), some(dot_c)])
   world.pass_time(seconds)
   world

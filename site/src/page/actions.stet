@@ -7,6 +7,7 @@ import ./controls
 pub table Action | label: Str     | icon: Drawing          | keys: Str | tip: Str {
   pause          | "Pause"        | icons.pause            | "p"       | "Hold the ink still. You can go on cutting."
   hurry          | "Hurry"        | icons.fast_forward     | "h"       | "Go three times as fast"
+  skip           | "Skip"         | icons.skip_forward     | "k"       | "End this journey now, with its picture whole"
   turn_back      | "Turn back"    | icons.arrow_left_right | "t"       | "Go round the pictures the other way"
   prices         | "Prices"       | icons.mountain         | "m"       | "Show the map that explains the plan"
   cut            | "Cut"          | icons.scissors         | "c"       | "Take grooves away"
@@ -48,6 +49,7 @@ pub fn perform(chosen: Action) {
   match chosen {
     :pause => controls.toggle_pause()
     :hurry => controls.toggle_hurry()
+    :skip => controls.ask(:skip)
     :turn_back => controls.ask(:turn_back)
     :prices => controls.toggle_prices()
     :cut => controls.pick(:knife)

@@ -31,7 +31,7 @@ fn open_strip(paintings: Paintings) -> BrowserTab {
   tab
 }
 
-fn open_three_dots() -> BrowserTab { open_strip([some(dot_a), some(dot_b), some(dot_c)]) }
+pub fn open_three_dots() -> BrowserTab { open_strip([some(dot_a), some(dot_b), some(dot_c)]) }
 
 // These are the three dots, and a stroke that some tests add.
 const landmarks: List<(Text, Vec2)> = [
@@ -39,7 +39,7 @@ const landmarks: List<(Text, Vec2)> = [
 ]
 
 // What each thumbnail shows, in order.
-fn thumbnails_of(tab: BrowserTab) -> List<Text> {
+pub fn thumbnails_of(tab: BrowserTab) -> List<Text> {
   List.filled_by(tab.count(css(".pictures canvas")), place => {
     canvas = css("#picture-{ordinals[place]}")
     box = tab.bounding_box(canvas)
@@ -55,11 +55,11 @@ fn thumbnails_of(tab: BrowserTab) -> List<Text> {
 }
 
 // The thumbnail that's marked, as a screen reader has it.
-fn marked(tab: BrowserTab) -> Text {
+pub fn marked(tab: BrowserTab) -> Text {
   tab.name_of(css(".pictures [aria-current=true]:has(.frame > svg)"))
 }
 
-fn spoken(tab: BrowserTab) -> Text { tab.texts(css(".pictures .sr-only")).join("") }
+pub fn spoken(tab: BrowserTab) -> Text { tab.texts(css(".pictures .sr-only")).join("") }
 
 fn settled(tab: BrowserTab) -> Text { copy tab.texts(css(".tally dd"))[3] }
 
@@ -309,6 +309,7 @@ test "eight pictures and every control fit both windows, whichever way the sheet
     expect_room(tab, width, height)
     tab.click("Send the ink")
     expect_room(tab, width, height)
+    expect tab.is_visible("Skip")
     tab.click("Paint eighth")
   }
 

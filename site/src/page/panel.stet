@@ -30,9 +30,10 @@ view JourneyButtons() {
   </section>
   <section aria-label="Journey">
     <h2>"Journey"</h2>
-    <div class="buttons pairs">
+    <div class="buttons journey">
       <Button does={:pause}/>
       <Button does={:hurry}/>
+      <Button does={:skip} disabled={not controls.strip.can_skip}/>
       <Button does={:turn_back}/>
       <Button does={:prices}/>
     </div>

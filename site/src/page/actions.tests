@@ -1,0 +1,194 @@
+// Skip, as a person uses it. The world's own tests have the exact rests and the wash's fading.
+import shading { Vec2, vec2 }
+import test_tabs { BrowserTab, css, wait }
+import ../looking {
+  color_on_sheet, colors_along, drag, is_black, is_indigo, is_ink, is_paper, is_red, is_rust,
+  is_wash, lightness, open_page, redraw,
+}
+import ../paper/road { Road }
+import ../world { World, three_dots_after }
+import ./easel { marked, open_three_dots, spoken, thumbnails_of }
+import ./keeping
+
+with test_tabs
+
+// These are inside the dots A and B.
+const on_a: Vec2 = vec2(300, 300)
+const on_b: Vec2 = vec2(1200, 300)
+
+fn tally(tab: BrowserTab) -> List<Text> { tab.texts(css(".tally dd")) }
+
+fn is_resting(tab: BrowserTab) -> Bool {
+  tally(tab) == ["0", "0", "0", "100,000", "100,000", "0 m"] and tab.is_disabled("Skip")
+}
+
+// The ink is still there shortly before this time is up, and has left shortly after.
+fn expect_to_leave_in(tab: BrowserTab, time: Duration) {
+  wait(time - 200ms)
+  expect is_resting(tab)
+  wait(400ms)
+  expect tally(tab)[3] != "100,000" and not tab.is_disabled("Skip")
+}
+
+fn ten_seconds_after_send() -> BrowserTab {
+  tab = open_three_dots()
+  tab.click("Paint first")
+  tab.click("Send the ink")
+  wait(10s)
+  tab
+}
+
+fn look_after_a_second(tab: BrowserTab) {
+  wait(900ms)
+  redraw(tab)
+}
+
+test "on a first visit, Skip brings the plum tree and K the sailboat, and nothing is saved" {
+  set_time_limit(15m)
+  (koi_patch, plum_trunk, boat_hull) = (vec2(380, 290), vec2(1025, 800), vec2(470, 676))
+  tab = open_page()
+  wait(6s)
+  expect tab.attribute("Skip", "data-tip") is not none
+    and tab.attribute("Skip", "data-tip-keys") == "k"
+
+  tab.click("Skip")
+  look_after_a_second(tab)
+  expect is_resting(tab) and marked(tab) == "Paint first"
+  expect is_black(color_on_sheet(tab, plum_trunk)) and not is_ink(color_on_sheet(tab, koi_patch))
+  expect_to_leave_in(tab, 4s)
+
+  // Skip still has the focus, and was disabled for a while.
+  wait(800ms)
+  tab.press("k")
+  look_after_a_second(tab)
+  expect is_resting(tab) and marked(tab) == "Paint second"
+  expect is_black(color_on_sheet(tab, boat_hull)) and not is_ink(color_on_sheet(tab, plum_trunk))
+  expect tab.stored_file(keeping.file_name) is none
+}
+
+// The busiest groove that the plan has between these two distances from the sheet's left edge.
+fn busiest_road(twin: World, left: F32, right: F32) -> Road {
+  route = twin.traffic.plan.routes
+      .filter(one => left < twin.sheet.wells[one.from()].x < right)
+      .max_by(one => one.grains.abs())
+    else panic("the plan crosses the sheet")
+  twin.sheet.road(route.from(), route.to())
+}
+
+test "a second after Skip the picture has its colors and the roads are bare, even while paused" {
+  set_time_limit(15m)
+  twin = three_dots_after(10.0)
+  (behind, ahead) = (busiest_road(twin, 420, 520), busiest_road(twin, 1000, 1080))
+  trail = twin.stains.trails.values().max_by(one => one.grains.to_int_clamped())
+    else panic("the ink has left trails")
+  near_a = twin.sheet.road(trail.a, trail.b).point(0.5, 9)
+
+  tab = ten_seconds_after_send()
+  is_paused = each(false, true)
+  if is_paused { tab.click("Pause") }
+  redraw(tab)
+  expect colors_along(tab, behind).any(is_indigo)
+  expect colors_along(tab, ahead).any(color => lightness(color) < 170)
+
+  tab.click("Skip")
+  look_after_a_second(tab)
+  expect is_red(color_on_sheet(tab, on_b)) and not is_ink(color_on_sheet(tab, on_a))
+  expect not colors_along(tab, behind).any(is_ink) and is_wash(color_on_sheet(tab, near_a))
+  expect colors_along(tab, ahead).all(color => lightness(color) > 205)
+  expect thumbnails_of(tab) == ["A", "B", "C"] and marked(tab) == "Paint third"
+  expect tab.attribute("Pause", "aria-pressed") == "{is_paused}"
+
+  if is_paused {
+    wait(1m)
+    tab.click("Pause")
+  }
+
+  expect_to_leave_in(tab, if is_paused { 5s } else { 4s })
+  expect marked(tab) == "Paint third"
+}
+
+test "K ends one journey however often it's pressed, and does nothing at rest or on the easel" {
+  set_time_limit(15m)
+  tab = open_three_dots()
+  tab.click("Paint first")
+  tab.click("Send the ink")
+  wait(1s)
+  tab.press("k")
+  expect_to_leave_in(tab, 1s)
+  expect marked(tab) == "Paint second"
+
+  wait(7800ms)
+  for _ in 0..2 { tab.press("k") }
+  wait(3s)
+  tab.press("k")
+  expect_to_leave_in(tab, 2s)
+  expect marked(tab) == "Paint third"
+
+  tab.click("Paint first")
+  tab.press("k")
+  look_after_a_second(tab)
+  expect tab.is_visible("Send the ink") and not tab.is_visible("Skip")
+  expect is_indigo(color_on_sheet(tab, on_a))
+}
+
+test "a key that's held through the rest doesn't skip the next journey" {
+  set_time_limit(15m)
+  tab = open_page()
+  wait(3s)
+  tab.focus("Skip")
+  key = each("k", "enter")
+  tab.key_down(key)
+  for _ in 0..60 {
+    wait(100ms)
+    tab.key_repeat(key)
+  }
+
+  tab.key_up(key)
+  wait(100ms)
+  expect marked(tab) == "Paint first" and not tab.is_disabled("Skip")
+}
+
+test "Skip after Turn back keeps the tour backward, and leaves the switches and the map as they were" {
+  set_time_limit(15m)
+  tab = ten_seconds_after_send()
+  switches = ["Pause", "Hurry", "Prices", "Draw"]
+  for button in switches[..] + ["Turn back"] { tab.click(button) }
+  wait(2s)
+  redraw(tab)
+  far_corner = vec2(1440, 940)
+  on_map = color_on_sheet(tab, far_corner)
+  expect not is_paper(on_map)
+
+  tab.click("Skip")
+  look_after_a_second(tab)
+  expect is_resting(tab) and is_indigo(color_on_sheet(tab, on_a))
+  expect spoken(tab) == "The ink goes backward, and is bound for the third picture."
+  expect switches.all(button => tab.attribute(button, "aria-pressed") == "true")
+  expect color_on_sheet(tab, far_corner) == on_map
+
+  tab.click("Pause")
+  expect_to_leave_in(tab, 5s / 3)
+}
+
+test "a cut and its marks outlast Skip" {
+  set_time_limit(15m)
+  (from, to) = (vec2(750, -10), vec2(750, 600))
+  twin = three_dots_after(0.0)
+  middles = twin.traffic.plan.grooves
+    .map(groove => twin.sheet.road(groove.a, groove.b))
+    .filter(line => line.is_crossed_by(from, to))
+    .map(line => line.point(0.5))
+
+  tab = ten_seconds_after_send()
+  drag(tab, from, to)
+  wait(1s)
+  tab.click("Skip")
+  look_after_a_second(tab)
+  expect is_resting(tab) and is_red(color_on_sheet(tab, on_b))
+  expect middles.size > 5 and middles.all(at => is_rust(color_on_sheet(tab, at)))
+
+  tab.click("Pause")
+  tab.click("Turn back")
+  wait(200ms)
+  expect tally(tab)[5] == "24,314 m"
+}
