@@ -311,6 +311,8 @@ pub fn World.can_skip(self) -> Bool {
 
 // Does what the journey's last tick would, without waiting for one, since the ink may be paused.
 fn World.skip(edit self) {
+  claim keeps_work(old self, self) and keeps_paintings(old self, self)
+
   @traffic.skip(@stipple.homes)
   @layings += 1
   errands.update(edit @errands, @traffic.wells, @stipple.spots)
