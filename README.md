@@ -53,11 +53,12 @@ These are proved, for any grooves, any pictures and any cuts or turns along the 
 - **Every journey ends,** if it's left alone. The planner always finishes, and each tick leaves less to do until nothing is left.
 - **Left alone, the ink leaves a picture only after all 100,000 grains have settled on it** and rested there. Nor does the tour change any picture before they've all settled, so it waits for stranded ink.
 - **The ink visits every picture in order, and skips none.** Once it has rested, it leaves for the next picture in the tour's direction, and one round of such steps reaches every place. In a journey, only Turn back and Send change that direction, and Turn back heads for the neighbor that way.
+- **Skip ends one journey at most, and the tour then goes where it would have gone.** All 100,000 grains are settled on the picture that they were heading for, and their rest has only just begun. If they had all settled already, or a picture is on the easel, it does nothing at all. It never changes a painting, the strip's order, a groove or what the wash is drawn from.
 - **Each well ends with exactly its target, if the grooves connect them all.** Its target is the number of grains that were given to it from the picture that the ink is heading for, as that is now, unless its paint is still wet. If the grooves don't connect them all, ink is only left over where it has no road to a well that's short.
 - **The tour never changes a painting,** nor any picture but the one behind the ink. Painting changes only the picture that's open on the easel, and so never its copy.
 - **Rearranging never alters a picture or its Undo history, and only Remove takes one away.** Each of the six buttons leaves just the strip, and the open picture, that it should, and the strip always has two to eight. Which of them are disabled is only tested.
 - **Reopening gives back just the paintings and grooves that were kept, in their places,** with all the ink on the first picture, and the rules above hold of it whatever was kept. Work that's sound reads back as it was written. That a person can only make sound work, with no infinite dab or doubled groove, is only tested.
-- **Every change to the strip, a painting or the grooves is counted as one to save,** and the tour makes none.
+- **Every change to the strip, a painting or the grooves is counted as one to save,** and neither the tour nor Skip makes one.
 - **The grooves that are listed for a mark** are just those of the new sheet whose wells aren't joined.
 - **The list that's made for the GPU says where each grain is,** if it's in a queue, in a groove or settled.
 
@@ -70,11 +71,12 @@ These are only tested:
 - The knife cuts the grooves that it crosses and the one that it's pressed on, and no others.
 - A stroke covers what the brush went over, to within half a millimeter, and later paint covers earlier. Hours of scribbling still dry quickly.
 - Undo takes back the last stroke, clearing or gallery picture, and no more. A painting that it brings back is still kept out of the tour.
-- The picture behind the ink gives way to the gallery's next, which lies at its place's end of the sheet.
+- The picture behind the ink gives way to the gallery's next, which lies at its place's end of the sheet. It does so once for each arrival, skipped or not.
+- Within a second of Skip, even while the ink is paused, the picture has its own colors, and the arrowheads, the queues and the old picture are gone. The button is disabled while the ink rests.
 - Grains queue at narrow grooves, and keep their order. A wider groove or a longer queue lets more through.
 - The page turns presses and drags into the right commands, and time into ticks. A context menu, a hidden tab or one of the strip's buttons ends a drag. The ink goes on after five seconds' rest, or two if it has just been laid, and paint dries.
 - The page saves each change once it's finished, even in a hidden tab, and says when it can't save or read. Damaged work is refused, older work opens as a strip of two, and a reopened groove has the length that it had.
-- A grain that's waiting is shown where it lay. A speck follows its grain without a jump, and keeps its color until it dries.
+- A grain that's waiting is shown where it lay. Unless its journey is skipped, a speck follows its grain without a jump, and keeps its color until it dries.
 - If the browser takes the GPU away, the paintings and the ink's colors come back with it, even in a hidden tab.
 - Everything else that's shown: the wash, the marks, the thumbnails and their drop, the ghost of the next picture, the one for tracing and the figures. The page's tests look for each in the picture or the text, at a few places. They use a software GPU, so the frame rate on a real one hasn't been measured.
 
@@ -83,7 +85,7 @@ These are only tested:
 - The cost is distance along grooves. A groove's width only sets how fast grains get through it, and a long queue presses more through. The short way between a well and its part of the picture is free.
 - A grain that's in a groove counts as being at the well ahead of it. If that groove is cut, the grain still comes out at the far end.
 - Ink that's cut off fills the nearest wells that it can reach, and the rest stays where it is.
-- Skip brings stranded ink to the picture too, and leaves the cuts as they are. Prices keeps the skipped journey's map through the rest, as after any arrival.
+- Skip brings stranded ink to the picture too, and leaves the cuts as they are. Prices keeps the skipped journey's map through the rest, as after any arrival. The specks fade in on the picture, as they do after Send.
 - A blank picture spreads the ink evenly over the sheet.
 - Opening a picture to paint ends the journey, and lays all the ink straight on that picture. Sending lays it on the first.
 - On the easel, the strip shows what Send will do: its arrows point forward, and the drop is on the second picture.
