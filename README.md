@@ -9,7 +9,7 @@ A hundred thousand grains of ink turn one picture into another. They travel a we
 ## What you can do
 
 - **Cut** grooves by dragging across them, or **draw** a wide one from any well to any other. The plan changes at once. Each of the new sheet's grooves that's missing leaves a rust-colored mark, until its wells are joined again. While any ink is stranded, the tour waits, unless you skip.
-- **Paint** any picture in a strip of two to eight, in five inks, and send the ink round them. The picture before the open one shows faintly, for tracing, and before the first comes the last. A picture that you've painted on stays out of the tour, until you undo the painting or take another from the gallery.
+- **Paint** any picture in a strip of two to eight, in five inks, and send the ink round them. The picture before the open one shows faintly, for tracing, and before the first comes the last. The tour never replaces a picture that you've painted on, until you undo the painting or take another from the gallery.
 - **Add** a cleared picture after the open one, or a **Copy**, which counts as a painting. Move the open one **Earlier** or **Later**, or **Remove** it. **Put back** returns the last one that was removed to the place that it had, once. Undo's history goes with its picture, and Undo never changes the strip.
 - **Pause** or **hurry** the ink, or **turn it back**, which reverses the tour until the next Turn back or Send.
 - **Skip** the rest of a journey, even while it's paused. The picture that the ink was heading for is there at once, whole, and from then on it's like any other arrival. The wash that's on the paper stays, and the skipped part adds none. Skip is disabled while the ink rests, and the easel doesn't have it.
@@ -46,23 +46,23 @@ The browser keeps the strip's length and order, each picture that has been paint
 These are proved, for any grooves, any pictures and any cuts or turns along the way:
 
 - **No grain is added or lost.** There are always 100,000, and each one is in exactly one place: waiting on the old picture, in a queue, in a groove or settled.
-- **No cheaper plan exists between the wells.** No other way of using the grooves fills the wells as far for less distance. That's also true of what's left of the plan at each moment.
-- **The grains travel just the plan's cost,** over a whole journey that's left alone. Any that were in a groove when the plan was made add what they had left of it. The distance behind Still to travel falls at each tick by just as much as the grains move.
-- **The plan is over the grooves that you've left on the sheet,** with their widths, before any grain moves again. Only Cut, Draw and Restore change those, so they outlast painting, sending and the tour. Cutting only takes grooves away, and drawing leaves one wide groove between its two wells and changes no other.
+- **No cheaper plan exists between the wells.** No other way of using the grooves delivers as much ink for less distance. That's also true of what's left of the plan at each moment.
+- **The grains travel just the distance that was planned,** if the journey is left alone. Any that were in a groove when the plan was made also finish that groove. Still to travel falls by just as much as the grains move.
+- **The plan uses the grooves that you've left on the sheet,** with their widths, and no grain moves by an older plan. Only Cut, Draw and Restore change the grooves. Cutting only takes grooves away, and drawing leaves one wide groove between its two wells and changes no other.
 - **The plan never sends grains both ways along one groove.** Nor do grains ever meet head on between two wells, even after the plan has changed.
-- **Every journey ends,** if it's left alone. The planner always finishes, and each tick leaves less to do until nothing is left.
-- **Left alone, the ink leaves a picture only after all 100,000 grains have settled on it** and rested there. Nor does the tour change any picture before they've all settled, so it waits for stranded ink.
-- **The ink visits every picture in order, and skips none.** Once it has rested, it leaves for the next picture in the tour's direction, and one round of such steps reaches every place. In a journey, only Turn back and Send change that direction, and Turn back heads for the neighbor that way.
-- **Skip ends one journey at most, and the tour then goes where it would have gone.** All 100,000 grains are settled on the picture that they were heading for, and their rest has only just begun. If they had all settled already, or a picture is on the easel, it does nothing at all. It never changes a painting, the strip's order, a groove or what the wash is drawn from.
-- **Each well ends with exactly its target, if the grooves connect them all.** Its target is the number of grains that were given to it from the picture that the ink is heading for, as that is now, unless its paint is still wet. If the grooves don't connect them all, ink is only left over where it has no road to a well that's short.
+- **The ink never jams.** A plan is always found, and if it's left alone it's carried out to the end. That may leave ink stranded by cuts.
+- **Each well ends with exactly its target, if the grooves connect them all.** Its target is its share of the picture that the ink is heading for. If they don't connect them all, ink is only stranded where it has no road to a well that's short.
+- **Left alone, the ink leaves a picture only after all 100,000 grains have settled on it** and rested there. Nor does the tour replace any picture before then, so it waits for stranded ink.
+- **Left alone, the ink visits every picture in order.** Once it has rested, it leaves for the next picture in the tour's direction. In a journey, only Turn back and Send change that direction, and Turn back heads for the neighboring picture that way.
+- **Skip ends one journey at most, and the tour then goes where it would have gone.** All 100,000 grains settle on the picture that they were heading for, and begin their rest. If they had all settled already, or a picture is on the easel, it does nothing. It never changes a painting, the strip's order, a groove or the wash.
 - **The tour never changes a painting,** nor any picture but the one behind the ink. Painting changes only the picture that's open on the easel, and so never its copy.
-- **Rearranging never alters a picture or its Undo history, and only Remove takes one away.** Each of the six buttons leaves just the strip, and the open picture, that it should, and the strip always has two to eight. Which of them are disabled is only tested.
-- **Reopening gives back just the paintings and grooves that were kept, in their places,** with all the ink on the first picture, and the rules above hold of it whatever was kept. Work that's sound reads back as it was written. That a person can only make sound work, with no infinite dab or doubled groove, is only tested.
-- **Every change to the strip, a painting or the grooves is counted as one to save,** and neither the tour nor Skip makes one.
-- **The grooves that are listed for a mark** are just those of the new sheet whose wells aren't joined.
-- **The list that's made for the GPU says where each grain is,** if it's in a queue, in a groove or settled.
+- **Rearranging never alters a picture or its Undo history, and only Remove takes one away.** Add, Copy, Earlier, Later, Remove and Put back each do what's described above, whenever they're allowed, and the strip always has two to eight pictures. When each is allowed is only tested.
+- **Reopening gives back just the paintings and grooves that were kept, in their places,** with all the ink on the first picture. What's saved reads back as it was, unless it counts as damaged. It's only tested that your own work never counts as damaged, and is never mistaken for a new sheet.
+- **Every change that you make to the strip, a painting or the grooves is marked for saving,** and neither the tour nor Skip marks anything. It isn't proved that only real changes are marked, and REVIEWS.md has cases where others are.
+- **The grooves that are picked for a rust-colored mark** are just those of the new sheet whose wells aren't joined.
+- **The drawing is told where each grain really is,** if it's in a queue, in a groove or settled.
 
-The planner itself is proved, so its answers aren't checked as it runs. The proofs don't rule out a panic, such as an overflow, and no test has met one. They take each groove's length as given, and they stop at the world's edge: they say nothing of the page's controls, its clock, its storage or its shaders.
+The rules about travel and the tour are proved for each tick, which is a thirtieth of a second of the journey. It's only tested that passing time runs those ticks, and moves the ink in no other way. The proofs take each groove's length as given, and say nothing of the page's controls, the browser's storage or what's drawn. They don't rule out a crash, such as from an overflow, though no test has met one.
 
 These are only tested:
 
@@ -70,7 +70,7 @@ These are only tested:
 - A picture's grains are spread by its paint, and each is given to a well that's nearest, to within a millimeter.
 - The knife cuts the grooves that it crosses and the one that it's pressed on, and no others.
 - A stroke covers what the brush went over, to within half a millimeter, and later paint covers earlier. Hours of scribbling still dry quickly.
-- Undo takes back the last stroke, clearing or gallery picture, and no more. A painting that it brings back is still kept out of the tour.
+- Undo takes back the last stroke, clearing or gallery picture, and no more. The tour doesn't replace a painting that Undo brings back.
 - The picture behind the ink gives way to the gallery's next, which lies at its place's end of the sheet. It does so once for each arrival, skipped or not.
 - Within a second of Skip, even while the ink is paused, the picture has its own colors, and the arrowheads, the queues and the old picture are gone. The button is disabled while the ink rests.
 - Grains queue at narrow grooves, and keep their order. A wider groove or a longer queue lets more through.
