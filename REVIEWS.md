@@ -38,3 +38,37 @@ These are as README.md says, or it's silent, but each could hurt.
 - **Gallery or Clear, and then a reload, loses a painting for good,** since Undo's history isn't kept. Each is one key, and neither asks first. The picture that Gallery brought isn't kept either.
 - **The tools work unseen while there's no GPU.** One drag over the empty canvas cut 24 grooves and saved that, and Cut has no Undo.
 - **On an upright phone, the controls move when the easel opens.** At 390 by 800, Erase lands where the third of four thumbnails was, so a double tap would pick the eraser. At 320 px wide, the journey's buttons no longer fit without scrolling sideways.
+
+## 2027-01-09, a second look, at f303c5c
+
+The code hasn't changed since the review above, so its four bugs are still open, and I didn't try them again. I read the code, and ran the built page in real time in Chromium, with a software GPU and emulated touch. These all held:
+
+- **The upright sheet.** Four plans, with a drawn groove, a cut and stranded ink, cost just what a separate solver found, and stranded the same number.
+- **Input.** Fingers, a long press, two mouse buttons at once, a drag with the page's text selected or that ends over the panel, Caps Lock, and Ctrl+Z as on a Mac.
+- **The browser.** A real crash of its GPU process, leaving and coming Back, clearing the site's data while the page is open, and windows from 1 to 9,000 px wide.
+- **Size.** 400 drawn grooves, and eight paintings of 216,000 dabs with full Undo histories, which saved in 0.8 seconds and reopened in 1.7. Memory stayed level through five minutes of a hurried tour.
+
+I didn't try a real GPU, a real phone or another browser.
+
+### Bugs, worst first
+
+Both are small.
+
+**5. If the window changes size during a drag, the tool cuts or paints a line that the pointer never went along.**
+- Input: on a first visit at 1280 by 760, press Pause and Turn back. Press the knife at (1200, 500), and hold it there. Make the window 1920 by 1080, as going to full screen does. Move the pointer by one pixel, and release it.
+- Right: nothing is cut, and Still to travel stays at 12,993 m. README.md says that the knife cuts the grooves that it crosses and the one that it's pressed on, "and no others".
+- Seen: 12 grooves are cut, in a line a third of the sheet long, and Still to travel is 13,084 m. That's saved, and Cut has no Undo.
+- Turning a phone does it too. At 390 by 800, rest a finger in the middle of a cleared picture, turn to 800 by 390 and move 20 px. The stroke runs from the middle right off the sheet's edge.
+
+**6. The sheet can lie on its side in a tall window.**
+- Input: make a first visit on a touch screen at 375 by 553, as on a small phone with the browser's bars showing, or at 768 by 950.
+- Right: the sheet is upright. README.md says, "It stands upright if the page opens in a tall window."
+- Seen: it lies on its side in both. It also stands upright in the wide windows 1280 by 1024 and 1024 by 768. Each time it suits the room that the controls leave, so it may be README.md that's wrong.
+
+### For the owner to decide
+
+- **Damage that leaves the file's form intact goes unnoticed.** I changed one bit of a kept painting of one dot, which made its radius negative. It reopened blank, with no message. Of the 50,776 ways to change one bit of a kept strip of three, 8,463 pass as sound. I reopened 172 of those, and none crashed.
+- **A pinch on a phone cuts grooves.** The sheet doesn't zoom, the first finger is the knife, and the cut is saved. Only Restore takes it back, along with every other cut and drawn groove.
+- **In a high-contrast mode, the inks can't be told apart.** With dark forced colors, all but the chosen one are the same empty ring. The tally's bar vanishes too.
+- **The sheet gets almost no room in a small wide window.** At 320 by 256, which is 1280 by 1024 zoomed to 400%, it has 16 px across.
+- **The letter keys do nothing on a Russian layout.** I tried P and A. Ctrl+Z works.
