@@ -13,6 +13,8 @@ import ./page/panel { Panel }
 import ./report { Report, Strip }
 import ./world { World }
 
+with keeping.Shelf = keeping.BrowserShelf {}
+
 // A hidden tab gets no frames, so the time between two is limited.
 const longest_frame = 0.1
 

@@ -316,10 +316,11 @@ fn ticks_until_it_leaves(edit world: World) -> Int {
 
 fn dot(at: Vec2, ink: Ink) -> List<Dab> { [Dab { from: at, to: at, radius: 60, ink, tone: 10 }] }
 
-// These are the pictures A, B and C.
+// These are the pictures A, B, C and D.
 pub const dot_a: List<Dab> = dot(vec2(300, 300), :indigo)
 pub const dot_b: List<Dab> = dot(vec2(1200, 300), :vermilion)
 pub const dot_c: List<Dab> = dot(vec2(750, 800), :moss)
+pub const dot_d: List<Dab> = dot(vec2(750, 200), :soot)
 
 // A new sheet that has this strip, as after Send.
 pub fn work_with(paintings: Paintings) -> Work { Work { ..World(:landscape, 1).work(), paintings } }

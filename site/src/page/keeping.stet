@@ -11,12 +11,33 @@ table Trouble | message: Str {
 
 var trouble: Trouble? = none
 
+// A test can't make the browser fail a read, so reads go through a port that it can replace.
+pub port Shelf {
+  fetch() within forever -> found(List<u8>) | missing | failed
+}
+
+pub data BrowserShelf {}
+
+pub BrowserShelf is Shelf {
+  fn fetch(self) -> Shelf.fetch {
+    match await Storage.get_file(file_name) {
+      :found(file) => if await Files.read_bytes(file) is some(bytes) {
+        :found(bytes)
+      } else {
+        :failed
+      }
+      :missing => :missing
+      :failed(_) => :failed
+    }
+  }
+}
+
 // It's none on a first visit, and if what was kept can't be read.
 pub fn load() -> Work? {
-  kept = match await Storage.get_file(file_name) {
+  kept = match await Shelf.fetch() {
     :missing => return none
-    :found(file) => await Files.read_bytes(file)
-    :failed(_) => none
+    :found(bytes) => some(bytes)
+    else => none
   }
 
   found = if kept is some(bytes) { work.decode(bytes) } else { none }

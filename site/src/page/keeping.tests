@@ -4,7 +4,7 @@ import ../looking {
   color_on_sheet, drag, is_black, is_in_view, is_indigo, is_ink, is_red, open_page, point_at,
   redraw,
 }
-import ../world { World }
+import ../world { World, dot_a, dot_b, dot_c, dot_d, work_with }
 
 with test_tabs
 
@@ -268,7 +268,65 @@ test "work from before there was a strip opens as two pictures, and is left alon
 test "a strip of three reopens on its own sheet, even with no painting" {
   set_time_limit(15m)
   tab = open_page(390, 800)
-  tab.store_file(file_name, world.work_with([none, none, none]).encode())
+  tab.store_file(file_name, work_with([none, none, none]).encode())
   reload(tab)
   expect tab.count(css("canvas.landscape")) == 3
+}
+
+// ## Reads that the browser fails
+
+const unopened_message =
+  "Your saved work couldn't be opened, so changes here won't be saved. Reload to try again."
+
+// It stands in for the browser's reads, whose answers a test then chooses. Saves are still real.
+data EmptyShelf {}
+
+EmptyShelf is Shelf {
+  fn fetch(self) -> Shelf.fetch { :missing }
+}
+
+fn stored_in(tab: BrowserTab) -> List<u8> {
+  (tab.stored_file(file_name) else panic("something is kept")).body
+}
+
+// A page that has just failed to read the strip A, B, C, D.
+fn open_unread() -> BrowserTab {
+  tab = open_page(1280, 760)
+  tab.store_file(file_name, four_dots().encode())
+  Shelf.fetch.answer_next(:failed)
+  reload(tab)
+  tab
+}
+
+fn four_dots() -> Work {
+  work_with([some(dot_a), some(dot_b), some(dot_c), some(dot_d)])
+}
+
+test "a strip outlasts a failed read, in a tab that works but doesn't save"
+    with Shelf = EmptyShelf {} {
+  set_time_limit(15m)
+  tab = open_unread()
+  redraw(tab)
+  expect is_red(color_on_sheet(tab, koi_patch)) and tab.count(css(".pictures button")) == 2
+
+  wait(2s)
+  drag(tab, vec2(800, -10), vec2(800, 1010))
+  wait(200ms)
+  expect tab.has_text(css("figcaption"), "The cuts have stranded")
+  tab.click("Paint first")
+  tab.click("Clear")
+  wait(2s)
+  expect tab.has_text(css("figcaption"), "Paint anything.")
+  expect kept_in(tab) == four_dots() and notices(tab) == [unopened_message]
+
+  tab.resize(390, 800)
+  expect is_in_view(tab, ".notice", 390, 800) and not tab.overflows_horizontally(css(".notice"))
+
+  Shelf.fetch.answer_next(:found(stored_in(tab)))
+  reload(tab)
+  expect tab.count(css(".pictures button")) == 4 and notices(tab).is_empty()
+  tab.click("Paint first")
+  tab.click("Later")
+  wait(1s)
+  expect kept_in(tab) == work_with([some(dot_b), some(dot_a), some(dot_c), some(dot_d)])
 }
