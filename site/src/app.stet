@@ -15,6 +15,11 @@ import ./world { World }
 
 with keeping.Shelf = keeping.BrowserShelf {}
 
+// A tab never replaces what's kept unless it has read that, or found that there's nothing.
+claim before Storage.set_file(_, _) {
+  keeping.BrowserShelf.fetch returned :found(_) or keeping.BrowserShelf.fetch returned :missing
+}
+
 // A hidden tab gets no frames, so the time between two is limited.
 const longest_frame = 0.1
 

@@ -20,6 +20,10 @@ pub data BrowserShelf {}
 
 pub BrowserShelf is Shelf {
   fn fetch(self) -> Shelf.fetch {
+    // A read that fails at either step is never passed off as an answer.
+    claim if result is :missing { Storage.get_file returned :missing }
+    claim if result is :found(bytes) { Files.read_bytes returned some(bytes) }
+
     match await Storage.get_file(file_name) {
       :found(file) => if await Files.read_bytes(file) is some(bytes) {
         :found(bytes)
