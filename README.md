@@ -32,6 +32,7 @@ The browser keeps the strip's length and order, each picture that has been paint
 - A tab that's only watched never saves. Nor does something that changes nothing, such as a cut that misses every groove, or Restore on a new sheet. Using any of the strip's six buttons is a change, and skipping isn't.
 - If saving fails, the page says so until a later change is saved, and what was kept before stays.
 - If what was kept is damaged, the page opens as on a first visit. It says so, and leaves that untouched, until the next change.
+- If the browser fails the read, the page also opens as on a first visit. That tab then saves nothing, and keeps saying so, until it's reloaded.
 
 ## Limits
 
@@ -59,10 +60,11 @@ These are proved, for any grooves, any pictures and any cuts or turns along the 
 - **Rearranging never alters a picture or its Undo history, and only Remove takes one away.** Add, Copy, Earlier, Later, Remove and Put back each do what's described above, whenever they're allowed, and the strip always has two to eight pictures. When each is allowed is only tested.
 - **Reopening gives back just the paintings and grooves that were kept, in their places,** with all the ink on the first picture. What's saved reads back as it was, unless it counts as damaged. It's only tested that your own work never counts as damaged, and is never mistaken for a new sheet.
 - **Every change that you make to the strip, a painting or the grooves is marked for saving,** and neither the tour nor Skip marks anything. It isn't proved that only real changes are marked, and REVIEWS.md has cases where others are.
+- **A tab whose read the browser failed never saves.**
 - **The grooves that are picked for a rust-colored mark** are just those of the new sheet whose wells aren't joined.
 - **The drawing is told where each grain really is,** if it's in a queue, in a groove or settled.
 
-The rules about travel and the tour are proved for each tick, which is a thirtieth of a second of the journey. It's only tested that passing time runs those ticks, and moves the ink in no other way. The proofs take each groove's length as given, and say nothing of the page's controls, the browser's storage or what's drawn. They don't rule out a crash, such as from an overflow, though no test has met one.
+The rules about travel and the tour are proved for each tick, which is a thirtieth of a second of the journey. It's only tested that passing time runs those ticks, and moves the ink in no other way. The proofs take each groove's length as given, and say nothing of the page's controls, how the browser stores a file or what's drawn. They don't rule out a crash, such as from an overflow, though no test has met one.
 
 These are only tested:
 
@@ -75,7 +77,7 @@ These are only tested:
 - Within a second of Skip, even while the ink is paused, the picture has its own colors, and the arrowheads, the queues and the old picture are gone. The button is disabled while the ink rests.
 - Grains queue at narrow grooves, and keep their order. A wider groove or a longer queue lets more through.
 - The page turns presses and drags into the right commands, and time into ticks. A context menu, a hidden tab or one of the strip's buttons ends a drag. The ink goes on after five seconds' rest, or two if it has just been laid, and paint dries.
-- The page saves each change once it's finished, even in a hidden tab, and says when it can't save or read. Damaged work is refused, older work opens as a strip of two, and a reopened groove has the length that it had.
+- The page saves each change once it's finished, even in a hidden tab, and says when it can't save or read. A failed read is tested with a stand-in for the browser's answer. Damaged work is refused, older work opens as a strip of two, and a reopened groove has the length that it had.
 - A grain that's waiting is shown where it lay. Unless its journey is skipped, a speck follows its grain without a jump, and keeps its color until it dries.
 - If the browser takes the GPU away, the paintings and the ink's colors come back with it, even in a hidden tab.
 - Everything else that's shown: the wash, the marks, the thumbnails and their drop, the ghost of the next picture, the one for tracing and the figures. The page's tests look for each in the picture or the text, at a few places. They use a software GPU, so the frame rate on a real one hasn't been measured.

@@ -24,7 +24,7 @@ figure { position: relative; display: grid; grid-template: minmax(0, 1fr) auto /
 figcaption { height: 2.4rem; margin: 0; padding: 0 1rem; text-align: center; font: italic 1.1rem/1.15 var(--font-heading); }
 
 /* It lies over the sheet's edge, so that the sheet doesn't move under a brush when it appears. */
-.notice { position: absolute; inset: 0.4rem 0 auto; width: fit-content; margin: 0 auto; padding: 0.3rem 0.8rem; border-radius: var(--radius); background: #8a2f14; color: var(--paper); pointer-events: none; }
+.notice { position: absolute; inset: 0.4rem 0.4rem auto; width: fit-content; margin: 0 auto; padding: 0.3rem 0.8rem; border-radius: var(--radius); background: #8a2f14; color: var(--paper); pointer-events: none; }
 
 aside { display: flex; flex-direction: column; gap: 1.1rem; padding: 1.25rem 0.5rem 1rem 1.5rem; overflow-y: auto; }
 aside p { margin: 0; color: var(--muted-foreground); }

@@ -8,7 +8,7 @@ import ./page/actions
 import ./page/caption { caption_for }
 import ./page/controls
 import ./page/easel
-import ./page/keeping
+import ./page/keeping { Kept }
 import ./page/panel { Panel }
 import ./report { Report, Strip }
 import ./world { World }
@@ -56,9 +56,8 @@ task end_drag_when_hidden {
 }
 
 // Kept work reopens on its own sheet. A new sheet is turned to suit the canvas.
-fn open_world(canvas: HTMLCanvasElement) -> World {
-  kept = await keeping.load()
-  if kept is some(work) and not work.is_as_new(seed) { return World.reopen(work, seed) }
+fn open_world(take kept: Kept, canvas: HTMLCanvasElement) -> World {
+  if kept is :work(work) and not work.is_as_new(seed) { return World.reopen(work, seed) }
   World(if canvas.client_height > canvas.client_width { :portrait } else { :landscape }, seed)
 }
 
@@ -79,7 +78,9 @@ task play {
   run while @screen is some(canvas)
 
   var last_frame = await Window.next_frame()
-  var world = await open_world(canvas)
+  kept = await keeping.load()
+  may_save = kept is not :unknown
+  var world = open_world(kept, canvas)
   controls.set_format(world.sheet.format)
   var drawn: Scene? = none, changes_saved = world.changes
   loop {
@@ -88,7 +89,7 @@ task play {
 
     // The strip's buttons have to keep up even while there's no GPU.
     controls.set_strip(Strip(world))
-    if controls.take_finished() and world.changes != changes_saved {
+    if controls.take_finished() and world.changes != changes_saved and may_save {
       changes_saved = world.changes
       keeping.save(world.work().encode())
     }

@@ -5,7 +5,8 @@ import ../work { Work }
 pub const file_name = "work"
 
 table Trouble | message: Str {
-  unreadable  | "Your saved work couldn't be read."
+  unopened    | "Your saved work couldn't be opened, so changes here won't be saved. Reload to try again."
+  damaged     | "Your saved work couldn't be read."
   unsaved     | "Your work couldn't be saved."
 }
 
@@ -36,17 +37,19 @@ pub BrowserShelf is Shelf {
   }
 }
 
-// It's none on a first visit, and if what was kept can't be read.
-pub fn load() -> Work? {
-  kept = match await Shelf.fetch() {
-    :missing => return none
-    :found(bytes) => some(bytes)
-    else => none
+// It's `unknown` if the browser failed the read. Sound work may be there all the same.
+pub type Kept = work(Work) | nothing | damaged | unknown
+
+pub fn load() -> Kept {
+  kept: Kept = match await Shelf.fetch() {
+    :found(bytes) => if work.decode(bytes) is some(found) { :work(found) } else { :damaged }
+    :missing => :nothing
+    else => :unknown
   }
 
-  found = if kept is some(bytes) { work.decode(bytes) } else { none }
-  if found is none { @trouble = :unreadable }
-  found
+  if kept is :damaged { @trouble = :damaged }
+  if kept is :unknown { @trouble = :unopened }
+  kept
 }
 
 // A tab's writes happen in order, so only the outcome of the last one matters.
