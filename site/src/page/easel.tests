@@ -6,7 +6,7 @@ import ../looking {
 import ../pictures/album { Paintings }
 import ../pictures/picture
 import ../work
-import ../world { dot_a, dot_b, dot_c, work_with }
+import ../world { dot_a, dot_b, dot_c, dot_d, work_with }
 import ./keeping
 
 with test_tabs
@@ -206,6 +206,58 @@ test "a removed picture is put back once, in its numbered place and with its Und
   reload(tab)
   tab.click("Paint first")
   expect thumbnails_of(tab) == ["C", "B"] and disabled(tab) == ["Earlier", "Remove", "Put back"]
+}
+
+fn add_dot(tab: BrowserTab, at: Vec2) {
+  tab.click("Add")
+  drag(tab, at, at)
+}
+
+test "both pictures that a double click on Remove takes are put back, each with its Undo" {
+  set_time_limit(15m)
+  tab = open_strip([some(dot_a), some(dot_b)])
+  tab.click("Paint second")
+  tab.type("Size", "60")
+  for dot in [dot_c, dot_d] { add_dot(tab, dot[0].from) }
+  [a, b, c, d] = kept_paintings(tab) else panic("there are four")
+
+  tab.click("Paint third")
+  tab.double_click("Remove")
+  expect kept_paintings(tab) == [a, b]
+  tab.click("Put back")
+  expect kept_paintings(tab) == [a, b, d] and opened(tab) == "Paint third"
+  expect not tab.is_disabled("Put back")
+  click_drawing(tab, "Put back")
+  expect kept_paintings(tab) == [a, b, c, d] and opened(tab) == "Paint third"
+  expect tab.is_disabled("Put back") and thumbnails_of(tab)[2] == "C"
+  tab.click("Undo")
+  expect kept_paintings(tab) == [a, b, some([]), d]
+}
+
+test "removed pictures come back latest first while there's room, and not after a reload" {
+  set_time_limit(15m)
+  tab = open_strip([some(dot_a), some(dot_b)])
+  tab.click("Paint second")
+  var removed = List<List<picture.Dab>?>()
+  for number in 1..=9 {
+    add_dot(tab, vec2(F32(number * 150), 500))
+    removed.push(kept_paintings(tab)[2])
+    tab.click("Remove")
+  }
+
+  for _ in 0..6 { tab.click("Put back") }
+  full = [some(dot_a), some(dot_b)] + removed[3..]
+  expect kept_paintings(tab) == full and tab.is_disabled("Put back")
+  for button in ["Remove", "Put back"] { tab.click(button) }
+  expect kept_paintings(tab) == full
+
+  reload(tab)
+  for button in ["Paint third", "Remove", "Put back"] { tab.click(button) }
+  expect kept_paintings(tab) == full
+  tab.click("Remove")
+  reload(tab)
+  tab.click("Paint first")
+  expect tab.count(css(".pictures canvas")) == 7 and tab.is_disabled("Put back")
 }
 
 test "a copy of the koi opens with no Undo, is erased by itself, and is kept as a painting" {
