@@ -108,7 +108,8 @@ type Use = rearrange(Rearrangement) | open(Place) | stroke | undo
 // A picture in the model is every version of its dabs that Undo can reach, with the newest last.
 type Versions = List<List<Dab>>
 
-data Model { strip: List<Versions>, open: Int = 0, removed: (Int, Versions)? = none }
+// `removed` has the last eight to be removed and their places, with the latest first.
+data Model { strip: List<Versions>, open: Int = 0, removed: List<(Int, Versions)> = [] }
 
 fn newest(versions: Versions) -> List<Dab> { versions[versions.size - 1] }
 
@@ -129,11 +130,15 @@ fn Model.after(self, change: Rearrangement) -> Model? {
     :remove => Model {
       strip: before + behind,
       open: if behind.is_empty() { @open - 1 } else { @open },
-      removed: (@open, here),
+      removed: [(@open, here)] + @removed[..min(@removed.size, 7)],
     }
     :put_back => {
-      (place, versions) = try @removed
-      Model { strip: @strip[..place] + [versions] + @strip[place..], open: place }
+      (place, versions) = copy try @removed.first()
+      Model {
+        strip: @strip[..place] + [versions] + @strip[place..],
+        open: place,
+        removed: @removed[1..],
+      }
     }
   }
 
