@@ -10,7 +10,7 @@ A hundred thousand grains of ink turn one picture into another. They travel a we
 
 - **Cut** grooves by dragging across them, or **draw** a wide one from any well to any other. The plan changes at once. Each of the new sheet's grooves that's missing leaves a rust-colored mark, until its wells are joined again. While any ink is stranded, the tour waits, unless you skip.
 - **Paint** any picture in a strip of two to eight, in five inks, and send the ink round them. The picture before the open one shows faintly, for tracing, and before the first comes the last. The tour never replaces a picture that you've painted on, until you undo the painting or take another from the gallery.
-- **Add** a cleared picture after the open one, or a **Copy**, which counts as a painting. Move the open one **Earlier** or **Later**, or **Remove** it. **Put back** returns the last one that was removed to the place that it had, once. Undo's history goes with its picture, and Undo never changes the strip.
+- **Add** a cleared picture after the open one, or a **Copy**, which counts as a painting. Move the open one **Earlier** or **Later**, or **Remove** it. **Put back** returns removed pictures one at a time, latest first, each to the place that it had, and only once. It remembers the last eight, and needs room in the strip. Undo's history goes with its picture, and Undo never changes the strip.
 - **Pause** or **hurry** the ink, or **turn it back**, which reverses the tour until the next Turn back or Send.
 - **Skip** the rest of a journey, even while it's paused. The picture that the ink was heading for is there at once, whole, and from then on it's like any other arrival. The wash that's on the paper stays, and the skipped part adds none. Skip is disabled while the ink rests, and the easel doesn't have it.
 - Point at a groove to see how many grains have still to enter it. **Prices** draws the contour map that shows why no plan is cheaper.
@@ -37,7 +37,8 @@ The browser keeps the strip's length and order, each picture that has been paint
 ## Limits
 
 - Of two tabs, the one that was changed last is kept, whole. Their work isn't merged, and an open tab doesn't show what another has saved.
-- The journey, its direction, the wash, Undo's history and a removed picture aren't kept.
+- The journey, its direction, the wash, Undo's history and removed pictures aren't kept.
+- Put back can return six pictures in a row at most. The strip is then full, and whichever is removed to make room is the next to come back.
 - Each save writes the whole strip, so hours of scribbling on any of its pictures make it slower.
 - Undo goes back 50 changes to each picture. There's no Redo, and no Undo for Cut, Draw or Restore.
 - The buttons and sliders work by keyboard, but cutting, drawing, painting and pointing at a groove need a pointer.
@@ -57,7 +58,7 @@ These are proved, for any grooves, any pictures and any cuts or turns along the 
 - **Left alone, the ink visits every picture in order.** Once it has rested, it leaves for the next picture in the tour's direction. In a journey, only Turn back and Send change that direction, and Turn back heads for the neighboring picture that way.
 - **Skip ends one journey at most, and the tour then goes where it would have gone.** All 100,000 grains settle on the picture that they were heading for, and begin their rest. If they had all settled already, or a picture is on the easel, it does nothing. It never changes a painting, the strip's order, a groove or the wash.
 - **The tour never changes a painting,** nor any picture but the one behind the ink. Painting changes only the picture that's open on the easel, and so never its copy.
-- **Rearranging never alters a picture or its Undo history, and only Remove takes one away.** Add, Copy, Earlier, Later, Remove and Put back each do what's described above, whenever they're allowed, and the strip always has two to eight pictures. When each is allowed is only tested.
+- **Rearranging never alters a picture or its Undo history, and only Remove takes one away.** Put back returns each picture just as it was, and only once. Add, Copy, Earlier, Later, Remove and Put back each do what's described above, whenever they're allowed, and the strip always has two to eight pictures. When each is allowed is only tested.
 - **Reopening gives back just the paintings and grooves that were kept, in their places,** with all the ink on the first picture. What's saved reads back as it was, unless it counts as damaged. It's only tested that your own work never counts as damaged, and is never mistaken for a new sheet.
 - **Every change that you make to the strip, a painting or the grooves is marked for saving,** and neither the tour nor Skip marks anything. It isn't proved that only real changes are marked, and REVIEWS.md has cases where others are.
 - **A tab whose read the browser failed never saves.**

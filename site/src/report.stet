@@ -47,7 +47,7 @@ pub fn Strip.new(world: World) -> Strip {
   Strip {
     length: world.album.length(),
     open: if world.stage is :journey { none } else { world.goal },
-    has_removed: world.album.removed is not none,
+    has_removed: not world.album.removed.is_empty(),
     direction: world.direction,
     bound_for: bound_for(world),
     can_skip: world.can_skip(),

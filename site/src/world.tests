@@ -607,7 +607,7 @@ test "a removed picture outlasts the tour and comes back as it was, but doesn't 
   obey_all(edit world, [:open_easel(1), :rearrange(:remove), :send])
   make_next_journey(edit world)
   world.obey(:open_easel(0))
-  expect reloaded(world).album.removed is none
+  expect reloaded(world).album.removed.is_empty()
 
   world.obey(:rearrange(:put_back))
   expect world.goal == 1 and world.album.leaves[1].picture == plum_tree

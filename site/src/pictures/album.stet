@@ -27,17 +27,20 @@ pub fn Leaf.painting(self) -> List<Dab>? {
 
 pub data Removed { leaf: Leaf, place: Place }
 
-// `removed` is what can be put back, and `last_borrowed` is the subject that came out of the
-// gallery most recently.
+const most_removed = 8
+
+// `removed` is what can be put back, with the latest last. `last_borrowed` is the subject that came
+// out of the gallery most recently.
 pub type Album {
   pub readonly leaves: List<Leaf>,
-  pub readonly removed: Removed? = none,
+  pub readonly removed: List<Removed> = [],
   last_borrowed: Subject,
   next_id: Int,
 }
   claim fewest_pictures <= @leaves.size <= most_pictures
-  // The strip still reaches to the place that a removed picture had.
-  claim if @removed is some(gone) { gone.place <= @leaves.size }
+  claim @removed.size <= most_removed
+  // The strip will reach to the place that a removed picture had, once the later ones are back.
+  claim every at, gone in @removed { gone.place <= @leaves.size + (@removed.size - 1 - at) }
 
 // Each place's dabs. It has none if it shows a picture from the gallery, and no dabs if it was
 // cleared.
@@ -124,7 +127,7 @@ pub fn Album.turn_page(edit self, place: Place, sheet: Sheet) {
 // ## Rearranging
 
 pub fn Album.allows(self, open: Place, change: Rearrangement) -> Bool {
-  change.is_allowed(open, @length(), @removed is not none)
+  change.is_allowed(open, @length(), not @removed.is_empty())
 }
 
 // The longer strip is the shorter one, with one more leaf in this place.
@@ -163,14 +166,16 @@ pub spec fn is_outcome(
       }
     :remove => has_one_more(before.leaves, after.leaves, open)
       and opened == (if open < after.leaves.size { open } else { open - 1 })
-      and after.removed is some(gone)
-      and gone.place == open
-      and identical(gone.leaf, was_open)
-    :put_back => before.removed is some(gone)
+      and identical(
+        after.removed[..],
+        before.removed[max(before.removed.size - 7, 0)..]
+          + [Removed { leaf: was_open, place: open }],
+      )
+    :put_back => before.removed.last() is some(gone)
       and opened == gone.place
       and has_one_more(after.leaves, before.leaves, opened)
       and identical(now_open, gone.leaf)
-      and after.removed is none
+      and identical(after.removed[..], before.removed[..before.removed.size - 1])
   }
 }
 
@@ -196,11 +201,12 @@ pub fn Album.rearrange(edit self, open: Place, change: Rearrangement) -> Place {
       open + 1
     }
     :remove => {
-      @removed = Removed { leaf: @leaves.remove(open), place: open }
+      if @removed.size == most_removed { _ = @removed.remove(0) }
+      @removed.push(Removed { leaf: @leaves.remove(open), place: open })
       min(open, @leaves.size - 1)
     }
     :put_back => {
-      Removed { leaf, place } = take @removed.take() else panic("there's one to put back")
+      Removed { leaf, place } = take @removed.pop() else panic("there's one to put back")
       @leaves.insert(place, leaf)
       place
     }

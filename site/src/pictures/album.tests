@@ -174,6 +174,8 @@ fn expect_as_modeled(length: Length, steps: [Use], sheet: Sheet) {
     expect album.paintings() == model.strip.map(versions => some(newest(versions)))
     expect album.leaves.map(leaf => leaf.can_undo())
       == model.strip.map(versions => versions.size > 1)
+    expect album.removed.reversed().map(gone => (Int(gone.place), gone.leaf.painting()))
+      == model.removed.map(((place, versions)) => (place, some(newest(versions))))
     expect Set.of(album.leaves.map(leaf => leaf.id)).size == album.leaves.size
   }
 }
