@@ -12,6 +12,10 @@ const koi_patch: Vec2 = vec2(380, 290)
 
 fn kept_in(tab: BrowserTab) -> Work? { work.decode((try tab.stored_file(file_name)).body) }
 
+fn stored_in(tab: BrowserTab) -> List<u8> {
+  (tab.stored_file(file_name) else panic("something is kept")).body
+}
+
 fn notices(tab: BrowserTab) -> List<Text> { tab.texts(css("[role=alert]")) }
 
 fn reload(tab: BrowserTab) {
@@ -273,6 +277,81 @@ test "a strip of three reopens on its own sheet, even with no painting" {
   expect tab.count(css("canvas.landscape")) == 3
 }
 
+// ## Things that change nothing
+
+// It's above the sheet, and still on the canvas in a window of 1280 by 760.
+const in_margin: Vec2 = vec2(750, -50)
+
+// These leave the first picture on the easel. The second has to be bare already.
+fn change_nothing(tab: BrowserTab) {
+  tab.click("Draw")
+  drag(tab, vec2(905, 419), vec2(963, 425))  // This groove is wide on a new sheet.
+  tab.click("Paint second")
+  tab.click("Clear")
+  tab.click("Paint first")
+  drag(tab, in_margin, in_margin)
+  wait(1s)
+}
+
+fn clear_second_and_send(tab: BrowserTab) {
+  for button in ["Paint second", "Clear", "Send the ink"] { tab.click(button) }
+  wait(1s)
+}
+
+test "what changes nothing doesn't save over another tab's painting, or add a step to Undo" {
+  set_time_limit(15m)
+  tab = open_page(1280, 760)
+  clear_second_and_send(tab)
+  painter = open_easel(1280, 760)
+  paint_stripe(painter, 300)
+  wait(1s)
+  painter.close()
+
+  painted = stored_in(tab)
+  change_nothing(tab)
+  expect stored_in(tab) == painted and tab.is_disabled("Undo")
+
+  tab.click("Paint second")
+  tab.click("Undo")
+  wait(1s)
+  expect kept_in(tab) == work_with([none, none])
+}
+
+test "what changes nothing doesn't take down the message that saving failed" {
+  set_time_limit(15m)
+  tab = open_page(1280, 760)
+  tab.set_storage_full(true)
+  clear_second_and_send(tab)
+  tab.set_storage_full(false)
+  change_nothing(tab)
+  expect notices(tab) == ["Your work couldn't be saved."] and kept_in(tab) is none
+}
+
+test "a stroke only makes the koi a painting once its brush touches the sheet" {
+  set_time_limit(15m)
+  tab = open_page(1280, 760)
+  tab.click("Paint first")
+  drag(tab, vec2(300, -50), vec2(900, -50))
+  tab.click("Send the ink")
+  wait(3s)
+  tab.click("Skip")
+  tab.click("Paint first")
+  wait(1s)
+  redraw(tab)
+  expect is_black(color_on_sheet(tab, vec2(470, 676)))  // This is the sailboat's hull.
+  expect kept_in(tab) is none
+
+  for (size, to) in [("16", vec2(750, 200)), ("60", in_margin)] {
+    tab.type("Size", size)
+    drag(tab, in_margin, to)
+    wait(1s)
+    expect kept_in(tab) is some(kept) and kept.paintings[0] is not none
+    tab.click("Undo")
+    wait(1s)
+    expect kept_in(tab) == work_with([none, none]) and tab.is_disabled("Undo")
+  }
+}
+
 // ## Reads that the browser fails
 
 const unopened_message =
@@ -283,10 +362,6 @@ data EmptyShelf {}
 
 EmptyShelf is Shelf {
   fn fetch(self) -> Shelf.fetch { :missing }
-}
-
-fn stored_in(tab: BrowserTab) -> List<u8> {
-  (tab.stored_file(file_name) else panic("something is kept")).body
 }
 
 // A page that has just failed to read the strip A, B, C, D.
