@@ -26,6 +26,11 @@ WorkV1 is Bytes
 
 pub fn link_for(groove: Groove) -> Link { Link { a: groove.a, b: groove.b, width: groove.width } }
 
+// Their order is nothing that a person can see.
+pub spec fn has_same_links(one: [Link], other: [Link]) -> Bool {
+  (every link in one { other.has(link) }) and every link in other { one.has(link) }
+}
+
 pub fn Work.encode(self) -> List<u8> {
   claim if @is_sound() { identical(decode(result), some(self)) }
 

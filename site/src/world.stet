@@ -176,6 +176,16 @@ pub fn World.obey(edit self, command: Command) {
 
   claim if is_rearranged { @changes > old @changes }
 
+  // Cut, Draw and Restore only count if some groove has come, gone or changed its width.
+  claim if command is :cut(_, _) | :draw_groove(_, _) | :restore_grooves {
+    keeps_work(old self, self) or not work.has_same_links((old self).work().links, @work().links)
+  }
+
+  // Clear only counts if there was something to clear.
+  claim if command is :paint(:clear) {
+    keeps_work(old self, self) or not identical(@work(), (old self).work())
+  }
+
   match command {
     :cut(from, to) => @carve(carving.after_cut(@grooves, @sheet, from, to))
     :draw_groove(from, to) =>

@@ -688,6 +688,87 @@ test "a command counts as a change if it alters the strip, a picture or the groo
   }
 }
 
+test "Restore isn't a change once each groove that was cut has been drawn just as it was" {
+  var world = World(:landscape, 1)
+  wide = world.grooves.first_where(groove => groove.width is :wide) else panic("some are wide")
+  middle = world.sheet.road(wide.a, wide.b).point(0.5)
+  redraw = Command.draw_groove(world.sheet.wells[wide.b], world.sheet.wells[wide.a])
+  obey_all(edit world, [:cut(middle, middle), redraw])
+  expect world.changes == 2
+  obey_all(edit world, [:restore_grooves, redraw])
+  expect world.changes == 2
+}
+
+// How far the brush stays from the sheet, which is negative if it goes over it. It's measured at
+// steps of under one unit.
+fn clearance_of(dab: Dab, sheet: Sheet) -> F32 {
+  var least: F32 = 1e9
+  for step in 0..=3000 {
+    at = dab.from.mix(dab.to, F32(step) / 3000)
+    nearest = vec2(at.x.clamp(0, sheet.size.x), at.y.clamp(0, sheet.size.y))
+    least = min(least, (at - nearest).length())
+  }
+
+  least - dab.radius
+}
+
+// Most are in the margin, and many of those are by a corner.
+fn point_by_the_edge(edit rng: Rng, sheet: Sheet) -> Vec2 {
+  (x, y) = rng.float32_pair()
+  vec2(F32(rng.below(3)), F32(rng.below(3))) / 2 * sheet.size + vec2(x, y) * 260 - vec2(160, 130)
+}
+
+// A click or a drag, none of whose dabs is so near to grazing the sheet that it could go either
+// way.
+fn any_stroke(edit rng: Rng, sheet: Sheet) -> List<Dab> {
+  start = point_by_the_edge(edit rng, sheet)
+  (radius, tone) = (F32(3 + rng.below(68)), u8(10 * rng.below(2)))
+  var dabs: List<Dab> = [Dab { from: start, to: start, radius, ink: :soot, tone }]
+  for at in 0..rng.below(4) {
+    dabs.push(Dab { ..dabs[at], from: dabs[at].to, to: point_by_the_edge(edit rng, sheet) })
+  }
+
+  if dabs.any(dab => clearance_of(dab, sheet).abs() < 1) {
+    any_stroke(edit rng, sheet)
+  } else {
+    dabs
+  }
+}
+
+test "a stroke or Clear is a change and one step of Undo, unless it misses or the picture is bare" {
+  set_time_limit(2m)
+  var world = World(each(Format.landscape, Format.portrait), 1), rng = random.new(each(0..3))
+  var versions = List<Picture>(), is_bare = false, idle_steps = 0
+  world.obey(:open_easel(0))
+  for _ in 0..70 {
+    (before, changes) = (copy world.album.leaves[0].picture, world.changes)
+    stroke = if rng.below(4) == 0 { List<Dab>() } else { any_stroke(edit rng, world.sheet) }
+    if stroke.is_empty() { world.obey(:paint(:clear)) }
+    for at, dab in stroke {
+      world.obey(:paint(if at == 0 { :touch(dab) } else { :drag(dab) }))
+    }
+
+    counts =
+      stroke.any(dab => clearance_of(dab, world.sheet) < 0) or (stroke.is_empty() and not is_bare)
+    expect (world.changes > changes) == counts
+    expect (world.album.leaves[0].picture != before) == counts
+    if counts {
+      versions.push(before)
+      is_bare = stroke.is_empty()
+    } else {
+      idle_steps += 1
+    }
+  }
+
+  expect idle_steps > 10 and 20 < versions.size <= 50
+  for version in reverse versions {
+    world.obey(:paint(:undo))
+    expect world.album.leaves[0].picture == version
+  }
+
+  expect not world.album.leaves[0].can_undo()
+}
+
 test "any work at all opens with all the ink on its first picture, and can set out" (kept: Work) {
   set_time_limit(2m)
   var world = World.reopen(kept, 1)
