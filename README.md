@@ -29,7 +29,8 @@ The browser keeps the strip's length and order, each picture that has been paint
 
 - The page reopens as after Send, on the sheet that the work was made on, upright or lying. An unpainted picture in the nth place reopens as the gallery's nth. With two pictures, no painting and the grooves as new, the window decides how the sheet lies.
 - Work that was saved before there was a strip opens as a strip of two. A kept strip of under two or over eight is damaged.
-- A tab that's only watched never saves. Nor does something that changes nothing, such as a cut that misses every groove, or Restore on a new sheet. Using any of the strip's six buttons is a change, and skipping isn't.
+- A tab that's only watched never saves. Nor does something that changes nothing: a cut that misses every groove, Draw along a groove that's already wide, Restore when the grooves are as new, Clear on a bare picture, or a stroke that stays in the margin. None of those adds a step to Undo, makes a gallery picture a painting, or takes down a message about saving.
+- A picture is bare if it's been added or cleared and has no stroke. A stroke counts once its brush touches the sheet, even if it's the eraser on bare paper. Gallery and the strip's six buttons always count, and skipping never does.
 - If saving fails, the page says so until a later change is saved, and what was kept before stays.
 - If what was kept is damaged, the page opens as on a first visit. It says so, and leaves that untouched, until the next change.
 - If the browser fails the read, the page also opens as on a first visit. That tab then saves nothing, and keeps saying so, until it's reloaded.
@@ -60,7 +61,8 @@ These are proved, for any grooves, any pictures and any cuts or turns along the 
 - **The tour never changes a painting,** nor any picture but the one behind the ink. Painting changes only the picture that's open on the easel, and so never its copy.
 - **Rearranging never alters a picture or its Undo history, and only Remove takes one away.** Put back returns each picture just as it was, and only once. Add, Copy, Earlier, Later, Remove and Put back each do what's described above, whenever they're allowed, and the strip always has two to eight pictures. When each is allowed is only tested.
 - **Reopening gives back just the paintings and grooves that were kept, in their places,** with all the ink on the first picture. What's saved reads back as it was, unless it counts as damaged. It's only tested that your own work never counts as damaged, and is never mistaken for a new sheet.
-- **Every change that you make to the strip, a painting or the grooves is marked for saving,** and neither the tour nor Skip marks anything. It isn't proved that only real changes are marked, and REVIEWS.md has cases where others are.
+- **Every change that you make to the strip, a painting or the grooves is marked for saving,** and neither the tour nor Skip marks anything.
+- **Cut, Draw, Restore and Clear are only marked if they change what's kept,** in more than the order of the grooves. Anything on the easel that isn't marked leaves the picture and its Undo history as they were. Which strokes touch the sheet, and so are marked, is only tested.
 - **A tab whose read the browser failed never saves.**
 - **The grooves that are picked for a rust-colored mark** are just those of the new sheet whose wells aren't joined.
 - **The drawing is told where each grain really is,** if it's in a queue, in a groove or settled.

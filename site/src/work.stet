@@ -27,8 +27,11 @@ WorkV1 is Bytes
 pub fn link_for(groove: Groove) -> Link { Link { a: groove.a, b: groove.b, width: groove.width } }
 
 // Their order is nothing that a person can see.
-pub spec fn has_same_links(one: [Link], other: [Link]) -> Bool {
-  (every link in one { other.has(link) }) and every link in other { one.has(link) }
+pub fn has_same_links(one: [Link], other: [Link]) -> Bool {
+  claim result
+    == ((every link in one { other.has(link) }) and every link in other { one.has(link) })
+
+  one == other or Set.of(one).same_as(Set.of(other))
 }
 
 pub fn Work.encode(self) -> List<u8> {
@@ -56,5 +59,5 @@ fn is_finite(painting: List<Dab>?) -> Bool {
 // Whether there are two pictures, no painting, and the grooves of a new sheet in any order.
 pub fn Work.is_as_new(self, seed: u32) -> Bool {
   @paintings == [none, none]
-    and Set.of(@links).same_as(Set.of(carving.first_grooves(Sheet(@format, seed)).map(link_for)))
+    and has_same_links(@links, carving.first_grooves(Sheet(@format, seed)).map(link_for))
 }

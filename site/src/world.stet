@@ -3,13 +3,13 @@ import shading { Vec2 }
 import ./errands { Errand, is_told }
 import ./paper/carving
 import ./paper/sheet { Format, Sheet }
-import ./pictures/album { Album, Edit, differs_only_at, is_outcome }
+import ./pictures/album { Album, Edit, differs_only_at, is_outcome, is_unchanged }
 import ./pictures/stipple { Stipple, grain_count }
 import ./pictures/strip { Direction, Place, Rearrangement }
 import ./rules/traffic { Traffic, is_over, settled_count, work_left }
 import ./rules/web { Groove, well_count }
 import ./stains { Stains }
-import ./work { Work, link_for }
+import ./work { Work, has_same_links, link_for }
 
 pub const ticks_per_second = 30
 
@@ -106,14 +106,17 @@ pub fn World.seconds(self) -> F32 {
 
 pub fn World.obey(edit self, command: Command) {
   // Only the knife, the graver and Restore change the grooves, so they outlast painting and
-  // sending.
-  claim @grooves == match command {
-    :cut(from, to) => carving.after_cut(old @grooves, @sheet, from, to)
+  // sending. None of them merely changes their order.
+  spec paper = old @sheet
+  spec carved = match command {
+    :cut(from, to) => carving.after_cut(old @grooves, paper, from, to)
     :draw_groove(from, to) =>
-      carving.after_drawing(old @grooves, @sheet, @sheet.well_at(from), @sheet.well_at(to))
-    :restore_grooves => carving.first_grooves(@sheet)
+      carving.after_drawing(old @grooves, paper, paper.well_at(from), paper.well_at(to))
+    :restore_grooves => carving.first_grooves(paper)
     else => old @grooves
   }
+
+  claim @grooves == if are_alike(carved, old @grooves) { old @grooves } else { carved }
 
   claim identical(@sheet, old @sheet)
 
@@ -178,12 +181,19 @@ pub fn World.obey(edit self, command: Command) {
 
   // Cut, Draw and Restore only count if some groove has come, gone or changed its width.
   claim if command is :cut(_, _) | :draw_groove(_, _) | :restore_grooves {
-    keeps_work(old self, self) or not work.has_same_links((old self).work().links, @work().links)
+    keeps_work(old self, self) or not has_same_links((old self).work().links, @work().links)
   }
 
-  // Clear only counts if there was something to clear.
+  // Clear only counts if there was something to clear, and a stroke doesn't begin off the sheet.
   claim if command is :paint(:clear) {
     keeps_work(old self, self) or not identical(@work(), (old self).work())
+  }
+
+  claim if command is :paint(:touch(dab)) and not dab.touches(@sheet) { keeps_work(old self, self) }
+
+  // What doesn't count adds no step to Undo, and doesn't make a gallery picture a painting.
+  claim if command is :paint(_) and @changes == old @changes {
+    is_unchanged((old @album.leaves)[old @goal], @album.leaves[@goal])
   }
 
   match command {
@@ -201,7 +211,11 @@ pub fn World.obey(edit self, command: Command) {
 }
 
 fn World.carve(edit self, take grooves: List<Groove>) {
-  if grooves != @grooves { (@grooves, @changes) = (grooves, @changes + 1) }
+  if not are_alike(grooves, @grooves) { (@grooves, @changes) = (grooves, @changes + 1) }
+}
+
+fn are_alike(one: [Groove], other: [Groove]) -> Bool {
+  has_same_links(one.map(link_for), other.map(link_for))
 }
 
 // There's nothing new to save.
@@ -344,8 +358,8 @@ fn World.head_for(edit self, place: Place) {
 // ## The easel
 
 fn World.paint(edit self, change: Edit) {
-  if change is not :undo or @album.leaves[@goal].can_undo() { @changes += 1 }
-  @album.apply(@goal, change, @sheet)
+  if not @album.apply(@goal, change, @sheet) { return }
+  @changes += 1
   @stage = :wet_easel(drying_time)
 }
 

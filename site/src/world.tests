@@ -740,7 +740,7 @@ test "a stroke or Clear is a change and one step of Undo, unless it misses or th
   var world = World(each(Format.landscape, Format.portrait), 1), rng = random.new(each(0..3))
   var versions = List<Picture>(), is_bare = false, idle_steps = 0
   world.obey(:open_easel(0))
-  for _ in 0..70 {
+  for _ in 0..200 {
     (before, changes) = (copy world.album.leaves[0].picture, world.changes)
     stroke = if rng.below(4) == 0 { List<Dab>() } else { any_stroke(edit rng, world.sheet) }
     if stroke.is_empty() { world.obey(:paint(:clear)) }
@@ -760,8 +760,8 @@ test "a stroke or Clear is a change and one step of Undo, unless it misses or th
     }
   }
 
-  expect idle_steps > 10 and 20 < versions.size <= 50
-  for version in reverse versions {
+  expect idle_steps > 10 and versions.size > 20
+  for version in reverse versions[max(versions.size - 50, 0)..] {
     world.obey(:paint(:undo))
     expect world.album.leaves[0].picture == version
   }

@@ -5,8 +5,8 @@ import ./gallery { Subject }
 import ./picture { Dab, Picture }
 import ./strip { Length, Place, Rearrangement, fewest_pictures, most_pictures }
 
-// A stroke is one `touch` and then any number of `drag`s, and is undone as a whole. If another edit
-// interrupts it, the rest is a stroke of its own.
+// A stroke is one `touch` and then any number of `drag`s. It begins once its brush is over the
+// sheet, and is undone as a whole. If another edit interrupts it, the rest is a stroke of its own.
 pub type Edit = touch(Dab) | drag(Dab) | clear | borrow | undo
 
 // A leaf keeps its `id` wherever it's moved, and `edition` goes up whenever its picture changes.
@@ -80,25 +80,56 @@ pub spec fn differs_only_at(before: Album, after: Album, place: Int) -> Bool {
     }
 }
 
-pub fn Album.apply(edit self, place: Place, change: Edit, sheet: Sheet) {
+// The picture and its Undo history are as they were.
+pub spec fn is_unchanged(before: Leaf, after: Leaf) -> Bool {
+  identical(after, Leaf { ..before, is_in_stroke: after.is_in_stroke })
+}
+
+// Returns whether that counts as a change.
+pub fn Album.apply(edit self, place: Place, change: Edit, sheet: Sheet) -> ignorable Bool {
   require place < @leaves.size
   claim differs_only_at(old self, self, place)
 
-  // A picture counts as painted on after any stroke, and after it's cleared.
-  claim if change is :touch(_) | :drag(_) | :clear { not @leaves[place].picture.is_borrowed }
-  claim @leaves[place].edition > (old @leaves)[place].edition
+  spec before = (old @leaves)[place]
+  claim if result {
+    @leaves[place].edition > before.edition
+  } else {
+    is_unchanged(before, @leaves[place])
+  }
+
+  // A picture counts as painted on after any stroke that touches the sheet, and after it's cleared.
+  claim if change is :touch(dab) | :drag(dab) and dab.touches(sheet) {
+    result and not @leaves[place].picture.is_borrowed
+  }
+
+  claim if change is :clear { @leaves[place].picture.is_bare(sheet) }
+  claim if change is :borrow { result }
 
   if change is :borrow { @last_borrowed = @last_borrowed.next() }
   edit leaf = @leaves[place]
   goes_on = change is :drag(_) and leaf.is_in_stroke
+  counts = goes_on or leaf.is_changed_by(change, sheet)
+  leaf.is_in_stroke = counts and change is :touch(_) | :drag(_)
+  if not counts { return false }
+
   if change is not :undo and not goes_on { leaf.history.record(leaf.picture) }
-  leaf.is_in_stroke = change is :touch(_) | :drag(_)
   leaf.edition += 1
   match change {
     :touch(dab) | :drag(dab) => leaf.picture.add(dab)
     :clear => leaf.picture = Picture {}
     :borrow => leaf.picture = gallery.picture_of(@last_borrowed, place, sheet)
     :undo => leaf.history.undo(edit leaf.picture)
+  }
+
+  true
+}
+
+fn Leaf.is_changed_by(self, change: Edit, sheet: Sheet) -> Bool {
+  match change {
+    :touch(dab) | :drag(dab) => dab.touches(sheet)
+    :clear => not @picture.is_bare(sheet)
+    :borrow => true
+    :undo => @can_undo()
   }
 }
 

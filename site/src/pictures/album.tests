@@ -67,6 +67,8 @@ test "in any order of changes, Undo takes back the last one and no more" (steps:
     album.apply(0, change, sheet)
     if step is :undo {
       expect album.leaves[0].picture == (versions.pop() else before)
+    } else if step is :clear and before == Picture {} {
+      expect album.leaves[0].picture == before
     } else if not (step is :move and last_step is :press | :move) {
       versions.push(before)
       if versions.size > 50 { _ = versions.remove(0) }

@@ -1,5 +1,7 @@
 // A picture is the dabs of the brush that made it, where later ones cover earlier ones.
-import shading { Rgb, Vec2, saturate, srgb }
+import shading { Rgb, Vec2, saturate, srgb, vec2 }
+import ../paper/road
+import ../paper/sheet { Sheet }
 
 pub table Ink | label: Str  | css: Literal | hex: u32 {
   soot        | "Soot"      | "#1d1b20"    | 0x1d1b20
@@ -23,6 +25,11 @@ pub data Dab { from: Vec2, to: Vec2, radius: F32, ink: Ink, tone: Tone }
 // A picture `is_borrowed` if it came from the gallery, and nobody has painted on it. `joints` has
 // the ends that its last dab had before it was stretched.
 pub data Picture { dabs: List<Dab> = [], is_borrowed: Bool = false, joints: List<Vec2> = [] }
+
+// Older work may have dabs that only ever went over the margin.
+pub fn Picture.is_bare(self, sheet: Sheet) -> Bool {
+  not @is_borrowed and not @dabs.any(dab => dab.touches(sheet))
+}
 
 // A stretched dab passes this close to each of its joints. A pointer moves by whole pixels, so even
 // a straight stroke strays nearly so far.
@@ -55,4 +62,13 @@ pub fn Dab.distance_to(self, at: Vec2) -> F32 {
   line = @to - @from
   along = saturate((at - @from).dot(line) / max(line.length_squared(), 0.0001))
   (at - @from - line * along).length() - @radius
+}
+
+// If neither of a dab's ends reaches the sheet, it either passes close by a corner or goes right
+// across, and so over a diagonal.
+pub fn Dab.touches(self, sheet: Sheet) -> Bool {
+  corners = [Vec2.zero(), vec2(sheet.size.x, 0), sheet.size, vec2(0, sheet.size.y)]
+  [@from, @to].any(end => (end - end.max(Vec2.zero()).min(sheet.size)).length() <= @radius)
+    or corners.any(corner => @distance_to(corner) <= 0)
+    or [0, 1].any(k => road.straight(corners[k], corners[k + 2]).is_crossed_by(@from, @to))
 }

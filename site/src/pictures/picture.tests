@@ -75,3 +75,23 @@ test "a stroke of any shape covers what the brush went over and no more, to half
     }
   }
 }
+
+test "a dab touches the sheet if any part of it does, however far off its ends are" {
+  sheet = Sheet(:landscape, 1)
+  cases: List<(Vec2, Vec2, F32, Bool)> = [
+    (vec2(750, -50), vec2(750, -50), 49, false),
+    (vec2(750, -50), vec2(750, -50), 51, true),
+    (vec2(1530, 1040), vec2(1530, 1040), 49, false),
+    (vec2(1530, 1040), vec2(1530, 1040), 51, true),
+    (vec2(-500, -50), vec2(2000, -50), 49, false),
+    (vec2(-500, -50), vec2(2000, -50), 51, true),
+    (vec2(750, -500), vec2(750, 1500), 3, true),
+    (vec2(-500, 500), vec2(2000, 500), 3, true),
+    (vec2(1000, -400), vec2(1900, 500), 3, true),
+    (vec2(1100, -500), vec2(2000, 400), 70, false),
+  ]
+  for (from, to, radius, touches) in cases {
+    dab = Dab { from, to, radius, ink: :moss, tone: 0 }
+    expect dab.touches(sheet) == touches and Picture { dabs: [dab] }.is_bare(sheet) == not touches
+  }
+}
