@@ -3,11 +3,11 @@ import shading { Vec2, vec2 }
 import test_tabs { BrowserTab, css, wait }
 import ../looking {
   color_on_sheet, colors_along, drag, is_black, is_indigo, is_ink, is_paper, is_red, is_rust,
-  is_wash, lightness, open_page, redraw,
+  is_wash, lightness, open_page, point_at, redraw,
 }
 import ../paper/road { Road }
-import ../world { World, three_dots_after }
-import ./easel { marked, open_three_dots, spoken, thumbnails_of }
+import ../world { World, dot_a, dot_b, three_dots_after }
+import ./easel { marked, open_strip, open_three_dots, spoken, thumbnails_of }
 import ./keeping
 
 with test_tabs
@@ -191,4 +191,70 @@ test "a cut and its marks outlast Skip" {
   tab.click("Turn back")
   wait(200ms)
   expect tally(tab)[5] == "24,314 m"
+}
+
+// ## Stranded ink
+
+// The knife is still down afterward, and there has been no frame since it moved.
+fn begin_to_cut_in_two(tab: BrowserTab) {
+  point_at(tab, vec2(800, -10))
+  tab.pointer_down()
+  point_at(tab, vec2(800, 1010))
+}
+
+fn expect_k_to_do_nothing(tab: BrowserTab) {
+  tab.press("k")
+  wait(200ms)
+  expect tab.is_disabled("Skip") and tally(tab)[3] != "100,000" and marked(tab) == "Paint second"
+}
+
+test "Skip is disabled and K does nothing from the instant that ink is stranded, until it's freed" {
+  set_time_limit(15m)
+  tab = open_page()
+  wait(6s)
+  expect not tab.is_disabled("Skip")
+  begin_to_cut_in_two(tab)
+  expect_k_to_do_nothing(tab)
+  tab.pointer_up()
+  expect tab.texts(css("figcaption"))[0].starts_with("The cuts have stranded 6")
+
+  tab.click("Pause")
+  expect_k_to_do_nothing(tab)
+  tab.click("Pause")
+  tab.click("Hurry")
+  wait(40s)  // That's two minutes of the journey.
+  expect_k_to_do_nothing(tab)
+  tab.click("Hurry")
+
+  tab.click("Draw")
+  drag(tab, vec2(600, 400), vec2(1100, 300))
+  tab.click("Skip")
+  look_after_a_second(tab)
+  expect is_resting(tab) and is_black(color_on_sheet(tab, vec2(1025, 800)))
+}
+
+test "Skip keeps up with Cut, Restore and Turn back, while the ink is paused or there's no GPU" {
+  set_time_limit(15m)
+  tab = open_page()
+  wait(2500ms)
+  if each(true, false) { tab.click("Pause") } else { tab.lose_gpu(missing_for: 1m) }
+  for remedy in ["Restore", "Turn back"] {
+    begin_to_cut_in_two(tab)
+    tab.pointer_up()
+    wait(200ms)
+    expect tab.is_disabled("Skip")
+    tab.click(remedy)
+    wait(200ms)
+    expect not tab.is_disabled("Skip")
+  }
+}
+
+test "a web that's in two parts can still be skipped, if no ink is stranded" {
+  set_time_limit(15m)
+  tab = open_strip([some(dot_a), some(dot_b)])
+  wait(9s)
+  drag(tab, vec2(-10, 800), vec2(1510, 800))
+  tab.click("Skip")
+  look_after_a_second(tab)
+  expect is_resting(tab) and is_red(color_on_sheet(tab, on_b))
 }

@@ -24,7 +24,7 @@ fn reload(tab: BrowserTab) {
   drawing(tab, () => tab.reload())
 }
 
-fn open_strip(paintings: Paintings) -> BrowserTab {
+pub fn open_strip(paintings: Paintings) -> BrowserTab {
   tab = open_page()
   tab.store_file(keeping.file_name, work_with(paintings).encode())
   reload(tab)
