@@ -7,7 +7,7 @@ import ./pictures/album { Album, Edit, differs_only_at, is_outcome, is_unchanged
 import ./pictures/stipple { Stipple, grain_count }
 import ./pictures/strip { Direction, Place, Rearrangement }
 import ./rules/traffic { Traffic, is_over, settled_count, work_left }
-import ./rules/web { Groove, well_count }
+import ./rules/web { Groove, grains_on, is_island, well_count }
 import ./stains { Stains }
 import ./work { Work, has_same_links, link_for }
 
@@ -161,6 +161,15 @@ pub fn World.obey(edit self, command: Command) {
       is_over(@traffic) and settled_count(@traffic) == 100_000 and @ticks_at_rest == 1
     } else {
       identical(self, old self)
+    }
+  }
+
+  // It takes no ink into or out of any part of the web that the cuts have closed off.
+  claim if command is :skip {
+    every wells: List<Bool> {
+      if is_island(@grooves, wells) {
+        grains_on(wells, @traffic.plan.held) == grains_on(wells, old @traffic.plan.held)
+      }
     }
   }
 

@@ -27,6 +27,13 @@ pub spec fn is_island(grooves: [Groove], wells: [Bool]) -> Bool {
   wells.size == well_count and every groove in grooves { wells[groove.a] == wells[groove.b] }
 }
 
+// How many grains these wells have between them, given each well's count.
+pub spec fn grains_on(wells: [Bool], counts: [Int]) -> Int {
+  require wells.size == counts.size
+
+  range_list(0, wells.size).sum(well => if wells[well] { counts[well] } else { 0 })
+}
+
 // The grooves connect all the wells if every island has all of them or none.
 pub spec fn connects_all(grooves: [Groove]) -> Bool {
   every wells: List<Bool> {
