@@ -8,11 +8,11 @@ A hundred thousand grains of ink turn one picture into another. They travel a we
 
 ## What you can do
 
-- **Cut** grooves by dragging across them, or **draw** a wide one from any well to any other. The plan changes at once. Each of the new sheet's grooves that's missing leaves a rust-colored mark, until its wells are joined again. While any ink is stranded, the tour waits, unless you skip.
+- **Cut** grooves by dragging across them, or **draw** a wide one from any well to any other. The plan changes at once. Each of the new sheet's grooves that's missing leaves a rust-colored mark, until its wells are joined again. While any ink is stranded, the tour waits.
 - **Paint** any picture in a strip of two to eight, in five inks, and send the ink round them. The picture before the open one shows faintly, for tracing, and before the first comes the last. The tour never replaces a picture that you've painted on, until you undo the painting or take another from the gallery.
 - **Add** a cleared picture after the open one, or a **Copy**, which counts as a painting. Move the open one **Earlier** or **Later**, or **Remove** it. **Put back** returns removed pictures one at a time, latest first, each to the place that it had, and only once. It remembers the last eight, and needs room in the strip. Undo's history goes with its picture, and Undo never changes the strip.
 - **Pause** or **hurry** the ink, or **turn it back**, which reverses the tour until the next Turn back or Send.
-- **Skip** the rest of a journey, even while it's paused. The picture that the ink was heading for is there at once, whole, and from then on it's like any other arrival. The wash that's on the paper stays, and the skipped part adds none. Skip is disabled while the ink rests, and the easel doesn't have it.
+- **Skip** the rest of a journey, even while it's paused. The picture that the ink was heading for is there at once, whole, and from then on it's like any other arrival. The wash that's on the paper stays, and the skipped part adds none. Skip is disabled while the ink rests, and whenever the grooves on the sheet strand any grain, from the instant of the cut. A parted web that strands nothing can still be skipped. The easel doesn't have Skip.
 - Point at a groove to see how many grains have still to enter it. **Prices** draws the contour map that shows why no plan is cheaper.
 
 A button's tooltip gives its key. A key that's held acts once. A context menu or hiding the tab ends a drag: what was cut or painted stays, and an unfinished Draw draws nothing.
@@ -57,7 +57,8 @@ These are proved, for any grooves, any pictures and any cuts or turns along the 
 - **Each well ends with exactly its target, if the grooves connect them all.** Its target is its share of the picture that the ink is heading for. If they don't connect them all, ink is only stranded where it has no road to a well that's short.
 - **Left alone, the ink leaves a picture only after all 100,000 grains have settled on it** and rested there. Nor does the tour replace any picture before then, so it waits for stranded ink.
 - **Left alone, the ink visits every picture in order.** Once it has rested, it leaves for the next picture in the tour's direction. In a journey, only Turn back and Send change that direction, and Turn back heads for the neighboring picture that way.
-- **Skip ends one journey at most, and the tour then goes where it would have gone.** All 100,000 grains settle on the picture that they were heading for, and begin their rest. If they had all settled already, or a picture is on the easel, it does nothing. It never changes a painting, the strip's order, a groove or the wash.
+- **Skip ends one journey at most, and the tour then goes where it would have gone.** All 100,000 grains settle on the picture that they were heading for, and begin their rest. If they had all settled already, or any is stranded, or a picture is on the easel, it does nothing. It never changes a painting, the strip's order, a groove or the wash.
+- **Skip never takes ink where it has no road.** Each part of the web that cuts have closed off has just as many grains afterward, even if the last cut came in the same frame. That's a rule about how many, since Skip lays the picture afresh and doesn't follow each grain.
 - **The tour never changes a painting,** nor any picture but the one behind the ink. Painting changes only the picture that's open on the easel, and so never its copy.
 - **Rearranging never alters a picture or its Undo history, and only Remove takes one away.** Put back returns each picture just as it was, and only once. Add, Copy, Earlier, Later, Remove and Put back each do what's described above, whenever they're allowed, and the strip always has two to eight pictures. When each is allowed is only tested.
 - **Reopening gives back just the paintings and grooves that were kept, in their places,** with all the ink on the first picture. What's saved reads back as it was, unless it counts as damaged. It's only tested that your own work never counts as damaged, and is never mistaken for a new sheet.
@@ -77,7 +78,7 @@ These are only tested:
 - A stroke covers what the brush went over, to within half a millimeter, and later paint covers earlier. Hours of scribbling still dry quickly.
 - Undo takes back the last stroke, clearing or gallery picture, and no more. The tour doesn't replace a painting that Undo brings back.
 - The picture behind the ink gives way to the gallery's next, which lies at its place's end of the sheet. It does so once for each arrival, skipped or not.
-- Within a second of Skip, even while the ink is paused, the picture has its own colors, and the arrowheads, the queues and the old picture are gone. The button is disabled while the ink rests.
+- Within a second of Skip, even while the ink is paused, the picture has its own colors, and the arrowheads, the queues and the old picture are gone. The button is disabled while the ink rests or any is stranded, even with no GPU.
 - Grains queue at narrow grooves, and keep their order. A wider groove or a longer queue lets more through.
 - The page turns presses and drags into the right commands, and time into ticks. A context menu, a hidden tab or one of the strip's buttons ends a drag. The ink goes on after five seconds' rest, or two if it has just been laid, and paint dries.
 - The page saves each change once it's finished, even in a hidden tab, and says when it can't save or read. A failed read is tested with a stand-in for the browser's answer. Damaged work is refused, older work opens as a strip of two, and a reopened groove has the length that it had.
@@ -90,7 +91,7 @@ These are only tested:
 - The cost is distance along grooves. A groove's width only sets how fast grains get through it, and a long queue presses more through. The short way between a well and its part of the picture is free.
 - A grain that's in a groove counts as being at the well ahead of it. If that groove is cut, the grain still comes out at the far end.
 - Ink that's cut off fills the nearest wells that it can reach, and the rest stays where it is.
-- Skip brings stranded ink to the picture too, and leaves the cuts as they are. Prices keeps the skipped journey's map through the rest, as after any arrival. The specks fade in on the picture, as they do after Send.
+- Skip leaves the cuts as they are. Prices keeps the skipped journey's map through the rest, as after any arrival. The specks fade in on the picture, as they do after Send.
 - A blank picture spreads the ink evenly over the sheet.
 - Opening a picture to paint ends the journey, and lays all the ink straight on that picture. Sending lays it on the first.
 - On the easel, the strip shows what Send will do: its arrows point forward, and the drop is on the second picture.

@@ -87,7 +87,8 @@ task play {
     frame = await next_turn()
     for command in controls.take_commands() { world.obey(command) }
 
-    // The strip's buttons have to keep up even while there's no GPU.
+    // Skip and the strip's buttons have to keep up even while there's no GPU.
+    world.replan()
     controls.set_strip(Strip(world))
     if controls.take_finished() and world.changes != changes_saved and may_save {
       changes_saved = world.changes

@@ -74,7 +74,7 @@ test "the stranded grains are those that never settle" {
   expect ending.stranded == stranded and ending.meters_to_go == 0
 
   // The mark is still on the picture that's unfinished.
-  expect Strip(world).bound_for == 1 and Strip(world).can_skip
+  expect Strip(world).bound_for == 1 and not Strip(world).can_skip
 }
 
 test "a groove's figures count its grains whichever way they go, on a sheet that's 30 cm long" {

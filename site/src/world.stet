@@ -7,7 +7,7 @@ import ./pictures/album { Album, Edit, differs_only_at, is_outcome, is_unchanged
 import ./pictures/stipple { Stipple, grain_count }
 import ./pictures/strip { Direction, Place, Rearrangement }
 import ./rules/traffic { Traffic, is_over, settled_count, work_left }
-import ./rules/web { Groove, grains_on, is_island, well_count }
+import ./rules/web { Groove, grains_on, is_cut_off, is_island, well_count }
 import ./stains { Stains }
 import ./work { Work, has_same_links, link_for }
 
@@ -155,12 +155,17 @@ pub fn World.obey(edit self, command: Command) {
     }
   }
 
-  // Skip ends the journey that's under way, if there is one, and the rest has only just begun.
+  // Skip ends the journey that's under way, if there is one and no ink is stranded, and the rest
+  // has only just begun. Otherwise it only brings the plan up to date, as the next frame would.
   claim if command is :skip {
-    if old @stage is :journey and settled_count(old @traffic) < 100_000 {
+    if old @stage is :journey
+        and settled_count(old @traffic) < 100_000
+        and not is_cut_off(@grooves, old @traffic.plan.held, old @traffic.plan.targets) {
       is_over(@traffic) and settled_count(@traffic) == 100_000 and @ticks_at_rest == 1
     } else {
-      identical(self, old self)
+      identical(self, World { ..old self, traffic: @traffic })
+        and identical(@traffic.wells, old @traffic.wells)
+        and (old @traffic.plan.grooves != @grooves or identical(@traffic, old @traffic))
     }
   }
 
@@ -211,7 +216,10 @@ pub fn World.obey(edit self, command: Command) {
       @carve(carving.after_drawing(@grooves, @sheet, @sheet.well_at(from), @sheet.well_at(to)))
     :restore_grooves => @carve(carving.first_grooves(@sheet))
     :turn_back => if @stage is :journey { @turn_back() }
-    :skip => if @can_skip() { @skip() }
+    :skip => {
+      @replan()
+      if @can_skip() { @skip() }
+    }
     :open_easel(place) => if place < @album.length() { @lay_ink_on(place, :easel) }
     :paint(change) => if @stage is not :journey { @paint(change) }
     :rearrange(change) => if @allows(change) { @rearrange(change) }
@@ -246,6 +254,11 @@ pub spec fn keeps_paintings(before: World, after: World) -> Bool {
   }
 }
 
+// One stroke of the knife is many commands, so they leave the plan behind, and share one new one.
+pub fn World.replan(edit self) {
+  if @grooves != @traffic.plan.grooves { @traffic.reroute(@grooves) }
+}
+
 // `speed` is how many of the journey's seconds go by in each real one.
 pub fn World.pass_time(edit self, seconds: F64, speed: F64 = 1.0) {
   claim keeps_grooves(old self, self) and keeps_paintings(old self, self)
@@ -254,9 +267,7 @@ pub fn World.pass_time(edit self, seconds: F64, speed: F64 = 1.0) {
     @stage is not :journey and @goal == old @goal and identical(@album, old @album)
   }
 
-  // One stroke of the knife is many commands, so they share one new plan for each frame.
-  if @grooves != @traffic.plan.grooves { @traffic.reroute(@grooves) }
-
+  @replan()
   match @stage {
     :journey => @travel(seconds * speed)
     :wet_easel(left) if left > seconds => @stage = :wet_easel(left - seconds)
@@ -337,13 +348,17 @@ fn World.turn_back(edit self) {
   @head_for(@ahead())
 }
 
-// Ink that's stranded isn't resting, so its journey can be skipped too.
+// A plan can't tell what newer grooves strand, so after they change this is false until `replan`.
 pub fn World.can_skip(self) -> Bool {
-  @stage is :journey and @traffic.census().settled < grain_count
+  @stage is :journey
+    and @traffic.census().settled < grain_count
+    and @traffic.plan.grooves == @grooves
+    and not @traffic.plan.strands_ink()
 }
 
 // Does what the journey's last tick would, without waiting for one, since the ink may be paused.
 fn World.skip(edit self) {
+  proved require @can_skip()
   claim keeps_work(old self, self) and keeps_paintings(old self, self)
 
   @traffic.skip(@stipple.homes)

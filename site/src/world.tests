@@ -511,16 +511,43 @@ test "a cut outlasts Skip, even one that was made in the same frame" {
   expect world.goal == 0 and distance_to_go(world).ceil_div(5000) == 24_314
 }
 
-test "Skip brings stranded ink to its picture, and the next journey is stranded in its turn" {
+test "Skip does nothing while ink is stranded, even in the frame of the cut, and works once it's freed" {
+  set_time_limit(2m)
+  var world = World(:landscape, 1)
+  world.pass_time(6.1)
+  world.obey(:cut(vec2(800, -10), vec2(800, 1010)))
+  var waited = copy world
+  expect not world.can_skip()
+  world.obey(:skip)
+  waited.pass_time(0.0)
+  expect world == waited and world.traffic.plan.left_over.sum(grains => max(grains, 0)) == 68_955
+
+  world.pass_time(120.0)
+  expect_skip_to_do_nothing(edit world)
+  expect world.goal == 1 and pictures_of(world) == gallery_strip([:koi, :plum_tree], world.sheet)
+
+  remedy = each(Command.restore_grooves, Command.draw_groove(vec2(600, 400), vec2(1100, 300)))
+  obey_all(edit world, [remedy, :skip])
+  expect_picture(world, 1)
+}
+
+test "a parted web can be skipped whenever it strands nothing, as after Turn back" {
   var world = three_dots_after(0.0)
   world.obey(:cut(vec2(1000, -10), vec2(1000, 1010)))
   world.pass_time(30.0)
   expect world.traffic.has_arrived() and world.traffic.census().settled == 0
+  expect_skip_to_do_nothing(edit world)
 
-  world.obey(:skip)
-  expect_picture(world, 1)
-  expect ticks_until_it_leaves(edit world) == 149 and world.goal == 2
-  expect world.traffic.plan.left_over.sum(grains => max(grains, 0)) == 100_000
+  // A and C are on the same side of the cut, and B is beyond it.
+  world.obey(:turn_back)
+  for place in [0, 2] {
+    world.obey(:skip)
+    expect_picture(world, place)
+    expect ticks_until_it_leaves(edit world) == 149
+  }
+
+  expect world.goal == 1
+  expect_skip_to_do_nothing(edit world)
 }
 
 test "a journey that's skipped leaves the strip and the plans as one that's waited for does" {

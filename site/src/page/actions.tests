@@ -236,8 +236,11 @@ test "Skip is disabled and K does nothing from the instant that ink is stranded,
 test "Skip keeps up with Cut, Restore and Turn back, while the ink is paused or there's no GPU" {
   set_time_limit(15m)
   tab = open_page()
-  wait(2500ms)
+  wait(300ms)
   if each(true, false) { tab.click("Pause") } else { tab.lose_gpu(missing_for: 1m) }
+
+  // The ink sets out but never moves, so all of it can get back to the koi.
+  tab.click("Turn back")
   for remedy in ["Restore", "Turn back"] {
     begin_to_cut_in_two(tab)
     tab.pointer_up()

@@ -4,7 +4,7 @@
 import ./planner
 import ./routes { Route, are_priced, brings, gain, is_cheapest, is_fair }
 import ./solution { Solution, is_stranded, strands }
-import ./web { Groove, WellId, connects_all, well_count }
+import ./web { Groove, WellId, connects_all, grains_on, is_cut_off, is_island, well_count }
 
 part proofs/plan
 
@@ -77,9 +77,17 @@ pub fn Plan.send(edit self, at: Size, count: Int) {
   @held[to] += count
 }
 
-// Records that every well has its target, however the grains got there. With none left to send,
-// the prices are as fair as they were.
+pub fn Plan.strands_ink(self) -> Bool {
+  claim result == is_cut_off(@grooves, @held, @targets)
+
+  proof left_over_is_cut_off(self)
+  @left_over.any(grains => grains > 0)
+}
+
+// Records that the whole plan has been carried out, so that every well has its target. With none
+// left to send, the prices are as fair as they were.
 pub fn Plan.finish(edit self) {
+  proved require not is_cut_off(@grooves, @held, @targets)
   claim @grooves == old @grooves and @targets == old @targets and @prices == old @prices
   claim @held == @targets and every well in 0..well_count { @left_over[well] == 0 }
   claim every route in @routes { route.grains == 0 }

@@ -130,3 +130,12 @@ pub proof fn gains_cancel(routes: [Route]) {
   // If every well has the same price, no route makes a profit.
   profit_is_worth(routes, List.filled(well_count, 1))
 }
+
+// So do those of any wells that no route leads out of.
+pub proof fn gains_cancel_on(wells: [Bool], routes: [Route]) {
+  require wells.size == well_count
+  require every route in routes { wells[route.groove.a] == wells[route.groove.b] }
+  claim range_list(0, well_count).sum(well => if wells[well] { gain(routes, well) } else { 0 }) == 0
+
+  profit_is_worth(routes, wells.map(is_in => if is_in { 1 } else { 0 }))
+}

@@ -1,7 +1,7 @@
 // The grains on their journey, which goes on one tick at a time.
 import ./plan { Plan, is_supplied }
 import ./routes { cost }
-import ./web { Groove, WellId, Width, connects_all, joins, max_length, well_count }
+import ./web { Groove, WellId, Width, connects_all, is_cut_off, joins, max_length, well_count }
 import ./well {
   Convoy, Grain, Well, awaits, chores, copies, has_same_grains, distance_out, most_grains, stride,
   total,
@@ -275,8 +275,9 @@ pub fn Traffic.has_settled(self) -> Bool {
 }
 
 // Ends the journey at once. Every grain is laid on the picture that it was heading for, whose wells
-// are in `homes`, even if it had no road there.
+// are in `homes`.
 pub fn Traffic.skip(edit self, homes: [WellId]) {
+  proved require not is_cut_off(@plan.grooves, @plan.held, @plan.targets)
   proved require homes.size == @grain_count
   proved require every id in 0..well_count { @plan.targets[id] == homes.count_of(id) }
   claim @grain_count == old @grain_count and @plan.grooves == old @plan.grooves

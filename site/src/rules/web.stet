@@ -34,6 +34,15 @@ pub spec fn grains_on(wells: [Bool], counts: [Int]) -> Int {
   range_list(0, wells.size).sum(well => if wells[well] { counts[well] } else { 0 })
 }
 
+// Some island has more or less ink than it wants, so some grain has no road to where it's needed.
+pub spec fn is_cut_off(grooves: [Groove], held: [Int], targets: [Int]) -> Bool {
+  require held.size == well_count and targets.size == well_count
+
+  any wells: List<Bool> {
+    is_island(grooves, wells) and grains_on(wells, held) != grains_on(wells, targets)
+  }
+}
+
 // The grooves connect all the wells if every island has all of them or none.
 pub spec fn connects_all(grooves: [Groove]) -> Bool {
   every wells: List<Bool> {
