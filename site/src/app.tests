@@ -2,12 +2,14 @@ import shading { Vec2, vec2 }
 import test_tabs { BrowserTab, TestColor, becomes_true, css, open_tab, wait }
 import ./looking {
   is_in_view, color_on_sheet, colors_along, drag, is_black, is_blue, is_indigo, is_ink, is_paper,
-  is_red, is_rust, is_wash, lightness, open_page, point_at, redraw,
+  is_red, is_rust, is_wash, lightness, on_canvas, open_page, point_at, redraw,
 }
 import ./paper/carving
+import ./page/keeping
 import ./paper/road
 import ./pictures/gallery
 import ./pictures/picture { Picture }
+import ./work
 import ./world { Command }
 
 with test_tabs
@@ -387,6 +389,40 @@ test "nothing is cut after a context menu, or drawn after the tab was hidden, un
 
   drag(tab, vec2(600, 400), vec2(1100, 300))
   expect meters_shown(tab) > parted
+}
+
+test "a knife that's held still through a change to full screen cuts nothing" {
+  set_time_limit(15m)
+  tab = open_page(1280, 760)
+  tab.click("Pause")
+  tab.click("Turn back")
+  (x, y) = on_canvas(tab, vec2(1200, 500))
+  tab.point_at(css("#sheet"), x, y)
+  tab.pointer_down()
+  tab.resize(1920, 1080)
+  tab.point_at(css("#sheet"), x + 1.0, y)
+  tab.pointer_up()
+  expect meters_shown(tab) == 12_993 and tab.stored_file(keeping.file_name) is none
+
+  drag(tab, vec2(700, -15), vec2(700, 700))
+  expect meters_shown(tab) > 12_993
+}
+
+test "a finger that rests on a phone while it's turned paints one dot, and no line" {
+  set_time_limit(15m)
+  tab = open_page(390, 800)
+  tab.click("Paint first")
+  tab.click("Clear")
+  (x, y) = on_phone(tab, vec2(500, 750))
+  tab.finger_down(css("#sheet"), x, y)
+  tab.resize(800, 390)
+  tab.finger_move(css("#sheet"), x + 20.0 - tab.bounding_box(css("#sheet")).x, y)
+  tab.finger_up()
+  wait(1s)
+  file = tab.stored_file(keeping.file_name) else panic("the dot was saved")
+  expect work.decode(file.body) is some(kept)
+    and kept.paintings[0] is some([dot])
+    and dot.from == dot.to
 }
 
 // The keyboard opens a menu on whatever has the focus, which needn't be the sheet.
