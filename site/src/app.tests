@@ -426,7 +426,7 @@ test "a finger that rests on a phone while it's turned paints one dot, and no li
 }
 
 // The keyboard opens a menu on whatever has the focus, which needn't be the sheet.
-type Interruption = menu_on_sheet | menu_in_margin | hiding
+type Interruption = menu_on_sheet | menu_in_margin | hiding | resizing | resizing_and_back
 
 // Drags from `from` to `until`, and after the interruption goes on to `to` and lets go there.
 fn drag_through(tab: BrowserTab, interruption: Interruption, from: Vec2, until: Vec2, to: Vec2) {
@@ -440,15 +440,21 @@ fn drag_through(tab: BrowserTab, interruption: Interruption, from: Vec2, until: 
       tab.hide()
       tab.show()
     }
+    :resizing => tab.resize(1100, 640)
+    :resizing_and_back => for height in [640, 600] {
+      tab.resize(1100, height)
+      wait(100ms)
+    }
   }
 
   point_at(tab, to)
   tab.pointer_up()
+  tab.resize(1100, 600)
 }
 
 test "any interruption stops any tool, and what it had cut or painted stays" {
   set_time_limit(15m)
-  interruption = each(Interruption.menu_on_sheet, :menu_in_margin, :hiding)
+  interruption = Interruption.all[each(0..5)]
   tab = open_paused()
   (from, until, to) = (vec2(700, -15), vec2(700, 700), vec2(700, 1015))
   twin = after_command(after_command(twin_after(0.0), :turn_back), :cut(from, until))
@@ -463,6 +469,26 @@ test "any interruption stops any tool, and what it had cut or painted stays" {
   tab.click("Clear")
   drag_through(tab, interruption, vec2(790, 400), vec2(790, 700), vec2(790, 900))
   expect shows_painting(tab) and not is_ink(color_on_sheet(tab, vec2(790, 800)))
+}
+
+test "a drag also ends if the sheet moves in a window that stays the same" {
+  set_time_limit(15m)
+  tab = open_page(390, 800)
+  tab.lose_gpu(missing_for: 3s)
+  tab.reload()
+  tab.set_gpu_drawing(false)
+  tab.click(each("Cut", "Draw"))
+  wait(300ms)
+
+  // The tally comes with the GPU, and takes its room from the canvas.
+  before = tab.bounding_box(css("#sheet"))
+  (x, y) = on_phone(tab, vec2(480, 1400))
+  tab.finger_down(css("#sheet"), x, y)
+  expect becomes_true(10s, () => tab.bounding_box(css("#sheet")).height < before.height - 20.0)
+  if each(true, false) { tab.finger_move(css("#sheet"), x + 1.0, y) }
+  tab.finger_up()
+  wait(1s)
+  expect tab.stored_file(keeping.file_name) is none
 }
 
 // ## Painting
