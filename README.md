@@ -15,7 +15,7 @@ A hundred thousand grains of ink turn one picture into another. They travel a we
 - **Skip** the rest of a journey, even while it's paused. The picture that the ink was heading for is there at once, whole, and from then on it's like any other arrival. The wash that's on the paper stays, and the skipped part adds none. Skip is disabled while the ink rests, and whenever the grooves on the sheet strand any grain, from the instant of the cut. A parted web that strands nothing can still be skipped. The easel doesn't have Skip.
 - Point at a groove to see how many grains have still to enter it. **Prices** draws the contour map that shows why no plan is cheaper.
 
-A button's tooltip gives its key. A key that's held acts once. A context menu or hiding the tab ends a drag: what was cut or painted stays, and an unfinished Draw draws nothing.
+A button's tooltip gives its key. A key that's held acts once. A context menu, hiding the tab, or a change in the size of the window or of the sheet in it ends a drag: what was cut or painted stays, and an unfinished Draw draws nothing.
 
 ## The tour
 
@@ -80,7 +80,7 @@ These are only tested:
 - The picture behind the ink gives way to the gallery's next, which lies at its place's end of the sheet. It does so once for each arrival, skipped or not.
 - Within a second of Skip, even while the ink is paused, the picture has its own colors, and the arrowheads, the queues and the old picture are gone. The button is disabled while the ink rests or any is stranded, even with no GPU.
 - Grains queue at narrow grooves, and keep their order. A wider groove or a longer queue lets more through.
-- The page turns presses and drags into the right commands, and time into ticks. A context menu, a hidden tab or one of the strip's buttons ends a drag. The ink goes on after five seconds' rest, or two if it has just been laid, and paint dries.
+- The page turns presses and drags into the right commands, and time into ticks. A context menu, a hidden tab, a resize or one of the strip's buttons ends a drag. The ink goes on after five seconds' rest, or two if it has just been laid, and paint dries.
 - The page saves each change once it's finished, even in a hidden tab, and says when it can't save or read. A failed read is tested with a stand-in for the browser's answer. Damaged work is refused, older work opens as a strip of two, and a reopened groove has the length that it had.
 - A grain that's waiting is shown where it lay. Unless its journey is skipped, a speck follows its grain without a jump, and keeps its color until it dries.
 - If the browser takes the GPU away, the paintings and the ink's colors come back with it, even in a hidden tab.

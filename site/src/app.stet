@@ -48,9 +48,10 @@ task find_gpu {
 }
 
 // A hidden tab may never hear the release. Nor may one with a context menu, which Page listens for.
-task end_drag_when_hidden {
+// A resize moves the sheet under the pointer.
+task end_interrupted_drags {
   loop {
-    await Window.wait_for(["visibilitychange"])
+    await Window.wait_for(["visibilitychange", "resize"])
     controls.end_drag()
   }
 }

@@ -391,18 +391,25 @@ test "nothing is cut after a context menu, or drawn after the tab was hidden, un
   expect meters_shown(tab) > parted
 }
 
-test "a knife that's held still through a change to full screen cuts nothing" {
+test "a knife that's held still through a change to full screen cuts only what it was pressed on" {
   set_time_limit(15m)
+
+  // The first of these is bare paper, and the second is within the knife's reach of one groove.
+  (at, is_on_groove) = each((vec2(1203, 497), false), (vec2(1200, 500), true))
   tab = open_page(1280, 760)
   tab.click("Pause")
   tab.click("Turn back")
-  (x, y) = on_canvas(tab, vec2(1200, 500))
+  (x, y) = on_canvas(tab, at)
   tab.point_at(css("#sheet"), x, y)
   tab.pointer_down()
   tab.resize(1920, 1080)
   tab.point_at(css("#sheet"), x + 1.0, y)
   tab.pointer_up()
-  expect meters_shown(tab) == 12_993 and tab.stored_file(keeping.file_name) is none
+  expect meters_shown(tab) == 12_993
+  var links = twin_after(0.0).work().links
+  links.retain(link => (link.a, link.b) != (186, 211))
+  kept = tab.stored_file(keeping.file_name).map(file => work.decode(file.body)?.links)
+  expect if is_on_groove { kept == some(some(links)) } else { kept is none }
 
   drag(tab, vec2(700, -15), vec2(700, 700))
   expect meters_shown(tab) > 12_993
@@ -482,10 +489,17 @@ test "a drag also ends if the sheet moves in a window that stays the same" {
 
   // The tally comes with the GPU, and takes its room from the canvas.
   before = tab.bounding_box(css("#sheet"))
-  (x, y) = on_phone(tab, vec2(480, 1400))
+  upright = World(:portrait, 1)
+  bare = List
+      .filled_by(100, step => vec2(F32(450 + step), 1200))
+      .first_where(
+        at => carving.groove_near(upright.traffic.plan.grooves, upright.sheet, at, 12) is none
+      )
+    else panic("there's bare paper")
+  (x, y) = on_phone(tab, bare)
   tab.finger_down(css("#sheet"), x, y)
   expect becomes_true(10s, () => tab.bounding_box(css("#sheet")).height < before.height - 20.0)
-  if each(true, false) { tab.finger_move(css("#sheet"), x + 1.0, y) }
+  if each(true, false) { tab.finger_move(css("#sheet"), x + 60.0, y) }
   tab.finger_up()
   wait(1s)
   expect tab.stored_file(keeping.file_name) is none

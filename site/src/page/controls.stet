@@ -42,8 +42,11 @@ var commands: List<Command> = []
 // Whether a drag has ended or a button has been pressed, since that task last looked.
 pub var has_finished = false
 
-// The pointer that's dragging. Any other finger is ignored until it lifts.
-var dragger: Int? = none
+// The pointer that's dragging, and how the sheet lay when it was pressed. Any other finger is
+// ignored until it lifts.
+data Dragger { id: Int, lens: Lens }
+
+var dragger: Dragger? = none
 
 pub fn ask(take command: Command) {
   @commands.push(command)
@@ -99,15 +102,26 @@ pub fn set_tone(chosen: Int) { @tone = chosen }
 
 // ## The pointer
 
+fn canvas_size(event: PointerEvent) -> Vec2 {
+  vec2(F32(max(event.width, 1.0)), F32(max(event.height, 1.0)))
+}
+
+fn lens_for(event: PointerEvent) -> Lens { Lens(@format.size(), canvas_size(event)) }
+
 fn on_sheet(event: PointerEvent) -> Vec2 {
-  size = vec2(F32(max(event.width, 1.0)), F32(max(event.height, 1.0)))
-  Lens(@format.size(), size).on_sheet(vec2(F32(event.x), F32(event.y)) / size)
+  lens_for(event).on_sheet(vec2(F32(event.x), F32(event.y)) / canvas_size(event))
+}
+
+// Otherwise the tool would go along a line that the pointer never took. The canvas can change size
+// with no resize of the window, or before the page has heard of one.
+fn end_drag_if_sheet_moved(event: PointerEvent) {
+  if @dragger is some(dragger) and dragger.lens != lens_for(event) { end_drag() }
 }
 
 pub fn press(event: PointerEvent) {
   if event.button != 0 or @dragger is not none { return }
   at = on_sheet(event)
-  (@hand, @dragger) = (Hand { tool: @tool, at, pressed_at: at }, event.id)
+  (@hand, @dragger) = (Hand { tool: @tool, at, pressed_at: at }, Dragger { id: event.id, lens: lens_for(event) })
   match @tool {
     :knife => @commands.push(:cut(at, at))
     :brush(held) => @commands.push(:paint(:touch(held.dab(at, at))))
@@ -116,10 +130,11 @@ pub fn press(event: PointerEvent) {
 }
 
 pub fn move(event: PointerEvent) {
+  end_drag_if_sheet_moved(event)
   at = on_sheet(event)
   if @dragger is none {
     @hand = Hand { tool: @tool, at }
-  } else if @dragger == event.id and @hand is some(before) and before.at != at {
+  } else if @dragger?.id == event.id and @hand is some(before) and before.at != at {
     sweep(before.at, at)
     @hand = Hand { ..before, at }
   }
@@ -134,7 +149,8 @@ fn sweep(from: Vec2, to: Vec2) {
 }
 
 pub fn release(event: PointerEvent) {
-  if @dragger != event.id { return }
+  end_drag_if_sheet_moved(event)
+  if @dragger?.id != event.id { return }
   at = on_sheet(event)
   if @tool is :graver and @hand?.pressed_at is some(start) { ask(:draw_groove(start, at)) }
   end_drag()
@@ -142,7 +158,7 @@ pub fn release(event: PointerEvent) {
 }
 
 pub fn cancel(event: PointerEvent) {
-  if @dragger == event.id { end_drag() }
+  if @dragger?.id == event.id { end_drag() }
 }
 
 // What was cut or painted stays, and a groove that was still being drawn doesn't.
