@@ -27,7 +27,7 @@ The strip's arrows show the tour's direction, and a drop marks the picture that 
 
 The browser keeps the strip's length and order, each picture that has been painted on or cleared, and the grooves with their widths, within a second of finishing any change.
 
-- The page reopens as after Send, on the sheet that the work was made on, upright or lying. An unpainted picture in the nth place reopens as the gallery's nth. With two pictures, no painting and the grooves as new, the window decides how the sheet lies.
+- The page reopens as after Send, on the sheet that the work was made on, upright or lying. An unpainted picture in the nth place reopens as the gallery's nth. With two pictures, no painting and the grooves as new, the room beside the controls decides how the sheet lies.
 - Work that was saved before there was a strip opens as a strip of two. A kept strip of under two or over eight is damaged.
 - A tab that's only watched never saves. Nor does something that changes nothing: a cut that misses every groove, Draw along a groove that's already wide, Restore when the grooves are as new, Clear on a bare picture, or a stroke that stays in the margin. None of those adds a step to Undo, makes a gallery picture a painting, or takes down a message about saving.
 - A picture is bare if it's been added or cleared and has no stroke. A stroke counts once its brush touches the sheet, even if it's the eraser on bare paper. Gallery and the strip's six buttons always count, and skipping never does.
@@ -37,12 +37,18 @@ The browser keeps the strip's length and order, each picture that has been paint
 
 ## Limits
 
-- Of two tabs, the one that was changed last is kept, whole. Their work isn't merged, and an open tab doesn't show what another has saved.
+- Of two tabs, the one that was changed last is kept, whole. Their work isn't merged, an open tab doesn't show what another has saved, and nothing warns before one replaces the other's.
 - The journey, its direction, the wash, Undo's history and removed pictures aren't kept.
 - Put back can return six pictures in a row at most. The strip is then full, and whichever is removed to make room is the next to come back.
 - Each save writes the whole strip, so hours of scribbling on any of its pictures make it slower.
 - Undo goes back 50 changes to each picture. There's no Redo, and no Undo for Cut, Draw or Restore.
-- The buttons and sliders work by keyboard, but cutting, drawing, painting and pointing at a groove need a pointer.
+- Gallery and Clear don't ask first, so after a reload the painting that they replaced is gone. The picture that Gallery brought isn't kept either.
+- Damage that leaves the kept file's form intact, such as one changed bit, can go unnoticed. A painting may then reopen altered or blank, with no message.
+- While there's no GPU, the tools work unseen and their changes are saved. The Undo button doesn't keep up meanwhile, though Ctrl+Z works.
+- The sheet doesn't zoom. In a pinch the first finger holds the tool, so it can cut grooves.
+- On an upright phone the controls move when the easel opens, so a double tap on a thumbnail can press another button. At 320 px wide the journey's buttons scroll sideways, and a small wide window leaves the sheet almost no room.
+- In a high-contrast mode, the inks can't be told apart and the tally's bar vanishes.
+- The buttons and sliders work by keyboard, but cutting, drawing, painting and pointing at a groove need a pointer. The letter keys do nothing on a layout such as Russian.
 
 ## The rules
 
@@ -92,12 +98,13 @@ These are only tested:
 - A grain that's in a groove counts as being at the well ahead of it. If that groove is cut, the grain still comes out at the far end.
 - Ink that's cut off fills the nearest wells that it can reach, and the rest stays where it is.
 - Skip leaves the cuts as they are. Prices keeps the skipped journey's map through the rest, as after any arrival. The specks fade in on the picture, as they do after Send.
+- The knife cuts the groove that it's pressed on at once, so that one stays cut even if the drag is ended before the knife moves.
 - A blank picture spreads the ink evenly over the sheet.
 - Opening a picture to paint ends the journey, and lays all the ink straight on that picture. Sending lays it on the first.
 - On the easel, the strip shows what Send will do: its arrows point forward, and the drop is on the second picture.
 - After reopening, the gallery goes on from the last of its pictures that the strip shows, and never from before the sailboat. So in a reopened strip of eight with no painting, each gives way to itself.
 - A grain keeps its color on the road, and takes the new picture's as it dries.
-- The figures take the sheet to be 30 cm long. It stands upright if the page opens in a tall window.
+- The figures take the sheet to be 30 cm long. A new sheet suits the room beside the controls: it stands upright if that room is taller than it's wide when the page opens, and lies on its side otherwise.
 
 ## The code
 

@@ -1,5 +1,7 @@
 # Reviews
 
+Each is about the code of its day. Bugs 1, 2, 3 and 5 and the double click on Remove have since been fixed, and README.md has what still holds of the rest.
+
 ## 2027-01-09, at f632e35
 
 I read the code and tried the page in Chromium, with a software GPU: two tabs, damaged and unreadable work, no GPU and a lost one, keys with modifiers and after a slider or a disabled button, doing things twice, a sheet with no grooves, the smallest dots in opposite corners, Skip on stranded ink, 55 strokes on a painting of 50,000 dabs, and windows from 320 px wide. In four random sessions of 160 steps the grains always came to 100,000, and the last plan cost the same in the page, after a reload and in native code. I found nothing wrong in the planner, the traffic or Skip.
