@@ -121,7 +121,8 @@ fn end_drag_if_sheet_moved(event: PointerEvent) {
 pub fn press(event: PointerEvent) {
   if event.button != 0 or @dragger is not none { return }
   at = on_sheet(event)
-  (@hand, @dragger) = (Hand { tool: @tool, at, pressed_at: at }, Dragger { id: event.id, lens: lens_for(event) })
+  (@hand, @dragger) =
+    (Hand { tool: @tool, at, pressed_at: at }, Dragger { id: event.id, lens: lens_for(event) })
   match @tool {
     :knife => @commands.push(:cut(at, at))
     :brush(held) => @commands.push(:paint(:touch(held.dab(at, at))))

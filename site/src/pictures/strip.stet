@@ -47,6 +47,7 @@ pub proof fn skips_no_place(start: Place, wanted: Place, way: Direction, length:
   require start < length and wanted < length
   claim any journeys in 1..=length { place_after(journeys, start, way, length) == wanted }
 
+  // It takes as many journeys as there are steps between the two places, going that way round.
   gap = if way is :forward { wanted - start } else { start - wanted }
   prove place_after(if gap > 0 { gap } else { gap + length }, start, way, length) == wanted
 }
