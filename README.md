@@ -69,7 +69,7 @@ These are proved, for any grooves, any pictures and any cuts or turns along the 
 - **Rearranging never alters a picture or its Undo history, and only Remove takes one away.** Put back returns each picture just as it was, and only once. Add, Copy, Earlier, Later, Remove and Put back each do what's described above, whenever they're allowed, and the strip always has two to eight pictures. When each is allowed is only tested.
 - **Reopening gives back just the paintings and grooves that were kept, in their places,** with all the ink on the first picture. What's saved reads back as it was, unless it counts as damaged. It's only tested that your own work never counts as damaged, and is never mistaken for a new sheet.
 - **Every change that you make to the strip, a painting or the grooves is marked for saving,** and neither the tour nor Skip marks anything.
-- **Cut, Draw, Restore and Clear are only marked if they change what's kept,** in more than the order of the grooves. Anything on the easel that isn't marked leaves the picture and its Undo history as they were. Which strokes touch the sheet, and so are marked, is only tested.
+- **Cut, Draw, Restore and Clear are only marked if they change what's kept,** in more than the order of the grooves. A stroke, Clear or Undo that isn't marked leaves the picture and its Undo history as they were. It's only tested which strokes touch the sheet, which pictures are bare, and that the page saves nothing that isn't marked.
 - **A tab whose read the browser failed never saves.**
 - **The grooves that are picked for a rust-colored mark** are just those of the new sheet whose wells aren't joined.
 - **The drawing is told where each grain really is,** if it's in a queue, in a groove or settled.
