@@ -39,7 +39,7 @@ The browser keeps the strip's length and order, each picture that has been paint
 
 - Of two tabs, the one that was changed last is kept, whole. Their work isn't merged, an open tab doesn't show what another has saved, and nothing warns before one replaces the other's.
 - The journey, its direction, the wash, Undo's history and removed pictures aren't kept.
-- Put back can return six pictures in a row at most. The strip is then full, and whichever is removed to make room is the next to come back.
+- A removed picture is out of reach once the strip and the pictures that are waiting to come back before it number eight. Whichever is removed to make room is the next to come back, so Put back returns six in a row at most.
 - Each save writes the whole strip, so hours of scribbling on any of its pictures make it slower.
 - Undo goes back 50 changes to each picture. There's no Redo, and no Undo for Cut, Draw or Restore.
 - Gallery and Clear don't ask first, so after a reload the painting that they replaced is gone. The picture that Gallery brought isn't kept either.
