@@ -1,33 +1,27 @@
 import shading { Vec2, vec2 }
 import test_tabs { BrowserTab, TestColor, becomes_true, css, open_tab, wait }
-import ./looking {
-  is_in_view, color_on_sheet, colors_along, drag, is_black, is_blue, is_indigo, is_ink, is_paper,
-  is_red, is_rust, is_wash, lightness, on_canvas, open_page, point_at, redraw,
-}
 import ./paper/carving
-import ./page/keeping
 import ./paper/road
 import ./pictures/gallery
 import ./pictures/picture { Picture }
-import ./work
-import ./world { Command }
+import ./pictures/strip { Place }
+import ./testing/driving {
+  begin_drag, drag, on_canvas, on_phone, open_page, open_painting, open_paused, point_at, redraw,
+}
+import ./testing/fixtures {
+  after_command, boat_hull, grains_short, koi_patch, meters_planned, plum_lawn, plum_trunk,
+  twin_after,
+}
+import ./testing/looking {
+  color_in_thumbnail, color_on_sheet, colors_along, is_black, is_blue, is_in_view, is_indigo,
+  is_ink, is_paper, is_red, is_rust, is_wash, lightness, shows_painting,
+}
+import ./testing/reading { caption, kept_work, tally, tally_rows }
 
 with test_tabs
 
-const koi_patch: shading.Vec2 = vec2(380, 290)
-const plum_lawn: shading.Vec2 = vec2(1190, 868)
-const boat_hull: shading.Vec2 = vec2(470, 676)
-const plum_trunk: shading.Vec2 = vec2(1025, 800)
-
 fn is_ghost_of_moss(color: TestColor) -> Bool {
   210 < lightness(color) < 228 and color.r - color.g < 6
-}
-
-// A world like the page's, which tells a test where to look.
-fn twin_after(seconds: F64) -> World {
-  var twin = World(:landscape, 1)
-  twin.pass_time(seconds)
-  twin
 }
 
 test "the first screen has the koi, on paper with wells and grooves" {
@@ -182,9 +176,7 @@ test "a groove that's drawn is first shown in blue, and then carries ink" {
   sheet = twin_after(0.0).sheet
   (from, to) = (vec2(450, 730), vec2(1200, 300))
   line = sheet.road(sheet.well_at(from), sheet.well_at(to))
-  point_at(tab, from)
-  tab.pointer_down()
-  point_at(tab, to)
+  begin_drag(tab, from, to)
   redraw(tab)
   expect is_blue(color_on_sheet(tab, line.point(0.7)))
 
@@ -214,24 +206,24 @@ test "each missing groove has a mark until its wells are joined again, but a cut
   (a, b) = parted[0]
   short_cut = sheet.road(sheet.well_at(vec2(600, 900)), sheet.well_at(vec2(1100, 900)))
   places = parted.map(ends => middle_of[ends]) + [short_cut.point(0.5)]
-  expect parted.size > 15 and marked(tab, places).is_empty()
+  expect parted.size > 15 and rust_marks_among(tab, places).is_empty()
 
   tab.click("Draw")
   drag(tab, short_cut.from, short_cut.to)
   tab.click("Cut")
   drag(tab, vec2(800, -10), vec2(800, 1010))
-  expect marked(tab, places) == places[..parted.size]
+  expect rust_marks_among(tab, places) == places[..parted.size]
 
   tab.click("Draw")
   drag(tab, sheet.wells[a], sheet.wells[b])
-  expect marked(tab, places) == places[1..parted.size]
+  expect rust_marks_among(tab, places) == places[1..parted.size]
 
   tab.click("Restore")
-  expect marked(tab, places).is_empty()
+  expect rust_marks_among(tab, places).is_empty()
 }
 
 // Those of the places that have a rust-colored mark, once the knife's scratch has faded.
-fn marked(tab: BrowserTab, places: [Vec2]) -> List<Vec2> {
+fn rust_marks_among(tab: BrowserTab, places: [Vec2]) -> List<Vec2> {
   wait(1500ms)
   redraw(tab)
   places.filter(at => is_rust(color_on_sheet(tab, at)))
@@ -239,54 +231,45 @@ fn marked(tab: BrowserTab, places: [Vec2]) -> List<Vec2> {
 
 // ## The words and figures
 
-fn figure(tab: BrowserTab, row: Int) -> Int {
-  tab.texts(css(".tally dd"))[row].replace(",", "").replace(" m", "").to_int()
-    else panic("it's a number")
-}
-
-fn caption_of(tab: BrowserTab) -> Text { tab.texts(css("figcaption")).join("") }
-
-// Five thousand of the sheet's units make a meter.
-fn meters_planned(twin: World) -> Int {
-  twin.traffic.plan.routes.sum(route => route.grains.abs() * route.groove.length).ceil_div(5000)
-}
-
 test "Still to travel is the plan's cost, which a cut changes even while the ink is paused" {
   set_time_limit(15m)
-  tab = open_page()
-  tab.click("Pause")
-  tab.click("Turn back")
-  wait(200ms)
+  tab = open_paused()
   twin = after_command(twin_after(0.0), :turn_back)
-  expect figure(tab, 0) == 100_000 and figure(tab, 5) == meters_planned(twin)
+  expect tally(tab).waiting == 100_000 and tally(tab).meters_to_go == meters_planned(twin)
 
   drag(tab, vec2(700, -15), vec2(700, 700))
   wait(200ms)
   longer = meters_planned(after_command(twin, :cut(vec2(700, -15), vec2(700, 700))))
-  expect figure(tab, 5) == longer and longer > meters_planned(twin)
-  expect figure(tab, 0) == 100_000
+  expect tally(tab).meters_to_go == longer and longer > meters_planned(twin)
+  expect tally(tab).waiting == 100_000
 }
 
 test "the tally follows the grains, and always comes to a hundred thousand" {
   set_time_limit(15m)
   tab = open_page()
   wait(300ms)
-  expect tab.texts(css(".tally dt"))
-    == ["Waiting", "Queuing", "On the road", "Settled", "In all", "Still to travel"]
-  expect tab.texts(css(".tally dd")) == ["0", "0", "0", "100,000", "100,000", "0 m"]
+  expect tally_rows(tab) == [
+    "Waiting: 0",
+    "Queuing: 0",
+    "On the road: 0",
+    "Settled: 100,000",
+    "In all: 100,000",
+    "Still to travel: 0 m",
+  ]
 
   wait(5700ms)
   tab.click("Pause")
   wait(200ms)
-  shown = List.filled_by(6, row => figure(tab, row))
+  shown = tally(tab)
   twins = [5.7, 5.8, 5.9, 6.0].map(seconds => twin_after(seconds + 0.01).traffic.census())
   expect twins.any(
-    one => shown[..5] == [one.waiting, one.queuing, one.traveling, one.settled, 100_000]
+    one => (shown.waiting, shown.queuing, shown.on_the_road, shown.settled)
+      == (one.waiting, one.queuing, one.traveling, one.settled)
   )
-  expect 8000 < shown[5] < 14_000
+  expect shown.in_all == 100_000 and 8000 < shown.meters_to_go < 14_000
 
   wait(1s)
-  expect List.filled_by(6, row => figure(tab, row)) == shown
+  expect tally(tab) == shown
 }
 
 test "the ink can be hurried, and turned back" {
@@ -294,10 +277,10 @@ test "the ink can be hurried, and turned back" {
   tab = open_page()
   tab.click("Hurry")
   wait(3s)
-  expect (figure(tab, 3) - twin_after(9.0).traffic.census().settled).abs() < 3000
+  expect (tally(tab).settled - twin_after(9.0).traffic.census().settled).abs() < 3000
 
   tab.click("Turn back")
-  expect becomes_true(10s, () => figure(tab, 3) == 100_000)
+  expect becomes_true(10s, () => tally(tab).settled == 100_000)
   wait(1s)
   redraw(tab)
   expect is_red(color_on_sheet(tab, koi_patch)) and not is_ink(color_on_sheet(tab, plum_trunk))
@@ -318,44 +301,28 @@ test "the caption describes the groove under the pointer, and tells of ink that'
   ) else panic("the plan uses narrow grooves")
   point_at(tab, twin.sheet.road(route.from(), route.to()).point(0.5))
   wait(100ms)
-  expect tab.texts(css("figcaption")) == [
-    "This narrow groove is {route.groove.length.ceil_div(5)} mm long, with {route.grains.abs().with_commas()} grains still to enter it.",
-  ]
+  expect caption(tab)
+    == "This narrow groove is {route.groove.length.ceil_div(5)} mm long, with {route.grains.abs().with_commas()} grains still to enter it."
 
   // Nothing has yet crossed this line, so all that the plum tree needs beyond it is stranded.
   drag(tab, vec2(1250, -10), vec2(1250, 1010))
   wait(100ms)
   twin_cut = after_command(twin, :cut(vec2(1250, -10), vec2(1250, 1010)))
-  stranded = -twin_cut.traffic.plan.left_over.sum(grains => min(grains, 0))
+  stranded = grains_short(twin_cut)
   expect stranded > 1000
-  expect tab.texts(css("figcaption"))
-    == ["The cuts have stranded {stranded.with_commas()} grains. Draw a groove to free the ink."]
+  expect caption(tab)
+    == "The cuts have stranded {stranded.with_commas()} grains. Draw a groove to free the ink."
 
   tab.click("Restore")
   wait(100ms)
   expect tab.is_visible(hint)
 }
 
-fn after_command(take twin: World, command: Command) -> World {
-  twin.obey(command)
-  twin.pass_time(0.0)
-  twin
-}
-
 // ## Drags whose release never comes
-
-// A page whose ink is paused as it sets out, so that only the grooves change Still to travel.
-fn open_paused() -> BrowserTab {
-  tab = open_page()
-  tab.click("Pause")
-  tab.click("Turn back")
-  wait(200ms)
-  tab
-}
 
 fn meters_shown(tab: BrowserTab) -> Int {
   wait(200ms)
-  figure(tab, 5)
+  tally(tab).meters_to_go
 }
 
 test "nothing is cut after a context menu, or drawn after the tab was hidden, until a fresh drag" {
@@ -376,7 +343,7 @@ test "nothing is cut after a context menu, or drawn after the tab was hidden, un
   tab.pointer_up()
   drag(tab, vec2(800, -10), vec2(800, 1010))
   parted = meters_shown(tab)
-  expect caption_of(tab).starts_with("The cuts have stranded")
+  expect caption(tab).starts_with("The cuts have stranded")
 
   tab.click("Draw")
   point_at(tab, vec2(600, 400))
@@ -408,8 +375,7 @@ test "a knife that's held still through a change to full screen cuts only what i
   expect meters_shown(tab) == 12_993
   var links = twin_after(0.0).work().links
   links.retain(link => (link.a, link.b) != (186, 211))
-  kept = tab.stored_file(keeping.file_name).map(file => work.decode(file.body)?.links)
-  expect if is_on_groove { kept == some(some(links)) } else { kept is none }
+  expect if is_on_groove { kept_work(tab)?.links == links } else { kept_work(tab) is none }
 
   drag(tab, vec2(700, -15), vec2(700, 700))
   expect meters_shown(tab) > 12_993
@@ -426,10 +392,7 @@ test "a finger that rests on a phone while it's turned paints one dot, and no li
   tab.finger_move(css("#sheet"), x + 20.0 - tab.bounding_box(css("#sheet")).x, y)
   tab.finger_up()
   wait(1s)
-  file = tab.stored_file(keeping.file_name) else panic("the dot was saved")
-  expect work.decode(file.body) is some(kept)
-    and kept.paintings[0] is some([dot])
-    and dot.from == dot.to
+  expect kept_work(tab) is some(kept) and kept.paintings[0] is some([dot]) and dot.from == dot.to
 }
 
 // The keyboard opens a menu on whatever has the focus, which needn't be the sheet.
@@ -437,9 +400,7 @@ type Interruption = menu_on_sheet | menu_in_margin | hiding | resizing | resizin
 
 // Drags from `from` to `until`, and after the interruption goes on to `to` and lets go there.
 fn drag_through(tab: BrowserTab, interruption: Interruption, from: Vec2, until: Vec2, to: Vec2) {
-  point_at(tab, from)
-  tab.pointer_down()
-  point_at(tab, until)
+  begin_drag(tab, from, until)
   match interruption {
     :menu_on_sheet => tab.fire_event(css("#sheet"), "contextmenu")
     :menu_in_margin => tab.fire_event("Paint first", "contextmenu")
@@ -502,16 +463,10 @@ test "a drag also ends if the sheet moves in a window that stays the same" {
   if each(true, false) { tab.finger_move(css("#sheet"), x + 60.0, y) }
   tab.finger_up()
   wait(1s)
-  expect tab.stored_file(keeping.file_name) is none
+  expect kept_work(tab) is none
 }
 
 // ## Painting
-
-// The middle of the small picture of one side.
-fn thumbnail_color(tab: BrowserTab, selector: Str) -> TestColor {
-  box = tab.bounding_box(css(selector))
-  tab.color_at(css(selector), box.width / 2.0, box.height / 2.0)
-}
 
 test "a stroke shows as wet paint, dries into grains, and is where the ink goes when it's sent" {
   set_time_limit(15m)
@@ -529,8 +484,9 @@ test "a stroke shows as wet paint, dries into grains, and is where the ink goes 
   redraw(tab)
   expect is_indigo(color_on_sheet(tab, vec2(790, 790)))
     and not is_ink(color_on_sheet(tab, vec2(830, 790)))
-  expect is_indigo(thumbnail_color(tab, "#picture-second"))
-    and not is_indigo(thumbnail_color(tab, "#picture-first"))
+  middle = vec2(750, 500)
+  expect is_indigo(color_in_thumbnail(tab, 1, middle))
+    and not is_indigo(color_in_thumbnail(tab, 0, middle))
 
   wait(2s)
   redraw(tab)
@@ -544,7 +500,7 @@ test "a stroke shows as wet paint, dries into grains, and is where the ink goes 
 
   tab.click("Hurry")
   wait(1s)
-  expect becomes_true(30s, () => figure(tab, 3) == 100_000)
+  expect becomes_true(30s, () => tally(tab).settled == 100_000)
   wait(1s)
   redraw(tab)
   expect is_indigo(color_on_sheet(tab, vec2(790, 790)))
@@ -616,14 +572,14 @@ test "Prices is explained with Draw in hand" {
   tab.click("Draw")
   tab.click("Prices")
   wait(200ms)
-  expect caption_of(tab)
+  expect caption(tab)
     == "The lines join equal prices. Every grain gains just what its trip costs, so no plan is cheaper."
 }
 
 // ## The tour
 
 // The tones of a picture at a point and all round it.
-fn tones_around(painted: Picture, at: shading.Vec2) -> List<u8> {
+fn tones_around(painted: Picture, at: Vec2) -> List<u8> {
   List
     .filled_by(9, k => at + vec2(F32(k % 3 - 1), F32(k / 3 - 1)) * 12)
     .map(near => painted.dabs.last_where(dab => dab.distance_to(near) <= 0)?.tone else 0)
@@ -631,7 +587,7 @@ fn tones_around(painted: Picture, at: shading.Vec2) -> List<u8> {
 
 // Three places that are thick with paint in one picture and bare in another. They're clear of the
 // grooves, and on the half of the sheet where the plum tree leaves no ink.
-fn places_only_in(painted: Picture, other: Picture, twin: World) -> List<shading.Vec2> {
+fn places_only_in(painted: Picture, other: Picture, twin: World) -> List<Vec2> {
   List
     .filled_by(50 * 100, k => vec2(F32(k % 50), F32(k / 50)) * 10)
     .filter(
@@ -641,10 +597,8 @@ fn places_only_in(painted: Picture, other: Picture, twin: World) -> List<shading
     )[..3]
 }
 
-fn is_in_thumbnail(tab: BrowserTab, selector: Str, at: shading.Vec2) -> Bool {
-  box = tab.bounding_box(css(selector))
-  color = tab.color_at(css(selector), box.width * F64(at.x / 1500), box.height * F64(at.y / 1000))
-  lightness(color) < 200
+fn is_in_thumbnail(tab: BrowserTab, place: Place, at: Vec2) -> Bool {
+  lightness(color_in_thumbnail(tab, place, at)) < 200
 }
 
 test "when the tour changes a picture, its thumbnail and its ghost change too" {
@@ -662,20 +616,20 @@ test "when the tour changes a picture, its thumbnail and its ghost change too" {
   tab.click("Hurry")
   wait(until_change - 400ms)
   redraw(tab)
-  expect on_koi.all(at => is_in_thumbnail(tab, "#picture-first", at))
-  expect not on_boat.any(at => is_in_thumbnail(tab, "#picture-first", at))
+  expect on_koi.all(at => is_in_thumbnail(tab, 0, at))
+  expect not on_boat.any(at => is_in_thumbnail(tab, 0, at))
 
   // A picture is only drawn afresh in the frame in which it changes, so the GPU can't skip these.
   tab.set_gpu_drawing(true)
   wait(800ms)
   tab.set_gpu_drawing(false)
-  expect on_boat.all(at => is_in_thumbnail(tab, "#picture-first", at))
-  expect not on_koi.any(at => is_in_thumbnail(tab, "#picture-first", at))
-  expect is_in_thumbnail(tab, "#picture-second", plum_trunk)
+  expect on_boat.all(at => is_in_thumbnail(tab, 0, at))
+  expect not on_koi.any(at => is_in_thumbnail(tab, 0, at))
+  expect is_in_thumbnail(tab, 1, plum_trunk)
 
   // The ghost comes when the ink sets out, and the pause keeps the ink from covering it.
   before = (on_koi + on_boat).map(at => lightness(color_on_sheet(tab, at)))
-  expect becomes_true(3s, () => figure(tab, 0) > 0)
+  expect becomes_true(3s, () => tally(tab).waiting > 0)
   tab.click("Pause")
   wait(2s)
   redraw(tab)
@@ -712,22 +666,6 @@ fn hold(tab: BrowserTab, key: Str) {
   for _ in 0..59 { tab.key_repeat(key) }
   tab.key_up(key)
   wait(100ms)
-}
-
-// A page whose second picture is one broad stroke, and is on the easel.
-fn open_painting() -> BrowserTab {
-  tab = open_page()
-  tab.click("Paint second")
-  tab.click("Clear")
-  tab.type("Size", "60")
-  drag(tab, vec2(750, 400), vec2(750, 800))
-  tab
-}
-
-fn shows_painting(tab: BrowserTab) -> Bool {
-  wait(1500ms)
-  redraw(tab)
-  is_indigo(color_on_sheet(tab, vec2(790, 600)))
 }
 
 test "Undo brings back a painting after the key for Clear has been held down" {
@@ -780,14 +718,13 @@ test "an upright phone shows how many grains have settled, and how far the rest 
   set_time_limit(15m)
   tab = open_page(390, 800)
   wait(300ms)
-  expect tab.texts(css(".tally dt")) == ["Settled", "Still to travel"]
-  expect tab.texts(css(".tally dd")) == ["100,000", "0 m"]
+  expect tally_rows(tab) == ["Settled: 100,000", "Still to travel: 0 m"]
 
   tab.click("Pause")
   tab.click("Turn back")
   wait(200ms)
   meters = meters_planned(after_command(World(:portrait, 1), :turn_back))
-  expect tab.texts(css(".tally dd")) == ["0", "{meters.with_commas()} m"]
+  expect tally_rows(tab) == ["Settled: 0", "Still to travel: {meters.with_commas()} m"]
 }
 
 test "in a window of any shape, the two main figures and every control are in view" {
@@ -803,14 +740,7 @@ test "in a window of any shape, the two main figures and every control are in vi
   }
 }
 
-// Where a place on an upright sheet is in the canvas, if the sheet and its margin just fit that.
-fn on_phone(tab: BrowserTab, at: shading.Vec2) -> (F64, F64) {
-  box = tab.bounding_box(css("#sheet"))
-  scale = min(box.width / 1044.0, box.height / 1544.0)
-  (box.width / 2.0 + F64(at.x - 500) * scale, box.height / 2.0 + F64(at.y - 750) * scale)
-}
-
-fn slide(tab: BrowserTab, finger: Int, from: shading.Vec2, to: shading.Vec2) {
+fn slide(tab: BrowserTab, finger: Int, from: Vec2, to: Vec2) {
   (start, end) = (on_phone(tab, from), on_phone(tab, to))
   tab.finger_down(css("#sheet"), start.0, start.1, finger: finger)
   tab.finger_move(css("#sheet"), end.0, end.1, finger: finger)
@@ -819,38 +749,34 @@ fn slide(tab: BrowserTab, finger: Int, from: shading.Vec2, to: shading.Vec2) {
 
 test "on a phone, a finger cuts and draws where it is, while a second or an interrupted one doesn't" {
   set_time_limit(15m)
-  tab = open_page(390, 800)
-  tab.click("Pause")
-  tab.click("Turn back")
-  wait(200ms)
+  tab = open_paused(390, 800)
   slide(tab, 1, vec2(-15, 100), vec2(-15, 200))
   slide(tab, 2, vec2(-15, 1190), vec2(1015, 1190))
   tab.finger_up(finger: 2)
   tab.finger_up(finger: 1)
   wait(200ms)
-  expect caption_of(tab)
-    == "Drag across the grooves to cut them, and the ink will find another way."
+  expect caption(tab) == "Drag across the grooves to cut them, and the ink will find another way."
 
   twin = after_command(
     after_command(World(:portrait, 1), :turn_back),
     :cut(vec2(-15, 1190), vec2(1015, 1190)),
   )
-  stranded = -twin.traffic.plan.left_over.sum(grains => min(grains, 0))
+  stranded = grains_short(twin)
   warning = "The cuts have stranded {stranded.with_commas()} grains. Draw a groove to free the ink."
   slide(tab, 1, vec2(-15, 1190), vec2(1015, 1190))
   tab.finger_up()
   wait(200ms)
-  expect caption_of(tab) == warning
+  expect caption(tab) == warning
 
   tab.click("Draw")
   slide(tab, 1, vec2(500, 1000), vec2(500, 1400))
   tab.cancel_touch()
   wait(200ms)
-  expect caption_of(tab) == warning
+  expect caption(tab) == warning
 
   slide(tab, 1, vec2(500, 1000), vec2(500, 1400))
   tab.finger_up()
   wait(200ms)
-  expect caption_of(tab)
+  expect caption(tab)
     == "Drag from any well to another for a short cut, or along a groove to widen it."
 }

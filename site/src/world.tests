@@ -1,10 +1,12 @@
 import random { Rng }
 import shading { vec2 }
 import ./errands { Errand }
-import ./pictures/album { Paintings }
 import ./pictures/gallery { Subject }
 import ./pictures/picture { Dab, Ink, Picture }
 import ./rules/web { WellId }
+import ./testing/fixtures {
+  distance_planned, dot_a, dot_b, dot_c, meters_planned, three_dots_after, world_with,
+}
 
 fn run_until_arrived(edit world: World) {
   start = world.traffic.now
@@ -65,15 +67,11 @@ test "in mid-journey, each grain's errand says where the traffic has it" {
   }
 }
 
-fn distance_to_go(world: World) -> Int {
-  world.traffic.plan.routes.sum(route => route.grains.abs() * route.groove.length)
-}
-
 test "over a whole journey, the grooves that the GPU sees the grains take add up to the plan's cost" {
   set_time_limit(2m)
   var world = World(each(Format.landscape, Format.portrait), 1)
   world.obey(:turn_back)
-  planned = distance_to_go(world)
+  planned = distance_planned(world)
   lengths = Map.of(world.traffic.plan.grooves, groove => ((groove.a, groove.b), groove.length))
 
   // Each grain is followed from well to well, by its errands alone.
@@ -103,21 +101,21 @@ fn well_of(resting: Errand, sheet: Sheet) -> WellId {
 test "a cut makes the rest of the journey longer, and a short cut makes it shorter" {
   var world = World(:landscape, 1)
   world.pass_time(6.0)
-  before = distance_to_go(world)
+  before = distance_planned(world)
 
   world.obey(:cut(vec2(700, 0), vec2(700, 700)))
   world.pass_time(0.0)
-  after_cut = distance_to_go(world)
+  after_cut = distance_planned(world)
   expect after_cut > before
 
   world.obey(:draw_groove(vec2(400, 300), vec2(1100, 300)))
   world.pass_time(0.0)
-  expect distance_to_go(world) < after_cut
+  expect distance_planned(world) < after_cut
 
   // The planner finds the same cost from here as was left of its first plan.
   world.obey(:restore_grooves)
   world.pass_time(0.0)
-  expect distance_to_go(world) == before
+  expect distance_planned(world) == before
 }
 
 test "a sheet that's cut in two is finished through one new groove" {
@@ -314,19 +312,6 @@ fn ticks_until_it_leaves(edit world: World) -> Int {
 
 // ## A longer strip
 
-fn dot(at: Vec2, ink: Ink) -> List<Dab> { [Dab { from: at, to: at, radius: 60, ink, tone: 10 }] }
-
-// These are the pictures A, B, C and D.
-pub const dot_a: List<Dab> = dot(vec2(300, 300), :indigo)
-pub const dot_b: List<Dab> = dot(vec2(1200, 300), :vermilion)
-pub const dot_c: List<Dab> = dot(vec2(750, 800), :moss)
-pub const dot_d: List<Dab> = dot(vec2(750, 200), :soot)
-
-// A new sheet that has this strip, as after Send.
-pub fn work_with(paintings: Paintings) -> Work { Work { ..World(:landscape, 1).work(), paintings } }
-
-fn world_with(paintings: Paintings) -> World { World.reopen(work_with(paintings), 1) }
-
 // Waits for every grain to settle, which has to be on this picture.
 fn expect_to_settle_on(edit world: World, place: Place) {
   expect world.goal == place
@@ -340,7 +325,7 @@ test "the ink goes round three pictures by the cheapest plans, and rests five se
   var world = world_with([some(dot_a), some(dot_b), some(dot_c)])
   expect ticks_until_it_leaves(edit world) == 60
   for (place, meters) in [(1, 19_942), (2, 15_468), (0, 15_235), (1, 19_942)] {
-    expect distance_to_go(world).ceil_div(5000) == meters
+    expect meters_planned(world) == meters
     expect_to_settle_on(edit world, place)
     expect ticks_until_it_leaves(edit world) == 149
   }
@@ -419,16 +404,9 @@ test "a place that the strip doesn't have can't be opened" {
 
 // ## Skipping
 
-// The pictures A, B and C, this long after Send.
-pub fn three_dots_after(seconds: F64) -> World {
-  var world = world_with([some(dot_a), some(dot_b), some(dot_c)])
-  world.pass_time(seconds)
-  world
-}
-
 fn expect_to_rest_and_leave_for(edit world: World, place: Place, meters: Int) {
   expect ticks_until_it_leaves(edit world) == 149
-  expect world.goal == place and distance_to_go(world).ceil_div(5000) == meters
+  expect world.goal == place and meters_planned(world) == meters
 }
 
 test "on a first visit, Skip brings the plum tree and then the sailboat, and the gallery goes on" {
@@ -436,7 +414,7 @@ test "on a first visit, Skip brings the plum tree and then the sailboat, and the
   world.pass_time(6.0)
   world.obey(:skip)
   expect_picture(world, 1)
-  expect distance_to_go(world) == 0
+  expect distance_planned(world) == 0
   expect pictures_of(world) == gallery_strip([:sailboat, :plum_tree], world.sheet)
   expect ticks_until_it_leaves(edit world) == 149
 
@@ -508,7 +486,7 @@ test "a cut outlasts Skip, even one that was made in the same frame" {
 
   world.obey(:turn_back)
   world.pass_time(0.0)
-  expect world.goal == 0 and distance_to_go(world).ceil_div(5000) == 24_314
+  expect world.goal == 0 and meters_planned(world) == 24_314
 }
 
 test "Skip does nothing while ink is stranded, even in the frame of the cut, and works once it's freed" {

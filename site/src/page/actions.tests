@@ -1,33 +1,28 @@
 // Skip, as a person uses it. The world's own tests have the exact rests and the wash's fading.
-import shading { Vec2, vec2 }
-import test_tabs { BrowserTab, css, wait }
-import ../looking {
-  color_on_sheet, colors_along, drag, is_black, is_indigo, is_ink, is_paper, is_red, is_rust,
-  is_wash, lightness, open_page, point_at, redraw,
-}
+import shading { vec2 }
+import test_tabs { BrowserTab, wait }
 import ../paper/road { Road }
-import ../world { World, dot_a, dot_b, three_dots_after }
-import ./easel { marked, open_strip, open_three_dots, spoken, thumbnails_of }
-import ./keeping
+import ../testing/driving { begin_drag, drag, open_page, open_strip, open_three_dots, redraw }
+import ../testing/fixtures {
+  boat_hull, dot_a, dot_b, koi_patch, on_a, on_b, plum_trunk, three_dots_after,
+}
+import ../testing/looking {
+  color_on_sheet, colors_along, is_black, is_indigo, is_ink, is_paper, is_red, is_rust, is_wash,
+  lightness, thumbnails_of,
+}
+import ../testing/reading { at_rest, caption, kept_work, spoken_tour, tally, thumbnail_with_drop }
+import ../world { World }
 
 with test_tabs
 
-// These are inside the dots A and B.
-const on_a: Vec2 = vec2(300, 300)
-const on_b: Vec2 = vec2(1200, 300)
-
-fn tally(tab: BrowserTab) -> List<Text> { tab.texts(css(".tally dd")) }
-
-fn is_resting(tab: BrowserTab) -> Bool {
-  tally(tab) == ["0", "0", "0", "100,000", "100,000", "0 m"] and tab.is_disabled("Skip")
-}
+fn is_resting(tab: BrowserTab) -> Bool { tally(tab) == at_rest and tab.is_disabled("Skip") }
 
 // The ink is still there shortly before this time is up, and has left shortly after.
 fn expect_to_leave_in(tab: BrowserTab, time: Duration) {
   wait(time - 200ms)
   expect is_resting(tab)
   wait(400ms)
-  expect tally(tab)[3] != "100,000" and not tab.is_disabled("Skip")
+  expect tally(tab).settled != 100_000 and not tab.is_disabled("Skip")
 }
 
 fn ten_seconds_after_send() -> BrowserTab {
@@ -45,7 +40,6 @@ fn look_after_a_second(tab: BrowserTab) {
 
 test "on a first visit, Skip brings the plum tree and K the sailboat, and nothing is saved" {
   set_time_limit(15m)
-  (koi_patch, plum_trunk, boat_hull) = (vec2(380, 290), vec2(1025, 800), vec2(470, 676))
   tab = open_page()
   wait(6s)
   expect tab.attribute("Skip", "data-tip") is not none
@@ -53,7 +47,7 @@ test "on a first visit, Skip brings the plum tree and K the sailboat, and nothin
 
   tab.click("Skip")
   look_after_a_second(tab)
-  expect is_resting(tab) and marked(tab) == "Paint first"
+  expect is_resting(tab) and thumbnail_with_drop(tab) == "Paint first"
   expect is_black(color_on_sheet(tab, plum_trunk)) and not is_ink(color_on_sheet(tab, koi_patch))
   expect_to_leave_in(tab, 4s)
 
@@ -61,9 +55,9 @@ test "on a first visit, Skip brings the plum tree and K the sailboat, and nothin
   wait(800ms)
   tab.press("k")
   look_after_a_second(tab)
-  expect is_resting(tab) and marked(tab) == "Paint second"
+  expect is_resting(tab) and thumbnail_with_drop(tab) == "Paint second"
   expect is_black(color_on_sheet(tab, boat_hull)) and not is_ink(color_on_sheet(tab, plum_trunk))
-  expect tab.stored_file(keeping.file_name) is none
+  expect kept_work(tab) is none
 }
 
 // The busiest groove that the plan has between these two distances from the sheet's left edge.
@@ -95,7 +89,7 @@ test "a second after Skip the picture has its colors and the roads are bare, eve
   expect is_red(color_on_sheet(tab, on_b)) and not is_ink(color_on_sheet(tab, on_a))
   expect not colors_along(tab, behind).any(is_ink) and is_wash(color_on_sheet(tab, near_a))
   expect colors_along(tab, ahead).all(color => lightness(color) > 205)
-  expect thumbnails_of(tab) == ["A", "B", "C"] and marked(tab) == "Paint third"
+  expect thumbnails_of(tab) == ["A", "B", "C"] and thumbnail_with_drop(tab) == "Paint third"
   expect tab.attribute("Pause", "aria-pressed") == "{is_paused}"
 
   if is_paused {
@@ -104,7 +98,7 @@ test "a second after Skip the picture has its colors and the roads are bare, eve
   }
 
   expect_to_leave_in(tab, if is_paused { 5s } else { 4s })
-  expect marked(tab) == "Paint third"
+  expect thumbnail_with_drop(tab) == "Paint third"
 }
 
 test "K ends one journey however often it's pressed, and does nothing at rest or on the easel" {
@@ -115,14 +109,14 @@ test "K ends one journey however often it's pressed, and does nothing at rest or
   wait(1s)
   tab.press("k")
   expect_to_leave_in(tab, 1s)
-  expect marked(tab) == "Paint second"
+  expect thumbnail_with_drop(tab) == "Paint second"
 
   wait(7800ms)
   for _ in 0..2 { tab.press("k") }
   wait(3s)
   tab.press("k")
   expect_to_leave_in(tab, 2s)
-  expect marked(tab) == "Paint third"
+  expect thumbnail_with_drop(tab) == "Paint third"
 
   tab.click("Paint first")
   tab.press("k")
@@ -145,7 +139,7 @@ test "a key that's held through the rest doesn't skip the next journey" {
 
   tab.key_up(key)
   wait(100ms)
-  expect marked(tab) == "Paint first" and not tab.is_disabled("Skip")
+  expect thumbnail_with_drop(tab) == "Paint first" and not tab.is_disabled("Skip")
 }
 
 test "Skip after Turn back keeps the tour backward, and leaves the switches and the map as they were" {
@@ -162,7 +156,7 @@ test "Skip after Turn back keeps the tour backward, and leaves the switches and 
   tab.click("Skip")
   look_after_a_second(tab)
   expect is_resting(tab) and is_indigo(color_on_sheet(tab, on_a))
-  expect spoken(tab) == "The ink goes backward, and is bound for the third picture."
+  expect spoken_tour(tab) == "The ink goes backward, and is bound for the third picture."
   expect switches.all(button => tab.attribute(button, "aria-pressed") == "true")
   expect color_on_sheet(tab, far_corner) == on_map
 
@@ -190,22 +184,17 @@ test "a cut and its marks outlast Skip" {
   tab.click("Pause")
   tab.click("Turn back")
   wait(200ms)
-  expect tally(tab)[5] == "24,314 m"
+  expect tally(tab).meters_to_go == 24_314
 }
 
 // ## Stranded ink
 
-// The knife is still down afterward, and there has been no frame since it moved.
-fn begin_to_cut_in_two(tab: BrowserTab) {
-  point_at(tab, vec2(800, -10))
-  tab.pointer_down()
-  point_at(tab, vec2(800, 1010))
-}
-
 fn expect_k_to_do_nothing(tab: BrowserTab) {
   tab.press("k")
   wait(200ms)
-  expect tab.is_disabled("Skip") and tally(tab)[3] != "100,000" and marked(tab) == "Paint second"
+  expect tab.is_disabled("Skip")
+    and tally(tab).settled != 100_000
+    and thumbnail_with_drop(tab) == "Paint second"
 }
 
 test "Skip is disabled and K does nothing from the instant that ink is stranded, until it's freed" {
@@ -213,10 +202,10 @@ test "Skip is disabled and K does nothing from the instant that ink is stranded,
   tab = open_page()
   wait(6s)
   expect not tab.is_disabled("Skip")
-  begin_to_cut_in_two(tab)
+  begin_drag(tab, vec2(800, -10), vec2(800, 1010))
   expect_k_to_do_nothing(tab)
   tab.pointer_up()
-  expect tab.texts(css("figcaption"))[0].starts_with("The cuts have stranded 6")
+  expect caption(tab).starts_with("The cuts have stranded 6")
 
   tab.click("Pause")
   expect_k_to_do_nothing(tab)
@@ -230,7 +219,7 @@ test "Skip is disabled and K does nothing from the instant that ink is stranded,
   drag(tab, vec2(600, 400), vec2(1100, 300))
   tab.click("Skip")
   look_after_a_second(tab)
-  expect is_resting(tab) and is_black(color_on_sheet(tab, vec2(1025, 800)))
+  expect is_resting(tab) and is_black(color_on_sheet(tab, plum_trunk))
 }
 
 test "Skip keeps up with Cut, Restore and Turn back, while the ink is paused or there's no GPU" {
@@ -242,7 +231,7 @@ test "Skip keeps up with Cut, Restore and Turn back, while the ink is paused or 
   // The ink sets out but never moves, so all of it can get back to the koi.
   tab.click("Turn back")
   for remedy in ["Restore", "Turn back"] {
-    begin_to_cut_in_two(tab)
+    begin_drag(tab, vec2(800, -10), vec2(800, 1010))
     tab.pointer_up()
     wait(200ms)
     expect tab.is_disabled("Skip")

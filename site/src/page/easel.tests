@@ -1,86 +1,36 @@
 import shading { Vec2, vec2 }
-import test_tabs { BrowserTab, becomes_true, css, open_blank_tab, wait }
-import ../looking {
-  color_on_sheet, drag, is_in_view, is_ink, is_red, lightness, open_page, point_at, redraw,
-}
+import test_tabs { BrowserTab, becomes_true, css, wait }
 import ../pictures/album { Paintings }
-import ../pictures/picture
-import ../work
-import ../world { dot_a, dot_b, dot_c, dot_d, work_with }
-import ./keeping
+import ../pictures/picture { Dab }
+import ../testing/driving {
+  drag, open_page, open_strip, open_three_dots, point_at, redraw, reload, while_drawing,
+}
+import ../testing/fixtures { dot_a, dot_b, dot_c, koi_patch, on_b, on_c, on_d }
+import ../testing/looking {
+  color_on_sheet, is_in_view, is_ink, is_red, landmarks, lightness, thumbnails_of,
+}
+import ../testing/reading { kept_work, spoken_tour, tally, thumbnail_with_drop }
 
 with test_tabs
-
-// A picture is only drawn afresh in the frame in which it changes, so the GPU can't skip these.
-fn drawing(tab: BrowserTab, steps: fn()) {
-  tab.set_gpu_drawing(true)
-  steps()
-  wait(200ms)
-  tab.set_gpu_drawing(false)
-}
-
-fn reload(tab: BrowserTab) {
-  wait(1s)
-  drawing(tab, () => tab.reload())
-}
-
-pub fn open_strip(paintings: Paintings) -> BrowserTab {
-  tab = open_page()
-  tab.store_file(keeping.file_name, work_with(paintings).encode())
-  reload(tab)
-  tab
-}
-
-pub fn open_three_dots() -> BrowserTab { open_strip([some(dot_a), some(dot_b), some(dot_c)]) }
-
-// These are the three dots, and a stroke that some tests add.
-const landmarks: List<(Text, Vec2)> = [
-  ("A", vec2(300, 300)), ("B", vec2(1200, 300)), ("C", vec2(750, 800)), ("+", vec2(750, 450)),
-]
-
-// What each thumbnail shows, in order.
-pub fn thumbnails_of(tab: BrowserTab) -> List<Text> {
-  List.filled_by(tab.count(css(".pictures canvas")), place => {
-    canvas = css("#picture-{ordinals[place]}")
-    box = tab.bounding_box(canvas)
-    landmarks
-      .filter(
-        ((_, at)) => lightness(
-          tab.color_at(canvas, box.width * F64(at.x / 1500), box.height * F64(at.y / 1000))
-        ) < 180
-      )
-      .map(((name, _)) => copy name)
-      .join("")
-  })
-}
-
-// The thumbnail that's marked, as a screen reader has it.
-pub fn marked(tab: BrowserTab) -> Text {
-  tab.name_of(css(".pictures [aria-current=true]:has(.frame > svg)"))
-}
-
-pub fn spoken(tab: BrowserTab) -> Text { tab.texts(css(".pictures .sr-only")).join("") }
-
-fn settled(tab: BrowserTab) -> Text { copy tab.texts(css(".tally dd"))[3] }
 
 test "each kept picture has a thumbnail, and the mark runs ahead of the ink in the tour's direction" {
   set_time_limit(15m)
   tab = open_three_dots()
-  expect thumbnails_of(tab) == ["A", "B", "C"] and marked(tab) == "Paint second"
-  expect spoken(tab) == "The ink goes forward, and is bound for the second picture."
+  expect thumbnails_of(tab) == ["A", "B", "C"] and thumbnail_with_drop(tab) == "Paint second"
+  expect spoken_tour(tab) == "The ink goes forward, and is bound for the second picture."
 
   tab.click("Turn back")
   wait(200ms)
-  expect marked(tab) == "Paint third" and settled(tab) == "0"
-  expect spoken(tab) == "The ink goes backward, and is bound for the third picture."
+  expect thumbnail_with_drop(tab) == "Paint third" and tally(tab).settled == 0
+  expect spoken_tour(tab) == "The ink goes backward, and is bound for the third picture."
 
   tab.click("Hurry")
-  expect becomes_true(60s, () => marked(tab) != "Paint third")
-  expect marked(tab) == "Paint second" and settled(tab) == "100,000"
+  expect becomes_true(60s, () => thumbnail_with_drop(tab) != "Paint third")
+  expect thumbnail_with_drop(tab) == "Paint second" and tally(tab).settled == 100_000
 
   tab.click("Paint third")
   tab.click("Send the ink")
-  expect spoken(tab) == "The ink goes forward, and is bound for the second picture."
+  expect spoken_tour(tab) == "The ink goes forward, and is bound for the second picture."
 }
 
 // How light the sheet is where each dot would be.
@@ -117,18 +67,17 @@ fn press_its_key(tab: BrowserTab, button: Str) {
   tab.press(tab.attribute(button, "data-tip-keys") else panic("it has a key"))
 }
 
-fn kept_paintings(tab: BrowserTab) -> Paintings {
+fn strip_after_a_second(tab: BrowserTab) -> Paintings {
   wait(1s)
-  file = tab.stored_file(keeping.file_name) else panic("the work was saved")
-  (work.decode(file.body) else panic("it can be read")).paintings
+  kept_work(tab)?.paintings else panic("the work was saved")
 }
 
 fn paint_stroke(tab: BrowserTab) {
   tab.type("Size", "60")
-  drawing(tab, () => drag(tab, vec2(650, 450), vec2(850, 450)))
+  while_drawing(tab, () => drag(tab, vec2(650, 450), vec2(850, 450)))
 }
 
-fn click_drawing(tab: BrowserTab, button: Str) { drawing(tab, () => tab.click(button)) }
+fn click_drawing(tab: BrowserTab, button: Str) { while_drawing(tab, () => tab.click(button)) }
 
 test "three pictures that are painted in turn are toured in turn" {
   set_time_limit(15m)
@@ -139,17 +88,17 @@ test "three pictures that are painted in turn are toured in turn" {
     if place < 2 { tab.click("Clear") }
     tab.click(ink)
     tab.type("Size", "60")
-    drawing(tab, () => drag(tab, landmarks[place].1, landmarks[place].1))
+    while_drawing(tab, () => drag(tab, landmarks[place].1, landmarks[place].1))
   }
 
   expect thumbnails_of(tab) == ["A", "B", "C"] and opened(tab) == "Paint third"
   tab.click("Send the ink")
   tab.click("Hurry")
   for (heading_for, next) in [("second", "third"), ("third", "first"), ("first", "second")] {
-    expect becomes_true(3s, () => settled(tab) != "100,000")
-    expect marked(tab) == "Paint {heading_for}"
-    expect becomes_true(60s, () => settled(tab) == "100,000")
-    expect marked(tab) == "Paint {next}"
+    expect becomes_true(3s, () => tally(tab).settled != 100_000)
+    expect thumbnail_with_drop(tab) == "Paint {heading_for}"
+    expect becomes_true(60s, () => tally(tab).settled == 100_000)
+    expect thumbnail_with_drop(tab) == "Paint {next}"
   }
 }
 
@@ -160,12 +109,12 @@ test "a picture moves with its wet paint and its Undo, and the order is kept" {
   expect disabled(tab) == ["Earlier", "Put back"]
 
   paint_stroke(tab)
-  drawing(tab, () => {
+  while_drawing(tab, () => {
     tab.click("Later")
     wait(100ms)
 
     // It's B that is in the first place now, and that was never wet.
-    expect lightness(color_on_sheet(tab, vec2(1200, 300))) > 210
+    expect lightness(color_on_sheet(tab, on_b)) > 210
   })
 
   expect thumbnails_of(tab) == ["B", "A+", "C"] and opened(tab) == "Paint second"
@@ -175,8 +124,8 @@ test "a picture moves with its wet paint and its Undo, and the order is kept" {
   expect thumbnails_of(tab) == ["B", "C", "A"]
 
   reload(tab)
-  expect thumbnails_of(tab) == ["B", "C", "A"] and settled(tab) == "100,000"
-  expect is_red(color_on_sheet(tab, vec2(1200, 300)))
+  expect thumbnails_of(tab) == ["B", "C", "A"] and tally(tab).settled == 100_000
+  expect is_red(color_on_sheet(tab, on_b))
 }
 
 test "a removed picture is put back once, in its numbered place and with its Undo, until a reload" {
@@ -191,7 +140,7 @@ test "a removed picture is put back once, in its numbered place and with its Und
   tab.click("Earlier")
   tab.click("Send the ink")
   wait(5s)
-  expect settled(tab) != "100,000"
+  expect tally(tab).settled != 100_000
   tab.click("Paint first")
   click_drawing(tab, "Put back")
   expect thumbnails_of(tab) == ["C", "B+", "A"] and opened(tab) == "Paint second"
@@ -218,42 +167,42 @@ test "both pictures that a double click on Remove takes are put back, each with 
   tab = open_strip([some(dot_a), some(dot_b)])
   tab.click("Paint second")
   tab.type("Size", "60")
-  for dot in [dot_c, dot_d] { add_dot(tab, dot[0].from) }
-  [a, b, c, d] = kept_paintings(tab) else panic("there are four")
+  for at in [on_c, on_d] { add_dot(tab, at) }
+  [a, b, c, d] = strip_after_a_second(tab) else panic("there are four")
 
   tab.click("Paint third")
   tab.double_click("Remove")
-  expect kept_paintings(tab) == [a, b]
+  expect strip_after_a_second(tab) == [a, b]
   tab.click("Put back")
-  expect kept_paintings(tab) == [a, b, d] and opened(tab) == "Paint third"
+  expect strip_after_a_second(tab) == [a, b, d] and opened(tab) == "Paint third"
   expect not tab.is_disabled("Put back")
   click_drawing(tab, "Put back")
-  expect kept_paintings(tab) == [a, b, c, d] and opened(tab) == "Paint third"
+  expect strip_after_a_second(tab) == [a, b, c, d] and opened(tab) == "Paint third"
   expect tab.is_disabled("Put back") and thumbnails_of(tab)[2] == "C"
   tab.click("Undo")
-  expect kept_paintings(tab) == [a, b, some([]), d]
+  expect strip_after_a_second(tab) == [a, b, some([]), d]
 }
 
 test "removed pictures come back latest first while there's room, and not after a reload" {
   set_time_limit(15m)
   tab = open_strip([some(dot_a), some(dot_b)])
   tab.click("Paint second")
-  var removed = List<List<picture.Dab>?>()
+  var removed = List<List<Dab>?>()
   for number in 1..=9 {
     add_dot(tab, vec2(F32(number * 150), 500))
-    removed.push(kept_paintings(tab)[2])
+    removed.push(strip_after_a_second(tab)[2])
     tab.click("Remove")
   }
 
   for _ in 0..6 { tab.click("Put back") }
   full = [some(dot_a), some(dot_b)] + removed[3..]
-  expect kept_paintings(tab) == full and tab.is_disabled("Put back")
+  expect strip_after_a_second(tab) == full and tab.is_disabled("Put back")
   for button in ["Remove", "Put back"] { tab.click(button) }
-  expect kept_paintings(tab) == full
+  expect strip_after_a_second(tab) == full
 
   reload(tab)
   for button in ["Paint third", "Remove", "Put back"] { tab.click(button) }
-  expect kept_paintings(tab) == full
+  expect strip_after_a_second(tab) == full
   tab.click("Remove")
   reload(tab)
   tab.click("Paint first")
@@ -267,7 +216,6 @@ test "a copy of the koi opens with no Undo, is erased by itself, and is kept as 
   tab.click("Copy")
   wait(1s)
   redraw(tab)
-  koi_patch = vec2(380, 290)
   expect opened(tab) == "Paint second" and tab.is_disabled("Undo")
   expect is_red(color_on_sheet(tab, koi_patch))
 
@@ -280,7 +228,7 @@ test "a copy of the koi opens with no Undo, is erased by itself, and is kept as 
     expect is_ink(color_on_sheet(tab, koi_patch)) == is_whole
   }
 
-  expect kept_paintings(tab).map(dabs => dabs is not none) == [false, true, false]
+  expect strip_after_a_second(tab).map(dabs => dabs is not none) == [false, true, false]
 }
 
 test "each button's key does what it does, on the easel alone, and even with no GPU" {
@@ -290,7 +238,7 @@ test "each button's key does what it does, on the easel alone, and even with no 
   for key in ["a", "o", "j", "l", "v", "b"] { tab.press(key) }
   tab.click("Paint second")
   (a, b, c) = (dot_a, dot_b, dot_c)
-  outcomes: List<(Text, List<List<picture.Dab>>, Text)> = [
+  outcomes: List<(Text, List<List<Dab>>, Text)> = [
     ("Add", [a, b, [], c], "Paint third"),
     ("Later", [a, b, c, []], "Paint fourth"),
     ("Remove", [a, b, c], "Paint third"),
@@ -301,7 +249,7 @@ test "each button's key does what it does, on the easel alone, and even with no 
   for (button, strip, open) in outcomes {
     expect tab.attribute(button, "data-tip") is not none
     press_its_key(tab, button)
-    expect kept_paintings(tab) == strip.map(dabs => some(dabs)) and opened(tab) == open
+    expect strip_after_a_second(tab) == strip.map(dabs => some(dabs)) and opened(tab) == open
   }
 }
 
@@ -323,7 +271,7 @@ test "a key ends the stroke, unless its button is disabled" {
     else => [0, 2]
   }
 
-  expect kept_paintings(tab).map(painting => Int(painting?.size else 99)) == wanted
+  expect strip_after_a_second(tab).map(painting => Int(painting?.size else 99)) == wanted
 }
 
 fn expect_room(tab: BrowserTab, width: Int, height: Int) {
@@ -340,13 +288,7 @@ fn expect_room(tab: BrowserTab, width: Int, height: Int) {
 test "eight pictures and every control fit both windows, whichever way the sheet lies" {
   set_time_limit(15m)
   (size, other_size) = each(((1280, 760), (390, 800)), ((390, 800), (1280, 760)))
-  tab = open_blank_tab()
-  if size.0 == 390 { tab.add_touch_screen() }
-  tab.add_gpu()
-  tab.resize(size.0, size.1)
-  tab.set_frame_rate(10)
-  tab.visit("/")
-  tab.set_gpu_drawing(false)
+  tab = open_page(size.0, size.1, has_touch_screen: size.0 == 390)
   tab.click("Paint second")
   add_button = tab.bounding_box("Add")
   for _ in 0..6 { tab.click("Add") }
@@ -373,8 +315,8 @@ test "eight pictures and every control fit both windows, whichever way the sheet
   for _ in 0..7 { press_its_key(tab, "Earlier") }
   tab.click("Paint second")
   tab.click("Remove")
-  expect kept_paintings(tab).count(dabs => dabs is none) == 1
+  expect strip_after_a_second(tab).count(dabs => dabs is none) == 1
   tab.click("Put back")
-  expect kept_paintings(tab).map(dabs => dabs is none)
+  expect strip_after_a_second(tab).map(dabs => dabs is none)
     == [false, true, true, false, false, false, false, false]
 }

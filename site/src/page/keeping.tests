@@ -1,29 +1,14 @@
 import shading { Vec2, vec2 }
 import test_tabs { BrowserTab, css, wait }
-import ../looking {
-  color_on_sheet, drag, is_black, is_in_view, is_indigo, is_ink, is_red, open_page, point_at,
-  redraw,
+import ../testing/driving { begin_drag, drag, open_page, point_at, redraw, reload }
+import ../testing/fixtures {
+  boat_hull, dot_a, dot_b, dot_c, dot_d, koi_patch, meters_planned, plum_trunk, work_with,
 }
-import ../world { World, dot_a, dot_b, dot_c, dot_d, work_with }
+import ../testing/looking { color_on_sheet, is_black, is_in_view, is_indigo, is_ink, is_red }
+import ../testing/reading { kept_bytes, kept_work, notices, tally, tally_rows }
+import ../world { World }
 
 with test_tabs
-
-const koi_patch: Vec2 = vec2(380, 290)
-
-fn kept_in(tab: BrowserTab) -> Work? { work.decode((try tab.stored_file(file_name)).body) }
-
-fn stored_in(tab: BrowserTab) -> List<u8> {
-  (tab.stored_file(file_name) else panic("something is kept")).body
-}
-
-fn notices(tab: BrowserTab) -> List<Text> { tab.texts(css("[role=alert]")) }
-
-fn reload(tab: BrowserTab) {
-  wait(1s)
-  tab.reload()
-  tab.set_gpu_drawing(false)
-  wait(300ms)
-}
 
 // A page with its first picture on the easel, cleared, and a broad brush.
 fn open_easel(width: Int = 1100, height: Int = 600) -> BrowserTab {
@@ -63,10 +48,10 @@ test "both paintings and the grooves come back after a reload, even if the ink w
 
   expect stripes(tab) == [300] and is_red(color_on_sheet(tab, vec2(600, 600)))
   expect not [vec2(300, 480), vec2(600, 480), koi_patch].any(at => is_ink(color_on_sheet(tab, at)))
-  expect tab.texts(css(".tally dd"))[3] == "100,000" and notices(tab).is_empty()
+  expect tally(tab).settled == 100_000 and notices(tab).is_empty()
 
   // The page plans just as a world does that has those paintings, and was cut and drawn on afresh.
-  kept = kept_in(tab) else panic("the work was saved")
+  kept = kept_work(tab) else panic("the work was saved")
   var twin = World.reopen(kept, 1)
   twin.obey(:restore_grooves)
   twin.obey(:cut(vec2(800, -10), vec2(800, 1010)))
@@ -74,11 +59,10 @@ test "both paintings and the grooves come back after a reload, even if the ink w
   expect twin.work() == kept and kept.paintings[1] == []
   twin.obey(:turn_back)
   twin.pass_time(0.0)
-  cost = twin.traffic.plan.routes.sum(route => route.grains.abs() * route.groove.length)
   tab.click("Pause")
   tab.click("Turn back")
   wait(200ms)
-  expect tab.texts(css(".tally dd"))[5] == "{cost.ceil_div(5000).with_commas()} m"
+  expect tally(tab).meters_to_go == meters_planned(twin)
 
   for side in ["Paint first", "Paint second"] {
     tab.click(side)
@@ -108,7 +92,7 @@ test "a painting reopens on its own sheet, and the window decides again once it'
   tab.click("Gallery")
   reload(tab)
   expect tab.count(css("canvas.portrait")) == 2
-  expect tab.texts(css(".tally dd")) == ["100,000", "0 m"]
+  expect tally_rows(tab) == ["Settled: 100,000", "Still to travel: 0 m"]
   expect is_in_view(tab, "button, .tally dt, .tally dd", 390, 800)
 }
 
@@ -117,16 +101,16 @@ test "Undo, Gallery and Restore are saved, and so is a stroke that another follo
   tab = open_page()
   drag(tab, vec2(800, -10), vec2(800, 1010))
   wait(200ms)
-  expect kept_in(tab)?.is_as_new(1) == false
+  expect kept_work(tab)?.is_as_new(1) == false
   tab.click("Restore")
   wait(200ms)
-  expect kept_in(tab)?.is_as_new(1) == true
+  expect kept_work(tab)?.is_as_new(1) == true
 
   tab.click("Paint second")
   for (button, is_painted) in [("Clear", true), ("Gallery", false), ("Undo", true)] {
     tab.click(button)
     wait(200ms)
-    expect kept_in(tab) is some(kept) and (kept.paintings[1] is not none) == is_painted
+    expect kept_work(tab) is some(kept) and (kept.paintings[1] is not none) == is_painted
   }
 
   point_at(tab, vec2(300, 400))
@@ -135,16 +119,14 @@ test "Undo, Gallery and Restore are saved, and so is a stroke that another follo
   point_at(tab, vec2(600, 400))
   tab.pointer_down()
   wait(1s)
-  expect kept_in(tab) is some(kept) and kept.paintings[1] is some(dabs) and dabs.size == 1
+  expect kept_work(tab) is some(kept) and kept.paintings[1] is some(dabs) and dabs.size == 1
 }
 
 test "a stroke is saved if the tab is hidden or the GPU is lost before the next frame" {
   set_time_limit(15m)
   tab = open_easel()
   wait(200ms)
-  point_at(tab, vec2(300, 400))
-  tab.pointer_down()
-  point_at(tab, vec2(300, 700))
+  begin_drag(tab, vec2(300, 400), vec2(300, 700))
   if each(true, false) {
     tab.hide()
   } else {
@@ -153,7 +135,7 @@ test "a stroke is saved if the tab is hidden or the GPU is lost before the next 
   }
 
   wait(1s)
-  expect kept_in(tab) is some(kept) and kept.paintings[0] is some(dabs) and dabs.size == 2
+  expect kept_work(tab) is some(kept) and kept.paintings[0] is some(dabs) and dabs.size == 2
 }
 
 test "a tab that's only watched doesn't save over another's painting" {
@@ -176,16 +158,14 @@ test "a tab that's only watched doesn't save over another's painting" {
 test "of two tabs, the one that was changed last is kept whole, whichever is looked at last" {
   set_time_limit(15m)
   (earlier, later) = (open_page(), open_easel())
-  point_at(earlier, vec2(800, -10))
-  earlier.pointer_down()
-  point_at(earlier, vec2(800, 1010))
+  begin_drag(earlier, vec2(800, -10), vec2(800, 1010))
   earlier.pointer_up()
   earlier.hide()
   paint_stripe(later, 600)
   earlier.show()
   reload(earlier)
   expect stripes(earlier) == [600]
-  expect kept_in(earlier)?.links == World(:landscape, 1).work().links
+  expect kept_work(earlier)?.links == World(:landscape, 1).work().links
 }
 
 test "when storage is full the page says so and goes on, and what was kept stays" {
@@ -235,14 +215,14 @@ test "damaged work opens as a first visit does, and is left alone until the next
   wait(20s)                                  // That's a minute of the tour.
   drag(tab, vec2(-15, 100), vec2(-15, 900))  // This cuts nothing.
   wait(1s)
-  expect tab.stored_file(file_name)?.body == damaged
+  expect kept_bytes(tab) == damaged
   expect notices(tab) == ["Your saved work couldn't be read."]
 
   drag(tab, vec2(800, -10), vec2(800, 1010))
   wait(1s)
   var twin = World(:landscape, 1)
   twin.obey(:cut(vec2(800, -10), vec2(800, 1010)))
-  expect notices(tab).is_empty() and kept_in(tab) == twin.work()
+  expect notices(tab).is_empty() and kept_work(tab) == twin.work()
 }
 
 test "work from before there was a strip opens as two pictures, and is left alone until a change" {
@@ -257,16 +237,16 @@ test "work from before there was a strip opens as two pictures, and is left alon
   tab.click("Paint second")
   wait(1s)
   redraw(tab)
-  expect is_black(color_on_sheet(tab, vec2(1025, 800)))  // This is the plum tree's trunk.
+  expect is_black(color_on_sheet(tab, plum_trunk))
   tab.click("Send the ink")
   wait(1s)
-  expect tab.stored_file(file_name)?.body == work.kept_before_strips
+  expect kept_bytes(tab) == work.kept_before_strips
 
-  before = kept_in(tab) else panic("it can be read")
+  before = kept_work(tab) else panic("it can be read")
   tab.click("Paint second")
   tab.click("Clear")
   wait(1s)
-  expect kept_in(tab) == Work { ..before, paintings: [before.paintings[0], some([])] }
+  expect kept_work(tab) == Work { ..before, paintings: [before.paintings[0], some([])] }
 }
 
 test "a strip of three reopens on its own sheet, even with no painting" {
@@ -307,14 +287,14 @@ test "what changes nothing doesn't save over another tab's painting, or add a st
   wait(1s)
   painter.close()
 
-  painted = stored_in(tab)
+  painted = kept_bytes(tab) else panic("the stripe was saved")
   change_nothing(tab)
-  expect stored_in(tab) == painted and tab.is_disabled("Undo")
+  expect kept_bytes(tab) == painted and tab.is_disabled("Undo")
 
   tab.click("Paint second")
   tab.click("Undo")
   wait(1s)
-  expect kept_in(tab) == work_with([none, none])
+  expect kept_work(tab) == work_with([none, none])
 }
 
 test "what changes nothing doesn't take down the message that saving failed" {
@@ -324,7 +304,7 @@ test "what changes nothing doesn't take down the message that saving failed" {
   clear_second_and_send(tab)
   tab.set_storage_full(false)
   change_nothing(tab)
-  expect notices(tab) == ["Your work couldn't be saved."] and kept_in(tab) is none
+  expect notices(tab) == ["Your work couldn't be saved."] and kept_work(tab) is none
 }
 
 test "a stroke only makes the koi a painting once its brush touches the sheet" {
@@ -338,17 +318,17 @@ test "a stroke only makes the koi a painting once its brush touches the sheet" {
   tab.click("Paint first")
   wait(1s)
   redraw(tab)
-  expect is_black(color_on_sheet(tab, vec2(470, 676)))  // This is the sailboat's hull.
-  expect kept_in(tab) is none
+  expect is_black(color_on_sheet(tab, boat_hull))
+  expect kept_work(tab) is none
 
   for (size, to) in [("16", vec2(750, 200)), ("60", in_margin)] {
     tab.type("Size", size)
     drag(tab, in_margin, to)
     wait(1s)
-    expect kept_in(tab) is some(kept) and kept.paintings[0] is not none
+    expect kept_work(tab) is some(kept) and kept.paintings[0] is not none
     tab.click("Undo")
     wait(1s)
-    expect kept_in(tab) == work_with([none, none]) and tab.is_disabled("Undo")
+    expect kept_work(tab) == work_with([none, none]) and tab.is_disabled("Undo")
   }
 }
 
@@ -392,16 +372,16 @@ test "a strip outlasts a failed read, in a tab that works but doesn't save"
   tab.click("Clear")
   wait(2s)
   expect tab.has_text(css("figcaption"), "Paint anything.")
-  expect kept_in(tab) == four_dots() and notices(tab) == [unopened_message]
+  expect kept_work(tab) == four_dots() and notices(tab) == [unopened_message]
 
   tab.resize(390, 800)
   expect is_in_view(tab, ".notice", 390, 800) and not tab.overflows_horizontally(css(".notice"))
 
-  Shelf.fetch.answer_next(:found(stored_in(tab)))
+  Shelf.fetch.answer_next(:found(kept_bytes(tab) else panic("the strip is still kept")))
   reload(tab)
   expect tab.count(css(".pictures button")) == 4 and notices(tab).is_empty()
   tab.click("Paint first")
   tab.click("Later")
   wait(1s)
-  expect kept_in(tab) == work_with([some(dot_b), some(dot_a), some(dot_c), some(dot_d)])
+  expect kept_work(tab) == work_with([some(dot_b), some(dot_a), some(dot_c), some(dot_d)])
 }

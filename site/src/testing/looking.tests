@@ -1,47 +1,10 @@
-// Helpers for the tests that look at the page through a tab with a GPU. That GPU is slow, so it
-// only draws when a test is about to look.
+// How a test looks at what the page has drawn, and at where things are.
 import shading { Vec2, vec2 }
-import test_tabs { BrowserTab, TestColor, css, open_blank_tab, wait }
-import ./drawing/lens { Lens }
-import ./paper/road { Road }
-
-pub fn open_page(width: Int = 1100, height: Int = 600) -> BrowserTab {
-  tab = open_blank_tab()
-  tab.add_gpu()
-  tab.resize(width, height)
-  tab.set_frame_rate(10)
-  tab.visit("/")
-  tab.set_gpu_drawing(false)
-  tab
-}
-
-pub fn redraw(tab: BrowserTab) {
-  tab.set_gpu_drawing(true)
-  wait(100ms)
-  tab.set_gpu_drawing(false)
-}
-
-// Where a place on a landscape sheet is in the canvas.
-pub fn on_canvas(tab: BrowserTab, at: Vec2) -> (F64, F64) {
-  box = tab.bounding_box(css("#sheet"))
-  fitted = Lens(vec2(1500, 1000), vec2(F32(box.width), F32(box.height)))
-  point = (at - fitted.camera.top_left) / fitted.pixel
-  (F64(point.x), F64(point.y))
-}
-
-pub fn point_at(tab: BrowserTab, at: Vec2) {
-  (x, y) = on_canvas(tab, at)
-  tab.point_at(css("#sheet"), x, y)
-}
-
-pub fn drag(tab: BrowserTab, from: Vec2, to: Vec2) {
-  point_at(tab, from)
-  tab.pointer_down()
-  wait(100ms)
-  point_at(tab, to)
-  wait(100ms)
-  tab.pointer_up()
-}
+import test_tabs { BrowserTab, TestColor, css, wait }
+import ../paper/road { Road }
+import ../pictures/strip { Place, ordinals }
+import ./driving { on_canvas, redraw }
+import ./fixtures { on_a, on_b, on_c }
 
 // Whether all that shows of these elements is inside a window of this size.
 pub fn is_in_view(tab: BrowserTab, selector: Str, width: Int, height: Int) -> Bool {
@@ -61,6 +24,42 @@ pub fn color_on_sheet(tab: BrowserTab, at: Vec2) -> TestColor {
   (x, y) = on_canvas(tab, at)
   tab.color_at(css("#sheet"), x, y)
 }
+
+// Whether the stroke of `open_painting` shows, once any paint has dried.
+pub fn shows_painting(tab: BrowserTab) -> Bool {
+  wait(1500ms)
+  redraw(tab)
+  is_indigo(color_on_sheet(tab, vec2(790, 600)))
+}
+
+// ## Thumbnails
+
+pub fn color_in_thumbnail(tab: BrowserTab, place: Place, at: Vec2) -> TestColor {
+  canvas = css("#picture-{ordinals[place]}")
+  box = tab.bounding_box(canvas)
+  tab.color_at(canvas, box.width * F64(at.x / 1500), box.height * F64(at.y / 1000))
+}
+
+// These are three of the dots, and a stroke that some tests add.
+pub const landmarks: List<(Text, Vec2)> = [
+  ("A", on_a),
+  ("B", on_b),
+  ("C", on_c),
+  ("+", vec2(750, 450)),
+]
+
+// The landmarks that each thumbnail shows, in order.
+pub fn thumbnails_of(tab: BrowserTab) -> List<Text> {
+  List.filled_by(
+    tab.count(css(".pictures canvas")),
+    place => landmarks
+      .filter(((_, at)) => lightness(color_in_thumbnail(tab, place, at)) < 180)
+      .map(((name, _)) => copy name)
+      .join(""),
+  )
+}
+
+// ## Colors
 
 pub fn lightness(color: TestColor) -> Int { (color.r + color.g + color.b) / 3 }
 
