@@ -1,11 +1,14 @@
+// What's kept from one visit to the next, and what happens when saving or reading fails.
 import shading { Vec2, vec2 }
 import test_tabs { BrowserTab, css, wait }
+import ../page/keeping { Shelf }
 import ../testing/driving { begin_drag, drag, open_page, point_at, redraw, reload }
 import ../testing/fixtures {
   boat_hull, dot_a, dot_b, dot_c, dot_d, koi_patch, meters_planned, plum_trunk, work_with,
 }
 import ../testing/looking { color_on_sheet, is_black, is_in_view, is_indigo, is_ink, is_red }
 import ../testing/reading { kept_bytes, kept_work, notices, tally, tally_rows }
+import ../work { Work }
 import ../world { World }
 
 with test_tabs
@@ -204,7 +207,7 @@ test "damaged work opens as a first visit does, and is left alone until the next
   )
 
   tab = open_page()
-  tab.store_file(file_name, damaged)
+  tab.store_file(keeping.file_name, damaged)
   reload(tab)
   redraw(tab)
   expect is_red(color_on_sheet(tab, koi_patch))
@@ -228,7 +231,7 @@ test "damaged work opens as a first visit does, and is left alone until the next
 test "work from before there was a strip opens as two pictures, and is left alone until a change" {
   set_time_limit(15m)
   tab = open_page()
-  tab.store_file(file_name, work.kept_before_strips)
+  tab.store_file(keeping.file_name, work.kept_before_strips)
   reload(tab)
   redraw(tab)
   expect is_indigo(color_on_sheet(tab, vec2(300, 330))) and notices(tab).is_empty()
@@ -252,7 +255,7 @@ test "work from before there was a strip opens as two pictures, and is left alon
 test "a strip of three reopens on its own sheet, even with no painting" {
   set_time_limit(15m)
   tab = open_page(390, 800)
-  tab.store_file(file_name, work_with([none, none, none]).encode())
+  tab.store_file(keeping.file_name, work_with([none, none, none]).encode())
   reload(tab)
   expect tab.count(css("canvas.landscape")) == 3
 }
@@ -347,7 +350,7 @@ EmptyShelf is Shelf {
 // A page that has just failed to read the strip A, B, C, D.
 fn open_unread() -> BrowserTab {
   tab = open_page(1280, 760)
-  tab.store_file(file_name, four_dots().encode())
+  tab.store_file(keeping.file_name, four_dots().encode())
   Shelf.fetch.answer_next(:failed)
   reload(tab)
   tab

@@ -1,7 +1,9 @@
+// The thumbnails, and the six buttons that rearrange them.
 import shading { Vec2, vec2 }
 import test_tabs { BrowserTab, becomes_true, css, wait }
 import ../pictures/album { Paintings }
 import ../pictures/picture { Dab }
+import ../pictures/strip { ordinals }
 import ../testing/driving {
   drag, open_page, open_strip, open_three_dots, point_at, redraw, reload, while_drawing,
 }
