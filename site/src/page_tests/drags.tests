@@ -1,4 +1,4 @@
-// What ends a drag, other than its release.
+// What ends a drag before its release, and what doesn't.
 import shading { Vec2, vec2 }
 import test_tabs { BrowserTab, becomes_true, css, wait }
 import ../paper/carving
@@ -157,4 +157,40 @@ test "a drag also ends if the sheet moves in a window that stays the same" {
   tab.finger_up()
   wait(1s)
   expect kept_work(tab) is none
+}
+
+// ## Keys in mid-drag
+
+// Cuts down the sheet, and presses a key partway. Returns how many of its 815 grooves are kept.
+fn cut_through_key(tab: BrowserTab, key: Str) -> Int {
+  begin_drag(tab, vec2(700, -15), vec2(700, 700))
+  expect meters_shown(tab) == 20_405
+  tab.press(key)
+  point_at(tab, vec2(700, 1015))
+  tab.pointer_up()
+  wait(1s)
+  kept = kept_work(tab) else panic("the cut was saved")
+  expect twin_after(0.0).work().links.size == 815
+  kept.links.size
+}
+
+test "picking another tool ends the cut, and draws nothing" {
+  set_time_limit(15m)
+  tab = open_paused(1280, 760)
+  expect cut_through_key(tab, "d") == 799
+  expect meters_shown(tab) == 20_405
+}
+
+test "the knife goes on after Restore" {
+  set_time_limit(15m)
+  tab = open_paused(1280, 760)
+  expect cut_through_key(tab, "r") == 807
+  expect meters_shown(tab) == 13_333
+}
+
+test "the knife goes on after a switch is pressed" {
+  set_time_limit(15m)
+  tab = open_paused(1280, 760)
+  expect cut_through_key(tab, "m") == 791
+  expect caption(tab) == "The cuts have stranded 87,195 grains. Draw a groove to free the ink."
 }

@@ -1,15 +1,18 @@
 // The brush, the eraser and the other tools of the easel.
-import shading { vec2 }
+import shading { Vec2, vec2 }
 import test_tabs { becomes_true, wait }
 import ../paper/road
+import ../pictures/picture { Dab }
 import ../testing/driving { drag, open_page, point_at, redraw }
-import ../testing/fixtures { boat_hull, koi_patch }
+import ../testing/fixtures { boat_hull, koi_patch, work_with }
 import ../testing/looking {
   color_in_thumbnail, color_on_sheet, colors_along, is_black, is_indigo, is_ink, is_red, lightness,
 }
-import ../testing/reading { tally }
+import ../testing/reading { kept_work, tally }
 
 with test_tabs
+
+const middle: Vec2 = vec2(750, 500)
 
 test "a stroke shows as wet paint, dries into grains, and is where the ink goes when it's sent" {
   set_time_limit(15m)
@@ -27,7 +30,6 @@ test "a stroke shows as wet paint, dries into grains, and is where the ink goes 
   redraw(tab)
   expect is_indigo(color_on_sheet(tab, vec2(790, 790)))
     and not is_ink(color_on_sheet(tab, vec2(830, 790)))
-  middle = vec2(750, 500)
   expect is_indigo(color_in_thumbnail(tab, 1, middle))
     and not is_indigo(color_in_thumbnail(tab, 0, middle))
 
@@ -89,4 +91,48 @@ test "Gallery brings the next picture, and the brush has the ink and the tone th
   expect is_black(color_on_sheet(tab, boat_hull))
   (thick, thin) = (color_on_sheet(tab, vec2(1290, 300)), color_on_sheet(tab, vec2(1290, 700)))
   expect is_red(thick) and thin.r > thin.g + 20 and lightness(thin) > lightness(thick) + 40
+}
+
+test "Clear is no step of Undo on a picture that's bare, but is after a dab of the eraser" {
+  set_time_limit(15m)
+  tab = open_page(1280, 760)
+  for button in ["Paint second", "Add", "Copy", "Clear"] { tab.click(button) }
+  wait(200ms)
+  expect tab.is_disabled("Undo")
+
+  tab.click("Erase")
+  drag(tab, middle, middle)
+  for button in ["Clear", "Clear", "Undo"] { tab.click(button) }
+  wait(1s)
+  expect kept_work(tab)?.paintings is some([none, none, some([]), some([dab])])
+    and dab.tone == 0
+    and is_dot_at(dab, middle)
+  expect not tab.is_disabled("Undo")
+
+  tab.click("Undo")
+  wait(1s)
+  expect kept_work(tab) == work_with([none, none, some([]), some([])]) and tab.is_disabled("Undo")
+}
+
+// One of the canvas's pixels is under two of the sheet's units.
+fn is_dot_at(dab: Dab, at: Vec2) -> Bool { dab.from == dab.to and (dab.from - at).length() < 2 }
+
+test "the brush and the switches outlast sending the ink, apart from Pause" {
+  set_time_limit(15m)
+  tab = open_page(1280, 760)
+  switches: List<Text> = ["Hurry", "Prices", "Pause", "Draw"]
+  for button in switches + ["Paint first", "Moss"] { tab.click(button) }
+  tab.type("Size", "60")
+  tab.type("Tone", "4")
+  tab.click("Send the ink")
+  expect switches.filter_map(button => tab.attribute(button, "aria-pressed"))
+    == ["true", "true", "false", "true"]
+
+  tab.click("Paint second")
+  tab.click("Clear")
+  drag(tab, middle, middle)
+  wait(1s)
+  expect kept_work(tab)?.paintings is some([none, some([dab])])
+    and (dab.ink, dab.radius, dab.tone) == (:moss, 60, 4)
+    and is_dot_at(dab, middle)
 }

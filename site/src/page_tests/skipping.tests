@@ -4,7 +4,7 @@ import test_tabs { BrowserTab, wait }
 import ../paper/road { Road }
 import ../testing/driving { begin_drag, drag, open_page, open_strip, open_three_dots, redraw }
 import ../testing/fixtures {
-  boat_hull, dot_a, dot_b, koi_patch, on_a, on_b, plum_trunk, three_dots_after,
+  boat_hull, dot_a, dot_b, koi_patch, on_a, on_b, plum_trunk, three_dots_after, work_with,
 }
 import ../testing/looking {
   color_on_sheet, colors_along, is_black, is_indigo, is_ink, is_paper, is_red, is_rust, is_wash,
@@ -187,14 +187,24 @@ test "a cut and its marks outlast Skip" {
   expect tally(tab).meters_to_go == 24_314
 }
 
+test "Skip spreads the ink over a cleared picture, and changes nothing that's kept" {
+  set_time_limit(15m)
+  tab = open_page(1280, 760)
+  for button in ["Paint second", "Clear", "Send the ink"] { tab.click(button) }
+  wait(3s)
+  tab.click("Skip")
+  wait(1s)
+  expect is_resting(tab) and kept_work(tab) == work_with([none, some([])])
+}
+
 // ## Stranded ink
 
-fn expect_k_to_do_nothing(tab: BrowserTab) {
+fn expect_k_to_do_nothing(tab: BrowserTab, bound_for: Str = "second") {
   tab.press("k")
   wait(200ms)
   expect tab.is_disabled("Skip")
     and tally(tab).settled != 100_000
-    and thumbnail_with_drop(tab) == "Paint second"
+    and thumbnail_with_drop(tab) == "Paint {bound_for}"
 }
 
 test "Skip is disabled and K does nothing from the instant that ink is stranded, until it's freed" {
@@ -249,4 +259,25 @@ test "a web that's in two parts can still be skipped, if no ink is stranded" {
   tab.click("Skip")
   look_after_a_second(tab)
   expect is_resting(tab) and is_red(color_on_sheet(tab, on_b))
+}
+
+test "a cut strands nothing while the ink rests, but stops Skip once it sets out, until Restore" {
+  set_time_limit(15m)
+  tab = open_page(1280, 760)
+  wait(6s)
+  tab.click("Skip")
+  drag(tab, vec2(800, -10), vec2(800, 1010))
+  wait(200ms)
+  expect is_resting(tab) and not caption(tab).contains("stranded")
+
+  wait(6s)
+  expect caption(tab) == "The cuts have stranded 80,013 grains. Draw a groove to free the ink."
+  expect_k_to_do_nothing(tab, bound_for: "first")
+
+  tab.click("Restore")
+  wait(200ms)
+  expect not tab.is_disabled("Skip")
+  tab.click("Skip")
+  wait(200ms)
+  expect is_resting(tab)
 }

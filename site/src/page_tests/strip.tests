@@ -7,9 +7,9 @@ import ../pictures/strip { ordinals }
 import ../testing/driving {
   drag, open_page, open_strip, open_three_dots, point_at, redraw, reload, while_drawing,
 }
-import ../testing/fixtures { dot_a, dot_b, dot_c, koi_patch, on_b, on_c, on_d }
+import ../testing/fixtures { dot_a, dot_b, dot_c, koi_patch, on_b, on_c, on_d, plum_trunk }
 import ../testing/looking {
-  color_on_sheet, is_in_view, is_ink, is_red, landmarks, lightness, thumbnails_of,
+  color_on_sheet, is_black, is_in_view, is_ink, is_red, landmarks, lightness, thumbnails_of,
 }
 import ../testing/reading { kept_work, spoken_tour, tally, thumbnail_with_drop }
 
@@ -209,6 +209,25 @@ test "removed pictures come back latest first while there's room, and not after 
   reload(tab)
   tab.click("Paint first")
   expect tab.count(css(".pictures canvas")) == 7 and tab.is_disabled("Put back")
+}
+
+test "a removed picture is out of reach once the strip and those to come back before it number eight" {
+  set_time_limit(15m)
+  tab = open_page(1280, 760)
+  tab.click("Paint second")
+  for _ in 0..6 { tab.click("Add") }
+  for button in ["Paint first", "Remove", "Add"] { tab.click(button) }
+  expect tab.is_disabled("Put back")
+
+  for button in ["Remove", "Put back"] { tab.click(button) }
+  expect tab.is_disabled("Put back") and opened(tab) == "Paint second"
+  expect strip_after_a_second(tab).map(dabs => dabs?.size) == [none, 0, 0, 0, 0, 0, 0, 0]
+
+  // The one that's unpainted is the plum tree, and not the koi.
+  tab.click("Paint first")
+  wait(1s)
+  redraw(tab)
+  expect is_black(color_on_sheet(tab, plum_trunk)) and not is_ink(color_on_sheet(tab, koi_patch))
 }
 
 test "a copy of the koi opens with no Undo, is erased by itself, and is kept as a painting" {
