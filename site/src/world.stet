@@ -11,6 +11,8 @@ import ./rules/web { Groove, grains_on, is_cut_off, is_island, well_count }
 import ./stains { Stains }
 import ./work { Work, has_same_links, link_for }
 
+part promises
+
 pub const ticks_per_second = 30
 
 // The ink lies still for this long before it sets out again, and for less if it has just been laid.
@@ -104,111 +106,16 @@ pub fn World.seconds(self) -> F32 {
   F32((F64(@traffic.now % (60 * ticks_per_second)) + @phase) / ticks_per_second)
 }
 
+// promises.stet spells out these claims.
 pub fn World.obey(edit self, command: Command) {
-  // Only the knife, the graver and Restore change the grooves, so they outlast painting and
-  // sending. None of them merely changes their order.
-  spec paper = old @sheet
-  spec carved = match command {
-    :cut(from, to) => carving.after_cut(old @grooves, paper, from, to)
-    :draw_groove(from, to) =>
-      carving.after_drawing(old @grooves, paper, paper.well_at(from), paper.well_at(to))
-    :restore_grooves => carving.first_grooves(paper)
-    else => old @grooves
-  }
-
-  claim @grooves == if are_alike(carved, old @grooves) { old @grooves } else { carved }
-
-  claim identical(@sheet, old @sheet)
-
-  spec is_rearranged = command is :rearrange(change) and (old self).allows(change)
-
-  // Only painting changes a picture, and only the one on the easel. Skip is an arrival, at which
-  // the picture behind the ink may give way, but never a painting.
-  claim if command is :paint(_) and old @stage is not :journey {
-    differs_only_at(old @album, @album, old @goal)
-  } else if command is :skip {
-    differs_only_at(old @album, @album, (old self).behind()) and keeps_paintings(old self, self)
-  } else {
-    is_rearranged or identical(@album, old @album)
-  }
-
-  claim if command is :rearrange(change) and is_rearranged {
-    is_outcome(change, old @album, old @goal, @album, @goal)
-  }
-
-  // Turn back reverses the tour and takes a step that way, and nothing else reverses it.
-  claim if command is :turn_back and old @stage is :journey {
-    @direction != old @direction and @goal == (old self).behind()
-  } else if @stage is :journey and command is not :send {
-    @direction == old @direction and @goal == old @goal
-  }
-
-  // The picture that was opened stays on the easel until the strip is rearranged, or the ink is
-  // sent from the first.
-  claim match command {
-    :open_easel(place) if place < @album.leaves.size => @stage is not :journey and @goal == place
-    :send => @stage is :journey and @goal == 0 and @direction is :forward
-    else => if old @stage is :journey {
-      @stage is :journey
-    } else {
-      @stage is not :journey and (is_rearranged or @goal == old @goal)
-    }
-  }
-
-  // Skip ends the journey that's under way, if there is one and no ink is stranded, and the rest
-  // has only just begun. Otherwise it only brings the plan up to date, as the next frame would.
-  claim if command is :skip {
-    if old @stage is :journey
-        and settled_count(old @traffic) < 100_000
-        and not is_cut_off(@grooves, old @traffic.plan.held, old @traffic.plan.targets) {
-      is_over(@traffic) and settled_count(@traffic) == 100_000 and @ticks_at_rest == 1
-    } else {
-      identical(self, World { ..old self, traffic: @traffic })
-        and identical(@traffic.wells, old @traffic.wells)
-        and (old @traffic.plan.grooves != @grooves or identical(@traffic, old @traffic))
-    }
-  }
-
-  // It takes no ink into or out of any part of the web that the cuts have closed off.
-  claim if command is :skip {
-    every wells: List<Bool> {
-      if is_island(@grooves, wells) {
-        grains_on(wells, @traffic.plan.held) == grains_on(wells, old @traffic.plan.held)
-      }
-    }
-  }
-
-  // It never cuts a rest short, nor changes where the ink goes next, nor touches the wash.
-  claim if command is :skip {
-    (old @ticks_at_rest == 0 or @ticks_at_rest == old @ticks_at_rest)
-      and @ahead() == (old self).ahead()
-      and identical(@stains, old @stains)
-  }
-
-  // No change to the work goes uncounted, and nothing counts that only moves the ink.
-  claim @changes > old @changes or keeps_work(old self, self)
-  claim if command is not :paint(_) and not is_rearranged and @grooves == old @grooves {
-    keeps_work(old self, self)
-  }
-
-  claim if is_rearranged { @changes > old @changes }
-
-  // Cut, Draw and Restore only count if some groove has come, gone or changed its width.
-  claim if command is :cut(_, _) | :draw_groove(_, _) | :restore_grooves {
-    keeps_work(old self, self) or not has_same_links((old self).work().links, @work().links)
-  }
-
-  // Clear only counts if there was something to clear, and a stroke doesn't begin off the sheet.
-  claim if command is :paint(:clear) {
-    keeps_work(old self, self) or not identical(@work(), (old self).work())
-  }
-
-  claim if command is :paint(:touch(dab)) and not dab.touches(@sheet) { keeps_work(old self, self) }
-
-  // What doesn't count adds no step to Undo, and doesn't make a gallery picture a painting.
-  claim if command is :paint(_) and @changes == old @changes {
-    is_unchanged((old @album.leaves)[old @goal], @album.leaves[@goal])
-  }
+  claim only_carving_changes_grooves(old self, command, self)
+  claim pictures_change_as_asked(old self, command, self)
+  claim only_turn_back_and_send_steer(old self, command, self)
+  claim opened_picture_stays(old self, command, self)
+  claim if command is :skip { ends_one_journey_at_most(old self, self) }
+  claim if command is :skip { takes_no_ink_across_cuts(old self, self) }
+  claim marks_every_change(old self, command, self)
+  claim marks_nothing_else(old self, command, self)
 
   match command {
     :cut(from, to) => @carve(carving.after_cut(@grooves, @sheet, from, to))
@@ -233,25 +140,6 @@ fn World.carve(edit self, take grooves: List<Groove>) {
 
 fn are_alike(one: [Groove], other: [Groove]) -> Bool {
   has_same_links(one.map(link_for), other.map(link_for))
-}
-
-// There's nothing new to save.
-pub spec fn keeps_work(before: World, after: World) -> Bool {
-  after.changes == before.changes and identical(after.work(), before.work())
-}
-
-// The sheet has the grooves that the person left on it, and the plan is over just those.
-pub spec fn keeps_grooves(before: World, after: World) -> Bool {
-  identical(after.sheet, before.sheet)
-    and after.grooves == before.grooves
-    and after.traffic.plan.grooves == before.grooves
-}
-
-// Each picture that a person has painted on is just as it was.
-pub spec fn keeps_paintings(before: World, after: World) -> Bool {
-  after.album.leaves.size == before.album.leaves.size and every place, leaf in before.album.leaves {
-    leaf.picture.is_borrowed or identical(after.album.leaves[place], leaf)
-  }
 }
 
 // One stroke of the knife is many commands, so they leave the plan behind, and share one new one.
