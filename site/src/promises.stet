@@ -64,17 +64,13 @@ spec fn ends_one_journey_at_most(before: World, after: World) -> Bool {
     and settled_count(before.traffic) < 100_000
     and not is_cut_off(after.grooves, plan.held, plan.targets)
 
-  // Every grain has settled, and the rest has only just begun.
-  has_just_arrived =
-    is_over(after.traffic) and settled_count(after.traffic) == 100_000 and after.ticks_at_rest == 1
-
   // The plan is brought up to date, as it would be at the next frame.
   has_only_replanned = identical(after, World { ..before, traffic: after.traffic })
     and identical(after.traffic.wells, before.traffic.wells)
     and (plan.grooves != after.grooves or identical(after.traffic, before.traffic))
 
   // No rest is cut short, and the ink goes next where it would have gone.
-  keeps_tour = (before.ticks_at_rest == 0 or after.ticks_at_rest == before.ticks_at_rest)
+  keeps_tour = (before.rest_left is none or after.rest_left == before.rest_left)
     and after.ahead() == before.ahead()
 
   // As at any arrival, the picture behind the ink may give way, but never a painting.
@@ -82,7 +78,11 @@ spec fn ends_one_journey_at_most(before: World, after: World) -> Bool {
     and keeps_paintings(before, after)
     and identical(after.stains, before.stains)
 
-  (if has_journey_to_end { has_just_arrived } else { has_only_replanned })
+  (if has_journey_to_end {
+    is_over(after.traffic) and has_just_arrived(after)
+  } else {
+    has_only_replanned
+  })
     and keeps_tour
     and keeps_paper
 }
@@ -127,6 +127,11 @@ spec fn marks_nothing_else(before: World, command: Command, after: World) -> Boo
 
 spec fn rearranges(before: World, command: Command) -> Bool {
   command is :rearrange(change) and before.allows(change)
+}
+
+// Every grain has settled, and just one tick of the five seconds' rest has gone by.
+spec fn has_just_arrived(world: World) -> Bool {
+  settled_count(world.traffic) == 100_000 and world.rest_left == 5 * ticks_per_second - 1
 }
 
 // There's nothing new to save.

@@ -41,7 +41,8 @@ pub type Stage = journey | easel | wet_easel(seconds_to_dry: F64)
 // `layings` counts the times that it has been laid straight on a picture, and `phase` is how much
 // of the next tick has gone by. `origins` has each grain's errand from when it last lay still
 // before this journey, which gives its color on the road. `changes` counts the commands that have
-// changed the strip, a picture or the grooves.
+// changed the strip, a picture or the grooves. `rest_left` is the number of ticks until the ink
+// sets out again, and is none until it has arrived.
 pub type World {
   pub readonly sheet: Sheet,
   grooves: List<Groove>,
@@ -57,7 +58,7 @@ pub type World {
   pub readonly layings: Int = 0,
   pub readonly changes: Int = 0,
   pub readonly phase: F64 = 0.0,
-  ticks_at_rest: Int = rest_ticks - first_rest_ticks,
+  rest_left: Int? = first_rest_ticks,
 }
   claim @traffic.grain_count == 100_000
   claim @goal < @album.leaves.size
@@ -70,7 +71,7 @@ pub type World {
   // The GPU is told where each grain is, once that grain has left the old picture.
   claim every well in @traffic.wells { is_told(well, @errands, @traffic.wells, @stipple.spots) }
   // The ink only counts as resting while every grain lies on the picture that it was heading for.
-  claim @ticks_at_rest == 0 or settled_count(@traffic) == 100_000
+  claim @rest_left is none or settled_count(@traffic) == 100_000
 
 pub fn World.new(format: Format, seed: u32) -> World {
   sheet = Sheet(format, seed)
@@ -204,31 +205,41 @@ fn World.tick(edit self) {
   }
 
   // The ink doesn't leave a picture until all of it has settled there, and lain for five seconds.
+  spec rest_due = (old @rest_left) else (5 * ticks_per_second)
   claim if @goal == old @goal {
-    @ticks_at_rest == 0 or @ticks_at_rest == old @ticks_at_rest + 1
+    @rest_left is none or @rest_left == rest_due - 1
   } else {
-    settled_count(old @traffic) == 100_000
-      and old @ticks_at_rest + 1 >= 5 * ticks_per_second
-      and @ticks_at_rest == 0
+    settled_count(old @traffic) == 100_000 and rest_due <= 1 and @rest_left is none
   }
 
   // Then it does leave, for the next picture in the tour's direction.
   claim @direction == old @direction and (@goal == old @goal or @goal == (old self).ahead())
   claim if @goal == old @goal and is_over(@traffic) and settled_count(@traffic) == 100_000 {
-    old @ticks_at_rest < @ticks_at_rest < 5 * ticks_per_second
+    @rest_left is some(left) and 0 < left < rest_due
   }
 
   // No picture changes but the one behind the ink, and that only as the ink comes to rest.
   claim differs_only_at(old @album, @album, (old self).behind())
-  claim identical(@album, old @album)
-    or (settled_count(@traffic) == 100_000 and @ticks_at_rest == 1)
+  claim identical(@album, old @album) or has_just_arrived(self)
 
-  @traffic.tick()
+  rest_left = @rest_left.take()
+  @move_grains(:one_tick)
   @stains.soak(@traffic)
-  errands.update(edit @errands, @traffic.wells, @stipple.spots)
-  @ticks_at_rest = if @traffic.has_settled() { @ticks_at_rest + 1 } else { 0 }
-  if @ticks_at_rest == 1 { @album.turn_page(@behind(), @sheet) }
-  if @ticks_at_rest >= rest_ticks { @head_for(@ahead()) }
+  if not @traffic.has_settled() { return }
+  match rest_left {
+    none => @arrive()
+    some(left) if left > 1 => @rest_left = left - 1
+    some(_) => @head_for(@ahead())
+  }
+}
+
+// The last grain has just settled, in a tick that counts as the first of the rest.
+fn World.arrive(edit self) {
+  proved require settled_count(@traffic) == 100_000
+  claim keeps_work(old self, self) and keeps_paintings(old self, self)
+
+  @rest_left = rest_ticks - 1
+  @album.turn_page(@behind(), @sheet)
 }
 
 fn World.turn_back(edit self) {
@@ -249,11 +260,9 @@ fn World.skip(edit self) {
   proved require @can_skip()
   claim keeps_work(old self, self) and keeps_paintings(old self, self)
 
-  @traffic.skip(@stipple.homes)
+  @move_grains(:to_the_end)
   @layings += 1
-  errands.update(edit @errands, @traffic.wells, @stipple.spots)
-  @ticks_at_rest = 1
-  @album.turn_page(@behind(), @sheet)
+  @arrive()
 }
 
 fn World.head_for(edit self, place: Place) {
@@ -261,10 +270,8 @@ fn World.head_for(edit self, place: Place) {
     if (Errand { word }).is_resting() { @origins[grain] = word }
   }
 
-  (@goal, @ticks_at_rest) = (place, 0)
-  @stipple = Stipple(@album.leaves[place].picture, @sheet)
-  @traffic.head_for(@stipple.homes)
-  errands.update(edit @errands, @traffic.wells, @stipple.spots)
+  @rest_left = none
+  @move_grains(:toward(place))
 }
 
 // ## The easel
@@ -291,11 +298,31 @@ fn World.rearrange(edit self, change: Rearrangement) {
 
 // Gathers up all the ink, wherever it has got to, and lays it on one picture, on clean paper.
 fn World.lay_ink_on(edit self, place: Place, stage: Stage) {
-  (@goal, @direction, @stage) = (place, :forward, stage)
-  @ticks_at_rest = rest_ticks - first_rest_ticks
-  @stipple = Stipple(@album.leaves[place].picture, @sheet)
-  @traffic = Traffic(@grooves, @stipple.homes)
+  @move_grains(:straight_onto(place))
+  (@direction, @stage, @rest_left) = (:forward, stage, first_rest_ticks)
   @stains = Stains()
   @layings += 1
+}
+
+// ## Moving the grains
+
+type Move = one_tick | to_the_end | toward(Place) | straight_onto(Place)
+
+// The grains only ever move here, so the GPU is always told where they've got to.
+fn World.move_grains(edit self, move: Move) {
+  proved require if move is :to_the_end { @can_skip() }
+  proved require if move is :one_tick | :toward(_) { @rest_left is none }
+
+  if move is :toward(place) | :straight_onto(place) {
+    (@goal, @stipple) = (place, Stipple(@album.leaves[place].picture, @sheet))
+  }
+
+  match move {
+    :one_tick => @traffic.tick()
+    :to_the_end => @traffic.skip(@stipple.homes)
+    :toward(_) => @traffic.head_for(@stipple.homes)
+    :straight_onto(_) => @traffic = Traffic(@grooves, @stipple.homes)
+  }
+
   errands.update(edit @errands, @traffic.wells, @stipple.spots)
 }
