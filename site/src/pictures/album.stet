@@ -105,32 +105,41 @@ pub fn Album.apply(edit self, place: Place, change: Edit, sheet: Sheet) -> ignor
   claim if change is :clear { @leaves[place].picture.is_bare(sheet) }
   claim if change is :borrow { result }
 
-  if change is :borrow { @last_borrowed = @last_borrowed.next() }
   edit leaf = @leaves[place]
-  goes_on = change is :drag(_) and leaf.is_in_stroke
-  counts = goes_on or leaf.is_changed_by(change, sheet)
-  leaf.is_in_stroke = counts and change is :touch(_) | :drag(_)
-  if not counts { return false }
-
-  if change is not :undo and not goes_on { leaf.history.record(leaf.picture) }
-  leaf.edition += 1
+  was_in_stroke = replace(edit leaf.is_in_stroke, false)
   match change {
-    :touch(dab) | :drag(dab) => leaf.picture.add(dab)
-    :clear => leaf.picture = Picture {}
-    :borrow => leaf.picture = gallery.picture_of(@last_borrowed, place, sheet)
-    :undo => leaf.history.undo(edit leaf.picture)
+    :drag(dab) if was_in_stroke => leaf.go_on_with(dab)
+    :touch(dab) | :drag(dab) if dab.touches(sheet) => leaf.begin_stroke(dab)
+    :clear if not leaf.picture.is_bare(sheet) => leaf.start_over(Picture {})
+    :borrow => leaf.start_over(take_from_gallery(edit @last_borrowed, place, sheet))
+    :undo if leaf.can_undo() => leaf.history.undo(edit leaf.picture)
+    else => return false
   }
 
+  leaf.edition += 1
   true
 }
 
-fn Leaf.is_changed_by(self, change: Edit, sheet: Sheet) -> Bool {
-  match change {
-    :touch(dab) | :drag(dab) => dab.touches(sheet)
-    :clear => not @picture.is_bare(sheet)
-    :borrow => true
-    :undo => @can_undo()
-  }
+// A stroke makes its one step of Undo here, however long it goes on.
+fn Leaf.begin_stroke(edit self, dab: Dab) {
+  @history.record(@picture)
+  @go_on_with(dab)
+}
+
+fn Leaf.go_on_with(edit self, dab: Dab) {
+  @picture.add(dab)
+  @is_in_stroke = true
+}
+
+fn Leaf.start_over(edit self, take picture: Picture) {
+  @history.record(@picture)
+  @picture = picture
+}
+
+// The gallery's next picture, as it lies in this place.
+fn take_from_gallery(edit last_borrowed: Subject, place: Place, sheet: Sheet) -> Picture {
+  last_borrowed = last_borrowed.next()
+  gallery.picture_of(last_borrowed, place, sheet)
 }
 
 // Swaps a borrowed picture for the gallery's next.
@@ -150,8 +159,7 @@ pub fn Album.turn_page(edit self, place: Place, sheet: Sheet) {
 
   edit leaf = @leaves[place]
   if not leaf.picture.is_borrowed { return }
-  @last_borrowed = @last_borrowed.next()
-  leaf.picture = gallery.picture_of(@last_borrowed, place, sheet)
+  leaf.picture = take_from_gallery(edit @last_borrowed, place, sheet)
   leaf.edition += 1
 }
 
@@ -167,6 +175,10 @@ spec fn has_one_more(longer: [Leaf], shorter: [Leaf], place: Int) -> Bool {
     identical(longer[if at < place { at } else { at + 1 }], leaf)
   }
 }
+
+// Put back remembers this much. The eight is README.md's, and not `most_removed`, so that a slip in
+// that is caught.
+spec fn last_eight(removed: [Removed]) -> [Removed] { removed[max(removed.size - 8, 0)..] }
 
 // What each of the six does, where `open` was the open place and `opened` is now.
 pub spec fn is_outcome(
@@ -199,8 +211,7 @@ pub spec fn is_outcome(
       and opened == (if open < after.leaves.size { open } else { open - 1 })
       and identical(
         after.removed[..],
-        before.removed[max(before.removed.size - 7, 0)..]
-          + [Removed { leaf: was_open, place: open }],
+        last_eight(before.removed + [Removed { leaf: was_open, place: open }]),
       )
     :put_back => before.removed.last() is some(gone)
       and opened == gone.place
