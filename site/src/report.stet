@@ -64,6 +64,7 @@ fn bound_for(world: World) -> Place {
   if world.traffic.has_settled() { world.ahead() } else { world.goal }
 }
 
+// What's left of the plan, and of the grooves that grains are in.
 fn distance_to_go(traffic: Traffic) -> Int {
   claim result == distance_ahead(traffic)
 

@@ -30,7 +30,7 @@ test "the ink is bound for the second picture before it sets out, and for the fi
   expect bound_for(world) == 0
 }
 
-test "the mark is on the picture that the ink is heading for, and on the next once it rests" {
+test "the drop is on the picture that the ink is heading for, and on the next once it rests" {
   var world = World.reopen(Work { ..World(:landscape, 1).work(), paintings: [none, none, none] }, 1)
   expect Strip(world) == Strip { length: 3, open: none, direction: :forward, bound_for: 1 }
   world.obey(:turn_back)
@@ -73,7 +73,7 @@ test "the stranded grains are those that never settle" {
   expect stranded > 1000 and ending.census.settled == 100_000 - stranded
   expect ending.stranded == stranded and ending.meters_to_go == 0
 
-  // The mark is still on the picture that's unfinished.
+  // The drop is still on the picture that's unfinished.
   expect Strip(world).bound_for == 1 and not Strip(world).can_skip
 }
 

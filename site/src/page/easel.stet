@@ -33,14 +33,14 @@ pub view Pictures() {
 
 view Thumbnail(place: Place) {
   name = "Paint {ordinals[place]}"
-  is_marked = controls.strip.bound_for == place
+  has_drop = controls.strip.bound_for == place
 
   <button
     class="plain"
     aria-label={name}
     aria-pressed={controls.strip.open == place}
-    aria-current={is_marked}
-    data-tip={if is_marked { "{name}. The ink is bound for this one." } else { name }}
+    aria-current={has_drop}
+    data-tip={if has_drop { "{name}. The ink is bound for this one." } else { name }}
     on.click={controls.open_easel(place)}
   >
     <span class="frame {controls.format.name}">
@@ -50,7 +50,7 @@ view Thumbnail(place: Place) {
         aria-hidden="true"
         on.mount={@thumbnails[place] = element}
       ></canvas>
-      if is_marked { <Icon name={icons.droplet}/> }
+      if has_drop { <Icon name={icons.droplet}/> }
     </span>
     <span class="name"><Icon name={icons.paintbrush}/>{name}</span>
   </button>

@@ -67,8 +67,8 @@ test "both paintings and the grooves come back after a reload, even if the ink w
   wait(200ms)
   expect tally(tab).meters_to_go == meters_planned(twin)
 
-  for side in ["Paint first", "Paint second"] {
-    tab.click(side)
+  for thumbnail in ["Paint first", "Paint second"] {
+    tab.click(thumbnail)
     wait(200ms)
     expect tab.is_disabled("Undo")
   }
@@ -78,7 +78,7 @@ test "both paintings and the grooves come back after a reload, even if the ink w
   )
 }
 
-test "a painting reopens on its own sheet, and the window decides again once it's gone" {
+test "a painting reopens on its own sheet, and the room beside the controls decides once it's gone" {
   set_time_limit(15m)
   tab = open_easel(1280, 760)
   corners = [vec2(40, 40), vec2(1460, 960)]

@@ -15,7 +15,7 @@ import ../testing/reading { kept_work, spoken_tour, tally, thumbnail_with_drop }
 
 with test_tabs
 
-test "each kept picture has a thumbnail, and the mark runs ahead of the ink in the tour's direction" {
+test "each kept picture has a thumbnail, and the drop runs ahead of the ink in the tour's direction" {
   set_time_limit(15m)
   tab = open_three_dots()
   expect thumbnails_of(tab) == ["A", "B", "C"] and thumbnail_with_drop(tab) == "Paint second"

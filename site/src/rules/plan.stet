@@ -3,7 +3,7 @@
 // plan.
 import ./planner
 import ./routes { Route, are_priced, brings, gain, is_cheapest, is_fair }
-import ./solution { Solution, is_stranded, strands }
+import ./solution { Solution, delivers_all_it_can, holds_all_left_over }
 import ./web { Groove, WellId, connects_all, grains_on, is_cut_off, is_island, well_count }
 
 part proofs/plan
@@ -28,7 +28,7 @@ pub type Plan {
       and @targets[well] + @left_over[well] >= 0
   }
   claim are_priced(surplus_of(@held, @targets), @routes, @prices, @top_price)
-  claim is_stranded(@grooves, @left_over)
+  claim delivers_all_it_can(@grooves, @left_over)
 
 pub spec fn surplus_of(held: [Int], targets: [Int]) -> [Int] {
   require held.size == well_count, targets.size == well_count
@@ -77,6 +77,8 @@ pub fn Plan.send(edit self, at: Size, count: Int) {
   @held[to] += count
 }
 
+// Whether this plan leaves any grain stranded. That's how the code finds out what claims call
+// `is_cut_off`.
 pub fn Plan.strands_ink(self) -> Bool {
   claim result == is_cut_off(@grooves, @held, @targets)
 

@@ -5,7 +5,7 @@
 // there. The prices stay fair all along, so the routes are always the cheapest for what they
 // deliver.
 import ./routes { Route, gain, is_fair, is_market_price }
-import ./solution { Solution, is_sound, is_stranded, strands }
+import ./solution { Solution, is_sound, delivers_all_it_can, holds_all_left_over }
 import ./tree { Branch, hangs_from_parent, is_exit, is_tree, leaves_tree, loss_on }
 import ./web { Groove, WellId, well_count }
 
@@ -14,7 +14,7 @@ pub fn solve(grooves: [Groove], surplus: [Int]) -> Solution {
   proved require surplus.size == well_count
   claim terminates
   claim is_sound(grooves, surplus, result)
-  claim is_stranded(grooves, result.left_over)
+  claim delivers_all_it_can(grooves, result.left_over)
 
   junctions = tree.junctions_of(grooves)
   var draft = Solution {
@@ -30,7 +30,11 @@ pub fn solve(grooves: [Groove], surplus: [Int]) -> Solution {
 
     var branches = tree.plant(draft)
     short = reach_short_well(edit draft, edit branches, junctions) else {
-      prove strands(branches.map(branch => branch is not none), grooves, draft.left_over)
+      prove holds_all_left_over(
+        branches.map(branch => branch is not none),
+        grooves,
+        draft.left_over,
+      )
       return draft
     }
 

@@ -18,12 +18,14 @@ pub spec fn is_sound(grooves: [Groove], surplus: [Int], solution: Solution) -> B
 }
 
 // All the ink that's left over is on this island, and no well there is short.
-pub spec fn strands(island: [Bool], grooves: [Groove], left_over: [Int]) -> Bool {
+pub spec fn holds_all_left_over(island: [Bool], grooves: [Groove], left_over: [Int]) -> Bool {
   is_island(grooves, island) and left_over.size == well_count and every well in 0..well_count {
     if island[well] { left_over[well] >= 0 } else { left_over[well] <= 0 }
   }
 }
 
-pub spec fn is_stranded(grooves: [Groove], left_over: [Int]) -> Bool {
-  any island: List<Bool> { strands(island, grooves, left_over) }
+// No ink that's left over has a road to a well that's short. That's true of every finished plan,
+// including one that leaves nothing over, so to ask whether any is stranded, see `strands_ink`.
+pub spec fn delivers_all_it_can(grooves: [Groove], left_over: [Int]) -> Bool {
+  any island: List<Bool> { holds_all_left_over(island, grooves, left_over) }
 }

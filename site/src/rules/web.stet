@@ -35,6 +35,7 @@ pub spec fn grains_on(wells: [Bool], counts: [Int]) -> Int {
 }
 
 // Some island has more or less ink than it wants, so some grain has no road to where it's needed.
+// This is what it means for ink to be stranded, whatever the plan.
 pub spec fn is_cut_off(grooves: [Groove], held: [Int], targets: [Int]) -> Bool {
   require held.size == well_count and targets.size == well_count
 
