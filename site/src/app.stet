@@ -3,13 +3,16 @@ import browser
 import gpu
 import widgets/shortcuts
 import widgets/tooltips
-import ./drawing/scene { Scene }
+import ./drawing/scene { Scene, Viewer }
 import ./page/actions
 import ./page/caption { caption_for }
-import ./page/controls
 import ./page/easel
+import ./page/inbox
 import ./page/keeping { Kept }
 import ./page/panel { Panel }
+import ./page/pointer
+import ./page/settings
+import ./page/shown
 import ./report { Report, Strip }
 import ./world { World }
 
@@ -47,15 +50,6 @@ task find_gpu {
   }
 }
 
-// A hidden tab may never hear the release. Nor may one with a context menu, which Page listens for.
-// A resize moves the sheet under the pointer.
-task end_interrupted_drags {
-  loop {
-    await Window.wait_for(["visibilitychange", "resize"])
-    controls.end_drag()
-  }
-}
-
 // Kept work reopens on its own sheet. A new sheet is turned to suit the canvas.
 fn open_world(take kept: Kept, canvas: HTMLCanvasElement) -> World {
   if kept is :work(work) and not work.is_as_new(seed) { return World.reopen(work, seed) }
@@ -68,7 +62,7 @@ fn next_turn() -> F64? {
   await race(
     () => some(await Window.next_frame()),
     () => {
-      await until controls.has_finished
+      await until inbox.has_finished
       none
     },
   )
@@ -82,16 +76,16 @@ task play {
   kept = await keeping.load()
   may_save = kept is not :unknown
   var world = open_world(kept, canvas)
-  controls.set_format(world.sheet.format)
+  shown.set_format(world.sheet.format)
   var drawn: Scene? = none, changes_saved = world.changes
   loop {
     frame = await next_turn()
-    for command in controls.take_commands() { world.obey(command) }
+    for command in inbox.take_commands() { world.obey(command) }
 
     // Skip and the strip's buttons have to keep up even while there's no GPU.
     world.replan()
-    controls.set_strip(Strip(world))
-    if controls.take_finished() and world.changes != changes_saved and may_save {
+    shown.set_strip(Strip(world))
+    if inbox.take_finished() and world.changes != changes_saved and may_save {
       changes_saved = world.changes
       keeping.save(world.work().encode())
     }
@@ -102,11 +96,15 @@ task play {
     if replace(edit @is_scene_lost, false) { drawn = none }
     if @has_gpu != true { continue }
 
-    world.pass_time(seconds, speed: controls.speed)
-    controls.set_strip(Strip(world))
-    @latest = Report(world, controls.hand?.at)
+    world.pass_time(seconds, speed: settings.speed)
+    shown.set_strip(Strip(world))
+    @latest = Report(world, pointer.hand?.at)
     var scene = drawn.take() else Scene(world)
-    scene.follow(world, controls.viewer, F32(seconds))
+    scene.follow(
+      world,
+      Viewer { hand: pointer.hand, speed: settings.speed, wants_prices: settings.shows_prices },
+      F32(seconds),
+    )
     scene.draw(world, canvas)
     for place in 0..world.album.length() {
       if easel.thumbnails[place] is some(small) and small.is_connected {
@@ -129,7 +127,7 @@ view Page() {
     if not event.repeat { actions.perform(chosen) }
   }
 
-  <main class="light" on.keydown={press_key(event)} on.contextmenu={controls.end_drag()}>
+  <main class="light" on.keydown={press_key(event)} on.contextmenu={pointer.end_drag()}>
     <Panel report={@latest}/>
     <figure>
       <canvas
@@ -137,18 +135,18 @@ view Page() {
         role="img"
         aria-label="Grains of ink travel a web of grooves, to turn one picture into another."
         on.mount={@screen = element}
-        on.pointerdown={controls.press(event)}
-        on.pointermove={controls.move(event)}
-        on.pointerup={controls.release(event)}
-        on.pointercancel={controls.cancel(event)}
-        on.pointerleave={controls.leave()}
+        on.pointerdown={pointer.press(event)}
+        on.pointermove={pointer.move(event)}
+        on.pointerup={pointer.release(event)}
+        on.pointercancel={pointer.cancel(event)}
+        on.pointerleave={pointer.leave()}
       ></canvas>
       <keeping.Notice/>
       <figcaption>
         if @has_gpu == false {
           <span role="alert">"This page needs WebGPU."</span>
         } else if @latest is some(figures) {
-          {caption_for(figures, controls.tool, controls.shows_prices)}
+          {caption_for(figures, settings.tool, settings.shows_prices)}
         }
       </figcaption>
     </figure>

@@ -30,8 +30,8 @@ pub fn Marks.follow(edit self, hand: Hand?, seconds: F32) {
   @scratches.retain(scratch => scratch.alpha > 0)
   if (@hand, hand) is (some(before), some(now))
       and now.tool is :knife
-      and now.pressed_at is not none
-      and before.pressed_at == now.pressed_at
+      and now.drag is some(drag)
+      and before.drag?.start == drag.start
       and before.at != now.at {
     @scratches.push(Mark {
       road: road.straight(before.at, now.at),
@@ -73,7 +73,7 @@ fn aim(hand: Hand, sheet: Sheet, grooves: [Groove]) -> List<Mark> {
     }
     :brush(brush) => [ring(hand.at, brush.radius, brush_color)]
     :graver => {
-      (a, b) = (sheet.well_at(hand.pressed_at else hand.at), sheet.well_at(hand.at))
+      (a, b) = (sheet.well_at(hand.drag?.start else hand.at), sheet.well_at(hand.at))
       var marks: List<Mark> = [
         ring(sheet.wells[a], 12, graver_color),
         ring(sheet.wells[b], 12, graver_color),

@@ -1,8 +1,12 @@
 // Everything that a button or a key can do. One table feeds both, so they can't disagree.
 import icons { Drawing, Icon }
 import widgets/shortcuts
-import ../pictures/strip { Rearrangement }
-import ./controls
+import ../hand { Tool }
+import ../pictures/strip { Place, Rearrangement }
+import ./inbox
+import ./pointer
+import ./settings
+import ./shown
 
 pub table Action | label: Str     | icon: Drawing          | keys: Str | tip: Str {
   pause          | "Pause"        | icons.pause            | "p"       | "Hold the ink still. You can go on cutting."
@@ -42,39 +46,63 @@ fn Action.is_for_easel(self) -> Bool {
 
 // The keys that work just now.
 pub live commands = Action.all
-  .filter(one => one.is_for_easel() == controls.is_painting)
+  .filter(one => one.is_for_easel() == shown.is_painting)
   .map(one => shortcuts.Command { id: one, label: one.label, keys: one.keys })
 
 pub fn perform(chosen: Action) {
   match chosen {
-    :pause => controls.toggle_pause()
-    :hurry => controls.toggle_hurry()
-    :skip => controls.ask(:skip)
-    :turn_back => controls.ask(:turn_back)
-    :prices => controls.toggle_prices()
-    :cut => controls.pick(:knife)
-    :draw => controls.pick(:graver)
-    :restore => controls.ask(:restore_grooves)
-    :erase => controls.dip(none)
-    :undo => controls.ask(:paint(:undo))
-    :clear => controls.ask(:paint(:clear))
-    :borrow => controls.ask(:paint(:borrow))
+    :pause => settings.toggle_pause()
+    :hurry => settings.toggle_hurry()
+    :skip => inbox.ask(:skip)
+    :turn_back => inbox.ask(:turn_back)
+    :prices => settings.toggle_prices()
+    :cut => pick(:knife)
+    :draw => pick(:graver)
+    :restore => inbox.ask(:restore_grooves)
+    :erase => settings.dip(none)
+    :undo => inbox.ask(:paint(:undo))
+    :clear => inbox.ask(:paint(:clear))
+    :borrow => inbox.ask(:paint(:borrow))
     :add | :duplicate | :earlier | :later | :remove | :put_back => {
-      if rearrangement_for(chosen) is some(change) { controls.rearrange(change) }
+      if rearrangement_for(chosen) is some(change) { rearrange(change) }
     }
-    :send => controls.send()
+    :send => send()
   }
+}
+
+fn pick(tool: Tool) {
+  pointer.end_drag()
+  settings.set_groove_tool(tool)
+}
+
+pub fn open_easel(place: Place) {
+  pointer.end_drag()
+  shown.set_open(place)
+  inbox.ask(:open_easel(place))
+}
+
+fn rearrange(change: Rearrangement) {
+  if not shown.strip.allows(change) { return }
+  pointer.end_drag()
+  inbox.ask(:rearrange(change))
+}
+
+fn send() {
+  pointer.end_drag()
+  shown.set_open(none)
+  settings.end_pause()
+  inbox.ask(:send)
 }
 
 // It's none for an action that isn't a switch.
 fn is_on(chosen: Action) -> Bool? {
   match chosen {
-    :pause => controls.is_paused
-    :hurry => controls.is_hurried
-    :prices => controls.shows_prices
-    :cut => controls.tool is :knife
-    :draw => controls.tool is :graver
-    :erase => controls.ink is none
+    :pause => settings.is_paused
+    :hurry => settings.is_hurried
+    :prices => settings.shows_prices
+    :cut => settings.tool is :knife
+    :draw => settings.tool is :graver
+    :erase => settings.ink is none
     else => none
   }
 }
@@ -97,7 +125,7 @@ pub view StripButtons() {
   <div class="buttons arranging">
     for one in Action.all {
       change = rearrangement_for(one) else continue
-      <Button does={one} disabled={not controls.strip.allows(change)}/>
+      <Button does={one} disabled={not shown.strip.allows(change)}/>
     }
   </div>
 }

@@ -4,13 +4,14 @@ import icons { Icon }
 import ../pictures/picture { Ink }
 import ../pictures/strip { Place, most_pictures, ordinals }
 import ./actions { Button, StripButtons }
-import ./controls
+import ./settings
+import ./shown
 
 // Where each place's picture is to be drawn.
 pub var thumbnails: List<HTMLCanvasElement?> = List.filled(most_pictures, none)
 
 pub view Pictures() {
-  strip = controls.strip
+  strip = shown.strip
   is_forward = strip.direction is :forward
 
   <section class="pictures" aria-label="Pictures">
@@ -27,26 +28,26 @@ pub view Pictures() {
     <p class="sr-only">
       "The ink goes {strip.direction.name}, and is bound for the {ordinals[strip.bound_for]} picture."
     </p>
-    if controls.is_painting { <StripButtons/> }
+    if shown.is_painting { <StripButtons/> }
   </section>
 }
 
 view Thumbnail(place: Place) {
   name = "Paint {ordinals[place]}"
-  has_drop = controls.strip.bound_for == place
+  has_drop = shown.strip.bound_for == place
 
   <button
     class="plain"
     aria-label={name}
-    aria-pressed={controls.strip.open == place}
+    aria-pressed={shown.strip.open == place}
     aria-current={has_drop}
     data-tip={if has_drop { "{name}. The ink is bound for this one." } else { name }}
-    on.click={controls.open_easel(place)}
+    on.click={actions.open_easel(place)}
   >
-    <span class="frame {controls.format.name}">
+    <span class="frame {shown.format.name}">
       <canvas
         id="picture-{ordinals[place]}"
-        class={controls.format.name}
+        class={shown.format.name}
         aria-hidden="true"
         on.mount={@thumbnails[place] = element}
       ></canvas>
@@ -64,9 +65,9 @@ pub view Paints(can_undo: Bool) {
         <button
           class="plain swatch"
           aria-label={ink.label}
-          aria-pressed={controls.ink == ink}
+          aria-pressed={settings.ink == ink}
           style.background-color={ink.css}
-          on.click={controls.dip(ink)}
+          on.click={settings.dip(ink)}
         ></button>
       }
       <Button does={:erase}/>
@@ -78,8 +79,8 @@ pub view Paints(can_undo: Bool) {
           type="range"
           min="3"
           max="70"
-          value={controls.brush_size}
-          on.input={controls.set_brush_size(value)}
+          value={settings.brush_size}
+          on.input={settings.set_brush_size(value)}
         />
       </label>
       <label>
@@ -88,8 +89,8 @@ pub view Paints(can_undo: Bool) {
           type="range"
           min="1"
           max="10"
-          value={controls.tone}
-          on.input={controls.set_tone(value)}
+          value={settings.tone}
+          on.input={settings.set_tone(value)}
         />
       </label>
     </div>

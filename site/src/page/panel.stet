@@ -1,8 +1,8 @@
 // The margin of the page, which has the title and the controls.
 import ../report { Report }
 import ./actions { Button }
-import ./controls
 import ./easel { Paints, Pictures }
+import ./shown
 import ./tally { Tally }
 
 pub view Panel(report: Report?) {
@@ -14,7 +14,7 @@ pub view Panel(report: Report?) {
       </p>
     </header>
     <Pictures/>
-    if not controls.is_painting {
+    if not shown.is_painting {
       <JourneyButtons/>
       if report is some(figures) { <Tally report={figures}/> }
     } else {
@@ -33,7 +33,7 @@ view JourneyButtons() {
     <div class="buttons journey">
       <Button does={:pause}/>
       <Button does={:hurry}/>
-      <Button does={:skip} disabled={not controls.strip.can_skip}/>
+      <Button does={:skip} disabled={not shown.strip.can_skip}/>
       <Button does={:turn_back}/>
       <Button does={:prices}/>
     </div>
