@@ -13,7 +13,7 @@ import ./page/panel { Panel }
 import ./page/pointer
 import ./page/settings
 import ./page/shown
-import ./report { Report, Strip }
+import ./report { Report }
 import ./world { World }
 
 with keeping.Shelf = keeping.BrowserShelf {}
@@ -31,7 +31,6 @@ const seed = 1
 
 var screen: HTMLCanvasElement? = none
 var has_gpu: Bool? = none
-var latest: Report? = none
 
 // A scene goes with the GPU that it was made on. A hidden tab may get no frame until the next GPU
 // has started, so this stays true until a frame has seen it.
@@ -84,7 +83,7 @@ task play {
 
     // Skip and the strip's buttons have to keep up even while there's no GPU.
     world.replan()
-    shown.set_strip(Strip(world))
+    shown.keep_up_with(world)
     if inbox.take_finished() and world.changes != changes_saved and may_save {
       changes_saved = world.changes
       keeping.save(world.work().encode())
@@ -97,8 +96,8 @@ task play {
     if @has_gpu != true { continue }
 
     world.pass_time(seconds, speed: settings.speed)
-    shown.set_strip(Strip(world))
-    @latest = Report(world, pointer.hand?.at)
+    shown.keep_up_with(world)
+    shown.set_report(Report(world, pointer.hand?.at))
     var scene = drawn.take() else Scene(world)
     scene.follow(
       world,
@@ -128,7 +127,7 @@ view Page() {
   }
 
   <main class="light" on.keydown={press_key(event)} on.contextmenu={pointer.end_drag()}>
-    <Panel report={@latest}/>
+    <Panel/>
     <figure>
       <canvas
         id="sheet"
@@ -145,7 +144,7 @@ view Page() {
       <figcaption>
         if @has_gpu == false {
           <span role="alert">"This page needs WebGPU."</span>
-        } else if @latest is some(figures) {
+        } else if shown.report is some(figures) {
           {caption_for(figures, settings.tool, settings.shows_prices)}
         }
       </figcaption>

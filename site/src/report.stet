@@ -40,7 +40,6 @@ pub data Strip {
   has_removed: Bool = false,
   direction: Direction = :forward,
   bound_for: Place = 1,
-  can_skip: Bool = false,
 }
 
 pub fn Strip.new(world: World) -> Strip {
@@ -50,7 +49,6 @@ pub fn Strip.new(world: World) -> Strip {
     has_removed: not world.album.removed.is_empty(),
     direction: world.direction,
     bound_for: bound_for(world),
-    can_skip: world.can_skip(),
   }
 }
 

@@ -33,18 +33,21 @@ test "the ink is bound for the second picture before it sets out, and for the fi
 test "the drop is on the picture that the ink is heading for, and on the next once it rests" {
   var world = World.reopen(Work { ..World(:landscape, 1).work(), paintings: [none, none, none] }, 1)
   expect Strip(world) == Strip { length: 3, open: none, direction: :forward, bound_for: 1 }
+  expect not world.can_skip()
   world.obey(:turn_back)
   while not world.traffic.has_arrived() {
-    expect Strip(world)
-      == Strip { length: 3, open: none, direction: :backward, bound_for: 2, can_skip: true }
+    expect Strip(world) == Strip { length: 3, open: none, direction: :backward, bound_for: 2 }
+    expect world.can_skip()
     world.pass_time(0.1)
   }
 
   expect Strip(world) == Strip { length: 3, open: none, direction: :backward, bound_for: 1 }
+  expect not world.can_skip()
 
   // From the easel, the ink can only be sent forward from the first.
   world.obey(:open_easel(1))
   expect Strip(world) == Strip { length: 3, open: 1, direction: :forward, bound_for: 1 }
+  expect not world.can_skip()
 }
 
 test "on the easel, the ink is bound for the second picture, and Undo is for the open one" {
@@ -74,7 +77,7 @@ test "the stranded grains are those that never settle" {
   expect ending.stranded == stranded and ending.meters_to_go == 0
 
   // The drop is still on the picture that's unfinished.
-  expect Strip(world).bound_for == 1 and not Strip(world).can_skip
+  expect Strip(world).bound_for == 1 and not world.can_skip()
 }
 
 test "a groove's figures count its grains whichever way they go, on a sheet that's 30 cm long" {

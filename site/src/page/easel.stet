@@ -57,7 +57,7 @@ view Thumbnail(place: Place) {
   </button>
 }
 
-pub view Paints(can_undo: Bool) {
+pub view Paints() {
   <section aria-label="Brush">
     <h2>"Brush"</h2>
     <div class="buttons">
@@ -95,7 +95,7 @@ pub view Paints(can_undo: Bool) {
       </label>
     </div>
     <div class="buttons">
-      <Button does={:undo} disabled={not can_undo}/>
+      <Button does={:undo}/>
       <Button does={:clear}/>
       <Button does={:borrow}/>
     </div>

@@ -1,11 +1,10 @@
 // The margin of the page, which has the title and the controls.
-import ../report { Report }
 import ./actions { Button }
 import ./easel { Paints, Pictures }
 import ./shown
 import ./tally { Tally }
 
-pub view Panel(report: Report?) {
+pub view Panel() {
   <aside>
     <header>
       <h1>"Ink by the Cheapest Road"</h1>
@@ -16,9 +15,9 @@ pub view Panel(report: Report?) {
     <Pictures/>
     if not shown.is_painting {
       <JourneyButtons/>
-      if report is some(figures) { <Tally report={figures}/> }
+      if shown.report is some(figures) { <Tally report={figures}/> }
     } else {
-      <Paints can_undo={report?.can_undo == true}/>
+      <Paints/>
     }
   </aside>
 }
@@ -33,7 +32,7 @@ view JourneyButtons() {
     <div class="buttons journey">
       <Button does={:pause}/>
       <Button does={:hurry}/>
-      <Button does={:skip} disabled={not shown.strip.can_skip}/>
+      <Button does={:skip}/>
       <Button does={:turn_back}/>
       <Button does={:prices}/>
     </div>
