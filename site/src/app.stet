@@ -1,14 +1,12 @@
 // The page: it moves the world on at each frame, and draws it.
 import browser
-import gpu
 import widgets/shortcuts
 import widgets/tooltips
-import ./drawing/scene { Scene, Viewer }
 import ./page/actions
 import ./page/caption { caption_for }
-import ./page/easel
+import ./page/display { Display }
 import ./page/inbox
-import ./page/keeping { Kept }
+import ./page/keeping { Kept, Saver }
 import ./page/panel { Panel }
 import ./page/pointer
 import ./page/settings
@@ -29,25 +27,7 @@ const longest_frame = 0.1
 // This places the wells, so kept grooves only make sense with the same one.
 const seed = 1
 
-var screen: HTMLCanvasElement? = none
-var has_gpu: Bool? = none
-
-// A scene goes with the GPU that it was made on. A hidden tab may get no frame until the next GPU
-// has started, so this stays true until a frame has seen it.
-var is_scene_lost = false
-
-// A browser may take its GPU away, as after a long sleep, and then have none for a while.
-task find_gpu {
-  loop {
-    @has_gpu = await gpu.start()
-    if @has_gpu == true {
-      await gpu.lost()
-      (@has_gpu, @is_scene_lost) = (none, true)
-    }
-
-    await sleep(2s)
-  }
-}
+var sheet_canvas: HTMLCanvasElement? = none
 
 // Kept work reopens on its own sheet. A new sheet is turned to suit the canvas.
 fn open_world(take kept: Kept, canvas: HTMLCanvasElement) -> World {
@@ -67,52 +47,33 @@ fn next_turn() -> F64? {
   )
 }
 
-// The world outlasts the GPU, and stands still while there is none.
+// This task has the world, and takes a turn at each frame or finished command.
 task play {
-  run while @screen is some(canvas)
+  run while @sheet_canvas is some(canvas)
 
   var last_frame = await Window.next_frame()
   kept = await keeping.load()
-  may_save = kept is not :unknown
-  var world = open_world(kept, canvas)
+  var saver = Saver(kept), world = open_world(kept, canvas), screen = Display(canvas)
   shown.set_format(world.sheet.format)
-  var drawn: Scene? = none, changes_saved = world.changes
   loop {
     frame = await next_turn()
-    for command in inbox.take_commands() { world.obey(command) }
-
-    // Skip and the strip's buttons have to keep up even while there's no GPU.
-    world.replan()
-    shown.keep_up_with(world)
-    if inbox.take_finished() and world.changes != changes_saved and may_save {
-      changes_saved = world.changes
-      keeping.save(world.work().encode())
+    inbox.deliver_to(edit world)
+    saver.save_if_due(world)
+    if frame is some(now) {
+      play_frame(edit world, edit screen, min((now - last_frame) / 1000.0, longest_frame))
+      last_frame = now
     }
 
-    now = frame else continue
-    seconds = min((now - last_frame) / 1000.0, longest_frame)
-    last_frame = now
-    if replace(edit @is_scene_lost, false) { drawn = none }
-    if @has_gpu != true { continue }
-
-    world.pass_time(seconds, speed: settings.speed)
     shown.keep_up_with(world)
-    shown.set_report(Report(world, pointer.hand?.at))
-    var scene = drawn.take() else Scene(world)
-    scene.follow(
-      world,
-      Viewer { hand: pointer.hand, speed: settings.speed, wants_prices: settings.shows_prices },
-      F32(seconds),
-    )
-    scene.draw(world, canvas)
-    for place in 0..world.album.length() {
-      if easel.thumbnails[place] is some(small) and small.is_connected {
-        scene.draw_thumbnail(place, small)
-      }
-    }
-
-    drawn = scene
   }
+}
+
+// The world outlasts the GPU, and stands still while there is none.
+fn play_frame(edit world: World, edit screen: Display, seconds: F64) {
+  if not screen.begin_frame() { return }
+  world.pass_time(seconds, speed: settings.speed)
+  shown.set_report(Report(world, pointer.hand?.at))
+  screen.draw(world, seconds)
 }
 
 view Page() {
@@ -133,7 +94,7 @@ view Page() {
         id="sheet"
         role="img"
         aria-label="Grains of ink travel a web of grooves, to turn one picture into another."
-        on.mount={@screen = element}
+        on.mount={@sheet_canvas = element}
         on.pointerdown={pointer.press(event)}
         on.pointermove={pointer.move(event)}
         on.pointerup={pointer.release(event)}
@@ -142,7 +103,7 @@ view Page() {
       ></canvas>
       <keeping.Notice/>
       <figcaption>
-        if @has_gpu == false {
+        if display.has_gpu == false {
           <span role="alert">"This page needs WebGPU."</span>
         } else if shown.report is some(figures) {
           {caption_for(figures, settings.tool, settings.shows_prices)}

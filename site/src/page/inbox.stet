@@ -1,5 +1,5 @@
 // The world belongs to the task that plays it, so handlers leave their commands for that task here.
-import ../world { Command }
+import ../world { Command, World }
 
 var commands: List<Command> = []
 
@@ -19,6 +19,11 @@ pub fn finish() { @has_finished = true }
 
 pub fn take_finished() -> Bool { replace(edit @has_finished, false) }
 
-pub fn take_commands() -> List<Command> {
-  if @commands.is_empty() { [] } else { replace(edit @commands, []) }
+pub fn deliver_to(edit world: World) {
+  if not @commands.is_empty() {
+    for command in replace(edit @commands, []) { world.obey(command) }
+  }
+
+  // Skip's button goes by the plan, and has to keep up even while no frames are played.
+  world.replan()
 }

@@ -337,7 +337,7 @@ test "a stroke only makes the koi a painting once its brush touches the sheet" {
 
 // ## Reads that the browser fails
 
-const unopened_message =
+const failed_read_message =
   "Your saved work couldn't be opened, so changes here won't be saved. Reload to try again."
 
 // It stands in for the browser's reads, whose answers a test then chooses. Saves are still real.
@@ -348,10 +348,10 @@ EmptyShelf is Shelf {
 }
 
 // A page that has just failed to read the strip A, B, C, D.
-fn open_unread() -> BrowserTab {
+fn open_after_failed_read() -> BrowserTab {
   tab = open_page(1280, 760)
   tab.store_file(keeping.file_name, four_dots().encode())
-  Shelf.fetch.answer_next(:failed)
+  Shelf.fetch.answer_next(:failed_read)
   reload(tab)
   tab
 }
@@ -363,7 +363,7 @@ fn four_dots() -> Work {
 test "a strip outlasts a failed read, in a tab that works but doesn't save"
     with Shelf = EmptyShelf {} {
   set_time_limit(15m)
-  tab = open_unread()
+  tab = open_after_failed_read()
   redraw(tab)
   expect is_red(color_on_sheet(tab, koi_patch)) and tab.count(css(".pictures button")) == 2
 
@@ -375,7 +375,7 @@ test "a strip outlasts a failed read, in a tab that works but doesn't save"
   tab.click("Clear")
   wait(2s)
   expect tab.has_text(css("figcaption"), "Paint anything.")
-  expect kept_work(tab) == four_dots() and notices(tab) == [unopened_message]
+  expect kept_work(tab) == four_dots() and notices(tab) == [failed_read_message]
 
   tab.resize(390, 800)
   expect is_in_view(tab, ".notice", 390, 800) and not tab.overflows_horizontally(css(".notice"))
