@@ -1,6 +1,5 @@
 import random { Rng }
 import shading { vec2 }
-import ./errands { Errand }
 import ./pictures/gallery { Subject }
 import ./pictures/picture { Dab, Ink, Picture }
 import ./rules/web { WellId }

@@ -1,7 +1,7 @@
 // The grooves and wells, which are pressed into the paper and lit from the top left.
 import gpu
 import graphics { RenderPass }
-import shading { Quad, Rgb, Vec2, gray, rgb, fract, mix, smoothstep, sqrt, vec2, white }
+import shading { Quad, Rgb, Vec2, rgb, fract, mix, smoothstep, sqrt, vec2, white }
 import ../paper/road { Road }
 import ../paper/sheet { Sheet }
 import ../rules/plan { Plan }

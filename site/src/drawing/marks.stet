@@ -2,7 +2,7 @@
 // been parted.
 import gpu
 import graphics { RenderPass }
-import shading { Quad, Rgb, Vec2, abs, srgb }
+import shading { Rgb, Vec2, abs, srgb }
 import ../hand { Hand }
 import ../paper/carving
 import ../paper/road { Road }

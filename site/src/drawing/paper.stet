@@ -1,6 +1,6 @@
 // The paper, which fills the canvas. The sheet is the part inside a faint mark such as a printing
 // plate leaves.
-import shading { Rgb, Vec2, abs, noise, smoothstep, srgb, vec2 }
+import shading { Rgb, Vec2, noise, smoothstep, srgb, vec2 }
 
 pub const cream: Rgb = srgb(0xf4eee0)
 

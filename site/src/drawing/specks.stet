@@ -2,10 +2,7 @@
 import gpu
 import graphics { RenderPass }
 import math { tau }
-import shading {
-  Rgb, Rgba, Vec2, Vec3, vec3, direction, exp, fract, noise, random, saturate, smoothstep, sqrt,
-  vec2,
-}
+import shading { Rgb, Rgba, Vec2, Vec3, vec3, direction, exp, fract, noise, random, saturate, sqrt }
 import ../errands { Errand }
 import ../paper/road
 import ../pictures/picture

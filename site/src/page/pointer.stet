@@ -1,5 +1,4 @@
 // Turns presses and drags on the sheet into commands.
-import browser
 import shading { Vec2, vec2 }
 import ../drawing/lens { Lens }
 import ../hand { Drag, Hand }

@@ -1,5 +1,5 @@
 import math { tau }
-import shading { direction, vec2 }
+import shading { direction }
 
 test "a slow stroke is kept in a few dabs, which cover the same line" {
   var picture = Picture {}

@@ -1,6 +1,6 @@
 // The gallery's views of land and sea.
 import math { pi }
-import shading { Vec2, Vec3, abs, exp, sin, vec2, vec3 }
+import shading { Vec2, abs, exp, sin, vec2, vec3 }
 import ./sketch { Sketch }
 
 // ## A boat on a rough sea

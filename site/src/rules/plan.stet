@@ -2,9 +2,9 @@
 // many grains have still to cross each groove. What remains of a cheapest plan is itself a cheapest
 // plan.
 import ./planner
-import ./routes { Route, are_priced, brings, gain, is_cheapest, is_fair }
-import ./solution { Solution, delivers_all_it_can, holds_all_left_over }
-import ./web { Groove, WellId, connects_all, grains_on, is_cut_off, is_island, well_count }
+import ./routes { Route, are_priced, brings, gain, is_cheapest }
+import ./solution { Solution, delivers_all_it_can }
+import ./web { Groove, connects_all, grains_on, is_cut_off, is_island, well_count }
 
 part proofs/plan
 

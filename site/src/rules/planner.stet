@@ -6,7 +6,7 @@
 // deliver.
 import ./routes { Route, gain, is_fair, is_market_price }
 import ./solution { Solution, is_sound, delivers_all_it_can, holds_all_left_over }
-import ./tree { Branch, hangs_from_parent, is_exit, is_tree, leaves_tree, loss_on }
+import ./tree { Branch, hangs_from_parent, is_tree, leaves_tree, loss_on }
 import ./web { Groove, WellId, well_count }
 
 // `surplus` is what each well has now beyond what it wants.
