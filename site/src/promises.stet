@@ -18,7 +18,8 @@ spec fn only_carving_changes_grooves(before: World, command: Command, after: Wor
     and after.grooves == if are_alike(carved, grooves) { grooves } else { carved }
 }
 
-// "Pictures change only as you ask." What Skip may do to them is in its own rule.
+// "Painting changes only the picture that's open", and "Rearranging does just what you ask". No
+// other command changes a picture, apart from what Skip's own rule allows.
 spec fn pictures_change_as_asked(before: World, command: Command, after: World) -> Bool {
   match command {
     :paint(_) if before.stage is not :journey =>
@@ -30,7 +31,7 @@ spec fn pictures_change_as_asked(before: World, command: Command, after: World) 
   }
 }
 
-// "In a journey, only Turn back and Send change where the ink is going."
+// "In a journey, only Turn back and Send change the tour's direction", or the ink's goal.
 spec fn only_turn_back_and_send_steer(before: World, command: Command, after: World) -> Bool {
   match command {
     :turn_back if before.stage is :journey =>
@@ -109,7 +110,8 @@ spec fn marks_every_change(before: World, command: Command, after: World) -> Boo
   }
 }
 
-// "Nothing else is marked."
+// "Cut, Draw, Restore and Clear are marked only if they change what's kept", and nothing is marked
+// that only moves the ink.
 spec fn marks_nothing_else(before: World, command: Command, after: World) -> Bool {
   keeps_work(before, after) or match command {
     // Some groove has to have come, gone or changed its width.
@@ -117,6 +119,7 @@ spec fn marks_nothing_else(before: World, command: Command, after: World) -> Boo
       and not has_same_links(before.work().links, after.work().links)
     :paint(:clear) => not identical(after.work(), before.work())
     :paint(:touch(dab)) => dab.touches(after.sheet)
+    // Gallery always counts. When a drag or Undo does is only tested.
     :paint(:drag(_) | :borrow | :undo) => true
     :rearrange(change) => before.allows(change)
     :turn_back | :skip | :open_easel(_) | :send => false

@@ -1,17 +1,16 @@
 // Skip, as a person uses it. The world's own tests have the exact rests and the wash's fading.
 import shading { vec2 }
 import test_tabs { BrowserTab, wait }
-import ../paper/road { Road }
 import ../testing/driving { begin_drag, drag, open_page, open_strip, open_three_dots, redraw }
 import ../testing/fixtures {
-  boat_hull, dot_a, dot_b, koi_patch, on_a, on_b, plum_trunk, three_dots_after, work_with,
+  boat_hull, busiest_road, dot_a, dot_b, koi_patch, on_a, on_b, plum_trunk, three_dots_after,
+  work_with,
 }
 import ../testing/looking {
   color_on_sheet, colors_along, is_black, is_indigo, is_ink, is_paper, is_red, is_rust, is_wash,
   lightness, thumbnails_of,
 }
 import ../testing/reading { at_rest, caption, kept_work, spoken_tour, tally, thumbnail_with_drop }
-import ../world { World }
 
 with test_tabs
 
@@ -58,15 +57,6 @@ test "on a first visit, Skip brings the plum tree and K the sailboat, and nothin
   expect is_resting(tab) and thumbnail_with_drop(tab) == "Paint second"
   expect is_black(color_on_sheet(tab, boat_hull)) and not is_ink(color_on_sheet(tab, plum_trunk))
   expect kept_work(tab) is none
-}
-
-// The busiest groove that the plan has between these two distances from the sheet's left edge.
-fn busiest_road(twin: World, left: F32, right: F32) -> Road {
-  route = twin.traffic.plan.routes
-      .filter(one => left < twin.sheet.wells[one.from()].x < right)
-      .max_by(one => one.grains.abs())
-    else panic("the plan crosses the sheet")
-  twin.sheet.road(route.from(), route.to())
 }
 
 test "a second after Skip the picture has its colors and the roads are bare, even while paused" {

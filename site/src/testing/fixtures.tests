@@ -1,5 +1,6 @@
 // Pictures, places and worlds that the world's tests and the page's both use.
 import shading { Vec2, vec2 }
+import ../paper/road { Road }
 import ../pictures/album { Paintings }
 import ../pictures/picture { Dab, Ink }
 import ../work { Work }
@@ -51,6 +52,15 @@ pub fn after_command(take twin: World, command: Command) -> World {
   twin.obey(command)
   twin.pass_time(0.0)
   twin
+}
+
+// The busiest groove that the plan has between these two distances from the sheet's left edge.
+pub fn busiest_road(twin: World, left: F32, right: F32) -> Road {
+  route = twin.traffic.plan.routes
+      .filter(one => left < twin.sheet.wells[one.from()].x < right)
+      .max_by(one => one.grains.abs())
+    else panic("the plan crosses the sheet")
+  twin.sheet.road(route.from(), route.to())
 }
 
 // ## The tests' own arithmetic, which is kept apart from report.stet's
