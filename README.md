@@ -6,7 +6,7 @@ You need Stet to run it, and a browser that has WebGPU.
 
     stet run     # serves the page at http://127.0.0.1:8080
     stet prove   # proves the rules, in about a minute
-    stet test    # runs the tests, in about 12 minutes, since many draw the page in Chromium
+    stet test    # runs the tests, in about 15 minutes, since many draw the page in Chromium
 
 ## Try it
 
@@ -138,7 +138,7 @@ It's all in site/src, where the tests of x.stet are in x.tests.
 | work.stet | What's kept between visits, and what counts as damaged |
 | drawing/ | The shaders, starting from scene.stet |
 | app.stet, page/ | The page. Buttons and keys (actions.stet) and drags (pointer.stet) leave commands in inbox.stet. At each turn app.stet hands those to the world, keeping.stet saves it, display.stet draws it and shown.stet tells the views |
-| page_tests/ | The page's tests, in a file for each subject. walkthrough.tests follows the steps under Try it |
+| page_tests/ | The page's tests, in a file for each subject. app.tests follows the steps under Try it |
 | testing/ | The helpers and fixtures that tests share |
 
 The page uses Stet's look, icons, shortcuts, tooltips and extra/undo. It leaves these parts:

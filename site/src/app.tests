@@ -1,11 +1,11 @@
-// The steps under "Try it" in README.md, with what it says that they show.
+// The steps under "Try it" in README.md, with what it says that they show. The page's other
+// tests are in page_tests/.
 import shading { vec2 }
 import test_tabs { becomes_true, wait }
-import ../testing/driving { drag, open_page, point_at, redraw, reload }
-import ../testing/fixtures { busiest_road, koi_patch }
-import ../testing/looking { color_in_thumbnail, color_on_sheet, is_indigo, is_ink, is_red, is_rust }
-import ../testing/reading { at_rest, kept_work, tally }
-import ../world { World }
+import ./testing/driving { drag, open_page, point_at, redraw, reload }
+import ./testing/fixtures { busiest_road, koi_patch }
+import ./testing/looking { color_in_thumbnail, color_on_sheet, is_indigo, is_ink, is_red, is_rust }
+import ./testing/reading { at_rest, kept_work, tally }
 
 with test_tabs
 
